@@ -1,0 +1,49 @@
+# Notes
+
+## Open questions about the spec
+1. **What if one place is canceled late twice?** Ann cancels late, Bo gets her place and cancels late too, and Cy takes it and comes. Cy forgives exactly one person, Ann. But if the class ran full, no place went unused, so Bo gets no strike either. In general there are never more strikes for late cancellations than places that went unused, and they fall on those who canceled last.
+2. **Who is a replacement in a class that wasn't full?** Anyone who gets a place after a late cancellation, from the waiting list or by booking. If nobody does, the cancellation is a strike even though nobody was turned away.
+3. **What if a replacement doesn't come?** They get a strike for the no-show, and forgive nobody. So the person who canceled gets one too.
+4. **Is it late to cancel a place that you only got after the deadline?** Yes, since the spec makes no exception. People are told so while they wait, and leaving the waiting list is always free.
+5. **Who is "the instructor" if there are several?** The one who posted the class. Other instructors and admins can't see its strikes, though all of a member's strikes count toward their limit.
+6. **How recent, and how many fewer?** A strike counts for 30 days from the start of its class. A member may hold 4 bookings, less one for each strike, and always at least 1.
+7. **May an instructor let someone off, as for an illness?** The spec doesn't say. They may excuse a strike from their own class, which never moves it to anyone else.
+
+## Rules that always hold
+Who may see and do what:
+- A visitor can only join, sign in or reset a password.
+- A member sees the timetable, how full each class is, and their own bookings and strikes. They never see who else is on a list.
+- An instructor also posts classes. For their own classes alone, they see the list, edit the details, tick off who came, and see and excuse strikes. They can invite and disable members.
+- An admin is an instructor who also gives out roles, and can call off anyone's class.
+- Only the class's instructor and the member concerned can see a strike.
+
+Places:
+- A class never has more people booked than places, and nobody is on its list twice.
+- Nobody waits while a place is free, and a freed place goes to the first person waiting.
+- Nobody can book for you. Nobody can take your place away, unless your account is disabled.
+- Nobody books or cancels once a class has started or been called off.
+- Giving up a place after the deadline is a late cancellation, and nothing else is.
+- A class's time and deadline don't change while anyone is on its list.
+- Nobody makes a booking that takes them over their limit.
+
+Strikes:
+- Nobody is ticked off before a class starts, and there are no strikes until its instructor confirms who came, after it ends.
+- Each no-show is a strike, and so is each late cancellation that left an empty place.
+- Someone who came never gets a strike, and nobody gets two for one class.
+- A replacement who comes forgives exactly one person, and those who canceled earliest are forgiven first.
+- A class that's called off gives no strikes.
+
+## Other rules that a user would notice
+- A spot on a waiting list counts as a booking, so nobody is ever passed over for being at their limit.
+- A booking stops counting toward the limit when its class starts. A new strike never takes away a booking that you already hold.
+- Canceling at the very moment of the deadline is still in time. A late cancellation is only made once you've been warned that it's late.
+- If you cancel late and then get a place in that class again, it's as though you had never canceled.
+- The place of a no-show who replaced nobody isn't held against those who canceled late.
+- An instructor can't book their own class.
+- A class can grow, which gives places to those waiting, but can't shrink below the number booked. It can't be edited once it has started.
+- A class can be called off until its attendance is confirmed, and that can't be undone.
+- An instructor can reopen attendance to correct it. The class's strikes are lifted until it's confirmed again.
+- A class starts within a year of being posted. A weekly class keeps its time of day in the instructor's time zone when the clocks change.
+- People get an email when they're given a place from the waiting list, and when their class changes location or is called off.
+- Disabling an account gives up its upcoming bookings, with no strikes.
+- Lists of past classes go back 90 days.
