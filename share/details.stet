@@ -1,0 +1,27 @@
+// What an instructor says about a class. A form shows the message that follows each `where`.
+
+pub type Title = Text
+  where not it.is_blank() and it.char_count() <= 60, "Name the class, in up to 60 characters."
+
+pub type Location = Text
+  where not it.is_blank() and it.char_count() <= 80, "Say where it is, in up to 80 characters."
+
+pub type Notes = Text where it.char_count() <= 600, "Keep the notes to 600 characters."
+pub type Minutes = Int where 5 <= it <= 480, "A class lasts from 5 to 480 minutes."
+pub type Capacity = Int where 1 <= it <= 200, "A class has from 1 to 200 places."
+pub type NoticeHours = Int where 0 <= it <= 168, "Choose from 0 to 168 hours, which is a week."
+
+pub data Details {
+  title: Title,
+  location: Location,
+  starts_at: Moment,
+  minutes: Minutes = 60,
+  capacity: Capacity = 12,
+  notice_hours: NoticeHours = 12,
+  notes: Notes = "",
+}
+
+// The last moment at which a member can cancel without risking a strike.
+pub fn Details.deadline(self) -> Moment { @starts_at - 1h * @notice_hours }
+
+pub fn Details.ends_at(self) -> Moment { @starts_at + 1m * @minutes }

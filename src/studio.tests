@@ -1,0 +1,21 @@
+// What the scenes share. A scene starts on Monday, March 1, 2027, just after 09:00 UTC.
+import time
+import server/scenarios { TestClient }
+import ../share/details { Capacity, Details, Title }
+import ./people { invited }
+import ./classes
+
+pub fn march(day: Int, hour: Int) -> Moment {
+  (time.Date.of(2027, 3, day) else panic("March has no such day")).start_of_day() + 1h * hour
+}
+
+// By default it's on Tuesday from 18:00 to 19:00, and its deadline is at 06:00 that day.
+pub fn yoga(capacity: Capacity = 2, day: Int = 2, title: Title = "Yoga") -> Details {
+  Details { title, location: "Main hall", starts_at: march(day, 18), capacity }
+}
+
+pub fn instructor(name: Str = "ida") -> TestClient { invited(name, :instructor).0 }
+
+pub fn post(teacher: TestClient, details: Details) -> Text {
+  teacher.send(Server.classes.post(details))
+}
