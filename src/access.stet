@@ -1,17 +1,40 @@
 // Who may see and do what. Classes are private rows, so queries and mutations can only get at them
 // through these functions.
+import calls
+import server/backend { Tx, User }
 import server/private_rows { Private }
 import ./class { Class }
 import ./listing { Listing }
 import ./state { State }
 
+pub fn stored_class(db: State, id: Str) -> Private<Class> {
+  db.classes.get(id) else fail calls.not_found("There's no such class.")
+}
+
+// ## Members
+
 // Every member may see this much of any class.
-pub fn listing(db: State, id: Str, stored: Private<Class>) -> Listing {
+pub fn listing(db: State, user: User, id: Str, stored: Private<Class>, now: Moment) -> Listing {
   class = stored.read(private_rows.read_as(stored.owner)) else never
-  Listing(id, class, db.name_of(class.instructor_id))
+  Listing(id, class, db.name_of(class.instructor_id), user.id, now)
 }
 
 // The classes that start after `since`, soonest first.
-pub fn listings(db: State, since: Moment) -> List<Listing> {
-  db.classes_after(since).map(((id, stored)) => listing(db, id, stored))
+pub fn listings(db: State, user: User, since: Moment, now: Moment) -> List<Listing> {
+  db.classes_after(since).map(((id, stored)) => listing(db, user, id, stored, now))
+}
+
+pub type BookingChange = book(will_wait: Bool) | cancel(knows_it_is_late: Bool) | stop_waiting
+
+// Every member may change their own booking in any class, without being shown its list.
+pub fn change_own_booking(edit db: State, edit tx: Tx, id: Str, change: BookingChange) {
+  stored = stored_class(db, id)
+  var class: Class = stored.read(private_rows.read_as(stored.owner)) else never
+  match change {
+    :book(will_wait) => class.book(tx.user_id, tx.now, will_wait)
+    :cancel(knows_it_is_late) => _ = class.cancel(tx.user_id, tx.now, knows_it_is_late)
+    :stop_waiting => class.stop_waiting(tx.user_id, tx.now)
+  }
+
+  db.classes.put(id, Private(stored.owner, class))
 }

@@ -1,4 +1,69 @@
-// A class, as it's saved.
+// A class as it's saved, and what can be done to it when. access.stet says who may do each thing.
+import calls
 import ../share/details { Details }
+import ./roster { Roster }
 
-pub data Class { instructor_id: Text, details: Details }
+pub data Class { instructor_id: Text, details: Details, roster: Roster = Roster {} }
+
+// ## What members do
+
+// Gives the member a place, or else a spot on the waiting list if they're willing to wait.
+pub fn Class.book(edit self, member: Str, now: Moment, will_wait: Bool) {
+  // The rules would all hold if every booking were refused, so this says when one is accepted.
+  claim succeeds
+    == (now < @details.starts_at
+      and member != @instructor_id
+      and not (old @roster).is_listed(member)
+      and (will_wait or (old @roster).places.size < @details.capacity))
+
+  @check_is_upcoming(now)
+  if member == @instructor_id { fail calls.invalid("You're teaching this class.") }
+  if @roster.has_place(member) {
+    fail calls.invalid("You already have a place in this class.")
+  }
+
+  if @roster.waiting.has(member) { fail calls.invalid("You're already on the waiting list.") }
+  if not will_wait and @roster.places.size >= @details.capacity {
+    fail calls.invalid("The last place has just gone. You can join the waiting list.")
+  }
+
+  @roster.join(member)
+  _ = @roster.fill(@details.capacity)
+}
+
+// Gives up the member's place, and returns who got it. Their screen may have been drawn before the
+// deadline, so a late cancellation is only made if they know that it's late.
+pub fn Class.cancel(edit self, member: Str, now: Moment, knows_it_is_late: Bool) -> List<Text> {
+  claim succeeds
+    == (now < @details.starts_at
+      and (old @roster).has_place(member)
+      and (knows_it_is_late or now <= @details.deadline()))
+
+  @check_is_upcoming(now)
+  if not @roster.has_place(member) { fail calls.invalid("You don't have a place in this class.") }
+  if now <= @details.deadline() {
+    @roster.leave(member)
+  } else if knows_it_is_late {
+    @roster.cancel_late(member, now)
+  } else {
+    fail calls.invalid(
+      "The deadline has just passed, so you still have your place. Canceling now would be late."
+    )
+  }
+
+  @roster.fill(@details.capacity)
+}
+
+pub fn Class.stop_waiting(edit self, member: Str, now: Moment) {
+  @check_is_upcoming(now)
+  if @roster.has_place(member) {
+    fail calls.invalid("You've just been given a place. Cancel it if you can't come.")
+  }
+
+  if not @roster.waiting.has(member) { fail calls.invalid("You aren't on the waiting list.") }
+  @roster.leave(member)
+}
+
+fn Class.check_is_upcoming(self, now: Moment) {
+  if now >= @details.starts_at { fail calls.invalid("This class has already started.") }
+}

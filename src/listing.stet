@@ -1,9 +1,40 @@
-// What any member may know about a class.
+// What one member may know about a class. It has counts, and nothing about any other member.
 import ../share/details { Details }
 import ./class { Class }
 
-pub data Listing { key id: Text, details: Details, instructor: Text }
+pub type Standing =
+  | not_listed
+  | teaching
+  | booked
+  | waiting(position: Int)  // from 1
 
-pub fn Listing.new(id: Str, class: Class, instructor: Str) -> Listing {
-  Listing { id, details: class.details, instructor }
+pub data Listing {
+  key id: Text,
+  details: Details,
+  instructor: Text,
+  booked: Size,
+  waiting: Size,
+  is_past_deadline: Bool,
+  standing: Standing,
+  has_canceled_late: Bool,
+}
+
+pub fn Listing.new(id: Str, class: Class, instructor: Str, member: Str, now: Moment) -> Listing {
+  Listing {
+    id,
+    details: class.details,
+    instructor,
+    booked: class.roster.places.size,
+    waiting: class.roster.waiting.size,
+    is_past_deadline: now > class.details.deadline(),
+    standing: standing_of(class, member),
+    has_canceled_late: class.roster.late.any(it => it.member == member),
+  }
+}
+
+fn standing_of(class: Class, member: Str) -> Standing {
+  if class.instructor_id == member { return :teaching }
+  if class.roster.has_place(member) { return :booked }
+  ahead = class.roster.waiting.find(member) else return :not_listed
+  :waiting(ahead + 1)
 }

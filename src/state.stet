@@ -1,11 +1,13 @@
 // What the server saves, and the rules that it follows. Rows are held in memory, and each change is
 // synced to a log on disk before the reply is sent.
 import server/members
-import server/private_rows { Private }
+import server/private_rows { Private, Reader, read_as }
 import server/saved_state
 import server/store
 import ./class { Class }
 import ./roles { Role }
+import ./roster { Roster }
+import ./rules
 
 // A form shows the message that follows each `where`.
 pub type UserName = Text
@@ -77,5 +79,65 @@ pub State is saved_state.Stored {
     kept_own_class =
       tx.keeps_rule("only an instructor posts a class, and as their own", is_own_class)
     proved require kept_own_class
+
+    none_deleted = classes.all_changes(before.classes, (_, _, stored) => stored is not none)
+    kept_classes = tx.keeps_rule("a class is never deleted", none_deleted)
+    proved require kept_classes
+
+    // A proof starts from any rows at all, so these two say that no change makes them false.
+    has_room = each_change(before, after, read_as, (was, class) => {
+      rules.has_room_for_everyone(class) or not rules.has_room_for_everyone(was)
+    })
+
+    kept_room = tx.keeps_rule("a class is never overbooked", has_room)
+    proved require kept_room
+
+    none_wasted = each_change(before, after, read_as, (was, class) => {
+      rules.wastes_no_place(class) or not rules.wastes_no_place(was)
+    })
+
+    kept_none_wasted = tx.keeps_rule("nobody waits while a place is free", none_wasted)
+    proved require kept_none_wasted
+
+    listed_once = each_change(before, after, read_as, (_, class) => rules.lists_nobody_twice(class))
+    tx.guard_rule("nobody is on a list twice", listed_once)
+
+    tx.guard_rule("nobody jumps the queue", each_change(before, after, read_as, rules.keeps_order))
+
+    only_own_booking = each_change(before, after, read_as, (was, class) => {
+      rules.only_in(class, was).all(member => member == tx.user_id)
+        and rules.only_in(was, class).all(member => member == tx.user_id)
+    })
+
+    tx.guard_rule("nobody books or cancels for someone else", only_own_booking)
+
+    in_time = each_change(before, after, read_as, (was, class) => {
+      rules.list_changes_in_time(was, class, tx.now)
+    })
+
+    kept_in_time = tx.keeps_rule("a list is closed once its class starts", in_time)
+    proved require kept_in_time
+
+    late_is_recorded = each_change(before, after, read_as, (was, class) => {
+      rules.records_late_cancellations(was, class, tx.user_id, tx.now)
+    })
+
+    tx.guard_rule("a cancellation is late just when it's after the deadline", late_is_recorded)
   }
+}
+
+// Tests each class that has changed, as it was and as it is. A new one counts as having had an
+// empty list. The caller passes `read_as`, so that this isn't another way into the private rows.
+fn each_change(
+  before: State,
+  after: State,
+  reader_for: fn(Str) -> Reader,
+  holds: fn(Class, Class) -> Bool,
+) -> Bool {
+  after.classes.all_changes(before.classes, (_, old_row, new_row) => {
+    stored = new_row else return true
+    class = stored.read(reader_for(stored.owner)) else return false
+    earlier = old_row else return holds(Class { ..class, roster: Roster {} }, class)
+    earlier.read(reader_for(earlier.owner)) is some(was) and holds(was, class)
+  })
 }

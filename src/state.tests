@@ -1,25 +1,89 @@
 // These tests break each rule in `State.rules` on purpose. The mutations never do, so nothing else
 // would notice if a rule were weakened or removed.
-import ./studio { yoga }
+import ./roster
+import ./studio { march, yoga }
 
-// Returns whether the rules let `user_id` make this edit.
-fn is_allowed(user_id: Str, role: Int = 0, make_edit: fn(edit State)) -> Bool {
-  before = State {}
-  var after = copy before, tx = saved_state.fake_tx(user_id, Moment.epoch(), role)
+// Returns the rule that this edit breaks, or "". Ida and Joe are instructors. Ida's class is on
+// March 2 at 18:00, with its deadline at 06:00, and its two places have been through `story`.
+fn broken_by(user_id: Str, now: Moment, story: Str, make_edit: fn(edit State)) -> Text {
+  var before = State {}
+  before.add_class("yoga", idas_class(story))
+  role = if user_id is "ida" | "joe" { Role.instructor } else { Role.member }
+  var after = copy before, tx = saved_state.fake_tx(user_id, now, role.rank())
   make_edit(edit after)
   saved_state.run_rules(before, after, edit tx)
-  tx.broken_rule is none  // It's an Error, whose text() is the rule's message, or else its name.
+  tx.broken_rule.map(rule => "{rule.text()}") else ""
+}
+
+fn idas_class(story: Str) -> Class {
+  Class { instructor_id: "ida", details: yoga(), roster: roster.after(2, story) }
+}
+
+// The same, for an edit to that class while Ann and Bo are booked, and Cy and Di are waiting.
+fn broken_in_class(user_id: Str, now: Moment, make_edit: fn(edit Class)) -> Text {
+  story = "+ann +bo +cy +di"
+  var class = idas_class(story)
+  make_edit(edit class)
+  broken_by(user_id, now, story, db => db.classes.put("yoga", Private("ida", class)))
+}
+
+// The same, where the story goes on.
+fn broken_by_steps(user_id: Str, now: Moment, steps: Str) -> Text {
+  broken_in_class(user_id, now, class => { class = idas_class("+ann +bo +cy +di {steps}") })
 }
 
 test "only an instructor can set someone else's name" {
-  expect is_allowed("ann", current => current.names.put("ann", "Ann"))
-  expect not is_allowed("bo", current => current.names.put("ann", "Ann"))
-  expect is_allowed("bo", Role.instructor.rank(), current => current.names.put("ann", "Ann"))
+  expect broken_by(each("ann", "ida"), march(1, 9), "", db => db.names.put("ann", "Ann")) == ""
+  expect broken_by("bo", march(1, 9), "", db => db.names.put("ann", "Ann")).contains("name")
 }
 
 test "only an instructor posts a class, and as their own" {
-  idas = Class { instructor_id: "ida", details: yoga() }
-  expect is_allowed("ida", Role.instructor.rank(), current => current.add_class("1", idas))
-  expect not is_allowed("ida", current => current.add_class("1", idas))
-  expect not is_allowed("joe", Role.admin.rank(), current => current.add_class("1", idas))
+  expect broken_by("ida", march(1, 9), "", db => db.add_class("2", idas_class(""))) == ""
+  expect broken_by("joe", march(1, 9), "", db => db.add_class("2", idas_class("")))
+    .contains("posts")
+  anns = Class { instructor_id: "ann", details: yoga() }
+  expect broken_by("ann", march(1, 9), "", db => db.add_class("2", anns)).contains("posts")
+}
+
+test "a class is never deleted" {
+  expect broken_by("ida", march(1, 9), "+ann", db => db.classes.remove("yoga")).contains("deleted")
+}
+
+test "a class is never overbooked" {
+  expect broken_in_class("cy", march(1, 9), class => _ = class.roster.fill(3))
+    .contains("overbooked")
+}
+
+test "nobody waits while a place is free" {
+  expect broken_in_class("ann", march(1, 9), class => class.roster.leave("ann")).contains("is free")
+}
+
+test "nobody is on a list twice" {
+  expect broken_in_class("ann", march(1, 9), class => class.roster.join("ann")).contains("twice")
+}
+
+test "nobody jumps the queue" {
+  expect broken_by_steps("ann", march(1, 9), "-ann") == ""
+  expect broken_by_steps("ann", march(1, 9), "-cy -ann +cy").contains("jumps")
+}
+
+test "nobody books or cancels for someone else" {
+  expect broken_by_steps("ed", march(1, 9), "+ed") == ""
+  expect broken_by_steps(each("bo", "ida"), march(1, 9), each("+ed", "-ann", "-di"))
+    .contains("someone else")
+}
+
+test "a list is closed once its class starts" {
+  expect broken_by_steps("ed", march(2, 18) - 1ms, "+ed") == ""
+  expect broken_by_steps("ed", march(2, 18), "+ed").contains("closed")
+}
+
+test "a cancellation is late just when it's after the deadline" {
+  (now, is_recorded) = (march(2, 6) + each(0ms, 1ms), each(false, true))
+  broken = broken_in_class("ann", now, class => {
+    if is_recorded { class.roster.cancel_late("ann", now) } else { class.roster.leave("ann") }
+    _ = class.roster.fill(2)
+  })
+
+  expect if is_recorded == (now > march(2, 6)) { broken == "" } else { broken.contains("deadline") }
 }

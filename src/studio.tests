@@ -1,9 +1,12 @@
 // What the scenes share. A scene starts on Monday, March 1, 2027, just after 09:00 UTC.
 import time
-import server/scenarios { TestClient }
+import server/scenarios { TestClient, wait }
 import ../share/details { Capacity, Details, Title }
-import ./people { invited }
+import ./bookings
 import ./classes
+import ./listing { Listing }
+import ./people { invited }
+import ./timetable
 
 pub fn march(day: Int, hour: Int) -> Moment {
   (time.Date.of(2027, 3, day) else panic("March has no such day")).start_of_day() + 1h * hour
@@ -19,3 +22,16 @@ pub fn instructor(name: Str = "ida") -> TestClient { invited(name, :instructor).
 pub fn post(teacher: TestClient, details: Details) -> Text {
   teacher.send(Server.classes.post(details))
 }
+
+// Each of them takes a place, or else joins the waiting list.
+pub fn book(id: Str, members: [TestClient]) {
+  for member in members { member.send(Server.bookings.join_waiting_list(id)) }
+}
+
+pub fn cancel_late(id: Str, members: [TestClient]) {
+  for member in members { member.send(Server.bookings.cancel(id, true)) }
+}
+
+pub fn seen_by(member: TestClient, id: Str) -> Listing { member.send(Server.timetable.one(id)) }
+
+pub fn wait_until(moment: Moment) { wait(moment - Clock.now()) }

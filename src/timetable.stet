@@ -4,6 +4,10 @@ import ./access
 import ./listing { Listing }
 import ./state { State }
 
-export query upcoming(_user: User, db: State, now: Now) -> List<Listing> {
-  access.listings(db, now)
+export query upcoming(user: User, db: State, now: Now) -> List<Listing> {
+  access.listings(db, user, since: now, now)
+}
+
+export query one(user: User, db: State, now: Now, id: Text) -> Listing {
+  access.listing(db, user, id, access.stored_class(db, id), now)
 }

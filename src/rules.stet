@@ -1,0 +1,49 @@
+// The tests that `State.rules` makes of a class that has changed. They're written apart from the
+// code that makes the changes, so that a slip there isn't repeated here.
+import ./class { Class }
+
+pub fn has_room_for_everyone(class: Class) -> Bool {
+  class.roster.places.size <= class.details.capacity
+}
+
+pub fn wastes_no_place(class: Class) -> Bool {
+  class.roster.waiting.is_empty() or class.roster.places.size >= class.details.capacity
+}
+
+// Someone who has canceled late may wait for another place, but can't also have one.
+pub fn lists_nobody_twice(class: Class) -> Bool {
+  list = class.roster
+  are_distinct(list.line())
+    and are_distinct(list.places.map(it => it.member) + list.late.map(it => it.member))
+}
+
+fn are_distinct(members: [Text]) -> Bool { Set.of(members).size == members.size }
+
+// Those who stay keep their order, and anyone who is new comes after them.
+pub fn keeps_order(before: Class, after: Class) -> Bool {
+  line = after.roster.line()
+  stayed = before.roster.line().filter(member => line.has(member))
+  stayed.size <= line.size and line[..stayed.size] == stayed
+}
+
+// Who is on the list of `class`, but not on that of `other`.
+pub fn only_in(class: Class, other: Class) -> List<Text> {
+  class.roster.line().filter(member => not other.roster.is_listed(member))
+}
+
+pub fn list_changes_in_time(before: Class, after: Class, now: Moment) -> Bool {
+  now < before.details.starts_at
+    or (after.roster.line() == before.roster.line() and after.roster.late == before.roster.late)
+}
+
+// A late cancellation is recorded just when the user gives up a place after the deadline, and it
+// stays until they have a place again.
+pub fn records_late_cancellations(before: Class, after: Class, user_id: Str, now: Moment) -> Bool {
+  var expected = before.roster.late.map(it => (it.member, it.at))
+  if before.roster.has_place(user_id) and now > before.details.deadline() {
+    expected.push((user_id, now))
+  }
+
+  expected.retain(((member, _)) => not after.roster.has_place(member))
+  after.roster.late.map(it => (it.member, it.at)) == expected
+}
