@@ -2,7 +2,7 @@
 
 @palette { color: #4f46b8; gray: warm }
 
-:root { --radius: 12px; --font-size: 16px }
+:root { --radius: 12px; --font-size: 16px; --coral: #ee6c4d }
 
 .own-name { max-width: 10rem; overflow: hidden; text-overflow: ellipsis; white-space: nowrap }
 

@@ -1,18 +1,33 @@
 // One class in a list.
 import locale
 import ../../src/listing { Listing }
+import ./badges { PlacesMeter, StandingBadge }
+import ./booking_button { BookingButton }
+import ./when
 
 pub view ClassCard(listing: Listing) {
   live details = listing.details
 
-  <li class="class-card card">
+  <li class="class-card card" class.mine={listing.standing is :booked}>
     <p class="time">
       <strong>{locale.moment_time(@details.starts_at)}</strong>
       <small>"{@details.minutes} min"</small>
     </p>
     <div class="about">
-      <h3>{@details.title}</h3>
+      <div class="line">
+        <h3><a href="/classes/{listing.id}">{@details.title}</a></h3>
+        <StandingBadge listing={listing}/>
+      </div>
       <p class="muted">"{@details.location} · with {listing.instructor}"</p>
+      <div class="line">
+        <PlacesMeter listing={listing}/>
+        if listing.is_past_deadline {
+          <small class="warning">"Past the deadline to cancel"</small>
+        } else {
+          <small>"Cancel by {when.weekday_and_time(@details.deadline())}"</small>
+        }
+      </div>
     </div>
+    <div class="action"><BookingButton listing={listing}/></div>
   </li>
 }

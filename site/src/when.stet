@@ -5,3 +5,8 @@ import locale
 pub fn day(at: Moment) -> Text {
   "{locale.moment_date(at, :weekday)}, {locale.moment_date(at, :month_and_day)}"
 }
+
+// As in "Tue 6:00 AM", for a time in the week before a day that's already shown.
+pub fn weekday_and_time(at: Moment) -> Text {
+  "{locale.moment_date(at, :short_weekday)} {locale.moment_time(at)}"
+}

@@ -1,0 +1,31 @@
+// Small summaries of a class, which several screens show.
+import ../../src/listing { Listing }
+
+pub view PlacesMeter(listing: Listing) {
+  live capacity = listing.details.capacity
+  live left = @capacity - listing.booked
+
+  <span class="places" class.full={@left <= 0}>
+    <span class="track" aria-hidden="true">
+      <span class="taken" style.width="{listing.booked * 100 / @capacity}%"></span>
+    </span>
+    if @left > 0 {
+      "{@left} of {@capacity.with_noun("place", "places")} left"
+    } else if listing.waiting > 0 {
+      "Full, {listing.waiting} waiting"
+    } else {
+      "Full"
+    }
+  </span>
+}
+
+pub view StandingBadge(listing: Listing) {
+  match listing.standing {
+    :teaching => <span class="badge primary">"You're teaching"</span>
+    :booked => <span class="badge success">"You're booked"</span>
+    :waiting(1) => <span class="badge primary">"You're next in line"</span>
+    :waiting(position) => <span class="badge primary">"You're number {position} in line"</span>
+    :not_listed => {}
+  }
+  if listing.has_canceled_late { <span class="badge warning">"You canceled late"</span> }
+}
