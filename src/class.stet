@@ -3,7 +3,12 @@ import calls
 import ../share/details { Details }
 import ./roster { Roster }
 
-pub data Class { instructor_id: Text, details: Details, roster: Roster = Roster {} }
+pub data Class {
+  instructor_id: Text,
+  details: Details,
+  zone: Text = "UTC",  // the instructor's time zone
+  roster: Roster = Roster {},
+}
 
 // ## What members do
 

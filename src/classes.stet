@@ -1,26 +1,41 @@
-// Posting classes.
-import calls
-import server/backend { Staff, Tx }
+// What instructors do to classes.
+import server/backend { Now, Staff, Tx, User }
 import ../share/details { Details }
+import ./access
 import ./class { Class }
+import ./listing { Listing }
+import ./schedule
 import ./state { State }
 
-const a_year = 24h * 366
+pub type Weeks = Int where 1 <= it <= 12, "A class can be posted for up to 12 weeks at once."
+pub type ZoneName = Text where it.size <= 64
 
-// Returns the new class's id.
-export mutation post(_: Staff, edit db: State, edit tx: Tx, details: Details) -> Text {
-  check_start(details.starts_at, tx.now)
-  id = tx.new_id()
-  db.add_class(id, Class { instructor_id: tx.user_id, details })
-  id
+export query mine(staff: Staff, db: State, now: Now) -> List<Listing> {
+  access.listings(db, User.of_staff(staff), since: now, now).filter(it => it.standing is :teaching)
 }
 
-fn check_start(starts_at: Moment, now: Moment) {
-  if starts_at <= now {
-    fail calls.invalid("That time has already passed.", field: "starts_at")
+// Posts a separate class for each week, and returns the first one's id.
+export mutation post(
+  _: Staff,
+  edit db: State,
+  edit tx: Tx,
+  zone: ZoneName,
+  details: Details,
+  weeks: Weeks,
+) -> Text {
+  var ids = List<Text>()
+  for week in 0..weeks {
+    starts_at = schedule.weeks_after(details.starts_at, week, zone)
+    schedule.check_start(starts_at, tx.now)
+    id = tx.new_id()
+    db.add_class(id, Class {
+      instructor_id: tx.user_id,
+      details: Details { ..details, starts_at },
+      zone,
+    })
+
+    ids.push(id)
   }
 
-  if starts_at > now + a_year {
-    fail calls.invalid("Choose a time within the next year.", field: "starts_at")
-  }
+  ids[0]
 }

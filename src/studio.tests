@@ -20,7 +20,7 @@ pub fn yoga(capacity: Capacity = 2, day: Int = 2, title: Title = "Yoga") -> Deta
 pub fn instructor(name: Str = "ida") -> TestClient { invited(name, :instructor).0 }
 
 pub fn post(teacher: TestClient, details: Details) -> Text {
-  teacher.send(Server.classes.post(details))
+  teacher.send(Server.classes.post("UTC", details, 1))
 }
 
 // Each of them takes a place, or else joins the waiting list.

@@ -3,11 +3,13 @@
 import calls { CallError }
 import site
 import ./account_screen
+import ./class_forms
 import ./class_screen
 import ./layout { Layout }
 import ./people_screen
 import ./reset_screens
 import ./sign_in { SignInForm }
+import ./teaching_screen
 import ./timetable_screen
 
 // The page's settings, which an ordinary app leaves as they are.

@@ -1,11 +1,32 @@
-// One class in a list.
+// Lists of classes, with a card for each.
 import locale
 import ../../src/listing { Listing }
 import ./badges { PlacesMeter, StandingBadge }
 import ./booking_button { BookingButton }
 import ./when
 
-pub view ClassCard(listing: Listing) {
+pub view ClassesByDay(listings: List<Listing>) {
+  for date, same_day in by_date(listings) key date {
+    first = same_day.first() else continue
+    <div class="day">
+      <h2>{when.day(first.details.starts_at)}</h2>
+      <ul class="cards">
+        for listing in same_day { <ClassCard listing={listing}/> }
+      </ul>
+    </div>
+  }
+}
+
+fn by_date(listings: [Listing]) -> Map<Text, List<Listing>> {
+  var days = Map<Text, List<Listing>>()
+  for listing in listings {
+    days.get_or_insert(locale.moment_date(listing.details.starts_at), []).push(listing)
+  }
+
+  days
+}
+
+view ClassCard(listing: Listing) {
   live details = listing.details
 
   <li class="class-card card" class.mine={listing.standing is :booked}>

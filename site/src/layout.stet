@@ -38,6 +38,9 @@ pub view Shell(children: view()) in Layout {
       <nav>
         <NavLink section="" href="/"><Icon name={icons.calendar_days}/>"Timetable"</NavLink>
         if @is_instructor {
+          <NavLink section="teaching" href="/teaching">
+            <Icon name={icons.clipboard_check}/>"Teaching"
+          </NavLink>
           <NavLink section="people" href="/people"><Icon name={icons.users}/>"People"</NavLink>
         }
       </nav>
@@ -45,6 +48,13 @@ pub view Shell(children: view()) in Layout {
     </header>
     <main class="flow">children()</main>
   </div>
+}
+
+// Saves a member from filling in a form that the server would refuse.
+pub view ForInstructors(children: view()) in Shell {
+  live is_instructor = await Server.account.is_instructor()
+
+  if @is_instructor { children() } else { <p class="empty">"This page is for instructors."</p> }
 }
 
 view NavLink(section: Str, children: view(), ...a) {

@@ -10,3 +10,6 @@ pub fn day(at: Moment) -> Text {
 pub fn weekday_and_time(at: Moment) -> Text {
   "{locale.moment_date(at, :short_weekday)} {locale.moment_time(at)}"
 }
+
+// As in "Tuesday, Mar 2 at 6:00 AM".
+pub fn day_and_time(at: Moment) -> Text { "{day(at)} at {locale.moment_time(at)}" }
