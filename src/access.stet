@@ -5,6 +5,7 @@ import server/backend { Tx, User }
 import server/private_rows { Private }
 import ./class { Class }
 import ./listing { Listing }
+import ./roles { Role }
 import ./state { State }
 
 pub fn stored_class(db: State, id: Str) -> Private<Class> {
@@ -36,5 +37,29 @@ pub fn change_own_booking(edit db: State, edit tx: Tx, id: Str, change: BookingC
     :stop_waiting => class.stop_waiting(tx.user_id, tx.now)
   }
 
+  db.classes.put(id, Private(stored.owner, class))
+}
+
+// ## Instructors
+
+const not_yours = "Only this class's instructor can do that."
+
+pub fn class_to_change(db: State, tx: Tx, id: Str) -> Class {
+  claim if succeeds { db.classes.get(id)?.owner == tx.user_id }
+
+  stored = stored_class(db, id)
+  stored.read(private_rows.read_as(tx.user_id)) else fail calls.forbidden(not_yours)
+}
+
+pub fn save_own_class(edit db: State, tx: Tx, id: Str, take class: Class) {
+  db.classes.put(id, Private(tx.user_id, class))
+}
+
+// An admin may too, since an instructor can fall ill or leave. That doesn't show them the list.
+pub fn call_off(edit db: State, edit tx: Tx, id: Str) {
+  stored = stored_class(db, id)
+  if stored.owner != tx.user_id and tx.role < Role.admin.rank() { fail calls.forbidden(not_yours) }
+  var class: Class = stored.read(private_rows.read_as(stored.owner)) else never
+  class.call_off()
   db.classes.put(id, Private(stored.owner, class))
 }

@@ -3,10 +3,13 @@ import calls
 import ../share/details { Details }
 import ./roster { Roster }
 
+pub type Stage = scheduled | called_off
+
 pub data Class {
   instructor_id: Text,
   details: Details,
   zone: Text = "UTC",  // the instructor's time zone
+  stage: Stage = :scheduled,
   roster: Roster = Roster {},
 }
 
@@ -17,6 +20,7 @@ pub fn Class.book(edit self, member: Str, now: Moment, will_wait: Bool) {
   // The rules would all hold if every booking were refused, so this says when one is accepted.
   claim succeeds
     == (now < @details.starts_at
+      and @stage is not :called_off
       and member != @instructor_id
       and not (old @roster).is_listed(member)
       and (will_wait or (old @roster).places.size < @details.capacity))
@@ -41,6 +45,7 @@ pub fn Class.book(edit self, member: Str, now: Moment, will_wait: Bool) {
 pub fn Class.cancel(edit self, member: Str, now: Moment, knows_it_is_late: Bool) -> List<Text> {
   claim succeeds
     == (now < @details.starts_at
+      and @stage is not :called_off
       and (old @roster).has_place(member)
       and (knows_it_is_late or now <= @details.deadline()))
 
@@ -69,6 +74,37 @@ pub fn Class.stop_waiting(edit self, member: Str, now: Moment) {
   @roster.leave(member)
 }
 
+// ## What the instructor does
+
+// Returns who got a place because the class has grown.
+pub fn Class.revise(edit self, details: Details, now: Moment) -> List<Text> {
+  @check_is_upcoming(now)
+  is_moved =
+    details.starts_at != @details.starts_at or details.notice_hours != @details.notice_hours
+  if is_moved and not @roster.is_empty() {
+    fail calls.invalid(
+      "People have signed up, so the time and the deadline can't change. Call the class off and post another."
+    )
+  }
+
+  if details.capacity < @roster.places.size {
+    fail calls.invalid("{@roster.places.size} people already have a place.", field: "capacity")
+  }
+
+  @details = details
+  @roster.fill(details.capacity)
+}
+
+pub fn Class.call_off(edit self) {
+  @check_is_on()
+  @stage = :called_off
+}
+
+fn Class.check_is_on(self) {
+  if @stage is :called_off { fail calls.invalid("This class has been called off.") }
+}
+
 fn Class.check_is_upcoming(self, now: Moment) {
+  @check_is_on()
   if now >= @details.starts_at { fail calls.invalid("This class has already started.") }
 }

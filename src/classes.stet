@@ -1,4 +1,5 @@
 // What instructors do to classes.
+import calls { Edit }
 import server/backend { Now, Staff, Tx, User }
 import ../share/details { Details }
 import ./access
@@ -38,4 +39,23 @@ export mutation post(
   }
 
   ids[0]
+}
+
+export mutation revise(
+  _: Staff,
+  edit db: State,
+  edit tx: Tx,
+  id: Text,
+  change: Edit<Details>,
+) -> Details {
+  var class = access.class_to_change(db, tx, id)
+  details = change.over(class.details)
+  _ = class.revise(details, tx.now)
+  schedule.check_start(details.starts_at, tx.now)
+  access.save_own_class(edit db, tx, id, class)
+  details
+}
+
+export mutation call_off(_: Staff, edit db: State, edit tx: Tx, id: Text) {
+  access.call_off(edit db, edit tx, id)
 }

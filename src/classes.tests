@@ -1,8 +1,8 @@
 import test_tabs { css, open_blank_tab }
 import server/scenarios { anonymous }
-import ./account { joined, sign_in_by_form }
+import ./account { joined, sign_in_by_form, signed_in }
 import ./main { play }
-import ./studio { instructor, march, yoga }
+import ./studio { book, cancel_late, instructor, march, seen_by, wait_until, yoga }
 
 with scenarios
 
@@ -48,5 +48,74 @@ test "an instructor posts a weekly class, and sees only their own under Teaching
     expect tab.texts(css(".time strong")) == ["6:30 PM", "6:30 PM"]
     expect tab.texts(css(".places")) == ["8 of 8 places left", "8 of 8 places left"]
     expect joined("ann").open_tab("/teaching/new").is_visible("This page is for instructors.")
+  })
+}
+
+test "a class can't shrink below those booked, and extra places go to those waiting"
+    with test_tabs {
+  play(() => {
+    (ida, cy, di) = (instructor(), joined("cy"), joined("di"))
+    id = studio.post(ida, yoga(capacity: 2))
+    book(id, [joined("ann"), joined("bo"), cy, di])
+    tab = ida.open_tab("/classes/{id}")
+    tab.click("Edit")
+    tab.type("Places", "1")
+    tab.click("Save")
+    expect tab.is_visible("2 people already have a place.")
+
+    tab.type("Places", "3")
+    tab.click("Save")
+    expect tab.is_visible("3 of 3 booked")
+    expect seen_by(cy, id).standing == :booked and seen_by(di, id).standing == :waiting(1)
+  })
+}
+
+test "a class can only be moved while its list is empty, and only edited until it starts" {
+  play(() => {
+    ida = instructor()
+    id = studio.post(ida, yoga(day: 3))
+    expect studio.revise(ida, id, Details { ..yoga(), starts_at: march(1, 8) }) fails e
+      and e.message.contains("already passed")
+    studio.revise(ida, id, yoga(day: 2))
+    book(id, [joined("ann")])
+    for moved in [yoga(day: 4), Details { ..yoga(), notice_hours: 48 }] {
+      expect studio.revise(ida, id, moved) fails e
+        and e.message.starts_with("People have signed up")
+    }
+
+    wait_until(march(2, 18))
+    expect studio.revise(ida, id, yoga(capacity: 9)) fails e
+      and e.message.contains("already started")
+  })
+}
+
+test "only its instructor can edit a class, and only they or an admin can call it off" {
+  play(() => {
+    (id, admin) = (studio.post(instructor(), yoga()), signed_in("admin"))
+    for other in [joined("ann"), instructor("joe")] {
+      expect studio.revise(other, id, yoga(capacity: 9)) fails e and e.kind is :forbidden
+      expect other.send(Server.classes.call_off(id)) fails e and e.kind is :forbidden
+    }
+
+    expect studio.revise(admin, id, yoga(capacity: 9)) fails e and e.kind is :forbidden
+    admin.send(Server.classes.call_off(id))
+  })
+}
+
+test "a class that's called off stays on the timetable, and takes no more changes" with test_tabs {
+  play(() => {
+    (ida, ann) = (instructor(), joined("ann"))
+    id = studio.post(ida, yoga())
+    book(id, [ann])
+    tab = ida.open_tab("/classes/{id}")
+    tab.click("Call off")
+    tab.click("Call it off")
+
+    anns = ann.open_tab("/")
+    expect anns.texts(css(".class-card .badge")) == ["Called off"]
+      and not anns.is_visible("Cancel Yoga")
+    expect book(id, [joined("bo")]) fails e and e.message == "This class has been called off."
+    expect cancel_late(id, [ann]) fails e and e.message == "This class has been called off."
+    expect studio.revise(ida, id, yoga(capacity: 9)) fails e and e.message.contains("called off")
   })
 }

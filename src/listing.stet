@@ -1,5 +1,6 @@
 // What one member may know about a class. It has counts, and nothing about any other member.
 import ../share/details { Details }
+import ../share/phase { Phase }
 import ./class { Class }
 
 pub type Standing =
@@ -14,7 +15,7 @@ pub data Listing {
   instructor: Text,
   booked: Size,
   waiting: Size,
-  is_past_deadline: Bool,
+  phase: Phase,
   standing: Standing,
   has_canceled_late: Bool,
 }
@@ -26,9 +27,19 @@ pub fn Listing.new(id: Str, class: Class, instructor: Str, member: Str, now: Mom
     instructor,
     booked: class.roster.places.size,
     waiting: class.roster.waiting.size,
-    is_past_deadline: now > class.details.deadline(),
+    phase: phase_of(class, now),
     standing: standing_of(class, member),
     has_canceled_late: class.roster.late.any(it => it.member == member),
+  }
+}
+
+fn phase_of(class: Class, now: Moment) -> Phase {
+  match class.stage {
+    :called_off => :called_off
+    :scheduled if now >= class.details.ends_at() => :ended
+    :scheduled if now >= class.details.starts_at => :running
+    :scheduled if now > class.details.deadline() => :after_deadline
+    :scheduled => :before_deadline
   }
 }
 

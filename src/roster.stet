@@ -17,6 +17,10 @@ pub data Roster {
   last_turn: Turn = 0,
 }
 
+pub fn Roster.is_empty(self) -> Bool {
+  @places.is_empty() and @waiting.is_empty() and @late.is_empty()
+}
+
 pub fn Roster.has_place(self, member: Str) -> Bool { @places.any(place => place.member == member) }
 
 pub fn Roster.is_listed(self, member: Str) -> Bool { @has_place(member) or @waiting.has(member) }

@@ -47,3 +47,20 @@ pub fn records_late_cancellations(before: Class, after: Class, user_id: Str, now
   expected.retain(((member, _)) => not after.roster.has_place(member))
   after.roster.late.map(it => (it.member, it.at)) == expected
 }
+
+pub fn keeps_agreed_times(before: Class, after: Class) -> Bool {
+  before.roster.is_empty()
+    or (after.details.starts_at == before.details.starts_at
+      and after.details.deadline() == before.details.deadline())
+}
+
+pub fn stays_called_off(before: Class, after: Class) -> Bool {
+  before.stage is not :called_off or after == before
+}
+
+// Whether someone other than the instructor may make this change.
+pub fn leaves_instructors_part(before: Class, after: Class, is_admin: Bool) -> Bool {
+  after.instructor_id == before.instructor_id
+    and after.details == before.details
+    and (after.stage == before.stage or (is_admin and after.stage is :called_off))
+}

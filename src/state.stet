@@ -123,6 +123,22 @@ pub State is saved_state.Stored {
     })
 
     tx.guard_rule("a cancellation is late just when it's after the deadline", late_is_recorded)
+
+    times_stay = each_change(before, after, read_as, rules.keeps_agreed_times)
+    kept_times =
+      tx.keeps_rule("the time and the deadline are fixed once people sign up", times_stay)
+    proved require kept_times
+
+    stays_off = each_change(before, after, read_as, rules.stays_called_off)
+    kept_off = tx.keeps_rule("a class that's called off never changes again", stays_off)
+    proved require kept_off
+
+    only_instructor = each_change(before, after, read_as, (was, class) => {
+      (was.instructor_id == tx.user_id and tx.role >= Role.instructor.rank())
+        or rules.leaves_instructors_part(was, class, is_admin: tx.role >= Role.admin.rank())
+    })
+
+    tx.guard_rule("only its instructor runs a class", only_instructor)
   }
 }
 

@@ -3,11 +3,10 @@
 import ./roster
 import ./studio { march, yoga }
 
-// Returns the rule that this edit breaks, or "". Ida and Joe are instructors. Ida's class is on
-// March 2 at 18:00, with its deadline at 06:00, and its two places have been through `story`.
-fn broken_by(user_id: Str, now: Moment, story: Str, make_edit: fn(edit State)) -> Text {
+// Returns the rule that this edit breaks, or "". Ida and Joe are instructors.
+fn broken_by(user_id: Str, now: Moment, saved: Class, make_edit: fn(edit State)) -> Text {
   var before = State {}
-  before.add_class("yoga", idas_class(story))
+  before.add_class("yoga", saved)
   role = if user_id is "ida" | "joe" { Role.instructor } else { Role.member }
   var after = copy before, tx = saved_state.fake_tx(user_id, now, role.rank())
   make_edit(edit after)
@@ -15,16 +14,22 @@ fn broken_by(user_id: Str, now: Moment, story: Str, make_edit: fn(edit State)) -
   tx.broken_rule.map(rule => "{rule.text()}") else ""
 }
 
-fn idas_class(story: Str) -> Class {
+// It's on March 2 at 18:00, with its deadline at 06:00, and its two places have been through
+// `story`.
+fn idas_class(story: Str = "") -> Class {
   Class { instructor_id: "ida", details: yoga(), roster: roster.after(2, story) }
 }
 
-// The same, for an edit to that class while Ann and Bo are booked, and Cy and Di are waiting.
+fn broken_between(user_id: Str, now: Moment, was: Class, class: Class) -> Text {
+  broken_by(user_id, now, was, db => db.classes.put("yoga", Private("ida", class)))
+}
+
+// For an edit to that class while Ann and Bo are booked, and Cy and Di are waiting.
 fn broken_in_class(user_id: Str, now: Moment, make_edit: fn(edit Class)) -> Text {
-  story = "+ann +bo +cy +di"
-  var class = idas_class(story)
+  was = idas_class("+ann +bo +cy +di")
+  var class = copy was
   make_edit(edit class)
-  broken_by(user_id, now, story, db => db.classes.put("yoga", Private("ida", class)))
+  broken_between(user_id, now, was, class)
 }
 
 // The same, where the story goes on.
@@ -33,20 +38,24 @@ fn broken_by_steps(user_id: Str, now: Moment, steps: Str) -> Text {
 }
 
 test "only an instructor can set someone else's name" {
-  expect broken_by(each("ann", "ida"), march(1, 9), "", db => db.names.put("ann", "Ann")) == ""
-  expect broken_by("bo", march(1, 9), "", db => db.names.put("ann", "Ann")).contains("name")
+  expect broken_by(each("ann", "ida"), march(1, 9), idas_class(), db => db.names.put("ann", "Ann"))
+    == ""
+  expect broken_by("bo", march(1, 9), idas_class(), db => db.names.put("ann", "Ann"))
+    .contains("name")
 }
 
 test "only an instructor posts a class, and as their own" {
-  expect broken_by("ida", march(1, 9), "", db => db.add_class("2", idas_class(""))) == ""
-  expect broken_by("joe", march(1, 9), "", db => db.add_class("2", idas_class("")))
+  expect broken_by("ida", march(1, 9), idas_class(), db => db.add_class("2", idas_class())) == ""
+  expect broken_by("joe", march(1, 9), idas_class(), db => db.add_class("2", idas_class()))
     .contains("posts")
   anns = Class { instructor_id: "ann", details: yoga() }
-  expect broken_by("ann", march(1, 9), "", db => db.add_class("2", anns)).contains("posts")
+  expect broken_by("ann", march(1, 9), idas_class(), db => db.add_class("2", anns))
+    .contains("posts")
 }
 
 test "a class is never deleted" {
-  expect broken_by("ida", march(1, 9), "+ann", db => db.classes.remove("yoga")).contains("deleted")
+  expect broken_by("ida", march(1, 9), idas_class(), db => db.classes.remove("yoga"))
+    .contains("deleted")
 }
 
 test "a class is never overbooked" {
@@ -86,4 +95,22 @@ test "a cancellation is late just when it's after the deadline" {
   })
 
   expect if is_recorded == (now > march(2, 6)) { broken == "" } else { broken.contains("deadline") }
+}
+
+test "the time and the deadline are fixed once people sign up" {
+  expect broken_in_class("ida", march(1, 9), it => { it.details.starts_at += 1h }).contains("fixed")
+  expect broken_in_class("ida", march(1, 9), it => { it.details.notice_hours = 48 })
+    .contains("fixed")
+}
+
+test "a class that's called off never changes again" {
+  off = Class { ..idas_class("+ann"), stage: :called_off }
+  expect broken_between("ida", march(1, 9), off, idas_class("+ann")).contains("called off")
+}
+
+test "only its instructor runs a class" {
+  user_id = each("ida", "joe", "ann")
+  broken = if user_id == "ida" { "" } else { "only its instructor runs a class" }
+  expect broken_in_class(user_id, march(1, 9), it => { it.details.title = "Judo" }) == broken
+  expect broken_in_class(user_id, march(1, 9), it => { it.stage = :called_off }) == broken
 }

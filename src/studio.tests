@@ -1,4 +1,5 @@
 // What the scenes share. A scene starts on Monday, March 1, 2027, just after 09:00 UTC.
+import calls { Edit }
 import time
 import server/scenarios { TestClient, wait }
 import ../share/details { Capacity, Details, Title }
@@ -21,6 +22,10 @@ pub fn instructor(name: Str = "ida") -> TestClient { invited(name, :instructor).
 
 pub fn post(teacher: TestClient, details: Details) -> Text {
   teacher.send(Server.classes.post("UTC", details, 1))
+}
+
+pub fn revise(teacher: TestClient, id: Str, details: Details) {
+  _ = teacher.send(Server.classes.revise(id, Edit.of(seen_by(teacher, id).details, details)))
 }
 
 // Each of them takes a place, or else joins the waiting list.

@@ -20,6 +20,10 @@ pub view PlacesMeter(listing: Listing) {
 }
 
 pub view StandingBadge(listing: Listing) {
+  if listing.phase is :called_off {
+    <span class="badge danger">"Called off"</span>
+    return
+  }
   match listing.standing {
     :teaching => <span class="badge primary">"You're teaching"</span>
     :booked => <span class="badge success">"You're booked"</span>

@@ -7,6 +7,7 @@ import ../../src/listing { Listing }
 pub view BookingButton(listing: Listing) {
   live title = listing.details.title
 
+  if not listing.phase.is_upcoming() { return }
   match listing.standing {
     :not_listed if listing.booked < listing.details.capacity => <button
       class="primary"
@@ -60,7 +61,7 @@ fn stop_waiting(listing: Listing) {
 // The server is told which of the two questions they answered, in case the deadline passes
 // meanwhile.
 fn cancel(listing: Listing) {
-  is_late = listing.is_past_deadline
+  is_late = listing.phase is :after_deadline
   is_sure = await dialog.confirm(
     "Give up your place in {listing.details.title}?",
     detail: consequence(is_late, is_anyone_waiting: listing.waiting > 0),

@@ -29,7 +29,10 @@ fn by_date(listings: [Listing]) -> Map<Text, List<Listing>> {
 view ClassCard(listing: Listing) {
   live details = listing.details
 
-  <li class="class-card card" class.mine={listing.standing is :booked}>
+  <li
+    class="class-card card"
+    class.mine={listing.standing is :booked and listing.phase.is_upcoming()}
+  >
     <p class="time">
       <strong>{locale.moment_time(@details.starts_at)}</strong>
       <small>"{@details.minutes} min"</small>
@@ -40,14 +43,16 @@ view ClassCard(listing: Listing) {
         <StandingBadge listing={listing}/>
       </div>
       <p class="muted">"{@details.location} · with {listing.instructor}"</p>
-      <div class="line">
-        <PlacesMeter listing={listing}/>
-        if listing.is_past_deadline {
-          <small class="warning">"Past the deadline to cancel"</small>
-        } else {
-          <small>"Cancel by {when.weekday_and_time(@details.deadline())}"</small>
-        }
-      </div>
+      if listing.phase.is_upcoming() {
+        <div class="line">
+          <PlacesMeter listing={listing}/>
+          if listing.phase is :after_deadline {
+            <small class="warning">"Past the deadline to cancel"</small>
+          } else {
+            <small>"Cancel by {when.weekday_and_time(@details.deadline())}"</small>
+          }
+        </div>
+      }
     </div>
     <div class="action"><BookingButton listing={listing}/></div>
   </li>

@@ -5,6 +5,7 @@ import router
 import widgets/toasts
 import ../../share/details { Details }
 import ../../src/classes
+import ../../src/timetable
 import ./layout { Field, ForInstructors }
 import ./when
 
@@ -34,6 +35,32 @@ view NewClassScreen() at "/teaching/new" in ForInstructors {
     <footer>
       <button class="primary">"Post"</button>
       <button type="button" on.click={router.push("/teaching")}>"Cancel"</button>
+    </footer>
+  </form>
+}
+
+view EditClassScreen(id: Text) at "/classes/{id}/edit" in ForInstructors {
+  live listing = await Server.timetable.one(id)
+  var draft = Draft.of(@listing.details)
+
+  <title>"Edit a class"</title>
+  <form
+    class="class-form card"
+    edits={edit @draft}
+    key={id}
+    on.submit={
+      await Server.classes.revise(id, form)
+      router.push("/classes/{id}")
+    }
+  >
+    <h1>"Edit a class"</h1>
+    <p class="muted">
+      "The time and the deadline are fixed once anyone has signed up. Extra places go to those who are waiting."
+    </p>
+    <ClassFields class={edit @draft}/>
+    <footer>
+      <button class="primary">"Save"</button>
+      <button type="button" on.click={router.push("/classes/{id}")}>"Cancel"</button>
     </footer>
   </form>
 }

@@ -1,6 +1,9 @@
 // One class, with the reader's own part in it.
 import icons { Icon }
 import locale
+import widgets/dialog
+import ../../src/account
+import ../../src/classes
 import ../../src/listing { Listing }
 import ../../src/timetable
 import ./badges { PlacesMeter, StandingBadge }
@@ -10,13 +13,38 @@ import ./when
 
 view ClassScreen(id: Text) at "/classes/{id}" in Shell {
   live listing = await Server.timetable.one(id)
+  live is_admin = await Server.account.is_admin()
+  live is_teaching = @listing.standing is :teaching
 
-  <ClassHeading listing={@listing}/>
-  if @listing.standing is not :teaching { <OwnPart listing={@listing}/> }
+  <ClassHeading listing={@listing}>
+    if @is_teaching and @listing.phase.is_upcoming() {
+      <a class="button" href="/classes/{id}/edit"><Icon name={icons.pencil}/>"Edit"</a>
+    }
+    if (@is_teaching or @is_admin) and @listing.phase is not :called_off {
+      <button on.click={await call_off(@listing)}><Icon name={icons.calendar_x}/>"Call off"</button>
+    }
+  </ClassHeading>
+  if @listing.phase is :called_off {
+    <p class="alert warning">"This class has been called off. Nobody gets a strike for it."</p>
+  } else if not @is_teaching {
+    <OwnPart listing={@listing}/>
+  }
+}
+
+fn call_off(listing: Listing) {
+  is_sure = await dialog.confirm(
+    "Call off {listing.details.title} on {when.day(listing.details.starts_at)}?",
+    detail: "Nobody gets a strike, and if it isn't over yet we email everyone on the list. This can't be undone.",
+    accept: "Call it off",
+    decline: "Keep the class",
+    is_destructive: true,
+  )
+
+  if is_sure { await Server.classes.call_off(listing.id) }
 }
 
 // `children` are the buttons that go beside the title.
-pub view ClassHeading(listing: Listing, children: view()) {
+view ClassHeading(listing: Listing, children: view()) {
   live details = listing.details
 
   <title>{@details.title}</title>
@@ -41,7 +69,7 @@ pub view ClassHeading(listing: Listing, children: view()) {
     <div>
       <dt><Icon name={icons.users}/>"Places"</dt>
       <dd>"{listing.booked} of {@details.capacity} booked"</dd>
-      <dd><PlacesMeter listing={listing}/></dd>
+      if listing.phase.is_upcoming() { <dd><PlacesMeter listing={listing}/></dd> }
     </div>
   </dl>
   if not @details.notes.is_blank() { <p class="notes">{@details.notes}</p> }
@@ -58,12 +86,13 @@ view OwnPart(listing: Listing) {
 }
 
 fn advice(listing: Listing) -> Str {
+  if not listing.phase.is_upcoming() { return "This class has started, so its list is closed." }
   match listing.standing {
     :waiting(_) => "When it's your turn you're booked automatically, and we email you. The deadline applies even if it has passed by then, so leave the list if your plans change."
-    :booked if listing.is_past_deadline => "The deadline has passed. If you can't come, cancel anyway: that's only a strike if your place goes unused."
+    :booked if listing.phase is :after_deadline => "The deadline has passed. If you can't come, cancel anyway: that's only a strike if your place goes unused."
     :booked => "If you can't come, cancel by the deadline and it won't count against you."
     _ if listing.has_canceled_late => "That's only a strike if your place goes unused. You'll see here once the instructor has ticked off who came."
-    _ if listing.is_past_deadline =>
+    _ if listing.phase is :after_deadline =>
       "The deadline has passed, so only put your name down if you're sure that you can come."
     else => "You aren't on the list for this class."
   }
