@@ -1,0 +1,10 @@
+// How a class ended for someone who had a place in it, or who gave one up late.
+
+pub type Outcome =
+  | came
+  | no_show
+  | forgiven  // They canceled late, and a replacement came.
+  | left_no_gap  // They canceled late and weren't forgiven, but there's no empty place to answer for.
+  | left_empty_place
+
+pub fn Outcome.is_strike(self) -> Bool { self is :no_show | :left_empty_place }

@@ -1,0 +1,100 @@
+// Who gets a strike for a class. Strikes aren't saved, but worked out from the class's list, so the
+// two can't disagree.
+import ../share/outcome { Outcome }
+import ./roster { Place, Roster }
+
+// Returns none for someone who neither had a place nor canceled late.
+pub fn outcome_for(list: Roster, capacity: Size, member: Str) -> Outcome? {
+  // Someone who came never gets a strike, and a no-show always does.
+  claim if list.places.first_where(it => it.member == member) is some(own) {
+    result == some(if own.came { Outcome.came } else { Outcome.no_show })
+  }
+
+  // Nothing is held against someone who only waited, or who canceled in time.
+  claim (result is none) == not (list.has_place(member) or list.late.any(it => it.member == member))
+
+  if list.places.first_where(it => it.member == member) is some(place) {
+    return if place.came { :came } else { :no_show }
+  }
+
+  position = try list.late.find_where(it => it.member == member)
+  late_outcomes(list, capacity)[position]
+}
+
+// Returns the outcome of each late cancellation, earliest first.
+pub fn late_outcomes(list: Roster, capacity: Size) -> List<Outcome> {
+  claim result.size == list.late.size
+
+  // Each replacement who came forgives exactly one person, starting from the earliest.
+  claim every i in 0..result.size { (result[i] is :forgiven) == (i < forgivers(list).size) }
+
+  // Nobody gets a strike while someone who canceled after them gets none.
+  claim every i in 0..result.size {
+    every later in i..result.size {
+      if result[i].is_strike() { result[later].is_strike() }
+    }
+  }
+
+  // There was an empty place in the room for each strike.
+  claim every i in 0..result.size {
+    if result[i].is_strike() {
+      result.size - i <= capacity - list.places.count(it => it.came)
+    }
+  }
+
+  // A place that nobody took is a strike for someone who wasn't forgiven.
+  claim every i in forgivers(list).size..result.size {
+    if result.size - i <= capacity - list.places.size { result[i].is_strike() }
+  }
+
+  forgiven = forgivers(list).size
+  first_struck = list.late.size - unused_places(list, capacity)
+  List.filled_by(list.late.size, i => {
+    if i < forgiven {
+      Outcome.forgiven
+    } else if i < first_struck {
+      :left_no_gap
+    } else {
+      :left_empty_place
+    }
+  })
+}
+
+// Pairs the late cancellations, earliest first, with the replacements who came, until those run
+// out. Each takes the earliest replacement that it can, which leaves the most for those after it.
+fn forgivers(list: Roster) -> List<Place> {
+  // Each one came, and got their place after the cancellation that they forgive.
+  claim result.size <= list.late.size
+  claim every i in 0..result.size {
+    list.places.has(result[i]) and result[i].came and result[i].turn > list.late[i].turn
+  }
+
+  // Nobody forgives two people.
+  claim every i in 0..result.size {
+    every j in 0..i { result[j] != result[i] }
+  }
+
+  // The first person who isn't forgiven has no replacement left who could forgive them.
+  claim if list.late.get(result.size) is some(next) {
+    every place in list.places {
+      if place.came and place.turn > next.turn { result.has(place) }
+    }
+  }
+
+  var chosen = List<Place>()
+  for cancellation in list.late {
+    candidates =
+      list.places.filter(it => it.came and it.turn > cancellation.turn and not chosen.has(it))
+    earliest = candidates.min_by(it => it.turn) else break
+    chosen.push(earliest)
+  }
+
+  chosen
+}
+
+// The empty places that can be put down to late cancellations: those that nobody had, and those of
+// replacements who didn't come. Any other no-show answers for their own.
+fn unused_places(list: Roster, capacity: Size) -> Int {
+  first = list.late.first() else return 0
+  capacity - list.places.size + list.places.count(it => not it.came and it.turn > first.turn)
+}

@@ -1,0 +1,86 @@
+import ./roster
+
+// Plays a story (see roster.tests) and ticks off those who `came`.
+fn held(capacity: Size, story: Str, came: Str) -> Roster {
+  var list = roster.after(capacity, story)
+  for edit place in list.places { place.came = came.words().list().has(place.member) }
+  list
+}
+
+fn struck(capacity: Size, story: Str, came: Str) -> Text {
+  list = held(capacity, story, came)
+  everyone: List<Text> = ["ann", "bo", "cy", "di", "ed"]
+  everyone.filter(member => outcome_for(list, capacity, member)?.is_strike() == true).join(" ")
+}
+
+test "a no-show is a strike, but waiting or canceling in time isn't" {
+  expect struck(2, "+ann +bo +cy +di -ann", came: "bo") == "cy"
+  expect struck(2, "", came: "") == ""
+}
+
+test "a late cancellation is a strike unless a replacement comes" {
+  expect struck(2, "+ann +bo !ann", came: "bo") == "ann"
+  expect struck(2, "+ann +bo +cy !ann", came: "bo cy") == ""
+  expect struck(2, "+ann +bo !ann +cy", came: "bo cy") == ""
+  expect struck(2, "+ann +bo +cy !ann", came: "bo") == "ann cy"
+}
+
+test "someone else's no-show doesn't undo a replacement" {
+  expect struck(2, "+ann +bo +cy !ann", came: "cy") == "bo"
+}
+
+test "those who canceled earliest are forgiven first, whoever booked first or got whose place" {
+  expect struck(3, "+ann +bo +cy +di !cy !ann !bo", came: "di") == "ann bo"
+  expect struck(2, "+ann +bo +cy +di !bo !ann", came: "di") == "ann cy"
+}
+
+test "in a class with room to spare, only someone who books afterward is a replacement" {
+  expect struck(9, "+ann +bo !ann", came: "bo") == "ann"
+  expect struck(9, "+ann !ann +bo", came: "bo") == ""
+  expect struck(9, "+ann +bo !ann +cy +di !bo", came: "cy di") == "bo"
+}
+
+test "a place that's canceled late twice is one strike at most, and none if it's used" {
+  expect late_outcomes(held(1, "+ann +bo +cy !ann !bo", "cy"), 1) == [:forgiven, :left_no_gap]
+  expect struck(1, "+ann +bo !ann !bo", came: "") == "bo"
+  expect struck(2, "+ed +ann +bo +cy !ann !bo", came: "cy") == "ed"
+}
+
+test "one replacement doesn't let off two people while there are empty places" {
+  expect struck(9, "+ann !ann +bo !bo +cy", came: "cy") == "bo"
+}
+
+test "taking your own place back clears you, and nobody else" {
+  expect struck(2, "+ann +bo !ann !bo +bo", came: "bo") == "ann"
+  expect struck(2, "+ann +bo +cy !ann !bo +ann", came: "ann cy") == ""
+  expect outcome_for(held(1, "+ann !ann +ann", ""), 1, "ann") == :no_show
+}
+
+type Step = joins | cancels_late | leaves
+type Member = Int where 0 <= it <= 7
+type SmallCapacity = Int where 1 <= it <= 5
+
+// The first `count` can all be forgiven if each has enough people after them who came, for
+// themselves and the rest of those.
+fn can_forgive(list: Roster, count: Int) -> Bool {
+  every i in 0..count {
+    list.places.count(it => it.came and it.turn > list.late[i].turn) >= count - i
+  }
+}
+
+test "as many are forgiven as any pairing could manage" (
+  capacity: SmallCapacity,
+  steps: List<(Step, Member)>,
+  absent: List<Member>,
+) {
+  var story = "+0 +1 +2 +3"
+  for (step, member) in steps { story.add(" {["+", "!", "-"][Int(step)]}{member}") }
+  var list = roster.after(capacity, story)
+  for edit place in list.places {
+    place.came = absent.count(it => "{it}" == place.member) % 3 != 1
+  }
+
+  forgiven = late_outcomes(list, capacity).count(it => it is :forgiven)
+  expect can_forgive(list, forgiven)
+  expect forgiven == list.late.size or not can_forgive(list, forgiven + 1)
+}
