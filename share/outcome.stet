@@ -4,7 +4,8 @@ pub type Outcome =
   | came
   | no_show
   | forgiven  // They canceled late, and a replacement came.
-  | left_no_gap  // They canceled late and weren't forgiven, but there's no empty place to answer for.
+  // They canceled late and weren't forgiven, but there's no empty place to answer for.
+  | left_no_gap
   | left_empty_place
 
 pub fn Outcome.is_strike(self) -> Bool { self is :no_show | :left_empty_place }

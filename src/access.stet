@@ -1,7 +1,7 @@
 // Who may see and do what. Classes are private rows, so queries and mutations can only get at them
 // through these functions.
 import calls
-import server/backend { Tx, User }
+import server/backend { Staff, Tx, User }
 import server/private_rows { Private }
 import ./class { Class }
 import ./listing { Listing }
@@ -43,6 +43,17 @@ pub fn change_own_booking(edit db: State, edit tx: Tx, id: Str, change: BookingC
 // ## Instructors
 
 const not_yours = "Only this class's instructor can do that."
+
+// A whole class has its list and its strikes, so this is none for anyone but its instructor.
+pub fn own_class(staff: Staff, stored: Private<Class>) -> Class? {
+  claim (result is not none) == (stored.owner == staff.id)
+
+  stored.read(private_rows.read_as(staff.id))
+}
+
+pub fn class_to_show(db: State, staff: Staff, id: Str) -> Class {
+  own_class(staff, stored_class(db, id)) else fail calls.forbidden(not_yours)
+}
 
 pub fn class_to_change(db: State, tx: Tx, id: Str) -> Class {
   claim if succeeds { db.classes.get(id)?.owner == tx.user_id }

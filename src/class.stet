@@ -1,9 +1,12 @@
 // A class as it's saved, and what can be done to it when. access.stet says who may do each thing.
 import calls
 import ../share/details { Details }
+import ../share/outcome { Outcome }
 import ./roster { Roster }
+import ./strikes
 
-pub type Stage = scheduled | called_off
+// A class is `confirmed` once its instructor has finished ticking off who came.
+pub type Stage = scheduled | confirmed | called_off
 
 pub data Class {
   instructor_id: Text,
@@ -11,6 +14,13 @@ pub data Class {
   zone: Text = "UTC",  // the instructor's time zone
   stage: Stage = :scheduled,
   roster: Roster = Roster {},
+}
+
+pub fn Class.outcome_for(self, member: Str) -> Outcome? {
+  // There are no strikes before attendance is confirmed, or for a class that's called off.
+  claim if result is not none { @stage is :confirmed }
+
+  if @stage is :confirmed { strikes.outcome_for(@roster, @details.capacity, member) } else { none }
 }
 
 // ## What members do
@@ -96,8 +106,46 @@ pub fn Class.revise(edit self, details: Details, now: Moment) -> List<Text> {
 }
 
 pub fn Class.call_off(edit self) {
-  @check_is_on()
+  @check_is_unsettled()
   @stage = :called_off
+}
+
+// Ticking can begin at the door, as soon as the list has closed.
+pub fn Class.tick(edit self, member: Str, came: Bool, now: Moment) {
+  @check_is_unsettled()
+  if now < @details.starts_at { fail calls.invalid("This class hasn't started yet.") }
+  position = @roster.places.find_where(it => it.member == member)
+    else fail calls.invalid("That person doesn't have a place in this class.")
+  @roster.places[position].came = came
+}
+
+pub fn Class.confirm(edit self, now: Moment) {
+  @check_is_unsettled()
+  if now < @details.ends_at() {
+    fail calls.invalid("You can confirm who came once the class is over.")
+  }
+
+  @stage = :confirmed
+}
+
+pub fn Class.reopen(edit self) {
+  @check_is_confirmed()
+  @stage = :scheduled
+}
+
+// ## Refusals that several of those share
+
+fn Class.check_is_unsettled(self) {
+  @check_is_on()
+  if @stage is :confirmed {
+    fail calls.invalid("This class's attendance has already been confirmed.")
+  }
+}
+
+fn Class.check_is_confirmed(self) {
+  if @stage is not :confirmed {
+    fail calls.invalid("This class's attendance hasn't been confirmed.")
+  }
 }
 
 fn Class.check_is_on(self) {

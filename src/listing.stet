@@ -1,5 +1,6 @@
 // What one member may know about a class. It has counts, and nothing about any other member.
 import ../share/details { Details }
+import ../share/outcome { Outcome }
 import ../share/phase { Phase }
 import ./class { Class }
 
@@ -18,6 +19,7 @@ pub data Listing {
   phase: Phase,
   standing: Standing,
   has_canceled_late: Bool,
+  outcome: Outcome?,
 }
 
 pub fn Listing.new(id: Str, class: Class, instructor: Str, member: Str, now: Moment) -> Listing {
@@ -30,12 +32,14 @@ pub fn Listing.new(id: Str, class: Class, instructor: Str, member: Str, now: Mom
     phase: phase_of(class, now),
     standing: standing_of(class, member),
     has_canceled_late: class.roster.late.any(it => it.member == member),
+    outcome: class.outcome_for(member),
   }
 }
 
 fn phase_of(class: Class, now: Moment) -> Phase {
   match class.stage {
     :called_off => :called_off
+    :confirmed => :confirmed
     :scheduled if now >= class.details.ends_at() => :ended
     :scheduled if now >= class.details.starts_at => :running
     :scheduled if now > class.details.deadline() => :after_deadline

@@ -21,6 +21,7 @@ import ./state { database }
 claim never uses private_rows.read_as except [
   access.listing,
   access.change_own_booking,
+  access.own_class,
   access.class_to_change,
   access.call_off,
   state.State.rules,

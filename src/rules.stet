@@ -62,5 +62,18 @@ pub fn stays_called_off(before: Class, after: Class) -> Bool {
 pub fn leaves_instructors_part(before: Class, after: Class, is_admin: Bool) -> Bool {
   after.instructor_id == before.instructor_id
     and after.details == before.details
+    and ticked(after) == ticked(before)
     and (after.stage == before.stage or (is_admin and after.stage is :called_off))
+}
+
+fn ticked(class: Class) -> List<Text> {
+  class.roster.places.filter(it => it.came).map(it => it.member)
+}
+
+pub fn ticks_in_time(before: Class, after: Class, now: Moment) -> Bool {
+  ticked(after) == ticked(before) or (now >= after.details.starts_at and before.stage is :scheduled)
+}
+
+pub fn confirms_in_time(before: Class, after: Class, now: Moment) -> Bool {
+  after.stage is not :confirmed or before.stage is :confirmed or now >= after.details.ends_at()
 }

@@ -139,6 +139,19 @@ pub State is saved_state.Stored {
     })
 
     tx.guard_rule("only its instructor runs a class", only_instructor)
+
+    ticks_in_time = each_change(before, after, read_as, (was, class) => {
+      rules.ticks_in_time(was, class, tx.now)
+    })
+
+    tx.guard_rule("ticks only change between the start and the confirmation", ticks_in_time)
+
+    confirms_in_time = each_change(before, after, read_as, (was, class) => {
+      rules.confirms_in_time(was, class, tx.now)
+    })
+
+    kept_confirming = tx.keeps_rule("attendance isn't confirmed before the end", confirms_in_time)
+    proved require kept_confirming
   }
 }
 

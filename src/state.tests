@@ -1,5 +1,6 @@
 // These tests break each rule in `State.rules` on purpose. The mutations never do, so nothing else
 // would notice if a rule were weakened or removed.
+import ./class { Stage }
 import ./roster
 import ./studio { march, yoga }
 
@@ -113,4 +114,19 @@ test "only its instructor runs a class" {
   broken = if user_id == "ida" { "" } else { "only its instructor runs a class" }
   expect broken_in_class(user_id, march(1, 9), it => { it.details.title = "Judo" }) == broken
   expect broken_in_class(user_id, march(1, 9), it => { it.stage = :called_off }) == broken
+  expect broken_in_class(user_id, march(2, 18), it => { it.roster.places[0].came = true }) == broken
+  expect broken_in_class(user_id, march(2, 19), it => { it.stage = :confirmed }) == broken
+}
+
+test "ticks only change between the start and the confirmation" {
+  (now, stage) = each((march(2, 17), Stage.scheduled), (march(2, 20), Stage.confirmed))
+  was = Class { ..idas_class("+ann"), stage }
+  var ticked = copy was
+  ticked.roster.places[0].came = true
+  expect broken_between("ida", now, was, ticked).contains("ticks")
+}
+
+test "attendance isn't confirmed before the end" {
+  expect broken_in_class("ida", march(2, 19) - 1ms, it => { it.stage = :confirmed })
+    .contains("the end")
 }

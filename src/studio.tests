@@ -1,8 +1,9 @@
 // What the scenes share. A scene starts on Monday, March 1, 2027, just after 09:00 UTC.
-import calls { Edit }
+import calls { Edit, Seen }
 import time
 import server/scenarios { TestClient, wait }
 import ../share/details { Capacity, Details, Title }
+import ./attendance
 import ./bookings
 import ./classes
 import ./listing { Listing }
@@ -35,6 +36,14 @@ pub fn book(id: Str, members: [TestClient]) {
 
 pub fn cancel_late(id: Str, members: [TestClient]) {
   for member in members { member.send(Server.bookings.cancel(id, true)) }
+}
+
+// Ticks off those who are named, and confirms.
+pub fn take_attendance(teacher: TestClient, id: Str, came: [Text]) {
+  booked = teacher.send(Server.attendance.register(id)).booked
+  ids = booked.filter(it => came.has(it.name)).map(it => it.id)
+  for member in ids { teacher.send(Server.attendance.tick(member, id, true)) }
+  teacher.send(Server.attendance.confirm(id, Seen.of(ids)))
 }
 
 pub fn seen_by(member: TestClient, id: Str) -> Listing { member.send(Server.timetable.one(id)) }

@@ -20,7 +20,7 @@ view ClassScreen(id: Text) at "/classes/{id}" in Shell {
     if @is_teaching and @listing.phase.is_upcoming() {
       <a class="button" href="/classes/{id}/edit"><Icon name={icons.pencil}/>"Edit"</a>
     }
-    if (@is_teaching or @is_admin) and @listing.phase is not :called_off {
+    if (@is_teaching or @is_admin) and @listing.phase is not :called_off | :confirmed {
       <button on.click={await call_off(@listing)}><Icon name={icons.calendar_x}/>"Call off"</button>
     }
   </ClassHeading>

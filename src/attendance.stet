@@ -1,0 +1,55 @@
+// A class's list as its instructor sees it, and ticking off who came.
+import calls { Seen }
+import server/backend { Staff, Tx }
+import ../share/outcome { Outcome }
+import ./access
+import ./state { State }
+import ./strikes
+
+pub data Attendee { key id: Text, name: Text, came: Bool }
+pub data Waiter { key id: Text, name: Text }
+
+// Until attendance is confirmed, `outcome` is what the ticks so far would lead to.
+pub data LateCanceler { key id: Text, name: Text, at: Moment, outcome: Outcome }
+
+pub data Register { booked: List<Attendee>, waiting: List<Waiter>, late: List<LateCanceler> }
+
+export query register(staff: Staff, db: State, id: Text) -> Register {
+  class = access.class_to_show(db, staff, id)
+  list = class.roster
+  var late = List<LateCanceler>()
+  for i, outcome in strikes.late_outcomes(list, class.details.capacity) {
+    (member, at) = (list.late[i].member, list.late[i].at)
+    late.push(LateCanceler { id: member, name: db.name_of(member), at, outcome })
+  }
+
+  Register {
+    booked: list.places.map(it => Attendee {
+      id: it.member,
+      name: db.name_of(it.member),
+      came: it.came,
+    }),
+    waiting: list.waiting.map(member => Waiter { id: member, name: db.name_of(member) }),
+    late,
+  }
+}
+
+export mutation tick(_: Staff, edit db: State, edit tx: Tx, member: Text, id: Text, came: Bool) {
+  var class = access.class_to_change(db, tx, id)
+  class.tick(member, came, tx.now)
+  access.save_own_class(edit db, tx, id, class)
+}
+
+// `seen` has the ids of those who were ticked on the instructor's screen.
+export mutation confirm(_: Staff, edit db: State, edit tx: Tx, id: Text, seen: Seen<List<Text>>) {
+  var class = access.class_to_change(db, tx, id)
+  class.confirm(tx.now)
+  seen.check_unchanged(class.roster.places.filter(it => it.came).map(it => it.member))
+  access.save_own_class(edit db, tx, id, class)
+}
+
+export mutation reopen(_: Staff, edit db: State, edit tx: Tx, id: Text) {
+  var class = access.class_to_change(db, tx, id)
+  class.reopen()
+  access.save_own_class(edit db, tx, id, class)
+}

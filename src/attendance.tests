@@ -1,0 +1,123 @@
+import server/scenarios { TestClient, kill, start }
+import ./account { joined, signed_in }
+import ./main { play }
+import ./studio {
+  book, cancel_late, instructor, march, post, seen_by, take_attendance, wait_until, yoga,
+}
+import ./classes
+
+with scenarios
+
+pub data Evening {
+  id: Text,
+  ida: TestClient,
+  ann: TestClient,
+  bo: TestClient,
+  cy: TestClient,
+  di: TestClient,
+}
+
+// Ann, Bo and Cy had the three places in Ida's class. Bo and then Ann canceled late, and Di got a
+// place from the waiting list. It's now 13:00, and the class runs from 18:00 to 19:00.
+pub fn tuesday() -> Evening {
+  (ida, ann, bo, cy, di) = (instructor(), joined("ann"), joined("bo"), joined("cy"), joined("di"))
+  id = post(ida, yoga(capacity: 3))
+  book(id, [ann, bo, cy, di])
+  wait_until(march(2, 12))
+  cancel_late(id, [bo])
+  wait_until(march(2, 13))
+  cancel_late(id, [ann])
+  Evening { id, ida, ann, bo, cy, di }
+}
+
+fn Evening.outcomes(self) -> List<Outcome?> {
+  [@ann, @bo, @cy, @di].map(member => seen_by(member, @id).outcome)
+}
+
+fn Evening.tick_cy(self, teacher: TestClient) {
+  cy_id = @ida.send(Server.attendance.register(@id)).booked[0].id
+  teacher.send(Server.attendance.tick(cy_id, @id, true))
+}
+
+test "there are no strikes until attendance is confirmed, and then they last" {
+  play(() => {
+    evening = tuesday()
+    wait_until(march(3, 9))
+    expect evening.outcomes().all(it => it is none)
+    take_attendance(evening.ida, evening.id, ["di"])
+    kill()
+    start([])
+    expect evening.outcomes()
+      == [some(:left_empty_place), some(:forgiven), some(:no_show), some(:came)]
+  })
+}
+
+test "ticking waits for the class to start, and confirming waits for it to end" {
+  play(() => {
+    evening = tuesday()
+    expect evening.tick_cy(evening.ida) fails e and e.message.contains("hasn't started")
+    wait_until(march(2, 18))
+    evening.tick_cy(evening.ida)
+    expect take_attendance(evening.ida, evening.id, ["cy"]) fails e
+      and e.message.contains("is over")
+    expect evening.ida.send(Server.attendance.tick("nobody", evening.id, true)) fails e
+      and e.message.contains("doesn't have a place")
+  })
+}
+
+test "a mistake is corrected by reopening, which lifts the strikes meanwhile" {
+  play(() => {
+    evening = tuesday()
+    Evening { id, ida, cy, .. } = evening
+    wait_until(march(2, 19))
+    take_attendance(ida, id, ["di"])
+    expect evening.tick_cy(ida) fails e and e.message.contains("already been confirmed")
+    expect ida.send(Server.classes.call_off(id)) fails e
+      and e.message.contains("already been confirmed")
+
+    ida.send(Server.attendance.reopen(id))
+    expect evening.outcomes().all(it => it is none)
+    take_attendance(ida, id, ["cy", "di"])
+    expect seen_by(cy, id).outcome == :came
+  })
+}
+
+test "attendance isn't confirmed from a screen whose ticks are out of date" {
+  play(() => {
+    evening = tuesday()
+    wait_until(march(2, 19))
+    evening.tick_cy(evening.ida)
+    expect evening.ida.send(Server.attendance.confirm(evening.id, Seen.of(List<Text>()))) fails e
+      and e.code == "changed_elsewhere"
+    expect evening.outcomes().all(it => it is none)
+  })
+}
+
+test "a class that's called off gives no strikes" {
+  play(() => {
+    evening = tuesday()
+    Evening { id, ida, .. } = evening
+    ida.send(Server.classes.call_off(id))
+    wait_until(march(2, 19))
+    expect ida.send(Server.attendance.confirm(id, Seen.of(List<Text>()))) fails e
+      and e.message.contains("called off")
+    expect ida.send(Server.attendance.reopen(id)) fails e
+      and e.message.contains("hasn't been confirmed")
+    expect evening.outcomes().all(it => it is none)
+  })
+}
+
+test "nobody but its instructor sees a class's list or takes its attendance, even an admin" {
+  play(() => {
+    evening = tuesday()
+    id = evening.id
+    wait_until(march(2, 19))
+    for other in [evening.cy, instructor("joe"), signed_in("admin")] {
+      expect other.send(Server.attendance.register(id)) fails e and e.kind is :forbidden
+      expect evening.tick_cy(other) fails e and e.kind is :forbidden
+      expect other.send(Server.attendance.confirm(id, Seen.of(List<Text>()))) fails e
+        and e.kind is :forbidden
+      expect other.send(Server.attendance.reopen(id)) fails e and e.kind is :forbidden
+    }
+  })
+}
