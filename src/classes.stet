@@ -2,6 +2,7 @@
 import calls { Edit }
 import server/backend { Now, Staff, Tx, User }
 import ../share/details { Details }
+import ../share/policy { history_days }
 import ./access
 import ./class { Class }
 import ./listing { Listing }
@@ -12,7 +13,8 @@ pub type Weeks = Int where 1 <= it <= 12, "A class can be posted for up to 12 we
 pub type ZoneName = Text where it.size <= 64
 
 export query mine(staff: Staff, db: State, now: Now) -> List<Listing> {
-  access.listings(db, User.of_staff(staff), since: now, now).filter(it => it.standing is :teaching)
+  since = now - 24h * history_days
+  access.listings(db, User.of_staff(staff), since, now).filter(it => it.standing is :teaching)
 }
 
 // Posts a separate class for each week, and returns the first one's id.

@@ -1,4 +1,5 @@
 // Small summaries of a class, which several screens show.
+import ../../share/outcome { Outcome }
 import ../../src/listing { Listing }
 
 pub view PlacesMeter(listing: Listing) {
@@ -24,6 +25,10 @@ pub view StandingBadge(listing: Listing) {
     <span class="badge danger">"Called off"</span>
     return
   }
+  if listing.outcome is some(outcome) {
+    <OutcomeBadge outcome={outcome}/>
+    return
+  }
   match listing.standing {
     :teaching => <span class="badge primary">"You're teaching"</span>
     :booked => <span class="badge success">"You're booked"</span>
@@ -32,4 +37,18 @@ pub view StandingBadge(listing: Listing) {
     :not_listed => {}
   }
   if listing.has_canceled_late { <span class="badge warning">"You canceled late"</span> }
+}
+
+pub view OutcomeBadge(outcome: Outcome) {
+  <span class="badge" class.danger={outcome.is_strike()} class.success={not outcome.is_strike()}>
+    {outcome_label(outcome)}
+  </span>
+}
+
+pub table outcome_label(outcome: Outcome) -> Str {
+  :came             => "Came"
+  :no_show          => "No-show"
+  :forgiven         => "Forgiven"
+  :left_no_gap      => "Place was taken"
+  :left_empty_place => "Left an empty place"
 }

@@ -54,6 +54,18 @@ view ClassCard(listing: Listing) {
         </div>
       }
     </div>
-    <div class="action"><BookingButton listing={listing}/></div>
+    <div class="action">
+      if listing.standing is :teaching and listing.phase is :running | :ended {
+        <a
+          class="button"
+          href="/classes/{listing.id}"
+          aria-label="Take attendance for {@details.title}"
+        >
+          "Take attendance"
+        </a>
+      } else {
+        <BookingButton listing={listing}/>
+      }
+    </div>
   </li>
 }

@@ -2,6 +2,7 @@
 import icons { Icon }
 import locale
 import widgets/dialog
+import ../../share/outcome { Outcome }
 import ../../src/account
 import ../../src/classes
 import ../../src/listing { Listing }
@@ -9,6 +10,7 @@ import ../../src/timetable
 import ./badges { PlacesMeter, StandingBadge }
 import ./booking_button { BookingButton }
 import ./layout { Shell }
+import ./register { ClassRegister }
 import ./when
 
 view ClassScreen(id: Text) at "/classes/{id}" in Shell {
@@ -29,6 +31,7 @@ view ClassScreen(id: Text) at "/classes/{id}" in Shell {
   } else if not @is_teaching {
     <OwnPart listing={@listing}/>
   }
+  if @is_teaching { <ClassRegister id={id} phase={@listing.phase}/> }
 }
 
 fn call_off(listing: Listing) {
@@ -86,6 +89,7 @@ view OwnPart(listing: Listing) {
 }
 
 fn advice(listing: Listing) -> Str {
+  if listing.outcome is some(outcome) { return explanation(outcome) }
   if not listing.phase.is_upcoming() { return "This class has started, so its list is closed." }
   match listing.standing {
     :waiting(_) => "When it's your turn you're booked automatically, and we email you. The deadline applies even if it has passed by then, so leave the list if your plans change."
@@ -96,4 +100,12 @@ fn advice(listing: Listing) -> Str {
       "The deadline has passed, so only put your name down if you're sure that you can come."
     else => "You aren't on the list for this class."
   }
+}
+
+table explanation(outcome: Outcome) -> Str {
+  :came             => "Thanks for coming!"
+  :no_show          => "You had a place and weren't ticked off, which is a strike. If that's a mistake, tell the instructor."
+  :forgiven         => "You canceled late, but a replacement came, so there's no strike."
+  :left_no_gap      => "You canceled late, but someone else took your place, so there's no strike."
+  :left_empty_place => "You canceled late and a place went unused, which is a strike. Those who cancel earliest are forgiven first."
 }

@@ -1,0 +1,11 @@
+.bar { display: flex; flex-wrap: wrap; gap: .75rem; align-items: center; background: var(--accent) }
+.bar p { flex: 1 1 18rem; margin: 0 }
+.side-lists { --gap: 2rem }
+.name { overflow-wrap: anywhere }
+.list:empty { display: none }
+
+/* The whole row is the target, since ticks are made on a phone at the door. */
+.tick { display: flex; flex: 1; gap: .75rem; align-items: center; font: inherit; cursor: pointer }
+.tick input { width: 1.5rem; height: 1.5rem; margin: 0 }
+
+.position { width: 2rem; color: var(--muted-foreground); font-weight: 600; text-align: center }

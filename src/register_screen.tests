@@ -1,0 +1,68 @@
+// Taking attendance through the page.
+import test_tabs { css }
+import server/scenarios { becomes_true, wait }
+import ./account { joined }
+import ./attendance { tuesday }
+import ./main { play }
+import ./studio { book, march, wait_until }
+
+with scenarios
+
+test "before a class, its instructor sees who is booked, waiting and late" with test_tabs {
+  play(() => {
+    evening = tuesday()
+    book(evening.id, [joined("ed"), joined("gus"), joined("flo")])
+    tab = evening.ida.open_tab("/classes/{evening.id}")
+    expect tab.texts(css(".booked .name")) == ["cy", "di", "ed"]
+    expect tab.texts(css(".waiting .name")) == ["gus", "flo"]
+    expect tab.texts(css(".waiting .position")) == ["1", "2"]
+    expect tab.texts(css(".late .name")) == ["bo", "ann"]
+    expect tab.texts(css(".late small")) == ["Tue 12:00 PM", "Tue 1:00 PM"]
+    expect not tab.is_visible("cy came")
+  })
+}
+
+test "the instructor sees what the ticks mean before confirming, and members see it after"
+    with test_tabs {
+  play(() => {
+    evening = tuesday()
+    wait_until(march(2, 19) - 20s)
+    (tab, anns) = (evening.ida.open_tab("/teaching"), evening.ann.open_tab("/classes/{evening.id}"))
+    tab.click("Take attendance for Yoga")
+    expect tab.is_disabled("Confirm attendance")
+    expect tab.texts(css(".late .badge")) == ["Left an empty place", "Left an empty place"]
+    tab.click("di came")
+    expect tab.texts(css(".late .badge")) == ["Forgiven", "Left an empty place"]
+    expect tab.has_text(css(".bar"), "1 of 2 ticked.")
+
+    wait(30s)
+    tab.click("Confirm attendance")
+    expect tab.is_visible("1 of 2 came. 2 strikes: cy and ann.")
+    expect anns.texts(css(".own-part .badge")) == ["You canceled late"]
+    tab.click("Confirm")
+    expect tab.texts(css(".booked .badge")) == ["No-show", "Came"]
+    expect becomes_true(5s, () => anns.texts(css(".own-part .badge")) == ["Left an empty place"])
+
+    tab.click("Correct attendance")
+    tab.click("Tick everyone")
+    tab.click("Confirm attendance")
+    tab.click("Confirm")
+    expect tab.is_visible("2 of 2 came. 1 strike: ann.")
+    tab.click("Teaching")
+    expect not tab.is_visible("Take attendance for Yoga")
+  })
+}
+
+test "a tick that can't be saved goes back, and holds up the confirmation meanwhile"
+    with test_tabs {
+  play(() => {
+    evening = tuesday()
+    wait_until(march(2, 19))
+    tab = evening.ida.open_tab("/classes/{evening.id}")
+    tab.set_network(:offline)
+    tab.click("cy came")
+    expect tab.is_checked("cy came") and tab.is_disabled("Confirm attendance")
+    wait(1m)
+    expect not tab.is_checked("cy came")
+  })
+}
