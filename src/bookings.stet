@@ -1,15 +1,46 @@
 // Booking, waiting and canceling.
-import server/backend { Tx }
+import server/backend { Now, Tx, User }
+import ../share/policy { history_days, strike_days }
 import ./access
+import ./allowance { Allowance }
+import ./listing { Listing }
 import ./state { State }
 
-export mutation book(edit db: State, edit tx: Tx, id: Text) {
-  access.change_own_booking(edit db, edit tx, id, :book(will_wait: false))
+// `past` has the most recent first.
+pub data MyClasses { upcoming: List<Listing>, past: List<Listing> }
+
+export query mine(user: User, db: State, now: Now) -> MyClasses {
+  var found = MyClasses { upcoming: [], past: [] }
+  for listing in access.listings(db, user, since: now - 24h * history_days, now) {
+    had_place = listing.standing is :booked or listing.has_canceled_late
+    if listing.details.starts_at <= now {
+      if had_place { found.past.insert(0, listing) }
+    } else if had_place or listing.standing is :waiting(_) {
+      found.upcoming.push(listing)
+    }
+  }
+
+  found
+}
+
+export query my_allowance(user: User, db: State, now: Now) -> Allowance {
+  Allowance(access.listings(db, user, since: now - 24h * strike_days, now))
+}
+
+export mutation book(user: User, edit db: State, edit tx: Tx, id: Text) {
+  add_booking(user, edit db, edit tx, id, will_wait: false)
 }
 
 // If a place has come free since their screen was drawn, they get it.
-export mutation join_waiting_list(edit db: State, edit tx: Tx, id: Text) {
-  access.change_own_booking(edit db, edit tx, id, :book(will_wait: true))
+export mutation join_waiting_list(user: User, edit db: State, edit tx: Tx, id: Text) {
+  add_booking(user, edit db, edit tx, id, will_wait: true)
+}
+
+// The limit is checked last, so that nobody gives up a place to make room for a booking that would
+// be refused anyway. A refusal undoes the whole change.
+fn add_booking(user: User, edit db: State, edit tx: Tx, id: Str, will_wait: Bool) {
+  access.change_own_booking(edit db, edit tx, id, :book(will_wait))
+  my_allowance(user, db, tx.now).check_not_exceeded()
 }
 
 export mutation cancel(edit db: State, edit tx: Tx, id: Text, knows_it_is_late: Bool) {

@@ -2,6 +2,7 @@
 import calls
 import ../share/details { Details }
 import ../share/outcome { Outcome }
+import ../share/policy { strike_days }
 import ./roster { Roster }
 import ./strikes
 
@@ -21,6 +22,12 @@ pub fn Class.outcome_for(self, member: Str) -> Outcome? {
   claim if result is not none { @stage is :confirmed }
 
   if @stage is :confirmed { strikes.outcome_for(@roster, @details.capacity, member) } else { none }
+}
+
+// If the member has a strike from this class that still counts, returns when it stops counting.
+pub fn Class.strike_until(self, member: Str, now: Moment) -> Moment? {
+  until = @details.starts_at + 24h * strike_days
+  if now < until and (try @outcome_for(member)).is_strike() { until } else { none }
 }
 
 // ## What members do

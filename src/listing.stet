@@ -20,6 +20,7 @@ pub data Listing {
   standing: Standing,
   has_canceled_late: Bool,
   outcome: Outcome?,
+  strike_until: Moment?,
 }
 
 pub fn Listing.new(id: Str, class: Class, instructor: Str, member: Str, now: Moment) -> Listing {
@@ -33,6 +34,7 @@ pub fn Listing.new(id: Str, class: Class, instructor: Str, member: Str, now: Mom
     standing: standing_of(class, member),
     has_canceled_late: class.roster.late.any(it => it.member == member),
     outcome: class.outcome_for(member),
+    strike_until: class.strike_until(member, now),
   }
 }
 

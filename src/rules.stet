@@ -1,5 +1,6 @@
 // The tests that `State.rules` makes of a class that has changed. They're written apart from the
 // code that makes the changes, so that a slip there isn't repeated here.
+import ../share/policy { booking_limit }
 import ./class { Class }
 
 pub fn has_room_for_everyone(class: Class) -> Bool {
@@ -76,4 +77,11 @@ pub fn ticks_in_time(before: Class, after: Class, now: Moment) -> Bool {
 
 pub fn confirms_in_time(before: Class, after: Class, now: Moment) -> Bool {
   after.stage is not :confirmed or before.stage is :confirmed or now >= after.details.ends_at()
+}
+
+// `classes` has to go back as far as a strike lasts.
+pub fn is_within_limit(classes: [Class], member: Str, now: Moment) -> Bool {
+  upcoming = classes.filter(it => it.details.starts_at > now and it.stage is :scheduled)
+  strikes = classes.count(it => it.strike_until(member, now) is not none)
+  upcoming.count(it => it.roster.is_listed(member)) <= booking_limit(strikes)
 }

@@ -4,6 +4,7 @@ import server/members
 import server/private_rows { Private, Reader, read_as }
 import server/saved_state
 import server/store
+import ../share/policy { strike_days }
 import ./class { Class }
 import ./roles { Role }
 import ./roster { Roster }
@@ -110,6 +111,17 @@ pub State is saved_state.Stored {
     })
 
     tx.guard_rule("nobody books or cancels for someone else", only_own_booking)
+
+    has_not_booked =
+      each_change(before, after, read_as, (was, class) => { rules.only_in(class, was).is_empty() })
+    if not has_not_booked {
+      recent = after.classes_after(tx.now - 24h * strike_days)
+        .filter_map(((_, stored)) => copy stored.read(read_as(stored.owner)))
+      tx.guard_rule(
+        "nobody books beyond their limit",
+        rules.is_within_limit(recent, tx.user_id, tx.now),
+      )
+    }
 
     in_time = each_change(before, after, read_as, (was, class) => {
       rules.list_changes_in_time(was, class, tx.now)

@@ -130,3 +130,14 @@ test "attendance isn't confirmed before the end" {
   expect broken_in_class("ida", march(2, 19) - 1ms, it => { it.stage = :confirmed })
     .contains("the end")
 }
+
+test "nobody books beyond their limit, which a strike lowers" {
+  (stage, limit) = each((Stage.scheduled, 4), (Stage.confirmed, 3))
+  (missed, count) = (Class { ..idas_class("+joe"), stage }, limit + each(0, 1))
+  booked = Class { instructor_id: "joe", details: yoga(day: 9), roster: roster.after(2, "+joe") }
+  broken = broken_by("joe", march(3, 9), missed, db => {
+    for i in 0..count { db.add_class("{i}", booked) }
+  })
+
+  expect broken == if count > limit { "nobody books beyond their limit" } else { "" }
+}

@@ -6,6 +6,7 @@ import ./account_screen
 import ./class_forms
 import ./class_screen
 import ./layout { Layout }
+import ./my_classes_screen
 import ./people_screen
 import ./reset_screens
 import ./sign_in { SignInForm }

@@ -31,7 +31,11 @@ pub view StandingBadge(listing: Listing) {
   }
   match listing.standing {
     :teaching => <span class="badge primary">"You're teaching"</span>
+    :booked if listing.phase is :ended => <span class="badge">"Attendance not in yet"</span>
     :booked => <span class="badge success">"You're booked"</span>
+    :waiting(_) if not listing.phase.is_upcoming() => <span class="badge">
+      "No place came free"
+    </span>
     :waiting(1) => <span class="badge primary">"You're next in line"</span>
     :waiting(position) => <span class="badge primary">"You're number {position} in line"</span>
     :not_listed => {}

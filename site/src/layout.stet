@@ -37,6 +37,7 @@ pub view Shell(children: view()) in Layout {
       <a class="brand" href="/"><Icon name={icons.activity}/>"Class Places"</a>
       <nav>
         <NavLink section="" href="/"><Icon name={icons.calendar_days}/>"Timetable"</NavLink>
+        <NavLink section="mine" href="/mine"><Icon name={icons.ticket}/>"My classes"</NavLink>
         if @is_instructor {
           <NavLink section="teaching" href="/teaching">
             <Icon name={icons.clipboard_check}/>"Teaching"
