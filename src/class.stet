@@ -15,6 +15,7 @@ pub data Class {
   zone: Text = "UTC",  // the instructor's time zone
   stage: Stage = :scheduled,
   roster: Roster = Roster {},
+  excused: List<Text> = [],  // the members whose strikes don't count
 }
 
 pub fn Class.outcome_for(self, member: Str) -> Outcome? {
@@ -26,6 +27,7 @@ pub fn Class.outcome_for(self, member: Str) -> Outcome? {
 
 // If the member has a strike from this class that still counts, returns when it stops counting.
 pub fn Class.strike_until(self, member: Str, now: Moment) -> Moment? {
+  if @excused.has(member) { return none }
   until = @details.starts_at + 24h * strike_days
   if now < until and (try @outcome_for(member)).is_strike() { until } else { none }
 }
@@ -138,6 +140,19 @@ pub fn Class.confirm(edit self, now: Moment) {
 pub fn Class.reopen(edit self) {
   @check_is_confirmed()
   @stage = :scheduled
+}
+
+pub fn Class.excuse(edit self, member: Str, is_excused: Bool) {
+  // Letting one person off never moves a strike to another.
+  claim every other: Text { @outcome_for(other) == (old self).outcome_for(other) }
+
+  @check_is_confirmed()
+  if @outcome_for(member)?.is_strike() != true {
+    fail calls.invalid("That person has no strike from this class.")
+  }
+
+  @excused.retain(it => it != member)
+  if is_excused { @excused.push(member) }
 }
 
 // ## Refusals that several of those share

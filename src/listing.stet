@@ -20,10 +20,12 @@ pub data Listing {
   standing: Standing,
   has_canceled_late: Bool,
   outcome: Outcome?,
+  is_excused: Bool,
   strike_until: Moment?,
 }
 
 pub fn Listing.new(id: Str, class: Class, instructor: Str, member: Str, now: Moment) -> Listing {
+  outcome = class.outcome_for(member)
   Listing {
     id,
     details: class.details,
@@ -33,7 +35,8 @@ pub fn Listing.new(id: Str, class: Class, instructor: Str, member: Str, now: Mom
     phase: phase_of(class, now),
     standing: standing_of(class, member),
     has_canceled_late: class.roster.late.any(it => it.member == member),
-    outcome: class.outcome_for(member),
+    outcome,
+    is_excused: outcome?.is_strike() == true and class.excused.has(member),
     strike_until: class.strike_until(member, now),
   }
 }

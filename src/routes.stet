@@ -7,6 +7,7 @@ import ./attendance
 import ./bookings
 import ./classes
 import ./people
+import ./records
 import ./reset
 import ./state { database }
 import ./timetable
@@ -25,6 +26,7 @@ pub fn add(edit router: backend.Router) {
   bookings.add_routes(edit router)
   classes.add_routes(edit router)
   people.add_routes(edit router)
+  records.add_routes(edit router)
   reset.add_routes(edit router)
   timetable.add_routes(edit router)
   backend.add_sign_out(edit router, database)

@@ -64,6 +64,7 @@ pub fn leaves_instructors_part(before: Class, after: Class, is_admin: Bool) -> B
   after.instructor_id == before.instructor_id
     and after.details == before.details
     and ticked(after) == ticked(before)
+    and after.excused == before.excused
     and (after.stage == before.stage or (is_admin and after.stage is :called_off))
 }
 

@@ -116,6 +116,7 @@ test "only its instructor runs a class" {
   expect broken_in_class(user_id, march(1, 9), it => { it.stage = :called_off }) == broken
   expect broken_in_class(user_id, march(2, 18), it => { it.roster.places[0].came = true }) == broken
   expect broken_in_class(user_id, march(2, 19), it => { it.stage = :confirmed }) == broken
+  expect broken_in_class(user_id, march(2, 19), it => it.excused.push("ann")) == broken
 }
 
 test "ticks only change between the start and the confirmation" {

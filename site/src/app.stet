@@ -8,6 +8,7 @@ import ./class_screen
 import ./layout { Layout }
 import ./my_classes_screen
 import ./people_screen
+import ./records_screen
 import ./reset_screens
 import ./sign_in { SignInForm }
 import ./teaching_screen

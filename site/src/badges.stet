@@ -23,12 +23,16 @@ pub view PlacesMeter(listing: Listing) {
 pub view StandingBadge(listing: Listing) {
   if listing.phase is :called_off {
     <span class="badge danger">"Called off"</span>
-    return
-  }
-  if listing.outcome is some(outcome) {
+  } else if listing.is_excused {
+    <span class="badge success">"Excused"</span>
+  } else if listing.outcome is some(outcome) {
     <OutcomeBadge outcome={outcome}/>
-    return
+  } else {
+    <BookingBadges listing={listing}/>
   }
+}
+
+view BookingBadges(listing: Listing) {
   match listing.standing {
     :teaching => <span class="badge primary">"You're teaching"</span>
     :booked if listing.phase is :ended => <span class="badge">"Attendance not in yet"</span>
@@ -49,7 +53,7 @@ pub view OutcomeBadge(outcome: Outcome) {
   </span>
 }
 
-pub table outcome_label(outcome: Outcome) -> Str {
+table outcome_label(outcome: Outcome) -> Str {
   :came             => "Came"
   :no_show          => "No-show"
   :forgiven         => "Forgiven"

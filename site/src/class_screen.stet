@@ -89,6 +89,10 @@ view OwnPart(listing: Listing) {
 }
 
 fn advice(listing: Listing) -> Str {
+  if listing.is_excused {
+    return "The instructor has excused your strike, so it doesn't count."
+  }
+
   if listing.outcome is some(outcome) { return explanation(outcome) }
   if not listing.phase.is_upcoming() { return "This class has started, so its list is closed." }
   match listing.standing {

@@ -42,6 +42,7 @@ pub view Shell(children: view()) in Layout {
           <NavLink section="teaching" href="/teaching">
             <Icon name={icons.clipboard_check}/>"Teaching"
           </NavLink>
+          <NavLink section="records" href="/records"><Icon name={icons.flag}/>"Records"</NavLink>
           <NavLink section="people" href="/people"><Icon name={icons.users}/>"People"</NavLink>
         }
       </nav>

@@ -1,0 +1,93 @@
+// What has come of an instructor's own past classes.
+import fields
+import server/backend { Now, Staff, Tx }
+import ../share/outcome { Outcome }
+import ../share/policy { history_days }
+import ./access
+import ./class { Class }
+import ./state { State }
+
+pub data PastClass {
+  id: Text,
+  title: Text,
+  starts_at: Moment,
+  capacity: Int,
+  came: Int,
+  canceled_late: Int,
+  strikes: Int,
+}
+
+pub PastClass is fields.Fields
+
+// `counts_until` is none if it has been excused or has expired.
+pub data Strike {
+  class_id: Text,
+  title: Text,
+  starts_at: Moment,
+  member_id: Text,
+  member: Text,
+  outcome: Outcome,
+  is_excused: Bool,
+  counts_until: Moment?,
+}
+
+pub Strike is fields.Fields
+
+// Both have the most recent class first.
+pub data Records { classes: List<PastClass> = [], strikes: List<Strike> = [] }
+
+export query recent(staff: Staff, db: State, now: Now) -> Records {
+  var records = Records {}
+  for (id, stored) in reverse db.classes_after(now - 24h * history_days) {
+    class = access.own_class(staff, stored) else continue
+    if class.stage is not :confirmed { continue }
+    strikes = strikes_from(db, id, class, now)
+    records.classes.push(PastClass {
+      id,
+      title: class.details.title,
+      starts_at: class.details.starts_at,
+      capacity: class.details.capacity,
+      came: class.roster.places.count(it => it.came),
+      canceled_late: class.roster.late.size,
+      strikes: strikes.count(it => not it.is_excused),
+    })
+
+    records.strikes.append(strikes)
+  }
+
+  records
+}
+
+fn strikes_from(db: State, class_id: Str, class: Class, now: Moment) -> List<Strike> {
+  var strikes = List<Strike>()
+  for member_id in class.roster.places.map(it => it.member)
+      + class.roster.late.map(it => it.member) {
+    outcome = class.outcome_for(member_id) else continue
+    if not outcome.is_strike() { continue }
+    strikes.push(Strike {
+      class_id,
+      title: class.details.title,
+      starts_at: class.details.starts_at,
+      member_id,
+      member: db.name_of(member_id),
+      outcome,
+      is_excused: class.excused.has(member_id),
+      counts_until: class.strike_until(member_id, now),
+    })
+  }
+
+  strikes
+}
+
+export mutation excuse(
+  _: Staff,
+  edit db: State,
+  edit tx: Tx,
+  id: Text,
+  member: Text,
+  is_excused: Bool,
+) {
+  var class = access.class_to_change(db, tx, id)
+  class.excuse(member, is_excused)
+  access.save_own_class(edit db, tx, id, class)
+}

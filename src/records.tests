@@ -1,0 +1,64 @@
+import test_tabs { css }
+import server/scenarios
+import ./account { signed_in }
+import ./attendance { Evening, tuesday }
+import ./bookings
+import ./main { play }
+import ./studio { instructor, march, seen_by, take_attendance, wait_until }
+
+with scenarios
+
+// Only Di came, so Cy and Ann have strikes, and Bo is forgiven.
+fn after_tuesday() -> Evening {
+  evening = tuesday()
+  wait_until(march(2, 19))
+  expect evening.ida.send(Server.records.recent()) == Records {}
+  take_attendance(evening.ida, evening.id, ["di"])
+  evening
+}
+
+test "an instructor sees their strikes and turnout, and excuses a strike" with test_tabs {
+  play(() => {
+    Evening { id, ida, ann, bo, .. } = after_tuesday()
+    tab = ida.open_tab("/records")
+    tab.click("Excuse ann's strike for Yoga")
+    expect tab.texts(css("td")) == [
+      "cy", "Yoga", "Mar 2, 2027", "No-show", "Apr 1, 2027", "Excuse",
+      "ann", "Yoga", "Mar 2, 2027", "Left an empty place", "Excused", "Restore",
+    ]
+    expect ann.send(Server.bookings.my_allowance()).limit == 4
+    expect ann.open_tab("/mine").texts(css(".history .badge")) == ["Excused"]
+    expect seen_by(bo, id).outcome == :forgiven
+
+    tab.click("Turnout")
+    expect tab.texts(css("td")) == ["Yoga", "Mar 2, 2027, 6:00 PM", "3", "1", "2", "1"]
+    tab.visit("/records")
+    tab.click("Restore ann's strike for Yoga")
+    expect ann.send(Server.bookings.my_allowance()).limit == 3
+  })
+}
+
+test "an old strike is listed as expired" with test_tabs {
+  play(() => {
+    _ = after_tuesday()
+    wait_until(march(2, 18) + 720h)
+    expect signed_in("ida").open_tab("/records").count(css("td", text: "Expired")) == 2
+  })
+}
+
+test "nobody else can list or excuse a class's strikes" {
+  play(() => {
+    Evening { id, ida, cy, .. } = after_tuesday()
+    excusing =
+      Server.records.excuse(id, ida.send(Server.records.recent()).strikes[0].member_id, true)
+    expect cy.send(Server.records.recent()) fails e and e.kind is :forbidden
+    expect cy.send(excusing) fails e and e.kind is :forbidden
+    for other in [instructor("joe"), signed_in("admin")] {
+      expect other.send(Server.records.recent()) == Records {}
+      expect other.send(excusing) fails e and e.kind is :forbidden
+    }
+
+    expect ida.send(Server.records.excuse(id, "nobody", true)) fails e
+      and e.message.contains("no strike")
+  })
+}
