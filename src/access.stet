@@ -5,6 +5,7 @@ import server/backend { Staff, Tx, User }
 import server/private_rows { Private }
 import ./class { Class }
 import ./listing { Listing }
+import ./notices
 import ./roles { Role }
 import ./state { State }
 
@@ -33,7 +34,10 @@ pub fn change_own_booking(edit db: State, edit tx: Tx, id: Str, change: BookingC
   var class: Class = stored.read(private_rows.read_as(stored.owner)) else never
   match change {
     :book(will_wait) => class.book(tx.user_id, tx.now, will_wait)
-    :cancel(knows_it_is_late) => _ = class.cancel(tx.user_id, tx.now, knows_it_is_late)
+    :cancel(knows_it_is_late) => {
+      promoted = class.cancel(tx.user_id, tx.now, knows_it_is_late)
+      notices.tell(edit tx, promoted, :got_place, id, class)
+    }
     :stop_waiting => class.stop_waiting(tx.user_id, tx.now)
   }
 
@@ -72,5 +76,6 @@ pub fn call_off(edit db: State, edit tx: Tx, id: Str) {
   if stored.owner != tx.user_id and tx.role < Role.admin.rank() { fail calls.forbidden(not_yours) }
   var class: Class = stored.read(private_rows.read_as(stored.owner)) else never
   class.call_off()
+  notices.tell(edit tx, class.roster.line(), :called_off, id, class)
   db.classes.put(id, Private(stored.owner, class))
 }

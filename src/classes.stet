@@ -6,6 +6,7 @@ import ../share/policy { history_days }
 import ./access
 import ./class { Class }
 import ./listing { Listing }
+import ./notices
 import ./schedule
 import ./state { State }
 
@@ -52,8 +53,14 @@ export mutation revise(
 ) -> Details {
   var class = access.class_to_change(db, tx, id)
   details = change.over(class.details)
-  _ = class.revise(details, tx.now)
+  is_relocated = details.location != class.details.location
+  promoted = class.revise(details, tx.now)
   schedule.check_start(details.starts_at, tx.now)
+  notices.tell(edit tx, promoted, :got_place, id, class)
+  if is_relocated {
+    notices.tell(edit tx, class.roster.line(), :relocated, id, class)
+  }
+
   access.save_own_class(edit db, tx, id, class)
   details
 }

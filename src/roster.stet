@@ -59,10 +59,10 @@ pub fn Roster.fill(edit self, capacity: Size) -> List<Text> {
   claim @places.size <= max(capacity, (old @places).size)
 
   count = (capacity - @places.size).clamp(0, @waiting.size)
-  lucky: List<Text> = @waiting[..count]
+  promoted: List<Text> = @waiting[..count]
   @waiting.remove_range(0, count)
-  for member in lucky { @give_place(member) }
-  lucky
+  for member in promoted { @give_place(member) }
+  promoted
 }
 
 // Someone who canceled late gets their old turn back, as though they had never left. Otherwise they

@@ -1,0 +1,67 @@
+import server/scenarios { Checkpoint, checkpoint, kill, last_as_reply, set_peer, start, wait }
+import ../share/details { Details }
+import ./account { joined }
+import ./bookings
+import ./classes
+import ./main { play }
+import ./studio { book, cancel_late, instructor, march, post, revise, wait_until, yoga }
+
+with scenarios
+
+// The first line of each mail that they've been sent.
+fn mail_to(name: Str, since: Checkpoint) -> List<Text> {
+  wait(15m)
+  since.outgoing_calls("MAIL {name}@example.com")
+    .map(it => Text(last_as_reply([copy it]).body.lines()[0]))
+}
+
+test "only the person who gets a freed place is told, in the class's time zone" {
+  play(() => {
+    id = instructor().send(Server.classes.post("Europe/Paris", yoga(capacity: 1), 1))
+    ann = joined("ann")
+    book(id, [ann, joined("bo"), joined("cy")])
+    since = checkpoint()
+    ann.send(Server.bookings.cancel(id, false))
+    expect mail_to("bo", since) == [
+      "A place has come free in Yoga on Tuesday, March 2 at 19:00 CET, and it's yours. If you can't come, cancel by Tuesday, March 2 at 07:00 CET.",
+    ]
+    expect mail_to("ann", since).is_empty() and mail_to("cy", since).is_empty()
+  })
+}
+
+test "those on the list are told when a class grows, moves or is called off" {
+  play(() => {
+    ida = instructor()
+    id = post(ida, yoga(capacity: 1))
+    book(id, [joined("ann"), joined("bo"), joined("cy")])
+    since = checkpoint()
+    revise(ida, id, yoga(capacity: 2))
+    expect mail_to("bo", since).size == 1
+    revise(ida, id, Details { ..yoga(), location: "The park" })
+    wait(1m)
+    ida.send(Server.classes.call_off(id))
+    for name in ["ann", "cy"] {
+      expect mail_to(name, since) == [
+        "Yoga on Tuesday, March 2 at 18:00 UTC has moved to The park.",
+        "Yoga on Tuesday, March 2 at 18:00 UTC has been called off. Nobody gets a strike for it.",
+      ]
+    }
+  })
+}
+
+test "a notice outlasts a mail outage and a restart, but not its class" {
+  play(() => {
+    (id, ann) = (post(instructor(), yoga(capacity: 1)), joined("ann"))
+    book(id, [ann, joined("bo")])
+    wait_until(march(2, 17))
+    (since, outage) = (checkpoint(), each(10m, 3h))
+    set_peer("smtp", :down)
+    cancel_late(id, [ann])
+    wait(outage)
+    kill()
+    set_peer("smtp", :ok)
+    start([])
+    sent = mail_to("bo", since).count(it => it.contains("cancel as soon as you can"))
+    expect sent == if outage == 10m { 1 } else { 0 }
+  })
+}
