@@ -79,3 +79,15 @@ pub fn call_off(edit db: State, edit tx: Tx, id: Str) {
   notices.tell(edit tx, class.roster.line(), :called_off, id, class)
   db.classes.put(id, Private(stored.owner, class))
 }
+
+// Someone who can't sign in can't cancel, so their places would go to waste.
+pub fn release_bookings(edit db: State, edit tx: Tx, disabled_member: Str) {
+  for (id, _) in db.classes_after(tx.now) {
+    stored = stored_class(db, id)
+    var class: Class = stored.read(private_rows.read_as(stored.owner)) else never
+    if class.stage is :called_off or not class.roster.is_listed(disabled_member) { continue }
+    promoted = class.release(disabled_member, tx.now)
+    notices.tell(edit tx, promoted, :got_place, id, class)
+    db.classes.put(id, Private(stored.owner, class))
+  }
+}

@@ -114,6 +114,13 @@ pub fn Class.revise(edit self, details: Details, now: Moment) -> List<Text> {
   @roster.fill(details.capacity)
 }
 
+// Takes someone off the list with no risk of a strike, and returns who got their place.
+pub fn Class.release(edit self, member: Str, now: Moment) -> List<Text> {
+  @check_is_upcoming(now)
+  @roster.leave(member)
+  @roster.fill(@details.capacity)
+}
+
 pub fn Class.call_off(edit self) {
   @check_is_unsettled()
   @stage = :called_off

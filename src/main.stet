@@ -24,6 +24,7 @@ claim never uses private_rows.read_as except [
   access.own_class,
   access.class_to_change,
   access.call_off,
+  access.release_bookings,
   state.State.rules,
 ]
 

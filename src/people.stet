@@ -7,6 +7,7 @@
 import server/backend { After, Staff, Tx }
 import server/members
 import server/password_reset
+import ./access
 import ./account { UserName }
 import ./account_mail
 import ./roles
@@ -78,16 +79,17 @@ export mutation set_role(staff: Staff, edit _db: State, edit tx: Tx, id: Text, r
   members.set_role(edit tx, id, role.rank(), members.as_staff(staff), database)
 }
 
-// For someone who has left. They're signed out and can't sign in, and their rows stay.
+// For someone who has left. They're signed out and can't sign in, and their history stays.
 export mutation set_disabled(
   staff: Staff,
-  edit _db: State,
+  edit db: State,
   edit tx: Tx,
   id: Text,
   is_disabled: Bool,
 ) {
   if is_disabled {
     members.disable(edit tx, id, members.as_staff(staff), database)
+    access.release_bookings(edit db, edit tx, id)
   } else {
     members.enable(edit tx, id, members.as_staff(staff), database)
   }

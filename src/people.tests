@@ -1,10 +1,12 @@
 import test_tabs { open_tab }
 import server/scenarios { TestClient, anonymous, checkpoint }
-import ./account { mailed_code, signed_in }
+import ./account { joined, mailed_code, signed_in }
+import ./attendance
 import ./main { play }
 import ./people
 import ./reset
 import ./roles { Role }
+import ./studio { book, instructor, march, post, seen_by, wait_until, yoga }
 
 // Returns someone whom the admin has invited, and their account's id.
 pub fn invited(name: Str, role: Role = :member) -> (TestClient, Text) {
@@ -56,5 +58,21 @@ test "an admin can disable another, even the first, but not themselves" with sce
     ann.send(Server.people.set_disabled(id_of(ann, "admin"), true))
     expect first.send(Server.people.list()) fails e and e.kind is :signed_out
     expect ann.send(Server.people.set_disabled(ann_id, true)) fails e and e.kind is :forbidden
+  })
+}
+
+test "disabling a member passes on their upcoming places, and isn't a late cancellation"
+    with scenarios {
+  play(() => {
+    (ida, (ann, ann_id), bo) = (instructor(), invited("ann"), joined("bo"))
+    [past, next, later] = [1, 2, 3].map(day => post(ida, yoga(capacity: 1, day))) else never
+    for id in [past, next] { book(id, [ann, bo]) }
+    book(later, [bo, ann])
+    wait_until(march(2, 12))
+    ida.send(Server.people.set_disabled(ann_id, true))
+
+    expect seen_by(bo, past).standing == :waiting(1)
+    expect seen_by(bo, next).standing == :booked and seen_by(bo, later).waiting == 0
+    expect ida.send(Server.attendance.register(next)).late.is_empty()
   })
 }

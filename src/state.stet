@@ -107,7 +107,9 @@ pub State is saved_state.Stored {
 
     only_own_booking = each_change(before, after, read_as, (was, class) => {
       rules.only_in(class, was).all(member => member == tx.user_id)
-        and rules.only_in(was, class).all(member => member == tx.user_id)
+        and rules.only_in(was, class).all(member => {
+          member == tx.user_id or tx.members.get(member)?.disabled == true
+        })
     })
 
     tx.guard_rule("nobody books or cancels for someone else", only_own_booking)
