@@ -1,5 +1,5 @@
 // Joining, signing in, and a user's own account.
-import calls
+import calls { Edit }
 import server/backend { Password, Session, User }
 import ../share/joining { anyone_may_join }
 import ./account_mail
@@ -8,7 +8,15 @@ import ./state { database, State }
 
 pub type UserName = state.UserName
 
-export query my_name(user: User, db: State) -> Text { db.name_of(user.id) }
+export query my_name(user: User, db: State) -> UserName {
+  db.names.get(user.id) else panic("every account has a name")
+}
+
+export mutation rename(user: User, edit db: State, change: Edit<UserName>) -> UserName {
+  name = change.over(my_name(user, db))
+  db.names.put(user.id, name)
+  name
+}
 
 export query is_instructor(user: User) -> Bool { user.role >= Role.instructor.rank() }
 export query is_admin(user: User) -> Bool { user.role >= Role.admin.rank() }
