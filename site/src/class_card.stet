@@ -5,8 +5,12 @@ import ./badges { PlacesMeter, StandingBadge }
 import ./booking_button { BookingButton }
 import ./when
 
+const cards_at_a_time = 20
+
 pub view ClassesByDay(listings: List<Listing>) {
-  for date, same_day in by_date(listings) key date {
+  var shown: Size = cards_at_a_time
+
+  for date, same_day in by_date(listings[..min(@shown, listings.size)]) key date {
     first = same_day.first() else continue
     <div class="day">
       <h2>{when.day(first.details.starts_at)}</h2>
@@ -14,6 +18,9 @@ pub view ClassesByDay(listings: List<Listing>) {
         for listing in same_day { <ClassCard listing={listing}/> }
       </ul>
     </div>
+  }
+  if listings.size > @shown {
+    <button on.click={@shown += cards_at_a_time}>"Show later classes"</button>
   }
 }
 
