@@ -39,6 +39,7 @@ Strikes:
 - Canceling at the very moment of the deadline is still in time. A late cancellation is only made once you've been warned that it's late.
 - If you cancel late and then get a place in that class again, it's as though you had never canceled.
 - The place of a no-show who replaced nobody isn't held against those who canceled late.
+- A booking is refused if the class's time or deadline has changed since you saw it.
 - An instructor can't book their own class.
 - A class can grow, which gives places to those waiting, but can't shrink below the number booked. It can't be edited once it has started.
 - A class can be called off until its attendance is confirmed, and that can't be undone.

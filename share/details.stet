@@ -25,3 +25,8 @@ pub data Details {
 pub fn Details.deadline(self) -> Moment { @starts_at - 1h * @notice_hours }
 
 pub fn Details.ends_at(self) -> Moment { @starts_at + 1m * @minutes }
+
+// What a member agrees to when they sign up.
+pub data Terms { starts_at: Moment, deadline: Moment }
+
+pub fn Details.terms(self) -> Terms { Terms { starts_at: @starts_at, deadline: @deadline() } }

@@ -5,7 +5,9 @@ import ./account { joined, signed_in }
 import ./bookings
 import ./classes
 import ./main { play }
-import ./studio { book, cancel_late, instructor, march, post, take_attendance, wait_until, yoga }
+import ./studio {
+  book, booking, cancel_late, instructor, march, post, take_attendance, wait_until, yoga,
+}
 
 with scenarios
 
@@ -43,7 +45,7 @@ test "strikes lower the limit for 30 days, and take away no booking" {
     take_attendance(ida, first, [])
     take_attendance(joe, second, [])
     expect allowance_of(ann) == Allowance { held: 3, limit: 2, strikes: 2 }
-    expect ann.send(Server.bookings.book(later[3])) fails e
+    expect ann.send(booking(ann, later[3])) fails e
       and e.message.starts_with("You can hold 2 bookings at once while you have 2 recent strikes")
     ann.send(Server.bookings.cancel(later[0], false))
 
@@ -58,8 +60,8 @@ test "booking six classes at the same instant gets a member only four" {
   play(() => {
     simulate(only: [], () => {
       (ida, ann) = (instructor(), joined("ann"))
-      ids = [2, 3, 4, 5, 6, 7].map(day => post(ida, yoga(day: day)))
-      replies = tasks.map_index(ids.size, i => ann.post_call(Server.bookings.book(ids[i])))
+      wanted = [2, 3, 4, 5, 6, 7].map(day => booking(ann, post(ida, yoga(day: day))))
+      replies = tasks.map_index(wanted.size, i => ann.post_call(wanted[i]))
       expect replies.count(reply => reply.status() == 200) == 4 and allowance_of(ann).held == 4
     })
   })

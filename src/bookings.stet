@@ -1,5 +1,7 @@
 // Booking, waiting and canceling.
+import calls { Seen }
 import server/backend { Now, Tx, User }
+import ../share/details { Terms }
 import ../share/policy { history_days, strike_days }
 import ./access
 import ./allowance { Allowance }
@@ -27,18 +29,36 @@ export query my_allowance(user: User, db: State, now: Now) -> Allowance {
   Allowance(access.listings(db, user, since: now - 24h * strike_days, now))
 }
 
-export mutation book(user: User, edit db: State, edit tx: Tx, id: Text) {
-  add_booking(user, edit db, edit tx, id, will_wait: false)
+export mutation book(user: User, edit db: State, edit tx: Tx, id: Text, seen: Seen<Terms>) {
+  add_booking(user, edit db, edit tx, id, seen, will_wait: false)
 }
 
 // If a place has come free since their screen was drawn, they get it.
-export mutation join_waiting_list(user: User, edit db: State, edit tx: Tx, id: Text) {
-  add_booking(user, edit db, edit tx, id, will_wait: true)
+export mutation join_waiting_list(
+  user: User,
+  edit db: State,
+  edit tx: Tx,
+  id: Text,
+  seen: Seen<Terms>,
+) {
+  add_booking(user, edit db, edit tx, id, seen, will_wait: true)
 }
 
 // The limit is checked last, so that nobody gives up a place to make room for a booking that would
 // be refused anyway. A refusal undoes the whole change.
-fn add_booking(user: User, edit db: State, edit tx: Tx, id: Str, will_wait: Bool) {
+fn add_booking(
+  user: User,
+  edit db: State,
+  edit tx: Tx,
+  id: Str,
+  seen: Seen<Terms>,
+  will_wait: Bool,
+) {
+  terms = access.listing(db, user, id, access.stored_class(db, id), tx.now).details.terms()
+  seen.check_unchanged(
+    terms,
+    message: "This class's time or deadline has just changed. Check it, and try again.",
+  )
   access.change_own_booking(edit db, edit tx, id, :book(will_wait))
   my_allowance(user, db, tx.now).check_not_exceeded()
 }

@@ -2,7 +2,7 @@ import tasks
 import server/scenarios { TestClient, anonymous, kill, start }
 import ./account { joined }
 import ./main { play }
-import ./studio { book, cancel_late, instructor, march, post, seen_by, wait_until, yoga }
+import ./studio { book, booking, cancel_late, instructor, march, post, seen_by, wait_until, yoga }
 
 with scenarios
 
@@ -57,15 +57,27 @@ test "leaving the waiting list is never late, and never gives up a place" {
 test "each mistake is refused with its reason" {
   play(() => {
     ((id, ann, bo, _), di, joe) = (full_class(), joined("di"), instructor("joe"))
-    expect ann.send(Server.bookings.book(id)) fails e and e.message.contains("already have a place")
+    expect ann.send(booking(ann, id)) fails e and e.message.contains("already have a place")
     expect book(id, [bo]) fails e and e.message.contains("already on the waiting list")
-    expect di.send(Server.bookings.book(id)) fails e and e.message.contains("has just gone")
+    expect di.send(booking(di, id)) fails e and e.message.contains("has just gone")
     expect cancel_late(id, [bo]) fails e and e.message.contains("don't have a place")
     expect di.send(Server.bookings.leave_waiting_list(id)) fails e
       and e.message.contains("aren't on")
-    expect book("nothing", [di]) fails e and e.message == "There's no such class."
-    expect book(id, [anonymous()]) fails e and e.kind is :signed_out
+    expect di.send(Server.bookings.book("nothing", Seen.of(yoga().terms()))) fails e
+      and e.message == "There's no such class."
+    expect anonymous().send(booking(di, id)) fails e and e.kind is :signed_out
     expect book(post(joe, yoga()), [joe]) fails e and e.message == "You're teaching this class."
+  })
+}
+
+test "nobody is booked for a time that they haven't seen" {
+  play(() => {
+    (ida, ann) = (instructor(), joined("ann"))
+    id = post(ida, yoga(day: 9))
+    from_old_screen = booking(ann, id)
+    studio.revise(ida, id, yoga(day: 1))
+    expect ann.send(from_old_screen) fails e and e.message.contains("has just changed")
+    ann.send(booking(ann, id))
   })
 }
 
@@ -85,7 +97,8 @@ test "five people race for two places, and exactly two get one" {
     simulate(only: [], () => {
       id = post(instructor(), yoga(capacity: 2))
       racers = ["ann", "bo", "cy", "di", "ed"].map(name => joined(name))
-      replies = tasks.map_index(racers.size, i => racers[i].post_call(Server.bookings.book(id)))
+      call = booking(racers[0], id)
+      replies = tasks.map_index(racers.size, i => racers[i].post_call(call))
       expect replies.count(reply => reply.status() == 200) == 2
       expect racers.count(racer => seen_by(racer, id).standing == :booked) == 2
     })

@@ -98,9 +98,7 @@ pub fn Class.stop_waiting(edit self, member: Str, now: Moment) {
 // Returns who got a place because the class has grown.
 pub fn Class.revise(edit self, details: Details, now: Moment) -> List<Text> {
   @check_is_upcoming(now)
-  is_moved =
-    details.starts_at != @details.starts_at or details.notice_hours != @details.notice_hours
-  if is_moved and not @roster.is_empty() {
+  if details.terms() != @details.terms() and not @roster.is_empty() {
     fail calls.invalid(
       "People have signed up, so the time and the deadline can't change. Call the class off and post another."
     )

@@ -1,8 +1,8 @@
 // What the scenes share. A scene starts on Monday, March 1, 2027, just after 09:00 UTC.
-import calls { Edit, Seen }
+import calls { Edit, ExportCall, Seen }
 import time
 import server/scenarios { TestClient, wait }
-import ../share/details { Capacity, Details, Title }
+import ../share/details { Capacity, Details, Terms, Title }
 import ./attendance
 import ./bookings
 import ./classes
@@ -31,7 +31,18 @@ pub fn revise(teacher: TestClient, id: Str, details: Details) {
 
 // Each of them takes a place, or else joins the waiting list.
 pub fn book(id: Str, members: [TestClient]) {
-  for member in members { member.send(Server.bookings.join_waiting_list(id)) }
+  for member in members {
+    member.send(Server.bookings.join_waiting_list(id, terms_seen_by(member, id)))
+  }
+}
+
+// The call that the Book button makes, which never joins the waiting list.
+pub fn booking(member: TestClient, id: Str) -> ExportCall<()> {
+  Server.bookings.book(id, terms_seen_by(member, id))
+}
+
+fn terms_seen_by(member: TestClient, id: Str) -> Seen<Terms> {
+  Seen.of(seen_by(member, id).details.terms())
 }
 
 pub fn cancel_late(id: Str, members: [TestClient]) {

@@ -1,24 +1,27 @@
 // The one thing that a member can do next about a class.
+import calls { Seen }
 import widgets/dialog
 import widgets/toasts
+import ../../share/details { Terms }
 import ../../src/bookings
 import ../../src/listing { Listing }
 
 pub view BookingButton(listing: Listing) {
   live title = listing.details.title
+  live decision = calls.deciding_on(listing.details.terms())
 
   if not listing.phase.is_upcoming() { return }
   match listing.standing {
     :not_listed if listing.booked < listing.details.capacity => <button
       class="primary"
       aria-label="Book {@title}"
-      on.click={await book(listing)}
+      on.click={await book(listing, @decision.seen)}
     >
       "Book"
     </button>
     :not_listed => <button
       aria-label="Join waiting list for {@title}"
-      on.click={await start_waiting(listing)}
+      on.click={await start_waiting(listing, @decision.seen)}
     >
       "Join waiting list"
     </button>
@@ -35,13 +38,13 @@ pub view BookingButton(listing: Listing) {
   }
 }
 
-fn book(listing: Listing) {
-  await Server.bookings.book(listing.id)
+fn book(listing: Listing, seen: Seen<Terms>) {
+  await Server.bookings.book(listing.id, seen)
   toasts.show("You have a place in {listing.details.title}.", kind: :success)
 }
 
-fn start_waiting(listing: Listing) {
-  await Server.bookings.join_waiting_list(listing.id)
+fn start_waiting(listing: Listing, seen: Seen<Terms>) {
+  await Server.bookings.join_waiting_list(listing.id, seen)
   toasts.show(
     "When it's your turn, you're booked automatically. Leave the list if your plans change."
   )
