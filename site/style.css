@@ -3,7 +3,7 @@
 @palette { color: #4f46b8; gray: warm }
 
 :root {
-  --radius: 12px;
+  --radius: 9px;
   --font-size: 16px;
   --coral: #ee6c4d;
   --dusk: linear-gradient(140deg, #37308f, #5b3fb0 60%, #8f3f9a);

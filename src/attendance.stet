@@ -12,7 +12,12 @@ pub data Waiter { key id: Text, name: Text }
 // Until attendance is confirmed, `outcome` is what the ticks so far would lead to.
 pub data LateCanceler { key id: Text, name: Text, at: Moment, outcome: Outcome }
 
-pub data Register { booked: List<Attendee>, waiting: List<Waiter>, late: List<LateCanceler> }
+pub data Register {
+  booked: List<Attendee>,
+  waiting: List<Waiter>,
+  late: List<LateCanceler>,
+  excused: List<Text>,
+}
 
 export query register(staff: Staff, db: State, id: Text) -> Register {
   class = access.class_to_show(db, staff, id)
@@ -31,6 +36,7 @@ export query register(staff: Staff, db: State, id: Text) -> Register {
     }),
     waiting: list.waiting.map(member => Waiter { id: member, name: db.name_of(member) }),
     late,
+    excused: class.excused,
   }
 }
 

@@ -14,7 +14,7 @@ test "members book, wait and cancel, and each sees the others' changes" with tes
     (ann, bo) = (joined("ann").open_tab("/"), joined("bo").open_tab("/"))
     expect ann.texts(css(".places")) == ["2 of 3 places left"]
     expect ann.attribute(css(".taken"), "style")?.contains("33%") == true
-    expect ann.is_visible("Cancel by Tue 6:00 AM")
+    expect ann.is_visible("Cancel by Mar 2, 6:00 AM")
     ann.click("Book Yoga")
     book(id, [joined("ed"), joined("cy")])
     expect becomes_true(5s, () => bo.texts(css(".places")) == ["Full, 1 waiting"])

@@ -32,7 +32,11 @@ test "an instructor sees their strikes and turnout, and excuses a strike" with t
 
     tab.click("Turnout")
     expect tab.texts(css("td")) == ["Yoga", "Mar 2, 2027, 6:00 PM", "3", "1", "2", "1"]
-    tab.visit("/records")
+    tab.click("Yoga")
+    expect tab.texts(css(".late .badge")) == ["Forgiven", "Excused"]
+    expect tab.is_visible("1 of 2 came. 1 strike: cy.")
+
+    tab.click("Records")
     tab.click("Restore ann's strike for Yoga")
     expect ann.send(Server.bookings.my_allowance()).limit == 3
   })

@@ -17,7 +17,7 @@ test "before a class, its instructor sees who is booked, waiting and late" with 
     expect tab.texts(css(".waiting .name")) == ["gus", "flo"]
     expect tab.texts(css(".waiting .position")) == ["1", "2"]
     expect tab.texts(css(".late .name")) == ["bo", "ann"]
-    expect tab.texts(css(".late small")) == ["Tue 12:00 PM", "Tue 1:00 PM"]
+    expect tab.texts(css(".late small")) == ["Mar 2, 12:00 PM", "Mar 2, 1:00 PM"]
     expect not tab.is_visible("cy came")
   })
 }

@@ -23,10 +23,8 @@ pub view PlacesMeter(listing: Listing) {
 pub view StandingBadge(listing: Listing) {
   if listing.phase is :called_off {
     <span class="badge danger">"Called off"</span>
-  } else if listing.is_excused {
-    <span class="badge success">"Excused"</span>
   } else if listing.outcome is some(outcome) {
-    <OutcomeBadge outcome={outcome}/>
+    <OutcomeBadge outcome={outcome} is_excused={listing.is_excused}/>
   } else {
     <BookingBadges listing={listing}/>
   }
@@ -47,10 +45,14 @@ view BookingBadges(listing: Listing) {
   if listing.has_canceled_late { <span class="badge warning">"You canceled late"</span> }
 }
 
-pub view OutcomeBadge(outcome: Outcome) {
-  <span class="badge" class.danger={outcome.is_strike()} class.success={not outcome.is_strike()}>
-    {outcome_label(outcome)}
-  </span>
+pub view OutcomeBadge(outcome: Outcome, is_excused: Bool = false) {
+  if not outcome.is_strike() {
+    <span class="badge success">{outcome_label(outcome)}</span>
+  } else if is_excused {
+    <span class="badge">"Excused"</span>
+  } else {
+    <span class="badge danger">{outcome_label(outcome)}</span>
+  }
 }
 
 table outcome_label(outcome: Outcome) -> Str {

@@ -13,7 +13,9 @@ h3 { font-size: 1.1rem }
 .time strong { color: var(--primary-text); font-size: 1.1rem }
 .about { display: grid; gap: .2rem; overflow-wrap: anywhere }
 .line { display: flex; flex-wrap: wrap; gap: .2rem .75rem; align-items: center }
-.mine { box-shadow: inset 4px 0 var(--success) }
+small { font-size: .875rem }
+small:not(.warning) { color: var(--muted-foreground) }
+.mine { border-color: color-mix(in srgb, var(--success) 55%, var(--border)) }
 
 /* The title's link covers the whole card, apart from its button. */
 h3 a { color: inherit; text-decoration: none }

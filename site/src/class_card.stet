@@ -54,9 +54,9 @@ view ClassCard(listing: Listing) {
         <div class="line">
           <PlacesMeter listing={listing}/>
           if listing.phase is :after_deadline {
-            <small class="warning">"Past the deadline to cancel"</small>
+            <small class="warning">"Any cancellation is now late"</small>
           } else {
-            <small>"Cancel by {when.weekday_and_time(@details.deadline())}"</small>
+            <small>"Cancel by {when.briefly(@details.deadline())}"</small>
           }
         </div>
       }

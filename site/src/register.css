@@ -1,6 +1,6 @@
-.bar { display: flex; flex-wrap: wrap; gap: .75rem; align-items: center; background: var(--accent) }
-.bar p { flex: 1 1 18rem; margin: 0 }
-.side-lists { --gap: 2rem }
+.columns { align-items: start; --gap: 1rem }
+.card { --gap: .5rem }
+.list > li { align-items: center }
 .name { overflow-wrap: anywhere }
 .list:empty { display: none }
 

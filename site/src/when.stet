@@ -6,9 +6,9 @@ pub fn day(at: Moment) -> Text {
   "{locale.moment_date(at, :weekday)}, {locale.moment_date(at, :month_and_day)}"
 }
 
-// As in "Tue 6:00 AM", for a time in the week before a day that's already shown.
-pub fn weekday_and_time(at: Moment) -> Text {
-  "{locale.moment_date(at, :short_weekday)} {locale.moment_time(at)}"
+// As in "Mar 2, 6:00 AM".
+pub fn briefly(at: Moment) -> Text {
+  "{locale.moment_date(at, :month_and_day)}, {locale.moment_time(at)}"
 }
 
 // As in "Tuesday, Mar 2 at 6:00 AM".

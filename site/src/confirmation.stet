@@ -1,0 +1,60 @@
+// The bar above a class's list, where its instructor confirms who came, or corrects that.
+import calls
+import locale
+import widgets/dialog
+import ../../src/attendance { Register }
+
+pub view Confirmation(id: Text, register: Register, is_over: Bool) {
+  live decision = calls.deciding_on(register.booked.filter(it => it.came).map(it => it.id))
+  live is_saving = not Server.attendance.tick.pending.is_empty()
+
+  fn tick_everyone() {
+    for attendee in register.booked {
+      if not attendee.came { Server.attendance.tick(attendee.id, id, true) }
+    }
+  }
+
+  fn confirm() {
+    if await dialog.confirm("Confirm who came?", detail: summary(register), accept: "Confirm") {
+      await Server.attendance.confirm(id, @decision.seen)
+    }
+  }
+
+  <div class="bar card">
+    <p>
+      <strong>"{came_count(register)} of {register.booked.size} ticked. "</strong>
+      if is_over {
+        "There are no strikes until you confirm."
+      } else {
+        "You can confirm when the class is over."
+      }
+    </p>
+    <button on.click={tick_everyone()}>"Tick everyone"</button>
+    <button class="primary" disabled={not is_over or @is_saving} on.click={await confirm()}>
+      "Confirm attendance"
+    </button>
+  </div>
+}
+
+pub view Confirmed(id: Text, register: Register) {
+  <div class="bar card">
+    <p>{summary(register)}</p>
+    <button on.click={await Server.attendance.reopen(id)}>"Correct attendance"</button>
+  </div>
+}
+
+fn came_count(register: Register) -> Int { register.booked.count(it => it.came) }
+
+fn summary(register: Register) -> Text {
+  at_fault = register.booked.filter(it => not it.came).map(it => (it.id, it.name))
+    + register.late.filter(it => it.outcome.is_strike()).map(it => (it.id, it.name))
+  struck =
+    at_fault.filter_map(((id, name)) => if register.excused.has(id) { none } else { some(name) })
+  strikes = if struck.is_empty() {
+    "No strikes"
+  } else {
+    "{struck.size.with_noun("strike", "strikes")}: {locale.list(struck)}"
+  }
+
+  "{came_count(register)} of {register.booked.size} came. {strikes}."
+}
