@@ -1,9 +1,17 @@
+import calls { Seen }
 import server/access_test { Customer }
-import server/scenarios { anonymous }
+import server/scenarios { TestClient, anonymous, wait }
 import server/two_worlds
+import ../share/details { Details }
 import ./account { joined, signed_in }
+import ./attendance { tuesday }
+import ./bookings
 import ./main { play }
 import ./people { invited }
+import ./records
+import ./studio {
+  book, booking, cancel_late, instructor, march, post, take_attendance, wait_until, yoga,
+}
 
 // This fails if a user can see or change what's another's, or use what's only for instructors. It
 // finds each export by itself.
@@ -13,6 +21,9 @@ test "each route keeps users apart" with scenarios {
     :shared("/_calls/account/join"),
     :shared("/_calls/reset/*"),
     :shared("/_calls/timetable/*"),
+    // Anyone may book any class, so these are meant to work with an id that another member has
+    // used.
+    :shared_input("/_calls/bookings/*", "id"),
     :shared_table("classes"),
   ])
 }
@@ -32,6 +43,39 @@ test "only instructors can tell what a member's email address is" with scenarios
   })
 }
 
+// Either Cy or Di came, which changes both who has a strike and how many there are.
+test "nobody else can tell who has a strike: not a classmate, another instructor or an admin"
+    with scenarios {
+  set_time_limit(5m)
+  two_worlds.run(play, worlds => {
+    (evening, ed) = (tuesday(), joined("ed"))
+    (id, ida) = (evening.id, evening.ida)
+    next_week = post(ida, yoga(day: 9))
+    book(id, [joined("flo"), ed])
+    book(next_week, [evening.cy])
+    wait_until(march(2, 19))
+    booked = ida.send(Server.attendance.register(id)).booked
+    outsiders = [copy ed, instructor("joe"), signed_in("admin"), anonymous()]
+    _ = worlds.secretly_either(
+      owner: ida,
+      outsiders,
+      () => ida.post_call(Server.attendance.tick(booked[0].id, id, true)),
+      () => ida.post_call(Server.attendance.tick(booked[1].id, id, true)),
+    )
+
+    came = ida.send(Server.attendance.register(id)).booked.filter(it => it.came).map(it => it.id)
+    ida.send(Server.attendance.confirm(id, Seen.of(came)))
+    for outsider in outsiders {
+      _ = outsider.post_call(booking(ed, next_week))
+      _ = outsider.post_call(
+        Server.bookings.join_waiting_list(next_week, Seen.of(yoga(day: 9).terms()))
+      )
+      _ = outsider.post_call(Server.bookings.leave_waiting_list(next_week))
+      _ = outsider.post_call(Server.attendance.confirm(id, Seen.of(booked[..1].map(it => it.id))))
+    }
+  })
+}
+
 // List what a lower role may use after `except`, so that a route that's added later is refused too.
 const only_for_admins = """
   /_calls/people/* except /_calls/people/list /_calls/people/invite /_calls/people/withdraw
@@ -45,13 +89,37 @@ fn set_up_users(name: Str) -> Customer {
   expect signed_out.post("/_calls/sign_out", "").status() == 204
   ((clerk, _), (leaver, leaver_id)) =
     (invited("clerk-{name}", :instructor), invited("left-{name}", :instructor))
+  use_every_feature(user, teacher: admin)
   Customer {
     people: [user],
-    staff: [copy admin, copy clerk],  // They may see every user's data.
+    staff: [copy admin, copy clerk],
     staff_only: [
       "/_calls/people/*", "/_calls/classes/*", "/_calls/attendance/*", "/_calls/records/*",
     ],
     refused: [(signed_out, "/_calls/account/my_name"), (clerk, only_for_admins)],
     leavers: [(leaver, admin.new_call(Server.people.set_disabled(leaver_id, true)))],
   }
+}
+
+fn use_every_feature(member: TestClient, teacher: TestClient) {
+  soon = post(teacher, Details { ..yoga(), starts_at: Clock.now() + 1m, minutes: 5 })
+  member.send(booking(member, soon))
+  wait(6m)
+  member_id = teacher.send(Server.attendance.register(soon)).booked[0].id
+  teacher.send(Server.attendance.tick(member_id, soon, false))
+  take_attendance(teacher, soon, [])
+  teacher.send(Server.attendance.reopen(soon))
+  take_attendance(teacher, soon, [])
+  teacher.send(Server.records.excuse(soon, member_id, false))
+
+  tonight = post(teacher, yoga(capacity: 1, day: 1))
+  book(tonight, [member])
+  cancel_late(tonight, [member])
+  book(tonight, [joined("rival-{member_id}"), member])
+  member.send(Server.bookings.leave_waiting_list(tonight))
+  book(tonight, [member])
+
+  next_week = post(teacher, yoga(day: 8))
+  studio.revise(teacher, next_week, yoga(day: 9))
+  book(next_week, [member])
 }

@@ -1,6 +1,7 @@
 import tasks
-import server/scenarios { TestClient, anonymous, kill, start }
+import server/scenarios { TestClient, anonymous, kill, start, wait }
 import ./account { joined }
+import ./listing { Standing }
 import ./main { play }
 import ./studio { book, booking, cancel_late, instructor, march, post, seen_by, wait_until, yoga }
 
@@ -113,4 +114,62 @@ test "a cancellation passes the place on once, even if the server crashes or its
     same_call.send(Server.bookings.cancel(id, false))
     expect seen_by(bo, id).standing == :booked and seen_by(cy, id).standing == :waiting(1)
   })
+}
+
+type Step = joins | cancels | stops_waiting | class_grows | hours_pass
+type Who = Int where 0 <= it <= 3
+
+// The model is one queue, in which the first `capacity` people have the places.
+test "whatever people do, their standings match a simple queue" (steps: [(Step, Who); 20]) {
+  set_time_limit(5m)
+  play(() => {
+    (ida, members) = (instructor(), ["ann", "bo", "cy", "di"].map(name => joined(name)))
+    id = post(ida, yoga(capacity: 1))
+    book(id, members[..3])
+    var queue: List<Int> = [0, 1, 2], capacity = 1
+    for (step, who) in steps {
+      (member, position) = (members[who], queue.find(who))
+      is_open = Clock.now() < march(2, 18)
+      match step {
+        :joins => {
+          is_allowed = is_open and position is none
+          expect is_accepted(() => book(id, [member])) == is_allowed
+          if is_allowed { queue.push(who) }
+        }
+        :cancels | :stops_waiting => {
+          is_allowed = is_open and position is some(at) and (at < capacity) == (step is :cancels)
+          call = if step is :cancels {
+            Server.bookings.cancel(id, true)
+          } else {
+            Server.bookings.leave_waiting_list(id)
+          }
+
+          expect is_accepted(() => member.send(call)) == is_allowed
+          if is_allowed { queue.retain(other => other != who) }
+        }
+        :class_grows => if is_open and who == 0 {
+          capacity += 1
+          studio.revise(ida, id, yoga(capacity))
+        }
+        :hours_pass => wait(7h)
+      }
+
+      for i, other in members {
+        expect seen_by(other, id).standing == match queue.find(i) {
+          none => Standing.not_listed
+          some(at) => if at < capacity { :booked } else { :waiting(at - capacity + 1) }
+        }
+      }
+    }
+  })
+}
+
+// A refusal has to be one that's explained, and not a broken rule or a panic.
+fn is_accepted(call: fn() fails calls.CallError) -> Bool {
+  call() catch refusal {
+    expect refusal.kind is :invalid
+    return false
+  }
+
+  true
 }
