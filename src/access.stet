@@ -7,6 +7,7 @@ import ./class { Class }
 import ./listing { Listing }
 import ./notices
 import ./roles { Role }
+import ./rules
 import ./state { State }
 
 pub fn stored_class(db: State, id: Str) -> Private<Class> {
@@ -83,6 +84,13 @@ pub fn call_off(edit db: State, edit tx: Tx, id: Str) {
 // Someone who can't sign in can't cancel, so their places would go to waste.
 pub fn release_bookings(edit db: State, edit tx: Tx, disabled_member: Str) {
   for (id, _) in db.classes_after(tx.now) {
+    invariant every key: Text {
+      identical(db.classes.row(key), (old db).classes.row(key))
+        or ((old db).class_at(key) is some(was)
+          and db.class_at(key) is some(changed)
+          and is_release(was, changed, tx.now))
+    }
+
     stored = stored_class(db, id)
     var class: Class = stored.read(private_rows.read_as(stored.owner)) else never
     if class.stage is :called_off or not class.roster.is_listed(disabled_member) { continue }
@@ -90,4 +98,14 @@ pub fn release_bookings(edit db: State, edit tx: Tx, disabled_member: Str) {
     notices.tell(edit tx, promoted, :got_place, id, class)
     db.classes.put(id, Private(stored.owner, class))
   }
+}
+
+// What the proofs of `State.rules` need to know about each class that the loop above has changed.
+spec fn is_release(was: Class, class: Class, now: Moment) -> Bool {
+  now < was.details.starts_at
+    and was.stage is not :called_off
+    and class.stage == was.stage
+    and class.details == was.details
+    and rules.wastes_no_place(class)
+    and (rules.has_room_for_everyone(class) or not rules.has_room_for_everyone(was))
 }

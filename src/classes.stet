@@ -7,6 +7,7 @@ import ./access
 import ./class { Class }
 import ./listing { Listing }
 import ./notices
+import ./roster { Roster }
 import ./schedule
 import ./state { State }
 
@@ -29,6 +30,15 @@ export mutation post(
 ) -> Text {
   var ids = List<Text>()
   for week in 0..weeks {
+    // Each class is either as it was, or new and empty.
+    invariant every key: Text {
+      identical(db.classes.row(key), (old db).classes.row(key))
+        or ((old db).classes.row(key) is none
+          and db.class_at(key) is some(added)
+          and added.roster == Roster {}
+          and added.stage is :scheduled)
+    }
+
     starts_at = schedule.weeks_after(details.starts_at, week, zone)
     schedule.check_start(starts_at, tx.now)
     id = tx.new_id()

@@ -39,6 +39,12 @@ pub fn State.classes_after(self, since: Moment) -> List<(Text, Private<Class>)> 
   @classes.all_by(it => it.start).after(since).to_list()
 }
 
+// Only proofs can call this, so it isn't a way for a query to read a private row.
+pub spec fn State.class_at(self, id: Text) -> Class? {
+  stored = try @classes.row(id)
+  stored.read(read_as(stored.owner))
+}
+
 pub fn State.add_class(edit self, id: Str, class: Class) {
   @classes.insert(id, Private(class.instructor_id, class))
 }
