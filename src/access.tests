@@ -40,6 +40,8 @@ test "only instructors can tell what a member's email address is" with scenarios
       () => admin.post_call(Server.people.invite("Ann", "ann@example.com", :member)),
       () => admin.post_call(Server.people.invite("Ann", "amy@example.com", :member)),
     )
+
+    bo.send(booking(bo, post(admin, yoga())))
   })
 }
 

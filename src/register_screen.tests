@@ -1,4 +1,5 @@
 // Taking attendance through the page.
+import calls { Edit }
 import test_tabs { css }
 import server/scenarios { becomes_true, wait }
 import ./account { joined }
@@ -64,5 +65,16 @@ test "a tick that can't be saved goes back, and holds up the confirmation meanwh
     expect tab.is_checked("cy came") and tab.is_disabled("Confirm attendance")
     wait(1m)
     expect not tab.is_checked("cy came")
+  })
+}
+
+test "two people with the same name are told apart by their email addresses" with test_tabs {
+  play(() => {
+    evening = tuesday()
+    book(evening.id, [joined("ed")])
+    _ = evening.di.send(Server.account.rename(Edit.of("di", "cy")))
+    wait_until(march(2, 19))
+    expect evening.ida.open_tab("/classes/{evening.id}").texts(css(".booked small"))
+      == ["cy@example.com", "di@example.com"]
   })
 }

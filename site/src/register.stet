@@ -4,6 +4,7 @@ import avatar { Avatar }
 import ../../share/outcome { Outcome }
 import ../../share/phase { Phase }
 import ../../src/attendance { Attendee, LateCanceler, Register, Waiter }
+import ../../src/people
 import ./badges { OutcomeBadge }
 import ./confirmation { Confirmation, Confirmed }
 import ./when
@@ -25,12 +26,7 @@ pub view ClassRegister(id: Text, phase: Phase) {
       if register.booked.is_empty() { <p class="muted">"Nobody has a place."</p> }
       <ul class="list">
         for attendee in register.booked {
-          <AttendeeRow
-            id={id}
-            attendee={attendee}
-            phase={phase}
-            is_excused={register.excused.has(attendee.id)}
-          />
+          <AttendeeRow id={id} attendee={attendee} phase={phase} register={register}/>
         }
       </ul>
     </div>
@@ -41,9 +37,10 @@ pub view ClassRegister(id: Text, phase: Phase) {
   </div>
 }
 
-view AttendeeRow(id: Text, attendee: Attendee, phase: Phase, is_excused: Bool) {
+view AttendeeRow(id: Text, attendee: Attendee, phase: Phase, register: Register) {
   // The box shows a tick at once, and goes back if it can't be saved.
   live came = Server.attendance.tick.pending_for(attendee.id)?.came else attendee.came
+  live has_namesake = register.booked.count(it => it.name == attendee.name) > 1
 
   <li>
     if phase is :running | :ended {
@@ -56,6 +53,7 @@ view AttendeeRow(id: Text, attendee: Attendee, phase: Phase, is_excused: Bool) {
         />
         <Avatar name={attendee.name}/>
         <span class="name">{attendee.name}</span>
+        if @has_namesake { <EmailAddress member_id={attendee.id}/> }
       </label>
     } else {
       <Avatar name={attendee.name}/>
@@ -63,11 +61,20 @@ view AttendeeRow(id: Text, attendee: Attendee, phase: Phase, is_excused: Bool) {
       if phase is :confirmed {
         <OutcomeBadge
           outcome={if @came { Outcome.came } else { Outcome.no_show }}
-          is_excused={is_excused}
+          is_excused={register.excused.has(attendee.id)}
         />
       }
     }
   </li>
+}
+
+// Ticking the wrong one of two people with the same name would give the other a strike.
+view EmailAddress(member_id: Text) {
+  live everyone = Server.people.list()
+
+  person = @everyone?.first_where(it => it.id == member_id) else return
+
+  <small class="muted">{person.email}</small>
 }
 
 view LateCancelers(late: List<LateCanceler>, excused: List<Text>, phase: Phase) {

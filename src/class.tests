@@ -1,0 +1,23 @@
+// The exact moments at which things change, which a scene's clock can't land on.
+import ./listing { Listing }
+import ./roster
+import ./studio { march, yoga }
+
+fn with_ann() -> Class {
+  Class { instructor_id: "ida", details: yoga(), roster: roster.after(2, "+ann") }
+}
+
+test "canceling at the very moment of the deadline is in time" {
+  (delay, is_late) = each((0ms, false), (1ms, true))
+  var class = with_ann()
+  _ = class.cancel("ann", march(2, 6) + delay, knows_it_is_late: true)
+  shown = Listing("1", class, "Ida", "ann", march(2, 6) + delay)
+  expect shown.has_canceled_late == is_late and (shown.phase is :after_deadline) == is_late
+}
+
+test "a strike stops counting exactly 30 days after its class began" {
+  var class = with_ann()
+  class.confirm(march(9, 12))
+  end = march(31, 18) + 24h
+  expect class.strike_until("ann", end - 1ms) == end and class.strike_until("ann", end) is none
+}
