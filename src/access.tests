@@ -41,7 +41,7 @@ test "only instructors can tell what a member's email address is" with scenarios
       () => admin.post_call(Server.people.invite("Ann", "amy@example.com", :member)),
     )
 
-    bo.send(booking(bo, post(admin, yoga())))
+    _ = bo.post_call(Server.bookings.book("ann@example.com", Seen.of(yoga().terms())))
   })
 }
 

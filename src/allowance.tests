@@ -101,3 +101,16 @@ test "My classes has a member's bookings, strikes and history" with test_tabs {
     expect joined("cy").open_tab("/mine").is_visible("You have nothing booked.")
   })
 }
+
+test "My classes counts a waiting list, and says when the limit is reached" with test_tabs {
+  play(() => {
+    (ida, ann, bo) = (instructor(), joined("ann"), joined("bo"))
+    for day in [2, 3, 4] { book(post(ida, yoga(day: day)), [ann]) }
+    tab = ann.open_tab("/mine")
+    expect tab.texts(css(".reason")) == ["You have no recent strikes."]
+    book(post(ida, yoga(capacity: 1, day: 5)), [bo, ann])
+    tab.reload()
+    expect tab.texts(css(".class-card .badge"))[2..] == ["You're booked", "You're next in line"]
+    expect tab.has_text(css(".reason"), "You can't book any more for now.")
+  })
+}

@@ -1,7 +1,7 @@
 // Booking and canceling through the page.
 import test_tabs { css }
 import server/scenarios { becomes_true, wait }
-import ./account { joined }
+import ./account { joined, signed_in }
 import ./main { play }
 import ./studio { book, instructor, march, post, seen_by, wait_until, yoga }
 
@@ -86,5 +86,29 @@ test "a booking is made once, whatever the network does" with test_tabs {
     wait(45s)
     expect seen_by(ann, id).booked == 1 and tab.is_visible("You're booked")
     expect not tab.has_text(css("body"), "already")
+  })
+}
+
+test "a late cancellation says where the place will go, and can be thought better of"
+    with test_tabs {
+  play(() => {
+    (id, ann) = (post(instructor(), yoga(capacity: 1, day: 1)), joined("ann"))
+    book(id, [ann, joined("bo")])
+    tab = ann.open_tab("/classes/{id}")
+    tab.click("Cancel Yoga")
+    expect tab.has_text(css("dialog"), "Your place goes to the first person waiting")
+    tab.click("Keep my place")
+    expect seen_by(ann, id).standing == :booked
+  })
+}
+
+test "a class's screen offers each person just what they may do" with test_tabs {
+  play(() => {
+    ida = instructor()
+    id = post(ida, yoga())
+    offered = [ida, instructor("joe"), signed_in("admin"), joined("ann")].map(
+      person => person.open_tab("/classes/{id}").texts(css("main button, main .button")).join(", ")
+    )
+    expect offered == ["Edit, Call off", "Book", "Call off, Book", "Book"]
   })
 }

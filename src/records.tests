@@ -4,7 +4,7 @@ import ./account { signed_in }
 import ./attendance { Evening, tuesday }
 import ./bookings
 import ./main { play }
-import ./studio { instructor, march, seen_by, take_attendance, wait_until }
+import ./studio { instructor, march, post, seen_by, take_attendance, wait_until, yoga }
 
 with scenarios
 
@@ -64,5 +64,21 @@ test "nobody else can list or excuse a class's strikes" {
 
     expect ida.send(Server.records.excuse(id, "nobody", true)) fails e
       and e.message.contains("no strike")
+  })
+}
+
+test "a past class waits under Teaching until it's confirmed, and then tops the records"
+    with test_tabs {
+  play(() => {
+    ida = after_tuesday().ida
+    _ = post(ida, yoga(day: 3, title: "Spin"))
+    wait_until(march(8, 9))
+    tab = ida.open_tab("/teaching")
+    expect tab.texts(css(".class-card h3")) == ["Spin"]
+    tab.click("Take attendance for Spin")
+    tab.click("Confirm attendance")
+    tab.click("Confirm")
+    tab.visit("/records?show=turnout")
+    expect tab.texts(css("td a")) == ["Spin", "Yoga"]
   })
 }
