@@ -91,92 +91,121 @@ pub State is saved_state.Stored {
     kept_classes = tx.keeps_rule("a class is never deleted", none_deleted)
     proved require kept_classes
 
-    // A proof starts from any rows at all, so these two say that no change makes them false.
-    has_room = each_change(before, after, read_as, (was, class) => {
-      rules.has_room_for_everyone(class) or not rules.has_room_for_everyone(was)
-    })
-
-    kept_room = tx.keeps_rule("a class is never overbooked", has_room)
-    proved require kept_room
-
-    none_wasted = each_change(before, after, read_as, (was, class) => {
-      rules.wastes_no_place(class) or not rules.wastes_no_place(was)
-    })
-
-    kept_none_wasted = tx.keeps_rule("nobody waits while a place is free", none_wasted)
-    proved require kept_none_wasted
-
-    listed_once = each_change(before, after, read_as, (_, class) => rules.lists_nobody_twice(class))
-    tx.guard_rule("nobody is on a list twice", listed_once)
-
-    tx.guard_rule("nobody jumps the queue", each_change(before, after, read_as, rules.keeps_order))
-
-    only_own_booking = each_change(before, after, read_as, (was, class) => {
-      rules.only_in(class, was).all(member => member == tx.user_id)
-        and rules.only_in(was, class).all(member => {
-          member == tx.user_id or tx.members.get(member)?.disabled == true
-        })
-    })
-
-    tx.guard_rule("nobody books or cancels for someone else", only_own_booking)
-
-    has_not_booked =
-      each_change(before, after, read_as, (was, class) => { rules.only_in(class, was).is_empty() })
-    if not has_not_booked {
-      recent = after.classes_after(tx.now - 24h * strike_days)
-        .filter_map(((_, stored)) => copy stored.read(read_as(stored.owner)))
-      tx.guard_rule(
-        "nobody books beyond their limit",
-        rules.is_within_limit(recent, tx.user_id, tx.now),
-      )
-    }
-
-    in_time = each_change(before, after, read_as, (was, class) => {
-      rules.list_changes_in_time(was, class, tx.now)
-    })
-
-    kept_in_time = tx.keeps_rule("a list is closed once its class starts", in_time)
-    proved require kept_in_time
-
-    late_is_recorded = each_change(before, after, read_as, (was, class) => {
-      rules.records_late_cancellations(was, class, tx.user_id, tx.now)
-    })
-
-    tx.guard_rule("a cancellation is late just when it's after the deadline", late_is_recorded)
-
-    times_stay = each_change(before, after, read_as, rules.keeps_agreed_times)
-    kept_times =
-      tx.keeps_rule("the time and the deadline are fixed once people sign up", times_stay)
-    proved require kept_times
-
-    stays_off = each_change(before, after, read_as, rules.stays_called_off)
-    kept_off = tx.keeps_rule("a class that's called off never changes again", stays_off)
-    proved require kept_off
-
-    only_instructor = each_change(before, after, read_as, (was, class) => {
-      (was.instructor_id == tx.user_id and tx.role >= Role.instructor.rank())
-        or rules.leaves_instructors_part(was, class, is_admin: tx.role >= Role.admin.rank())
-    })
-
-    tx.guard_rule("only its instructor runs a class", only_instructor)
-
-    ticks_in_time = each_change(before, after, read_as, (was, class) => {
-      rules.ticks_in_time(was, class, tx.now)
-    })
-
-    tx.guard_rule("ticks only change between the start and the confirmation", ticks_in_time)
-
-    confirms_in_time = each_change(before, after, read_as, (was, class) => {
-      rules.confirms_in_time(was, class, tx.now)
-    })
-
-    kept_confirming = tx.keeps_rule("attendance isn't confirmed before the end", confirms_in_time)
-    proved require kept_confirming
+    // These are handed `read_as`, so that none of them is another way into the private rows.
+    rules_for_places(before, after, edit tx, read_as)
+    rules_for_members(before, after, edit tx, read_as)
+    rules_for_instructors(before, after, edit tx, read_as)
   }
 }
 
+// How places are shared out.
+fn rules_for_places(
+  before: State,
+  after: State,
+  edit tx: saved_state.Tx,
+  reader_for: fn(Str) -> Reader,
+) {
+  // A proof starts from any rows at all, so these two say that no change makes them false.
+  has_room = each_change(before, after, reader_for, (was, class) => {
+    rules.has_room_for_everyone(class) or not rules.has_room_for_everyone(was)
+  })
+
+  kept_room = tx.keeps_rule("a class is never overbooked", has_room)
+  proved require kept_room
+
+  none_wasted = each_change(before, after, reader_for, (was, class) => {
+    rules.wastes_no_place(class) or not rules.wastes_no_place(was)
+  })
+
+  kept_none_wasted = tx.keeps_rule("nobody waits while a place is free", none_wasted)
+  proved require kept_none_wasted
+
+  listed_once =
+    each_change(before, after, reader_for, (_, class) => rules.lists_nobody_twice(class))
+  tx.guard_rule("nobody is on a list twice", listed_once)
+
+  tx.guard_rule("nobody jumps the queue", each_change(before, after, reader_for, rules.keeps_order))
+}
+
+// Who may book and cancel, and when.
+fn rules_for_members(
+  before: State,
+  after: State,
+  edit tx: saved_state.Tx,
+  reader_for: fn(Str) -> Reader,
+) {
+  only_own_booking = each_change(before, after, reader_for, (was, class) => {
+    rules.only_in(class, was).all(member => member == tx.user_id)
+      and rules.only_in(was, class).all(member => {
+        member == tx.user_id or tx.members.get(member)?.disabled == true
+      })
+  })
+
+  tx.guard_rule("nobody books or cancels for someone else", only_own_booking)
+
+  has_not_booked =
+    each_change(before, after, reader_for, (was, class) => { rules.only_in(class, was).is_empty() })
+  if not has_not_booked {
+    recent = after.classes_after(tx.now - 24h * strike_days)
+      .filter_map(((_, stored)) => copy stored.read(reader_for(stored.owner)))
+    tx.guard_rule(
+      "nobody books beyond their limit",
+      rules.is_within_limit(recent, tx.user_id, tx.now),
+    )
+  }
+
+  in_time = each_change(before, after, reader_for, (was, class) => {
+    rules.list_changes_in_time(was, class, tx.now)
+  })
+
+  kept_in_time = tx.keeps_rule("a list is closed once its class starts", in_time)
+  proved require kept_in_time
+
+  late_is_recorded = each_change(before, after, reader_for, (was, class) => {
+    rules.records_late_cancellations(was, class, tx.user_id, tx.now)
+  })
+
+  tx.guard_rule("a cancellation is late just when it's after the deadline", late_is_recorded)
+}
+
+// How a class is edited, called off and ticked off.
+fn rules_for_instructors(
+  before: State,
+  after: State,
+  edit tx: saved_state.Tx,
+  reader_for: fn(Str) -> Reader,
+) {
+  times_stay = each_change(before, after, reader_for, rules.keeps_agreed_times)
+  kept_times = tx.keeps_rule("the time and the deadline are fixed once people sign up", times_stay)
+  proved require kept_times
+
+  stays_off = each_change(before, after, reader_for, rules.stays_called_off)
+  kept_off = tx.keeps_rule("a class that's called off never changes again", stays_off)
+  proved require kept_off
+
+  only_instructor = each_change(before, after, reader_for, (was, class) => {
+    (was.instructor_id == tx.user_id and tx.role >= Role.instructor.rank())
+      or rules.leaves_instructors_part(was, class, is_admin: tx.role >= Role.admin.rank())
+  })
+
+  tx.guard_rule("only its instructor runs a class", only_instructor)
+
+  ticks_in_time = each_change(before, after, reader_for, (was, class) => {
+    rules.ticks_in_time(was, class, tx.now)
+  })
+
+  tx.guard_rule("ticks only change between the start and the confirmation", ticks_in_time)
+
+  confirms_in_time = each_change(before, after, reader_for, (was, class) => {
+    rules.confirms_in_time(was, class, tx.now)
+  })
+
+  kept_confirming = tx.keeps_rule("attendance isn't confirmed before the end", confirms_in_time)
+  proved require kept_confirming
+}
+
 // Tests each class that has changed, as it was and as it is. A new one counts as having had an
-// empty list. The caller passes `read_as`, so that this isn't another way into the private rows.
+// empty list.
 fn each_change(
   before: State,
   after: State,
