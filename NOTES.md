@@ -1,7 +1,7 @@
 # Notes
 
 ## Open questions about the spec
-1. **What if one place is canceled late twice?** Ann cancels late, Bo gets her place and cancels late too, and Cy takes it and comes. Cy forgives exactly one person, Ann. But if the class ran full, no place went unused, so Bo gets no strike either. In general there are never more strikes for late cancellations than places that went unused, and they fall on those who canceled last.
+1. **What if one place is canceled late twice?** Ann cancels late, Bo gets her place and cancels late too, and Cy takes it and comes. Cy forgives exactly one person, Ann. But if the class ran full, no place went unused, so Bo gets no strike either. If it ran with places to spare, Bo does. In general there are never more strikes for late cancellations than places that went unused, and they fall on those who canceled last.
 2. **Who is a replacement in a class that wasn't full?** Anyone who gets a place after a late cancellation, from the waiting list or by booking. If nobody does, the cancellation is a strike even though nobody was turned away.
 3. **What if a replacement doesn't come?** They get a strike for the no-show, and forgive nobody. So the person who canceled gets one too.
 4. **Is it late to cancel a place that you only got after the deadline?** Yes, since the spec makes no exception. People are told so while they wait, and leaving the waiting list is always free.
@@ -46,5 +46,6 @@ Strikes:
 - An instructor can reopen attendance to correct it. The class's strikes are lifted until it's confirmed again.
 - A class starts within a year of being posted. A weekly class keeps its time of day in the instructor's time zone when the clocks change.
 - People get an email when they're given a place from the waiting list, and when their class changes location or is called off.
-- Disabling an account gives up its upcoming bookings, with no strikes.
+- Disabling an account gives up its upcoming bookings, with no strikes. The classes of an instructor who is disabled or demoted stay until an admin calls them off.
+- Only someone who has a place can be ticked off, so a walk-in forgives nobody.
 - Lists of past classes go back 90 days.
