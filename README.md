@@ -31,7 +31,7 @@ Open http://127.0.0.1:8081, sign in as that admin, and post a class under Teachi
 
 **Checked on every change, and tested, but not proved:** nobody jumps the queue, is listed twice, books or cancels for someone else, or books beyond their limit. A cancellation is late just when it's after the deadline. Only its instructor edits a class, ticks people off or excuses them.
 
-**Only tested:** who can see a strike, when a strike expires, accounts, mail and the whole page. For the first, the compiler checks that only the functions listed in src/main.stet can open a saved class. A test then plays one evening with two different sets of strikes, and compares all that a classmate, another instructor, an admin and a visitor are sent. Your own strike can still tell you that a replacement didn't come, though not who they were.
+**Only tested:** who can see a strike, working out a class's deadline and end, when a strike expires, accounts, mail and the whole page. For the first, the compiler checks that only the functions listed in src/main.stet can open a saved class. A test then plays one evening with two different sets of strikes, and compares all that a classmate, another instructor, an admin and a visitor are sent. Your own strike can still tell you that a replacement didn't come, though not who they were.
 
 ## Finding your way
 - src/roster.stet, class.stet and strikes.stet have the rules, as plain functions. Start there.
