@@ -1,0 +1,148 @@
+// A plain version of one class, written from NOTES.md. It has no turns and calls none of the real
+// code, but keeps a diary and reads the strikes from that.
+import ../share/outcome { Outcome }
+import ./class { Class }
+import ./studio { march, yoga }
+
+pub const names: List<Text> = ["ann", "bo", "cy", "di", "ed", "flo"]
+
+pub type Who = Int where 0 <= it <= 5
+pub type SmallCapacity = Int where 1 <= it <= 4
+
+// Someone who `changes_mind` joins the list if they aren't on it, and otherwise leaves it.
+pub type Step = changes_mind(Who) | is_disabled(Who) | resizes(SmallCapacity) | deadline_passes
+
+type Event = got_place(Text) | canceled_late(Text)
+
+// The first `capacity` people in the queue have the places.
+pub data Model {
+  capacity: SmallCapacity,
+  queue: List<Text> = [],
+  diary: List<Event> = [],
+  is_past_deadline: Bool = false,
+}
+
+pub fn Model.booked(self) -> List<Text> { @queue[..min(@capacity, @queue.size)] }
+
+pub fn Model.apply(edit self, step: Step) {
+  had_places = @booked()
+  match step {
+    :changes_mind(who) if not @queue.has(names[who]) => @queue.push(names[who])
+    :changes_mind(who) => @leave(names[who], is_late: @is_past_deadline)
+    :is_disabled(who) => @leave(names[who], is_late: false)
+    :resizes(capacity) => if capacity >= had_places.size { @capacity = capacity }
+    :deadline_passes => @is_past_deadline = true
+  }
+
+  for name in @booked().filter(it => not had_places.has(it)) {
+    match @diary.find(:canceled_late(name)) {
+      some(position) => _ = @diary.remove(position)  // as though they had never canceled
+      none => @diary.push(:got_place(name))
+    }
+  }
+}
+
+fn Model.leave(edit self, name: Str, is_late: Bool) {
+  if @booked().has(name) {
+    if is_late {
+      @diary.push(:canceled_late(name))
+    } else {
+      @diary.retain(it => it != :got_place(name))
+    }
+  }
+
+  @queue.retain(it => it != name)
+}
+
+// Returns an outcome for each of `names`.
+pub fn Model.outcomes(self, came: [Text]) -> List<Outcome?> {
+  var outcomes = Map<Text, Outcome>(), unforgiven = List<Text>()
+  var has_anyone_canceled = false, unused = @capacity - @booked().size
+  for event in @diary {
+    match event {
+      :canceled_late(name) => {
+        has_anyone_canceled = true
+        unforgiven.push(name)
+      }
+      :got_place(name) if not @booked().has(name) => {}
+      :got_place(name) if came.has(name) => {
+        outcomes[name] = :came
+        if not unforgiven.is_empty() { outcomes[unforgiven.remove(0)] = :forgiven }
+      }
+      :got_place(name) => {
+        outcomes[name] = :no_show
+        if has_anyone_canceled { unused += 1 }
+      }
+    }
+  }
+
+  for i, name in unforgiven.reversed() {
+    outcomes[name] = if i < unused { :left_empty_place } else { :left_no_gap }
+  }
+
+  names.map(name => copy outcomes.get(name))
+}
+
+// Takes the same steps in a real class.
+fn real_outcomes(capacity: SmallCapacity, steps: [Step], came: [Text]) -> List<Outcome?> {
+  var class = Class { instructor_id: "ida", details: yoga(capacity) }, now = march(1, 12)
+  for step in steps {
+    match step {
+      :changes_mind(who) if class.roster.has_place(names[who]) =>
+        _ = class.cancel(names[who], now, knows_it_is_late: true)
+      :changes_mind(who) if class.roster.is_listed(names[who]) =>
+        class.stop_waiting(names[who], now)
+      :changes_mind(who) => class.book(names[who], now, will_wait: true)
+      :is_disabled(who) => _ = class.release(names[who], now)
+      :resizes(size) => if size >= class.roster.places.size { _ = class.revise(yoga(size), now) }
+      :deadline_passes => now = march(2, 12)
+    }
+  }
+
+  for name in came {
+    if class.roster.has_place(name) { class.tick(name, came: true, march(2, 18)) }
+  }
+
+  class.confirm(march(2, 19))
+  names.map(name => class.outcome_for(name))
+}
+
+fn expected_outcomes(capacity: SmallCapacity, steps: [Step], came: [Text]) -> List<Outcome?> {
+  var model = Model { capacity }
+  for step in steps { model.apply(step) }
+  model.outcomes(came)
+}
+
+// The first `count` people join the list, and then the deadline passes.
+pub fn signing_up(count: Who) -> List<Step> {
+  List.filled_by(count, who => Step.changes_mind(who)) + [Step.deadline_passes]
+}
+
+pub fn those_who(is_chosen: fn(Int) -> Bool) -> List<Text> {
+  [0, 1, 2, 3, 4, 5].filter(is_chosen).map(who => copy names[who])
+}
+
+test "everyone's outcome matches the model's, whatever happens to a class" (
+  capacity: SmallCapacity,
+  early: List<Step>,
+  late: List<(Who, Who, Step)>,
+  turnout: [Bool; 6],
+) {
+  var steps = early + signing_up(4)
+  for (one, other, step) in late { steps += [:changes_mind(one), :changes_mind(other), step] }
+  came = those_who(who => turnout[who])
+  expect real_outcomes(capacity, steps, came) == expected_outcomes(capacity, steps, came)
+}
+
+// Each base 4 digit of `story` says who changes their mind, and each bit of `turnout` who came.
+test "outcomes match the model's after any four late changes of mind, whoever comes" {
+  set_time_limit(2m)
+  (capacity, count) = each((1, 3), (2, 2), (2, 4), (3, 2), (4, 2))
+  for story in 0..256 {
+    steps = signing_up(count) + List.filled_by(4, i => Step.changes_mind((story >> (2 * i)) & 3))
+    for turnout in 0..16 {
+      came = those_who(who => ((turnout >> who) & 1) == 1)
+      expect real_outcomes(capacity, steps, came) == expected_outcomes(capacity, steps, came)
+    }
+  }
+}
