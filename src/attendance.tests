@@ -1,6 +1,9 @@
 import server/scenarios { TestClient, kill, start }
 import ./account { joined, signed_in }
+import ./bookings
 import ./main { play }
+import ./model { Model, SmallCapacity, Who, names, signing_up, those_who }
+import ./records
 import ./studio {
   book, cancel_late, instructor, march, post, seen_by, take_attendance, wait_until, yoga,
 }
@@ -118,6 +121,45 @@ test "nobody but its instructor sees a class's list or takes its attendance, eve
       expect other.send(Server.attendance.confirm(id, Seen.of(List<Text>()))) fails e
         and e.kind is :forbidden
       expect other.send(Server.attendance.reopen(id)) fails e and e.kind is :forbidden
+    }
+  })
+}
+
+test "the preview, the records and each member's own screens all agree with the model" (
+  capacity: SmallCapacity,
+  late_changes: [Who; 8],
+  turnout: [Bool; 6],
+) {
+  set_time_limit(5m)
+  play(() => {
+    (ida, members) = (instructor(), names.map(name => joined(name)))
+    id = post(ida, yoga(capacity))
+    var plain = Model { capacity }
+    for step in signing_up(4) { plain.apply(step) }
+    book(id, members[..4])
+    wait_until(march(2, 12))
+    for who in late_changes {
+      match seen_by(members[who], id).standing {
+        :booked => cancel_late(id, [members[who]])
+        :waiting(_) => members[who].send(Server.bookings.leave_waiting_list(id))
+        else => book(id, [members[who]])
+      }
+
+      plain.apply(:changes_mind(who))
+    }
+
+    wait_until(march(2, 19))
+    came = those_who(who => turnout[who])
+    take_attendance(ida, id, came)
+    previews = ida.send(Server.attendance.register(id)).late
+    recorded = ida.send(Server.records.recent()).strikes
+    for who, expected in plain.outcomes(came) {
+      strike_count = Int(expected is some(:no_show | :left_empty_place))
+      expect seen_by(members[who], id).outcome == expected
+      expect members[who].send(Server.bookings.my_allowance()).limit == 4 - strike_count
+      expect recorded.count(it => it.member == names[who]) == strike_count
+      expect previews.first_where(it => it.name == names[who])?.outcome
+        == if expected is some(:came | :no_show) { none } else { expected }
     }
   })
 }
