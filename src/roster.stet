@@ -17,6 +17,25 @@ pub data Roster {
   last_turn: Turn = 0,
 }
 
+// Strikes are only fair if a list is sound. Each method below keeps it so.
+pub spec fn Roster.is_sound(self) -> Bool { @has_nobody_twice() and @has_turns_in_order() }
+
+// Someone who has canceled late may wait for another place, but can't also have one.
+pub spec fn Roster.has_nobody_twice(self) -> Bool {
+  @places.all_distinct(it => it.member)
+    and @waiting.all_distinct(it => it)
+    and @late.all_distinct(it => it.member)
+    and every place in @places {
+      not @waiting.has(place.member) and every it in @late { it.member != place.member }
+    }
+}
+
+pub spec fn Roster.has_turns_in_order(self) -> Bool {
+  (every place in @places { place.turn <= @last_turn }) and every i, it in @late {
+    it.booked_turn < it.turn <= @last_turn and every j in 0..i { @late[j].turn < it.turn }
+  }
+}
+
 pub fn Roster.is_empty(self) -> Bool {
   @places.is_empty() and @waiting.is_empty() and @late.is_empty()
 }
@@ -29,19 +48,38 @@ pub fn Roster.is_listed(self, member: Str) -> Bool { @has_place(member) or @wait
 pub fn Roster.line(self) -> List<Text> { @places.map(place => place.member) + @waiting }
 
 // Puts someone at the back of the line. If there's room, `fill` then gives them a place.
-pub fn Roster.join(edit self, member: Str) { @waiting.push(member) }
+pub fn Roster.join(edit self, member: Str) {
+  claim if (old self).is_sound() and not (old self).is_listed(member) { @is_sound() }
+
+  @waiting.push(member)
+}
 
 // Takes someone out of the line, with no consequences for them.
 pub fn Roster.leave(edit self, member: Str) {
   // Everyone else keeps their place, or their order in the queue.
   claim @places == (old @places).filter(place => place.member != member)
   claim @waiting == (old @waiting).filter(other => other != member)
+  claim @late == old @late and @last_turn == old @last_turn
+  claim if (old self).is_sound() { @is_sound() }
 
   @places.retain(place => place.member != member)
   @waiting.retain(other => other != member)
 }
 
 pub fn Roster.cancel_late(edit self, member: Str, at: Moment) {
+  // It's recorded after everything that has happened so far, with the turn of the place given up.
+  claim if (old @places).first_where(it => it.member == member) is some(place) {
+    @last_turn > old @last_turn
+      and @late
+        == old @late + [LateCancellation { member, at, turn: @last_turn, booked_turn: place.turn }]
+      and @places == (old @places).filter(it => it.member != member)
+      and @waiting == (old @waiting).filter(it => it != member)
+  } else {
+    self == old self
+  }
+
+  claim if (old self).is_sound() { @is_sound() }
+
   booked_turn = @places.first_where(place => place.member == member)?.turn else return
   @last_turn += 1
   @late.push(LateCancellation { member, at, turn: @last_turn, booked_turn })
@@ -58,18 +96,61 @@ pub fn Roster.fill(edit self, capacity: Size) -> List<Text> {
   claim @waiting.is_empty() or @places.size >= capacity
   claim @places.size <= max(capacity, (old @places).size)
 
+  // Those who had a place keep their turns, and a late cancellation is only undone by a new place.
+  claim @places[..(old @places).size] == old @places
+  claim if (old self).is_sound() {
+    every place in @places[(old @places).size..] { (old self).could_give(place) }
+  }
+
+  claim @late == (old @late).filter(it => not result.has(it.member))
+  claim @last_turn >= old @last_turn
+  claim if (old self).is_sound() { @is_sound() }
+
   count = (capacity - @places.size).clamp(0, @waiting.size)
   promoted: List<Text> = @waiting[..count]
   @waiting.remove_range(0, count)
-  for member in promoted { @give_place(member) }
+  for done, member in promoted {
+    invariant @late == (old @late).filter(it => not promoted[..done].has(it.member))
+    invariant @last_turn >= old @last_turn and @places.size == (old @places).size + done
+    invariant if (old self).is_sound() {
+      every place in @places[(old @places).size..] { (old self).could_give(place) }
+    }
+
+    @give_place(member)
+    proof dropping_one_more(old @late, promoted, done)
+  }
+
   promoted
 }
 
 // Someone who canceled late gets their old turn back, as though they had never left. Otherwise they
 // could cancel and rebook to pass for a friend's replacement.
 fn Roster.give_place(edit self, member: Str) {
+  claim @places.last() is some(place)
+    and @places == old @places + [place]
+    and place.member == member
+    and (old self).could_give(place)
+  claim @late == (old @late).filter(it => it.member != member)
+  claim @last_turn > old @last_turn
+
   @last_turn += 1
   turn = @late.first_where(it => it.member == member)?.booked_turn else @last_turn
   @late.retain(it => it.member != member)
   @places.push(Place { member, turn })
+}
+
+// A new place comes after everything that has happened so far, unless it's one that's taken back.
+pub spec fn Roster.could_give(self, place: Place) -> Bool {
+  not place.came and match @late.first_where(it => it.member == place.member) {
+    some(cancellation) => place.turn == cancellation.booked_turn
+    none => place.turn > @last_turn
+  }
+}
+
+proof fn dropping_one_more(late: [LateCancellation], members: [Text], done: Int) {
+  require 0 <= done < members.size
+  claim late
+      .filter(it => not members[..done].has(it.member))
+      .filter(it => it.member != members[done])
+    == late.filter(it => not members[..done + 1].has(it.member))
 }
