@@ -3,6 +3,7 @@ import calls
 import ../share/details { Details }
 import ../share/outcome { Outcome }
 import ../share/policy { strike_days }
+import ./fairness
 import ./roster { Roster }
 import ./strikes
 
@@ -21,6 +22,11 @@ pub data Class {
 pub fn Class.outcome_for(self, member: Str) -> Outcome? {
   // There are no strikes before attendance is confirmed, or for a class that's called off.
   claim if result is not none { @stage is :confirmed }
+
+  // Once it's confirmed, everyone gets what they're due.
+  claim if @stage is :confirmed and @roster.is_sound() {
+    result == fairness.outcome_due(@roster, @details.capacity, member)
+  }
 
   if @stage is :confirmed { strikes.outcome_for(@roster, @details.capacity, member) } else { none }
 }

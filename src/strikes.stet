@@ -1,6 +1,9 @@
 // Who gets a strike for a class. Strikes aren't saved, but worked out from the class's list, so the
 // two can't disagree.
+part proofs/strikes
+
 import ../share/outcome { Outcome }
+import ./fairness
 import ./roster { Place, Roster }
 
 // Returns none for someone who neither had a place nor canceled late.
@@ -13,6 +16,9 @@ pub fn outcome_for(list: Roster, capacity: Size, member: Str) -> Outcome? {
   // Nothing is held against someone who only waited, or who canceled in time.
   claim (result is none) == not (list.has_place(member) or list.late.any(it => it.member == member))
 
+  // Everyone gets just what they're due, including those who canceled late.
+  claim if list.is_sound() { result == fairness.outcome_due(list, capacity, member) }
+
   if list.places.first_where(it => it.member == member) is some(place) {
     return if place.came { :came } else { :no_show }
   }
@@ -24,6 +30,9 @@ pub fn outcome_for(list: Roster, capacity: Size, member: Str) -> Outcome? {
 // Returns the outcome of each late cancellation, earliest first.
 pub fn late_outcomes(list: Roster, capacity: Size) -> List<Outcome> {
   claim result.size == list.late.size
+  claim if list.is_sound() {
+    every i in 0..result.size { result[i] == fairness.late_outcome_due(list, capacity, i) }
+  }
 
   // Each replacement who came forgives exactly one person, starting from the earliest.
   claim every i in 0..result.size { (result[i] is :forgiven) == (i < forgivers(list).size) }
@@ -81,11 +90,23 @@ fn forgivers(list: Roster) -> List<Place> {
     }
   }
 
+  // No other pairing could forgive the next person too.
+  claim if list.is_sound() {
+    fairness.can_forgive_first(list, result.size)
+      and (result.size == list.late.size or not fairness.can_forgive_first(list, result.size + 1))
+  }
+
   var chosen = List<Place>()
   for cancellation in list.late {
+    invariant if list.is_sound() { is_best_so_far(list, chosen) }
+
     candidates =
       list.places.filter(it => it.came and it.turn > cancellation.turn and not chosen.has(it))
     earliest = candidates.min_by(it => it.turn) else break
+    prove if list.is_sound() { is_best_so_far(list, chosen + [earliest]) } by {
+      earliest_is_best(list, chosen, earliest)
+    }
+
     chosen.push(earliest)
   }
 
@@ -95,6 +116,10 @@ fn forgivers(list: Roster) -> List<Place> {
 // The empty places that can be put down to late cancellations: those that nobody had, and those of
 // replacements who didn't come. Any other no-show answers for their own.
 fn unused_places(list: Roster, capacity: Size) -> Int {
+  claim if list.is_sound() and not list.late.is_empty() {
+    result == fairness.places_left_empty(list, capacity)
+  }
+
   first = list.late.first() else return 0
   capacity - list.places.size + list.places.count(it => not it.came and it.turn > first.turn)
 }

@@ -1,0 +1,43 @@
+// The outcome that each person is due, as NOTES.md gives it. None of this runs. strikes.stet is
+// proved to agree with it, so it mustn't call anything there.
+import ../share/outcome { Outcome }
+import ./roster { Place, Roster }
+
+pub spec fn outcome_due(list: Roster, capacity: Int, member: Str) -> Outcome? {
+  if list.places.any(it => it.member == member and it.came) { return :came }
+  if list.places.any(it => it.member == member) { return :no_show }
+  late_outcome_due(list, capacity, try list.late.find_where(it => it.member == member))
+}
+
+// Forgiveness starts from the earliest cancellation, and the empty places are counted back from the
+// last.
+pub spec fn late_outcome_due(list: Roster, capacity: Int, position: Int) -> Outcome {
+  if can_forgive_first(list, position + 1) {
+    :forgiven
+  } else if list.late.size - position <= places_left_empty(list, capacity) {
+    :left_empty_place
+  } else {
+    :left_no_gap
+  }
+}
+
+// The first `count` can each have a replacement of their own if enough people came after each, for
+// that one and the rest of them.
+pub spec fn can_forgive_first(list: Roster, count: Int) -> Bool {
+  every i, cancellation in list.late {
+    if i < count { came_after(list.places, cancellation.turn) >= count - i }
+  }
+}
+
+pub spec fn came_after(places: [Place], turn: Int) -> Int {
+  places.count(it => it.came and it.turn > turn)
+}
+
+// Every empty place in the room, apart from those of no-shows who replaced nobody.
+pub spec fn places_left_empty(list: Roster, capacity: Int) -> Int {
+  capacity - list.places.count(it => it.came or not is_replacement(list, it))
+}
+
+pub spec fn is_replacement(list: Roster, place: Place) -> Bool {
+  any cancellation in list.late { cancellation.turn < place.turn }
+}
