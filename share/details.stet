@@ -22,9 +22,23 @@ pub data Details {
 }
 
 // The last moment at which a member can cancel without risking a strike.
-pub fn Details.deadline(self) -> Moment { @starts_at - 1h * @notice_hours }
+pub fn Details.deadline(self) -> Moment {
+  claim if is_ordinary(@starts_at) {
+    @starts_at.seconds() - result.seconds() == @notice_hours * 3600
+  }
 
-pub fn Details.ends_at(self) -> Moment { @starts_at + 1m * @minutes }
+  @starts_at - 1h * @notice_hours
+}
+
+pub fn Details.ends_at(self) -> Moment {
+  claim if is_ordinary(@starts_at) { result.seconds() - @starts_at.seconds() == @minutes * 60 }
+
+  @starts_at + 1m * @minutes
+}
+
+// Within 9,000 years of 1970. Sums are clamped at the ends of a Moment's range, which is twice
+// that.
+spec fn is_ordinary(moment: Moment) -> Bool { moment.seconds().abs() <= 9000 * 366 * 86_400 }
 
 // What a member agrees to when they sign up.
 pub data Terms { starts_at: Moment, deadline: Moment }

@@ -8,7 +8,11 @@ pub const strike_days = 30
 
 pub const most_bookings = 4
 
-pub fn booking_limit(recent_strikes: Size) -> Int { max(1, most_bookings - recent_strikes) }
+pub fn booking_limit(recent_strikes: Size) -> Int {
+  claim result == if recent_strikes < 4 { 4 - recent_strikes } else { 1 }
+
+  max(1, most_bookings - recent_strikes)
+}
 
 // However many strikes someone has, they can still come to a class. Any strike costs a booking, and
 // another never helps.

@@ -18,6 +18,8 @@ pub fn stored_class(db: State, id: Str) -> Private<Class> {
 
 // Every member may see this much of any class.
 pub fn listing(db: State, user: User, id: Str, stored: Private<Class>, now: Moment) -> Listing {
+  claim result.is_true_of(state.class_in(stored), user.id, now)
+
   class = stored.read(private_rows.read_as(stored.owner)) else never
   Listing(id, class, db.name_of(class.instructor_id), user.id, now)
 }
@@ -31,6 +33,8 @@ pub type BookingChange = book(will_wait: Bool) | cancel(knows_it_is_late: Bool) 
 
 // Every member may change their own booking in any class, without being shown its list.
 pub fn change_own_booking(edit db: State, edit tx: Tx, id: Str, change: BookingChange) {
+  claim if succeeds { changes_only_lists(old db, db, tx.now) }
+
   stored = stored_class(db, id)
   var class: Class = stored.read(private_rows.read_as(stored.owner)) else never
   match change {
@@ -84,12 +88,7 @@ pub fn call_off(edit db: State, edit tx: Tx, id: Str) {
 // Someone who can't sign in can't cancel, so their places would go to waste.
 pub fn release_bookings(edit db: State, edit tx: Tx, disabled_member: Str) {
   for (id, _) in db.classes_after(tx.now) {
-    invariant every key: Text {
-      identical(db.classes.row(key), (old db).classes.row(key))
-        or ((old db).class_at(key) is some(was)
-          and db.class_at(key) is some(changed)
-          and is_release(was, changed, tx.now))
-    }
+    invariant changes_only_lists(old db, db, tx.now)
 
     stored = stored_class(db, id)
     var class: Class = stored.read(private_rows.read_as(stored.owner)) else never
@@ -100,12 +99,22 @@ pub fn release_bookings(edit db: State, edit tx: Tx, disabled_member: Str) {
   }
 }
 
-// What the proofs of `State.rules` need to know about each class that the loop above has changed.
-spec fn is_release(was: Class, class: Class, now: Moment) -> Bool {
+// What the proofs of `State.rules` need to know about a booking, a cancellation or a release.
+pub spec fn changes_only_lists(before: State, after: State, now: Moment) -> Bool {
+  every id: Text {
+    identical(after.classes.row(id), before.classes.row(id))
+      or (before.classes.row(id) is some(was)
+        and after.classes.row(id) is some(stored)
+        and stored.owner == was.owner
+        and is_list_change(state.class_in(was), state.class_in(stored), now))
+  }
+}
+
+spec fn is_list_change(was: Class, class: Class, now: Moment) -> Bool {
   now < was.details.starts_at
     and was.stage is not :called_off
     and class.stage == was.stage
     and class.details == was.details
-    and rules.wastes_no_place(class)
+    and (rules.wastes_no_place(class) or not rules.wastes_no_place(was))
     and (rules.has_room_for_everyone(class) or not rules.has_room_for_everyone(was))
 }

@@ -18,6 +18,8 @@ pub fn is_held(listing: Listing) -> Bool {
 }
 
 pub fn Allowance.check_not_exceeded(self) {
+  claim succeeds == (@held <= @limit)
+
   if @held <= @limit { return }
   limit = @limit.with_noun("booking", "bookings")
   reason = if @strikes == 0 {

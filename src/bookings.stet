@@ -2,7 +2,7 @@
 import calls { Seen }
 import server/backend { Now, Tx, User }
 import ../share/details { Terms }
-import ../share/policy { history_days, strike_days }
+import ../share/policy { booking_limit, history_days, strike_days }
 import ./access
 import ./allowance { Allowance }
 import ./listing { Listing }
@@ -26,6 +26,11 @@ export query mine(user: User, db: State, now: Now) -> MyClasses {
 }
 
 export query my_allowance(user: User, db: State, now: Now) -> Allowance {
+  // It misses no class, whoever teaches it.
+  claim succeeds and result.strikes == db.strikes_against(user.id, now)
+  claim succeeds and result.held == db.bookings_held_by(user.id, now)
+  claim succeeds and result.limit == booking_limit(result.strikes)
+
   Allowance(access.listings(db, user, since: now - 24h * strike_days, now))
 }
 
@@ -54,6 +59,12 @@ fn add_booking(
   seen: Seen<Terms>,
   will_wait: Bool,
 ) {
+  claim if succeeds {
+    db.bookings_held_by(user.id, tx.now) <= max(1, 4 - db.strikes_against(user.id, tx.now))
+  }
+
+  claim if succeeds { access.changes_only_lists(old db, db, tx.now) }
+
   terms = access.listing(db, user, id, access.stored_class(db, id), tx.now).details.terms()
   seen.check_unchanged(
     terms,

@@ -33,9 +33,28 @@ pub fn Class.outcome_for(self, member: Str) -> Outcome? {
 
 // If the member has a strike from this class that still counts, returns when it stops counting.
 pub fn Class.strike_until(self, member: Str, now: Moment) -> Moment? {
+  claim (result is not none) == @counts_against(member, now)
+  claim if result is some(end) { end == @details.starts_at + 720h }
+
   if @excused.has(member) { return none }
   until = @details.starts_at + 24h * strike_days
   if now < until and (try @outcome_for(member)).is_strike() { until } else { none }
+}
+
+// A strike counts for 30 days from the start of its class, unless it's excused.
+pub spec fn Class.counts_against(self, member: Str, now: Moment) -> Bool {
+  @outcome_for(member) is some(:no_show | :left_empty_place)
+    and not @excused.has(member)
+    and now < @details.starts_at + 720h
+}
+
+// A place or a spot on the waiting list counts as a booking until the class starts or is called
+// off.
+pub spec fn Class.is_held_by(self, member: Str, now: Moment) -> Bool {
+  @roster.is_listed(member)
+    and member != @instructor_id
+    and @stage is :scheduled
+    and now < @details.starts_at
 }
 
 // ## What members do

@@ -25,6 +25,8 @@ pub data Listing {
 }
 
 pub fn Listing.new(id: Str, class: Class, instructor: Str, member: Str, now: Moment) -> Listing {
+  claim result.is_true_of(class, member, now)
+
   outcome = class.outcome_for(member)
   Listing {
     id,
@@ -39,6 +41,14 @@ pub fn Listing.new(id: Str, class: Class, instructor: Str, member: Str, now: Mom
     is_excused: outcome?.is_strike() == true and class.excused.has(member),
     strike_until: class.strike_until(member, now),
   }
+}
+
+// The parts that a member's strikes and limit are read from.
+pub spec fn Listing.is_true_of(self, class: Class, member: Str, now: Moment) -> Bool {
+  @outcome == class.outcome_for(member)
+    and (@strike_until is not none) == class.counts_against(member, now)
+    and (@phase.is_upcoming() and @standing is :booked | :waiting(_))
+      == class.is_held_by(member, now)
 }
 
 fn phase_of(class: Class, now: Moment) -> Phase {

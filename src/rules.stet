@@ -1,6 +1,6 @@
 // The tests that `State.rules` makes of a class that has changed. They're written apart from the
 // code that makes the changes, so that a slip there isn't repeated here.
-import ../share/policy { booking_limit }
+import ../share/policy { booking_limit, strike_days }
 import ./class { Class }
 
 pub fn has_room_for_everyone(class: Class) -> Bool {
@@ -83,6 +83,11 @@ pub fn confirms_in_time(before: Class, after: Class, now: Moment) -> Bool {
 // `classes` has to go back as far as a strike lasts.
 pub fn is_within_limit(classes: [Class], member: Str, now: Moment) -> Bool {
   upcoming = classes.filter(it => it.details.starts_at > now and it.stage is :scheduled)
-  strikes = classes.count(it => it.strike_until(member, now) is not none)
+  strikes = classes.count(it => {
+    it.outcome_for(member) is some(:no_show | :left_empty_place)
+      and not it.excused.has(member)
+      and now - it.details.starts_at < 24h * strike_days
+  })
+
   upcoming.count(it => it.roster.is_listed(member)) <= booking_limit(strikes)
 }

@@ -36,13 +36,32 @@ pub fn State.name_of(self, user_id: Str) -> Text { @names.get(user_id) else "" }
 
 // The classes that start after `since`, with their ids, soonest first.
 pub fn State.classes_after(self, since: Moment) -> List<(Text, Private<Class>)> {
+  claim every (id, stored) in result { identical(@classes.row(id), some(stored)) }
+  claim every id: Text {
+    result.map(row => row.0).has(id)
+      == (@class_at(id) is some(class) and class.details.starts_at > since)
+  }
+
   @classes.all_by(it => it.start).after(since).to_list()
 }
 
-// Only proofs can call this, so it isn't a way for a query to read a private row.
+// Only proofs can call these two, so they aren't a way for a query to read a private row.
 pub spec fn State.class_at(self, id: Text) -> Class? {
   stored = try @classes.row(id)
   stored.read(read_as(stored.owner))
+}
+
+pub spec fn class_in(stored: Private<Class>) -> Class {
+  stored.read(read_as(stored.owner)) else never
+}
+
+// No class that began over 30 days ago can count toward either of these.
+pub spec fn State.strikes_against(self, member: Str, now: Moment) -> Int {
+  @classes_after(now - 720h).count(((_, stored)) => class_in(stored).counts_against(member, now))
+}
+
+pub spec fn State.bookings_held_by(self, member: Str, now: Moment) -> Int {
+  @classes_after(now - 720h).count(((_, stored)) => class_in(stored).is_held_by(member, now))
 }
 
 pub fn State.add_class(edit self, id: Str, class: Class) {

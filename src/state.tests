@@ -142,3 +142,17 @@ test "nobody books beyond their limit, which a strike lowers" {
 
   expect broken == if count > limit { "nobody books beyond their limit" } else { "" }
 }
+
+// The server refuses a booking before this rule sees it, so no scene would show that it's too lax.
+test "the rule counts both kinds of strike, until they're excused or 30 days old" {
+  (story, is_excused, age) = (each("+joe", "+joe !joe"), each(false, true), 720h - each(0ms, 1ms))
+  var missed = Class { ..idas_class(story), stage: :confirmed }
+  if is_excused { missed.excused.push("joe") }
+  var booked = Class { instructor_id: "joe", details: yoga(), roster: roster.after(2, "+joe") }
+  booked.details.starts_at += 1000h
+  broken = broken_by("joe", march(2, 18) + age, missed, db => {
+    for i in 0..4 { db.add_class("{i}", booked) }
+  })
+
+  expect broken == if is_excused or age == 720h { "" } else { "nobody books beyond their limit" }
+}
