@@ -15,7 +15,7 @@ Who may see and do what:
 - A member sees the timetable, how full each class is, and their own bookings and strikes. They never see who else is on a list.
 - An instructor also posts classes. For their own classes alone, they see the list, edit the details, tick off who came, and see and excuse strikes. They can invite and disable members.
 - An admin is an instructor who also gives out roles, and can call off anyone's class.
-- Only the class's instructor and the member concerned can see a strike.
+- Only the class's instructor and the member concerned can see a strike. A class never passes to another instructor.
 
 Places:
 - A class never has more people booked than places, and nobody is on its list twice.
@@ -32,6 +32,7 @@ Strikes:
 - Someone who came never gets a strike, and nobody gets two for one class.
 - A replacement who comes forgives exactly one person, and those who canceled earliest are forgiven first.
 - A class that's called off gives no strikes.
+- Once a class has started, its size and the order in which people booked and canceled never change.
 
 ## Other rules that a user would notice
 - A spot on a waiting list counts as a booking, so nobody is ever passed over for being at their limit.

@@ -55,6 +55,14 @@ pub fn keeps_agreed_times(before: Class, after: Class) -> Bool {
       and after.details.deadline() == before.details.deadline())
 }
 
+// Strikes are worked out afresh from a class's size and turns, and expire by its start.
+pub fn keeps_the_past(before: Class, after: Class, now: Moment) -> Bool {
+  now < before.details.starts_at
+    or (after.details == before.details and turns(after) == turns(before))
+}
+
+fn turns(class: Class) -> List<Int> { class.roster.places.map(it => it.turn) }
+
 pub fn stays_called_off(before: Class, after: Class) -> Bool {
   before.stage is not :called_off or after == before
 }

@@ -110,6 +110,14 @@ pub State is saved_state.Stored {
     kept_classes = tx.keeps_rule("a class is never deleted", none_deleted)
     proved require kept_classes
 
+    // Whoever owns a row can see its strikes.
+    same_owner = classes.all_changes(before.classes, (_, old_row, new_row) => {
+      old_row is none or new_row is none or old_row?.owner == new_row?.owner
+    })
+
+    kept_owner = tx.keeps_rule("a class never changes hands", same_owner)
+    proved require kept_owner
+
     // These are handed `read_as`, so that none of them is another way into the private rows.
     rules_for_places(before, after, edit tx, read_as)
     rules_for_members(before, after, edit tx, read_as)
@@ -197,6 +205,13 @@ fn rules_for_instructors(
   times_stay = each_change(before, after, reader_for, rules.keeps_agreed_times)
   kept_times = tx.keeps_rule("the time and the deadline are fixed once people sign up", times_stay)
   proved require kept_times
+
+  past_stays = each_change(before, after, reader_for, (was, class) => {
+    rules.keeps_the_past(was, class, tx.now)
+  })
+
+  kept_past = tx.keeps_rule("a class's details and turns are final once it starts", past_stays)
+  proved require kept_past
 
   stays_off = each_change(before, after, reader_for, rules.stays_called_off)
   kept_off = tx.keeps_rule("a class that's called off never changes again", stays_off)

@@ -59,6 +59,15 @@ test "a class is never deleted" {
     .contains("deleted")
 }
 
+test "a class never changes hands" {
+  expect broken_by(
+    "joe",
+    march(1, 9),
+    idas_class(),
+    db => db.classes.put("yoga", Private("joe", idas_class())),
+  ) == "a class never changes hands"
+}
+
 test "a class is never overbooked" {
   expect broken_in_class("cy", march(1, 9), class => _ = class.roster.fill(3))
     .contains("overbooked")
@@ -102,6 +111,16 @@ test "the time and the deadline are fixed once people sign up" {
   expect broken_in_class("ida", march(1, 9), it => { it.details.starts_at += 1h }).contains("fixed")
   expect broken_in_class("ida", march(1, 9), it => { it.details.notice_hours = 48 })
     .contains("fixed")
+}
+
+// Either edit would change whether Bo has a strike.
+test "a class's details and turns are final once it starts" {
+  was = idas_class("+ed +ann +bo +cy !ann !bo")
+  var grown = copy was, reordered = copy was
+  grown.details.capacity = 3
+  reordered.roster.places[1].turn = 0
+  expect broken_between("ida", march(2, 18) - 1ms, was, grown) == ""
+  expect broken_between("ida", march(2, 18), was, each(grown, reordered)).contains("final")
 }
 
 test "a class that's called off never changes again" {
