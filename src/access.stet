@@ -115,6 +115,7 @@ spec fn is_list_change(was: Class, class: Class, now: Moment) -> Bool {
     and was.stage is not :called_off
     and class.stage == was.stage
     and class.details == was.details
+    and (class.roster.is_sound() or not was.roster.is_sound())
     and (rules.wastes_no_place(class) or not rules.wastes_no_place(was))
     and (rules.has_room_for_everyone(class) or not rules.has_room_for_everyone(was))
 }

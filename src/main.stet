@@ -27,6 +27,7 @@ claim never uses private_rows.read_as except [
   access.call_off,
   access.release_bookings,
   state.State.rules,
+  state.State.invariants,
 ]
 
 fn main() {

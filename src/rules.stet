@@ -2,6 +2,7 @@
 // code that makes the changes, so that a slip there isn't repeated here.
 import ../share/policy { booking_limit, strike_days }
 import ./class { Class }
+import ./roster { Roster }
 
 pub fn has_room_for_everyone(class: Class) -> Bool {
   class.roster.places.size <= class.details.capacity
@@ -13,12 +14,30 @@ pub fn wastes_no_place(class: Class) -> Bool {
 
 // Someone who has canceled late may wait for another place, but can't also have one.
 pub fn lists_nobody_twice(class: Class) -> Bool {
+  claim result == class.roster.has_nobody_twice()
+
   list = class.roster
   are_distinct(list.line())
     and are_distinct(list.places.map(it => it.member) + list.late.map(it => it.member))
 }
 
-fn are_distinct(members: [Text]) -> Bool { Set.of(members).size == members.size }
+fn are_distinct(members: [Text]) -> Bool {
+  claim result == members.all_distinct(it => it)
+
+  Set.of(members).size == members.size
+}
+
+pub fn has_turns_in_order(class: Class) -> Bool {
+  claim result == class.roster.has_turns_in_order()
+
+  Roster { places, late, last_turn, .. } = class.roster
+  for i, it in late {
+    if not (it.booked_turn < it.turn <= last_turn) { return false }
+    if i > 0 and late[i - 1].turn >= it.turn { return false }
+  }
+
+  places.all(it => it.turn <= last_turn)
+}
 
 // Those who stay keep their order, and anyone who is new comes after them.
 pub fn keeps_order(before: Class, after: Class) -> Bool {

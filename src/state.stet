@@ -55,6 +55,14 @@ pub spec fn class_in(stored: Private<Class>) -> Class {
   stored.read(read_as(stored.owner)) else never
 }
 
+spec fn State.has_sound_lists(self) -> Bool {
+  every id: Text {
+    if @classes.row(id) is some(stored) { class_in(stored).roster.is_sound() }
+  }
+}
+
+pub proof fn a_new_server_has_sound_lists() { claim State {}.has_sound_lists() }
+
 // No class that began over 30 days ago can count toward either of these.
 pub spec fn State.strikes_against(self, member: Str, now: Moment) -> Int {
   @classes_after(now - 720h).count(((_, stored)) => class_in(stored).counts_against(member, now))
@@ -122,6 +130,21 @@ pub State is saved_state.Stored {
     rules_for_places(before, after, edit tx, read_as)
     rules_for_members(before, after, edit tx, read_as)
     rules_for_instructors(before, after, edit tx, read_as)
+
+    // No mutation can break `invariants`. Only the tests skip this, to break them on purpose.
+    if not tx.skips_proof {
+      proved require if before.has_sound_lists() { after.has_sound_lists() }
+    }
+  }
+
+  // Together these make each list sound, which the proofs about strikes rest on. They're also run
+  // on the rows that another release saved.
+  fn invariants(before: State, after: State, edit checks: saved_state.Checks) {
+    listed_once = each_change(before, after, read_as, (_, class) => rules.lists_nobody_twice(class))
+    checks.guard_rule("nobody is on a list twice", listed_once)
+
+    in_order = each_change(before, after, read_as, (_, class) => rules.has_turns_in_order(class))
+    checks.guard_rule("a list's turns are in order", in_order)
   }
 }
 
@@ -146,10 +169,6 @@ fn rules_for_places(
 
   kept_none_wasted = tx.keeps_rule("nobody waits while a place is free", none_wasted)
   proved require kept_none_wasted
-
-  listed_once =
-    each_change(before, after, reader_for, (_, class) => rules.lists_nobody_twice(class))
-  tx.guard_rule("nobody is on a list twice", listed_once)
 
   tx.guard_rule("nobody jumps the queue", each_change(before, after, reader_for, rules.keeps_order))
 }

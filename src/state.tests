@@ -81,6 +81,19 @@ test "nobody is on a list twice" {
   expect broken_in_class("ann", march(1, 9), class => class.roster.join("ann")).contains("twice")
 }
 
+test "a list's turns are in order" {
+  was = idas_class("+ann +bo +cy !ann !bo")
+  var class = copy was
+  match each(0..4) {
+    0 => class.roster.late[0].turn = class.roster.late[1].turn
+    1 => class.roster.late[0].booked_turn = class.roster.late[0].turn
+    2 => class.roster.late[1].turn += 1
+    else => class.roster.places[0].turn = 99
+  }
+
+  expect broken_between("ida", march(2, 12), was, class) == "a list's turns are in order"
+}
+
 test "nobody jumps the queue" {
   expect broken_by_steps("ann", march(1, 9), "-ann") == ""
   expect broken_by_steps("ann", march(1, 9), "-cy -ann +cy").contains("jumps")
