@@ -90,6 +90,13 @@ pub fn release_bookings(edit db: State, edit tx: Tx, disabled_member: Str) {
   for (id, _) in db.classes_after(tx.now) {
     invariant changes_only_lists(old db, db, tx.now)
 
+    // So no class is changed twice.
+    invariant every key: Text {
+      if db.class_at(key)?.roster.is_listed(disabled_member) == true {
+        identical(db.classes.row(key), (old db).classes.row(key))
+      }
+    }
+
     stored = stored_class(db, id)
     var class: Class = stored.read(private_rows.read_as(stored.owner)) else never
     if class.stage is :called_off or not class.roster.is_listed(disabled_member) { continue }
@@ -115,7 +122,7 @@ spec fn is_list_change(was: Class, class: Class, now: Moment) -> Bool {
     and was.stage is not :called_off
     and class.stage == was.stage
     and class.details == was.details
-    and (class.roster.is_sound() or not was.roster.is_sound())
+    and rules.keeps_turns(was.roster, class.roster)
     and (rules.wastes_no_place(class) or not rules.wastes_no_place(was))
     and (rules.has_room_for_everyone(class) or not rules.has_room_for_everyone(was))
 }

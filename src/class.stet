@@ -5,6 +5,7 @@ import ../share/outcome { Outcome }
 import ../share/policy { strike_days }
 import ./fairness
 import ./roster { Roster }
+import ./rules
 import ./strikes
 
 // A class is `confirmed` once its instructor has finished ticking off who came.
@@ -68,6 +69,7 @@ pub fn Class.book(edit self, member: Str, now: Moment, will_wait: Bool) {
       and member != @instructor_id
       and not (old @roster).is_listed(member)
       and (will_wait or (old @roster).places.size < @details.capacity))
+  claim if succeeds { rules.keeps_turns(old @roster, @roster) }
 
   @check_is_upcoming(now)
   if member == @instructor_id { fail calls.invalid("You're teaching this class.") }
@@ -92,6 +94,13 @@ pub fn Class.cancel(edit self, member: Str, now: Moment, knows_it_is_late: Bool)
       and @stage is not :called_off
       and (old @roster).has_place(member)
       and (knows_it_is_late or now <= @details.deadline()))
+  claim if succeeds { rules.keeps_turns(old @roster, @roster) }
+
+  // It's late just when it's after the deadline.
+  claim if succeeds and (old @roster).is_sound() {
+    not @roster.is_listed(member)
+      and @roster.late.any(it => it.member == member) == (now > @details.deadline())
+  }
 
   @check_is_upcoming(now)
   if not @roster.has_place(member) { fail calls.invalid("You don't have a place in this class.") }
@@ -109,6 +118,8 @@ pub fn Class.cancel(edit self, member: Str, now: Moment, knows_it_is_late: Bool)
 }
 
 pub fn Class.stop_waiting(edit self, member: Str, now: Moment) {
+  claim if succeeds { rules.keeps_turns(old @roster, @roster) }
+
   @check_is_upcoming(now)
   if @roster.has_place(member) {
     fail calls.invalid("You've just been given a place. Cancel it if you can't come.")
@@ -122,6 +133,8 @@ pub fn Class.stop_waiting(edit self, member: Str, now: Moment) {
 
 // Returns who got a place because the class has grown.
 pub fn Class.revise(edit self, details: Details, now: Moment) -> List<Text> {
+  claim if succeeds { rules.keeps_turns(old @roster, @roster) }
+
   @check_is_upcoming(now)
   if details.terms() != @details.terms() and not @roster.is_empty() {
     fail calls.invalid(
@@ -139,6 +152,10 @@ pub fn Class.revise(edit self, details: Details, now: Moment) -> List<Text> {
 
 // Takes someone off the list with no risk of a strike, and returns who got their place.
 pub fn Class.release(edit self, member: Str, now: Moment) -> List<Text> {
+  claim if succeeds { not @roster.is_listed(member) }
+  claim every it in @roster.late { (old @roster).late.has(it) }
+  claim if succeeds { rules.keeps_turns(old @roster, @roster) }
+
   @check_is_upcoming(now)
   @roster.leave(member)
   @roster.fill(@details.capacity)

@@ -68,6 +68,28 @@ pub fn records_late_cancellations(before: Class, after: Class, user_id: Str, now
   after.roster.late.map(it => (it.member, it.at)) == expected
 }
 
+// Turns are what "earliest" and "replacement" go by. Whatever is new comes after all that went
+// before, and nobody's turn changes, even if they cancel late and get a place again.
+pub fn records_turns(before: Roster, after: Roster) -> Bool {
+  after.last_turn >= before.last_turn
+    and after.late.all(it => {
+      before.late.has(it)
+        or (it.turn > before.last_turn and had_turn(before, it.member, it.booked_turn))
+    })
+    and after.places.all(place => {
+      if before.has_place(place.member) or before.late.any(it => it.member == place.member) {
+        had_turn(before, place.member, place.turn)
+      } else {
+        place.turn > before.last_turn and after.late.all(it => it.turn < place.turn)
+      }
+    })
+}
+
+fn had_turn(list: Roster, member: Str, turn: Int) -> Bool {
+  list.places.any(it => it.member == member and it.turn == turn)
+    or list.late.any(it => it.member == member and it.booked_turn == turn)
+}
+
 pub fn keeps_agreed_times(before: Class, after: Class) -> Bool {
   before.roster.is_empty()
     or (after.details.starts_at == before.details.starts_at
@@ -117,4 +139,9 @@ pub fn is_within_limit(classes: [Class], member: Str, now: Moment) -> Bool {
   })
 
   upcoming.count(it => it.roster.is_listed(member)) <= booking_limit(strikes)
+}
+
+// What each change to a list claims, for the proofs in `rules_for_turns`.
+pub spec fn keeps_turns(before: Roster, after: Roster) -> Bool {
+  if before.is_sound() { after.is_sound() and records_turns(before, after) }
 }

@@ -130,11 +130,7 @@ pub State is saved_state.Stored {
     rules_for_places(before, after, edit tx, read_as)
     rules_for_members(before, after, edit tx, read_as)
     rules_for_instructors(before, after, edit tx, read_as)
-
-    // No mutation can break `invariants`. Only the tests skip this, to break them on purpose.
-    if not tx.skips_proof {
-      proved require if before.has_sound_lists() { after.has_sound_lists() }
-    }
+    rules_for_turns(before, after, edit tx, read_as)
   }
 
   // Together these make each list sound, which the proofs about strikes rest on. They're also run
@@ -255,6 +251,27 @@ fn rules_for_instructors(
 
   kept_confirming = tx.keeps_rule("attendance isn't confirmed before the end", confirms_in_time)
   proved require kept_confirming
+}
+
+// What the proofs about strikes take for granted about a list.
+fn rules_for_turns(
+  before: State,
+  after: State,
+  edit tx: saved_state.Tx,
+  reader_for: fn(Str) -> Reader,
+) {
+  turns_are_true = each_change(before, after, reader_for, (was, class) => {
+    rules.records_turns(was.roster, class.roster)
+  })
+
+  tx.guard_rule("turns follow the order of events", turns_are_true)
+
+  // No mutation can break that, or `invariants`. Only the tests skip these proofs, so that
+  // they can break the rules on purpose.
+  if not tx.skips_proof {
+    proved require if before.has_sound_lists() { turns_are_true }
+    proved require if before.has_sound_lists() { after.has_sound_lists() }
+  }
 }
 
 // Tests each class that has changed, as it was and as it is. A new one counts as having had an

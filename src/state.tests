@@ -82,8 +82,7 @@ test "nobody is on a list twice" {
 }
 
 test "a list's turns are in order" {
-  was = idas_class("+ann +bo +cy !ann !bo")
-  var class = copy was
+  var class = idas_class("+ann +bo +cy !ann !bo")
   match each(0..4) {
     0 => class.roster.late[0].turn = class.roster.late[1].turn
     1 => class.roster.late[0].booked_turn = class.roster.late[0].turn
@@ -91,7 +90,33 @@ test "a list's turns are in order" {
     else => class.roster.places[0].turn = 99
   }
 
-  expect broken_between("ida", march(2, 12), was, class) == "a list's turns are in order"
+  off = Class { ..class, stage: :called_off }
+  expect broken_between("ida", march(2, 12), class, off) == "a list's turns are in order"
+}
+
+const out_of_turn = "turns follow the order of events"
+
+test "a late cancellation takes a new turn, and so does its replacement after that" {
+  slip = each(0..4)
+  broken = broken_in_class("ann", march(2, 12), class => {
+    _ = class.cancel("ann", march(2, 12), knows_it_is_late: true) catch _ { panic("she may") }
+    match slip {
+      1 => class.roster.late[0].turn -= 1
+      2 => class.roster.late[0].booked_turn += 1
+      3 => class.roster.places[1].turn -= 1
+      else => {}
+    }
+  })
+
+  expect broken == if slip == 0 { "" } else { out_of_turn }
+}
+
+test "someone who takes a place back can't be given a new turn" {
+  was = idas_class("+ann +bo !ann !bo")
+  var class = idas_class("+ann +bo !ann !bo +bo")
+  expect broken_between("bo", march(2, 12), was, class) == ""
+  class.roster.places[0].turn = class.roster.last_turn
+  expect broken_between("bo", march(2, 12), was, class) == out_of_turn
 }
 
 test "nobody jumps the queue" {
