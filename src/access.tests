@@ -4,7 +4,7 @@ import server/scenarios { TestClient, anonymous, wait }
 import server/two_worlds
 import ../share/details { Details }
 import ./account { joined, signed_in }
-import ./attendance { tuesday }
+import ./attendance { Evening, tuesday }
 import ./bookings
 import ./main { play }
 import ./people { invited }
@@ -67,15 +67,86 @@ test "nobody else can tell who has a strike: not a classmate, another instructor
 
     came = ida.send(Server.attendance.register(id)).booked.filter(it => it.came).map(it => it.id)
     ida.send(Server.attendance.confirm(id, Seen.of(came)))
+    try_booking(outsiders, next_week, yoga(day: 9))
     for outsider in outsiders {
-      _ = outsider.post_call(booking(ed, next_week))
-      _ = outsider.post_call(
-        Server.bookings.join_waiting_list(next_week, Seen.of(yoga(day: 9).terms()))
-      )
-      _ = outsider.post_call(Server.bookings.leave_waiting_list(next_week))
       _ = outsider.post_call(Server.attendance.confirm(id, Seen.of(booked[..1].map(it => it.id))))
     }
   })
+}
+
+// Cy didn't come and Ann left an empty place. Each is an outsider to the other's strike.
+test "nobody else can tell whether a strike was excused" with scenarios {
+  set_time_limit(5m)
+  which = each(0, 1)
+  two_worlds.run(play, worlds => {
+    Evening { id, ida, ann, bo, cy, .. } = tuesday()
+    wait_until(march(2, 19))
+    take_attendance(ida, id, ["di"])
+    member_id = ida.send(Server.records.recent()).strikes[which].member_id
+    outsiders = [
+      if which == 0 { ann } else { cy },
+      bo,
+      instructor("joe"),
+      signed_in("admin"),
+      anonymous(),
+    ]
+    _ = worlds.secretly(
+      owner: ida,
+      outsiders,
+      () => ida.post_call(Server.records.excuse(id, member_id, true)),
+    )
+
+    try_booking(outsiders, post(ida, yoga(day: 9)), yoga(day: 9))
+    for outsider in outsiders {
+      _ = outsider.post_call(Server.records.excuse(id, member_id, true))
+      _ = outsider.post_call(Server.records.excuse(id, member_id, false))
+    }
+  })
+}
+
+// Cy holds four bookings in Joe's classes, so a strike from Ida's puts him over his limit. Passing
+// him over, dropping him or marking him would tell Joe, or Ed who is waiting behind him.
+test "nobody else can tell that a member's limit has been lowered" with scenarios {
+  set_time_limit(5m)
+  two_worlds.run(play, worlds => {
+    (ida, joe, (cy, cy_id)) = (instructor(), instructor("joe"), invited("cy"))
+    (ann, ed) = (joined("ann"), joined("ed"))
+    id = post(ida, yoga())
+    book(id, [cy])
+    wait_until(march(2, 19))
+    later = [8, 9, 10, 11].map(day => post(joe, yoga(capacity: 1, day)))
+    for class_id in later { book(class_id, [ann, cy, ed]) }
+    fifth = post(joe, yoga(day: 12))
+    outsiders = [ann, ed, joe, signed_in("admin"), anonymous()]
+    _ = worlds.secretly(
+      owner: ida,
+      outsiders,
+      () => ida.post_call(Server.attendance.tick(cy_id, id, true)),
+    )
+
+    came = ida.send(Server.attendance.register(id)).booked.filter(it => it.came).map(it => it.id)
+    ida.send(Server.attendance.confirm(id, Seen.of(came)))
+    ann.send(Server.bookings.cancel(later[0], false))
+    studio.revise(joe, later[1], yoga(capacity: 2, day: 9))
+    cy.send(Server.bookings.leave_waiting_list(later[2]))
+
+    // With the strike he's now at his limit, and being refused has to look like never asking.
+    expect cy.send(Server.bookings.my_allowance()).limit == 3 + came.size
+    if came.is_empty() {
+      expect cy.send(booking(cy, fifth)) fails e and e.message.contains("strike")
+    }
+
+    try_booking(outsiders, fifth, yoga(day: 12))
+  })
+}
+
+// two_worlds can't make these calls up, since their arguments have to agree.
+fn try_booking(outsiders: [TestClient], id: Str, details: Details) {
+  for outsider in outsiders {
+    _ = outsider.post_call(Server.bookings.book(id, Seen.of(details.terms())))
+    _ = outsider.post_call(Server.bookings.join_waiting_list(id, Seen.of(details.terms())))
+    _ = outsider.post_call(Server.bookings.leave_waiting_list(id))
+  }
 }
 
 // List what a lower role may use after `except`, so that a route that's added later is refused too.
