@@ -20,6 +20,8 @@ pub data Register {
 }
 
 export query register(staff: Staff, db: State, id: Text) -> Register {
+  claim succeeds == (db.classes.row(id)?.owner == staff.id)
+
   class = access.class_to_show(db, staff, id)
   list = class.roster
   var late = List<LateCanceler>()
