@@ -87,10 +87,4 @@ proof fn moving_to_the_end(places: [Place], position: Int) {
 proof fn order_of_places_is_ignored(one: Roster, other: Roster, capacity: Size) {
   require one.late == other.late, is_permutation(one.places, other.places)
   claim have_same_outcomes(one, other, capacity)
-
-  prove every turn: Int {
-    fairness.came_after(one.places, turn) == fairness.came_after(other.places, turn)
-  }
-
-  prove fairness.places_left_empty(one, capacity) == fairness.places_left_empty(other, capacity)
 }

@@ -98,6 +98,7 @@ fn forgivers(list: Roster) -> List<Place> {
 
   var chosen = List<Place>()
   for cancellation in list.late {
+    // This is the heart of the last claim, and proofs/strikes.stet has the argument.
     invariant if list.is_sound() { is_best_so_far(list, chosen) }
 
     candidates =

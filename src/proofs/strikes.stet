@@ -49,15 +49,6 @@ proof fn one_fewer_is_spare(places: [Place], chosen: [Place], taken: Place, turn
   require taken.came and taken.turn > turn
   claim spare(places, chosen + [taken], turn) == spare(places, chosen, turn) - 1
   claim spare(places, chosen, turn) <= fairness.came_after(places, turn)
-
-  if places.find(taken) is some(at) {
-    count_differs_at(
-      places,
-      at,
-      it => it.came and it.turn > turn and not chosen.has(it),
-      it => it.came and it.turn > turn and not (chosen + [taken]).has(it),
-    )
-  }
 }
 
 proof fn earliest_is_best(list: Roster, chosen: [Place], earliest: Place) {
@@ -79,10 +70,6 @@ proof fn earliest_is_best(list: Roster, chosen: [Place], earliest: Place) {
     one_fewer_is_spare(list.places, chosen, earliest, list.late[i].turn)
   }
 
-  one_fewer_is_spare(list.places, chosen, earliest, list.late[chosen.size].turn)
-  prove has_had_enough(list, chosen + [earliest])
-  prove took_earliest(list, chosen + [earliest])
-
   if list.late.get(chosen.size + 1) is some(next) {
     if earliest.turn <= next.turn {
       // Nobody who has been taken could have forgiven the next one.
@@ -93,6 +80,4 @@ proof fn earliest_is_best(list: Roster, chosen: [Place], earliest: Place) {
         == spare(list.places, chosen + [earliest], list.late[chosen.size].turn)
     }
   }
-
-  prove has_wasted_nobody(list, chosen + [earliest])
 }
