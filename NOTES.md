@@ -8,6 +8,7 @@
 5. **Who is "the instructor" if there are several?** The one who posted the class. Other instructors and admins can't see its strikes, though all of a member's strikes count toward their limit.
 6. **How recent, and how many fewer?** A strike counts for 30 days from the start of its class. A member may hold 4 bookings, less one for each strike, and always at least 1.
 7. **May an instructor let someone off, as for an illness?** The spec doesn't say. They may excuse a strike from their own class, which never moves it to anyone else.
+8. **Should getting a place back change anyone else's outcome?** Ann cancels late, Cy gets her place, and Ann waits. Bo then cancels late, and Ann gets his. Ann counts as never having left, and Cy got his place before Bo canceled, so Bo has no replacement. He gets no strike while the class stays full, whoever comes, but does if it later has a place to spare, as when it grows. Had Ann really never canceled, Cy would have been his replacement.
 
 ## Rules that always hold
 Who may see and do what:
@@ -23,7 +24,7 @@ Places:
 - Nobody can book for you. Nobody can take your place away, unless your account is disabled.
 - Nobody books or cancels once a class has started or been called off.
 - Giving up a place after the deadline is a late cancellation, and nothing else is.
-- A class's time and deadline don't change while anyone is on its list.
+- A class's start and deadline don't change while anyone is on its list.
 - Nobody makes a booking that takes them over their limit.
 
 Strikes:
@@ -38,11 +39,11 @@ Strikes:
 - A spot on a waiting list counts as a booking, so nobody is ever passed over for being at their limit.
 - A booking stops counting toward the limit when its class starts. A new strike never takes away a booking that you already hold.
 - Canceling at the very moment of the deadline is still in time. A late cancellation is only made once you've been warned that it's late.
-- If you cancel late and then get a place in that class again, it's as though you had never canceled.
+- If you cancel late and then get a place in that class again, it's for you as though you had never canceled: you have no late cancellation, and your booking dates from when you first had the place.
 - The place of a no-show who replaced nobody isn't held against those who canceled late.
 - A booking is refused if the class's time or deadline has changed since you saw it.
 - An instructor can't book their own class.
-- A class can grow, which gives places to those waiting, but can't shrink below the number booked. It can't be edited once it has started.
+- A class can grow, which gives places to those waiting, but can't shrink below the number booked. Its length can change too. It can't be edited once it has started.
 - A class can be called off until its attendance is confirmed, and that can't be undone.
 - An instructor can reopen attendance to correct it. The class's strikes are lifted until it's confirmed again.
 - A class starts within a year of being posted. A weekly class keeps its time of day in the instructor's time zone when the clocks change.

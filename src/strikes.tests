@@ -56,6 +56,15 @@ test "taking your own place back clears you, and nobody else" {
   expect outcome_for(held(1, "+ann !ann +ann", ""), 1, "ann") == :no_show
 }
 
+// See question 8 in NOTES.md.
+test "whoever had your place meanwhile doesn't become the next canceler's replacement" {
+  (story, without_anns) = ("+ann +bo +cy !ann +ann !bo", "+ann +bo +cy !bo")
+  expect late_outcomes(held(2, without_anns, "ann cy"), 2) == [:forgiven]
+  expect late_outcomes(held(2, story, "ann cy"), 2) == [:left_no_gap]
+  expect late_outcomes(held(2, story, "ann cy"), 3) == [:left_empty_place]
+  expect struck(2, without_anns, came: "ann") == "bo cy" and struck(2, story, came: "ann") == "cy"
+}
+
 type Step = joins | cancels_late | leaves
 type Member = Int where 0 <= it <= 7
 type SmallCapacity = Int where 1 <= it <= 5
