@@ -13,28 +13,45 @@ It's written in Stet, and needs Node 22.15 or later to develop and test.
 Open http://127.0.0.1:8081, sign in as that admin, and post a class under Teaching. Set your name under Your account, and make others instructors under People. Anyone can join as a member, with a mailed code that `stet run` prints, unless share/joining.stet says otherwise. Admins can demote or disable each other.
 
 ## What's proved, and what's only tested
-**Proved for every mutation** (src/state.stet):
+**Proved for every mutation** (src/state.stet), and checked on every change too:
 - No change overbooks a class, or leaves someone waiting while a place is free.
-- Nobody joins or leaves a list once its class has started.
-- A class's time and deadline don't change while anyone is on its list.
-- Only an instructor posts a class. None is ever deleted, and one that's called off never changes again.
+- Every list stays *sound*: nobody is on it twice, and its late cancellations are in order. A new release also checks that of the saved lists before it starts.
+- Each late cancellation and each new place is recorded as coming after all that went before. Someone who cancels late and gets a place again has the position in that order that they had at first.
+- Once a class has started, nobody joins or leaves its list, and that order, its size and its other details never change.
+- A class's start and deadline don't change while anyone is on its list.
+- Only an instructor posts a class. None is ever deleted or changes hands, and one that's called off never changes again.
 - Attendance isn't confirmed before a class ends.
 
-**Proved of the functions that decide** (src/roster.stet, class.stet, strikes.stet and share/policy.stet). That the server calls them with the right class and person, and shows their answers, is only tested.
-- Free places go to the front of the queue, and the rest keep their order.
-- A class accepts a booking or a cancellation just when it should, leaving aside the member's limit.
-- Someone who came gets no strike, a no-show gets one, and nobody does before attendance is confirmed.
-- Each person who is forgiven has a different replacement, who came and got a place after they canceled. They're forgiven in the order that they canceled, until the next has no replacement left. Recording that order, and that no other pairing would forgive more people, are only tested.
-- There are never more strikes for late cancellations than empty places in the room, and they fall on those who canceled last. A place that nobody took is a strike if someone is left unforgiven. The same for the place of a replacement who didn't come is only tested.
+**Proved about strikes,** for any sound list. src/fairness.stet says what each person is due, apart from the code. A confirmed class gives everyone exactly that, as does the listing of it that's made for a member, and any other class gives nothing.
+- Someone who came gets no strike, and a no-show gets one.
+- Each person who is forgiven has a different replacement, who came and got a place after they canceled. They're forgiven earliest first, and no other pairing could forgive the next one too.
+- The rest get a strike for each place that nobody took, or whose replacement didn't come, starting from whoever canceled last. Nobody else gets one.
+- A full room gives no strikes, and coming to a class never gives anyone one. Canceling late and booking straight back, with nobody waiting, changes nobody's outcome (src/harms.stet).
 - Excusing a strike changes nobody else's outcome.
-- Someone with strikes may hold fewer bookings than someone with none, but always at least one.
+- A strike counts until 30 days after its class began, unless it's excused.
 
-**Checked on every change, and tested, but not proved:** nobody jumps the queue, is listed twice, books or cancels for someone else, or books beyond their limit. A cancellation is late just when it's after the deadline. Only its instructor edits a class, ticks people off or excuses them.
+**Proved about bookings:**
+- Free places go to the front of the queue, and the rest keep their order.
+- A class accepts a booking or a cancellation just when it should, leaving aside the member's limit. It records a cancellation as late just when it's after the deadline. Its deadline and its end are as far from its start as the instructor said.
+- A member's limit is 4, less one for each strike that counts in anyone's class, and at least 1. Booking or joining a waiting list never succeeds if it leaves them over that. That no class is counted twice, and that a booking within the limit gets through, are only tested.
 
-**Only tested:** who can see a strike, working out a class's deadline and end, when a strike expires, accounts, mail and the whole page. For the first, the compiler checks that only the functions listed in src/main.stet can open a saved class. A test then plays one evening with two different sets of strikes, and compares all that a classmate, another instructor, an admin and a visitor are sent. Your own strike can still tell you that a replacement didn't come, though not who they were.
+**Proved about secrecy** (src/privacy.stet and access.stet):
+- A member's listing of a class is the same whoever else was ticked off or excused, as long as their own outcome is. That can still tell them that a replacement didn't come, though not who it was.
+- Only its instructor gets a class's register. Another instructor or an admin gets the same refusal whatever is in it.
+- The compiler checks that only the functions listed in src/main.stet can open a saved class.
+
+These proofs take the store's word for what it saves and finds, and the server library's for who is calling.
+
+**Checked on every change, and tested, but not proved for every mutation:** nobody jumps the queue, books or cancels for someone else, or books beyond their limit. A cancellation is late just when it's after the deadline. Only its instructor edits a class, ticks people off or excuses them, and ticks only change between the start and the confirmation.
+
+**Only tested:**
+- That the instructor's preview and records show the right outcomes, and that a tick lands on the right person. Generated evenings are played through the server, and compared with a plain model (src/model.tests).
+- That lists of classes, and the replies to mutations, give no strike away. src/access.tests plays scenes twice, and compares all that classmates, another instructor, an admin and a visitor are sent. The two runs differ in who has a strike, in whether one was excused, or in whether a member's limit is lowered. Nothing compares mail, or how long a reply takes.
+- Accounts, mail, weekly dates and the whole page.
 
 ## Finding your way
 - src/roster.stet, class.stet and strikes.stet have the rules, as plain functions. Start there.
+- src/fairness.stet, harms.stet, privacy.stet and proofs/ are only for the prover, and never run.
 - src/state.stet and rules.stet check every change, and src/access.stet says who may see and do what. Most other files in src/ export what the page calls.
 - site/src/ has the screens, and share/ has what both sides use.
 - The .tests files in src/ include scenes, which open the page for several people at once.
