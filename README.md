@@ -16,7 +16,7 @@ Open http://127.0.0.1:8081, sign in as that admin, and post a class under Teachi
 **Proved for every mutation** (src/state.stet), and checked on every change too:
 - No change overbooks a class, or leaves someone waiting while a place is free.
 - Every list stays *sound*: nobody is on it twice, and its late cancellations are in order. A new release also checks that of the saved lists before it starts.
-- Each late cancellation and each new place is recorded as coming after all that went before. Someone who cancels late and gets a place again has the position in that order that they had at first.
+- Each late cancellation and each new place is recorded as coming after all that went before. Someone who is listed as having canceled late, and gets a place again, has the position in that order that they had at first.
 - Once a class has started, nobody joins or leaves its list, and that order, its size and its other details never change.
 - A class's start and deadline don't change while anyone is on its list.
 - Only an instructor posts a class. None is ever deleted or changes hands, and one that's called off never changes again.
@@ -42,7 +42,7 @@ Open http://127.0.0.1:8081, sign in as that admin, and post a class under Teachi
 
 These proofs take the store's word for what it saves and finds, and the server library's for who is calling.
 
-**Checked on every change, and tested, but not proved for every mutation:** nobody jumps the queue, books or cancels for someone else, or books beyond their limit. A cancellation is late just when it's after the deadline. Only its instructor edits a class, ticks people off or excuses them, and ticks only change between the start and the confirmation.
+**Checked on every change, and tested, but not proved for every mutation:** nobody jumps the queue, books or cancels for someone else, or books beyond their limit. A cancellation is late just when it's after the deadline, and stays listed until that member has a place again. Only its instructor edits a class, ticks people off or excuses them, and ticks only change between the start and the confirmation.
 
 **Only tested:**
 - That the instructor's preview and records show the right outcomes, and that a tick lands on the right person. Generated evenings are played through the server, and compared with a plain model (src/model.tests).
