@@ -3,6 +3,7 @@ import ./account { joined, signed_in }
 import ./bookings
 import ./main { play }
 import ./model { Model, SmallCapacity, Who, names, signing_up, those_who }
+import ./people { invited }
 import ./records
 import ./studio {
   book, cancel_late, instructor, march, post, seen_by, take_attendance, wait_until, yoga,
@@ -122,6 +123,44 @@ test "nobody but its instructor sees a class's list or takes its attendance, eve
         and e.kind is :forbidden
       expect other.send(Server.attendance.reopen(id)) fails e and e.kind is :forbidden
     }
+  })
+}
+
+// Ann's place goes to Bo and then to Cy, who uses it. The empty place is another one.
+test "a place that's added, or freed by disabling someone, isn't held against a late canceler" {
+  play(() => {
+    (ida, ann, bo, (ed, ed_id)) = (instructor(), joined("ann"), joined("bo"), invited("ed"))
+    id = post(ida, yoga(capacity: 2))
+    book(id, [ed, ann, bo, joined("cy")])
+    wait_until(march(2, 12))
+    cancel_late(id, [ann, bo])
+    if each(true, false) {
+      studio.revise(ida, id, yoga(capacity: 3))
+    } else {
+      ida.send(Server.people.set_disabled(ed_id, true))
+    }
+
+    wait_until(march(2, 19))
+    take_attendance(ida, id, ["ed", "cy"])
+    expect seen_by(ann, id).outcome == :forgiven and seen_by(bo, id).outcome == :left_no_gap
+  })
+}
+
+// Cy gets Ann's place, and Ann later gets Bo's.
+test "a place that goes to an earlier canceler is a strike just if they don't use it" {
+  (capacity, does_ann_come) = (each(2, 3), each(false, true))
+  play(() => {
+    (ida, ann, bo) = (instructor(), joined("ann"), joined("bo"))
+    id = post(ida, yoga(capacity: 2))
+    book(id, [ann, bo, joined("cy")])
+    wait_until(march(2, 12))
+    cancel_late(id, [ann])
+    book(id, [ann])
+    cancel_late(id, [bo])
+    studio.revise(ida, id, yoga(capacity))
+    wait_until(march(2, 19))
+    take_attendance(ida, id, if does_ann_come { ["ann", "cy"] } else { [] })
+    expect seen_by(bo, id).outcome == if does_ann_come { :left_no_gap } else { :left_empty_place }
   })
 }
 
