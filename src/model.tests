@@ -1,5 +1,5 @@
 // A plain version of one class, written from NOTES.md. It has no turns and calls none of the real
-// code, but keeps a diary and reads the strikes from that.
+// code. It hands each person a mat and keeps a diary, and reads the strikes from those.
 import ../share/outcome { Outcome }
 import ./class { Class }
 import ./studio { march, yoga }
@@ -19,6 +19,8 @@ pub data Model {
   capacity: SmallCapacity,
   queue: List<Text> = [],
   diary: List<Event> = [],
+  mats: Map<Text, Int> = Map(),  // the one that each person has, or last had
+  mats_handed_out: Int = 0,
   is_past_deadline: Bool = false,
 }
 
@@ -34,12 +36,39 @@ pub fn Model.apply(edit self, step: Step) {
     :deadline_passes => @is_past_deadline = true
   }
 
-  for name in @booked().filter(it => not had_places.has(it)) {
+  for ahead, name in @booked() {
+    if had_places.has(name) { continue }
+    @hand_out_mat(name, @booked()[..ahead])
     match @diary.find(:canceled_late(name)) {
       some(position) => _ = @diary.remove(position)  // as though they had never canceled
       none => @diary.push(:got_place(name))
     }
   }
+}
+
+fn Model.hand_out_mat(edit self, name: Str, others: [Text]) {
+  abandoned = @abandoned_mats(others)
+  if @diary.has(:canceled_late(name)) and abandoned.has(@mats[name]) { return }
+  @mats_handed_out += 1
+  has_another = others.size + abandoned.size < @capacity
+  @mats[name] = if has_another { @mats_handed_out } else { abandoned[0] }
+}
+
+// The most recently given up is first.
+fn Model.mats_given_up(self) -> List<Int> {
+  var found = List<Int>()
+  for event in reverse @diary {
+    if event is :canceled_late(name) and not found.has(@mats[name]) { found.push(@mats[name]) }
+  }
+
+  found
+}
+
+// Those of them that nobody has, as far as there's still room for them.
+fn Model.abandoned_mats(self, booked: [Text]) -> List<Int> {
+  var found = @mats_given_up().filter(mat => booked.all(name => @mats[name] != mat))
+  found.truncate(@capacity - booked.size)
+  found
 }
 
 fn Model.leave(edit self, name: Str, is_late: Bool) {
@@ -57,25 +86,20 @@ fn Model.leave(edit self, name: Str, is_late: Bool) {
 // Returns an outcome for each of `names`.
 pub fn Model.outcomes(self, came: [Text]) -> List<Outcome?> {
   var outcomes = Map<Text, Outcome>(), unforgiven = List<Text>()
-  var has_anyone_canceled = false, unused = @capacity - @booked().size
   for event in @diary {
     match event {
-      :canceled_late(name) => {
-        has_anyone_canceled = true
-        unforgiven.push(name)
-      }
+      :canceled_late(name) => unforgiven.push(name)
       :got_place(name) if not @booked().has(name) => {}
       :got_place(name) if came.has(name) => {
         outcomes[name] = :came
         if not unforgiven.is_empty() { outcomes[unforgiven.remove(0)] = :forgiven }
       }
-      :got_place(name) => {
-        outcomes[name] = :no_show
-        if has_anyone_canceled { unused += 1 }
-      }
+      :got_place(name) => outcomes[name] = :no_show
     }
   }
 
+  unused = @abandoned_mats(@booked()).size
+    + @booked().count(name => not came.has(name) and @mats_given_up().has(@mats[name]))
   for i, name in unforgiven.reversed() {
     outcomes[name] = if i < unused { :left_empty_place } else { :left_no_gap }
   }
