@@ -1,14 +1,14 @@
 # Notes
 
 ## Open questions about the spec
-1. **What if one place is canceled late twice?** Ann cancels late, Bo gets her place and cancels late too, and Cy takes it and comes. Cy forgives exactly one person, Ann. But if the class ran full, no place went unused, so Bo gets no strike either. If it ran with places to spare, Bo does. In general there are never more strikes for late cancellations than places that went unused, and they fall on those who canceled last.
+1. **What if one place is canceled late twice?** Ann cancels late, Bo gets her place and cancels late too, and Cy takes it and comes. Cy forgives exactly one person, Ann, but the place was used, so Bo gets no strike either. If the class had other places free when Bo and Cy booked, they count as having taken those, so Bo's place stays empty and he gets one. In general there are never more strikes for late cancellations than places that were given up late and went unused, and they fall on those who canceled last.
 2. **Who is a replacement in a class that wasn't full?** Anyone who gets a place after a late cancellation, from the waiting list or by booking. If nobody does, the cancellation is a strike even though nobody was turned away.
 3. **What if a replacement doesn't come?** They get a strike for the no-show, and forgive nobody. So the person who canceled gets one too.
 4. **Is it late to cancel a place that you only got after the deadline?** Yes, since the spec makes no exception. People are told so while they wait, and leaving the waiting list is always free.
 5. **Who is "the instructor" if there are several?** The one who posted the class. Other instructors and admins can't see its strikes, though all of a member's strikes count toward their limit.
 6. **How recent, and how many fewer?** A strike counts for 30 days from the start of its class. A member may hold 4 bookings, less one for each strike, and always at least 1.
 7. **May an instructor let someone off, as for an illness?** The spec doesn't say. They may excuse a strike from their own class, which never moves it to anyone else.
-8. **Should getting a place back change anyone else's outcome?** Ann cancels late, Cy gets her place, and Ann waits. Bo then cancels late, and Ann gets his. Ann counts as never having left, and Cy got his place before Bo canceled, so Bo has no replacement. He gets no strike while the class stays full, whoever comes, but does if it later has a place to spare, as when it grows. Had Ann really never canceled, Cy would have been his replacement.
+8. **Is someone who gets a place back a replacement?** Ann cancels late, Cy gets her place, and Ann waits. Bo then cancels late, and Ann gets his. She doesn't forgive him, or anyone could cancel and rebook to clear a friend. But she has his place, so it's unused just if she doesn't come. Cy got his before Bo canceled, and makes no difference to Bo.
 
 ## Rules that always hold
 Who may see and do what:
@@ -33,14 +33,14 @@ Strikes:
 - Someone who came never gets a strike, and nobody gets two for one class.
 - A replacement who comes forgives exactly one person, and those who canceled earliest are forgiven first.
 - A class that's called off gives no strikes.
-- Once a class has started, its size and the order in which people booked and canceled never change.
+- Once a class has started, its size, who had which place and the order in which people booked and canceled never change.
 
 ## Other rules that a user would notice
 - A spot on a waiting list counts as a booking, so nobody is ever passed over for being at their limit.
 - A booking stops counting toward the limit when its class starts. A new strike never takes away a booking that you already hold.
 - Canceling at the very moment of the deadline is still in time. A late cancellation is only made once you've been warned that it's late.
 - If you cancel late and then get a place in that class again, it's for you as though you had never canceled: you have no late cancellation, and your booking dates from when you first had the place.
-- The place of a no-show who replaced nobody isn't held against those who canceled late.
+- An empty place that nobody gave up late isn't held against those who canceled late: one that was added, or that of a no-show or a disabled member who replaced nobody. Nor is a place that the instructor takes out of the class, unless they put it back.
 - A booking is refused if the class's time or deadline has changed since you saw it.
 - An instructor can't book their own class.
 - A class can grow, which gives places to those waiting, but can't shrink below the number booked. Its length can change too. It can't be edited once it has started.

@@ -15,9 +15,9 @@ Open http://127.0.0.1:8081, sign in as that admin, and post a class under Teachi
 ## What's proved, and what's only tested
 **Proved for every mutation** (src/state.stet), and checked on every change too:
 - No change overbooks a class, or leaves someone waiting while a place is free.
-- Every list stays *sound*: nobody is on it twice, and its late cancellations are in order. A new release also checks that of the saved lists before it starts.
+- Every list stays *sound*: nobody is on it twice, no two people have the same place, and its late cancellations are in order. A new release also checks that of the saved lists before it starts.
 - Each late cancellation and each new place is recorded as coming after all that went before. Someone who is listed as having canceled late, and gets a place again, has the position in that order that they had at first.
-- Once a class has started, nobody joins or leaves its list, and that order, its size and its other details never change.
+- Once a class has started, nobody joins or leaves its list, and that order, who has which place, its size and its other details never change.
 - A class's start and deadline don't change while anyone is on its list.
 - Only an instructor posts a class. None is ever deleted or changes hands, and one that's called off never changes again.
 - Attendance isn't confirmed before a class ends.
@@ -25,13 +25,13 @@ Open http://127.0.0.1:8081, sign in as that admin, and post a class under Teachi
 **Proved about strikes,** for any sound list. src/fairness.stet says what each person is due, apart from the code. A confirmed class gives everyone exactly that, as does the listing of it that's made for a member, and any other class gives nothing.
 - Someone who came gets no strike, and a no-show gets one.
 - Each person who is forgiven has a different replacement, who came and got a place after they canceled. They're forgiven earliest first, and no other pairing could forgive the next one too.
-- The rest get a strike for each place that nobody took, or whose replacement didn't come, starting from whoever canceled last. Nobody else gets one.
-- A full room gives no strikes, and coming to a class never gives anyone one. Canceling late and booking straight back, with nobody waiting, changes nobody's outcome (src/harms.stet).
+- The rest get a strike for each place that was given up late, is still in the class and had nobody in it, starting from whoever canceled last. Nobody else gets one.
+- If every place that was given up late is used, nobody gets a strike for canceling, however many others are empty. A full room gives no strikes, and coming to a class never gives anyone one. Canceling late and booking straight back, with nobody waiting, changes nobody's outcome (src/harms.stet).
 - Excusing a strike changes nobody else's outcome.
 - A strike counts until 30 days after its class began, unless it's excused.
 
 **Proved about bookings:**
-- Free places go to the front of the queue, and the rest keep their order.
+- Free places go to the front of the queue, and the rest keep their order. The first person waiting gets the very place that was given up late. Which place someone gets when several are free is only tested.
 - A class accepts a booking or a cancellation just when it should, leaving aside the member's limit. It records a cancellation as late just when it's after the deadline. Its deadline and its end are as far from its start as the instructor said.
 - A member's limit is 4, less one for each strike that counts in anyone's class, and at least 1. Booking or joining a waiting list never succeeds if it leaves them over that. That no class is counted twice, and that a booking within the limit gets through, are only tested.
 
@@ -42,11 +42,12 @@ Open http://127.0.0.1:8081, sign in as that admin, and post a class under Teachi
 
 These proofs take the store's word for what it saves and finds, and the server library's for who is calling.
 
-**Checked on every change, and tested, but not proved for every mutation:** nobody jumps the queue, books or cancels for someone else, or books beyond their limit. A cancellation is late just when it's after the deadline, and stays listed until that member has a place again. Only its instructor edits a class, ticks people off or excuses them, and ticks only change between the start and the confirmation.
+**Checked on every change, and tested, but not proved for every mutation:** nobody jumps the queue, books or cancels for someone else, or books beyond their limit. A cancellation is late just when it's after the deadline, and stays listed until that member has a place again. It names the place that was given up, and nobody's place is swapped for another. Only its instructor edits a class, ticks people off or excuses them, and ticks only change between the start and the confirmation.
 
 **Only tested:**
 - That the instructor's preview and records show the right outcomes, and that a tick lands on the right person. Generated evenings are played through the server, and compared with a plain model (src/model.tests).
 - That lists of classes, and the replies to mutations, give no strike away. src/access.tests plays scenes twice, and compares all that classmates, another instructor, an admin and a visitor are sent. The two runs differ in who has a strike, in whether one was excused, or in whether a member's limit is lowered. Nothing compares mail, or how long a reply takes.
+- That a list which was saved before places were told apart gets no new strike (src/old_roster.stet).
 - Accounts, mail, weekly dates and the whole page.
 
 ## Finding your way

@@ -192,6 +192,7 @@ pub fn Class.reopen(edit self) {
 pub fn Class.excuse(edit self, member: Str, is_excused: Bool) {
   // Letting one person off never moves a strike to another.
   claim every other: Text { @outcome_for(other) == (old self).outcome_for(other) }
+  claim rules.keeps_turns(old @roster, @roster)
 
   @check_is_confirmed()
   if @outcome_for(member)?.is_strike() != true {

@@ -1,7 +1,7 @@
 // The outcome that each person is due, as NOTES.md gives it. None of this runs. strikes.stet is
 // proved to agree with it, so it mustn't call anything there.
 import ../share/outcome { Outcome }
-import ./roster { Place, Roster }
+import ./roster { LateCancellation, Place, Roster }
 
 pub spec fn outcome_due(list: Roster, capacity: Int, member: Str) -> Outcome? {
   if list.places.any(it => it.member == member and it.came) { return :came }
@@ -33,9 +33,21 @@ pub spec fn came_after(places: [Place], turn: Int) -> Int {
   places.count(it => it.came and it.turn > turn)
 }
 
-// Every empty place in the room, apart from those of no-shows who replaced nobody.
+// The places that were given up late, are still in the class, and have nobody in them. One that was
+// given up more than once is counted at its last cancellation.
 pub spec fn places_left_empty(list: Roster, capacity: Int) -> Int {
-  capacity - list.places.count(it => it.came or not is_replacement(list, it))
+  min(list.late.count(it => was_never_retaken(list, it)), capacity - list.places.size)
+    + list.places.count(it => not it.came and was_given_up(list, it))
+}
+
+pub spec fn was_never_retaken(list: Roster, cancellation: LateCancellation) -> Bool {
+  (every place in list.places { place.seat != cancellation.seat }) and every other in list.late {
+    other.seat != cancellation.seat or other.turn <= cancellation.turn
+  }
+}
+
+pub spec fn was_given_up(list: Roster, place: Place) -> Bool {
+  any cancellation in list.late { cancellation.seat == place.seat }
 }
 
 pub spec fn is_replacement(list: Roster, place: Place) -> Bool {

@@ -1,6 +1,6 @@
 // What must never happen to a member, whatever the rules for strikes say. Nothing calls this code.
 import ./fairness
-import ./roster { Place, Roster }
+import ./roster { LateCancellation, Place, Roster }
 
 spec fn is_struck(list: Roster, capacity: Size, member: Str) -> Bool {
   fairness.outcome_due(list, capacity, member) is some(:no_show | :left_empty_place)
@@ -11,14 +11,57 @@ pub proof fn a_full_room_gives_no_strikes(list: Roster, member: Str) {
   claim not is_struck(list, list.places.size, member)
 }
 
+// That holds however large the class has grown, and whoever else has left it or stayed away.
+pub proof fn other_empty_places_give_no_strikes(list: Roster, capacity: Size, member: Str) {
+  require every cancellation in list.late {
+    any place in list.places { place.seat == cancellation.seat and place.came }
+  }
+
+  require list.is_sound(), not list.has_place(member)
+  claim not is_struck(list, capacity, member)
+}
+
+// The first person waiting gets the very place that was given up, so it isn't left counting as
+// empty.
+pub fn a_place_is_handed_on(edit list: Roster, member: Str, at: Moment) {
+  proved require list.is_sound() and list.has_place(member) and not list.waiting.is_empty()
+  claim list.places.last() is some(place)
+    and place.member == (old list).waiting[0]
+    and (old list).places.first_where(it => it.member == member)?.seat == place.seat
+
+  capacity = list.places.size
+  spec own = list.places.first_where(it => it.member == member) else never
+  list.cancel_late(member, at)
+  spec position = (old list).places.find_where(it => it.member == member) else 0
+  proof moving_to_the_end((old list).places, position)
+  prove list.places.size + 1 == capacity
+  prove list.waiting == (old list).waiting
+  proof the_last_given_up_is_vacated(list)
+  prove list.vacated_seat_for(list.waiting[0], capacity) == own.seat
+  promoted = list.fill(capacity)
+  prove promoted.size == 1
+  prove promoted[0] == (old list).waiting[0]
+  prove list.places.map(it => it.member).last() == promoted[0]
+}
+
 // If no replacement came, and each of them left a place of their own, nobody who canceled late gets
 // away with it.
 pub proof fn replacements_who_stay_away_help_nobody(list: Roster, capacity: Size) {
-  require list.is_sound()
-  require every place in list.places { not (place.came and fairness.is_replacement(list, place)) }
-  require list.late.size + list.places.count(it => not fairness.is_replacement(list, it))
-    <= capacity
+  require list.is_sound(), list.late.all_distinct(it => it.seat)
+  require every place in list.places {
+    not (place.came
+      and (fairness.is_replacement(list, place) or fairness.was_given_up(list, place)))
+  }
+
+  require list.late.size + list.places.count(it => not fairness.was_given_up(list, it)) <= capacity
   claim every cancellation in list.late { is_struck(list, capacity, cancellation.member) }
+
+  proof each_place_retakes_one(list.late, list.places)
+  prove list.late.count(it => fairness.was_never_retaken(list, it))
+    == list.late.size - list.late.count(it => list.places.any(place => place.seat == it.seat))
+  prove list.places.count(it => not it.came and fairness.was_given_up(list, it))
+    == list.places.count(place => list.late.any(it => it.seat == place.seat))
+  prove fairness.places_left_empty(list, capacity) >= list.late.size
 }
 
 pub proof fn coming_never_gives_anyone_a_strike(
@@ -51,6 +94,11 @@ pub fn taking_a_place_back_changes_no_outcome(
 
   list.cancel_late(member, at)
   list.join(member)
+  proof the_last_given_up_is_vacated(list)
+  spec own = (old list).places.first_where(it => it.member == member) else never
+  prove list.places.size < capacity
+  prove list.late.first_where(it => it.member == member)?.seat == own.seat
+  prove list.vacated_seat_for(member, capacity) == own.seat
   _ = list.fill(capacity)
 
   spec position = (old list).places.find_where(it => it.member == member) else 0
@@ -87,4 +135,29 @@ proof fn moving_to_the_end(places: [Place], position: Int) {
 proof fn order_of_places_is_ignored(one: Roster, other: Roster, capacity: Size) {
   require one.late == other.late, is_permutation(one.places, other.places)
   claim have_same_outcomes(one, other, capacity)
+
+  prove one.late.count(it => fairness.was_never_retaken(one, it))
+    == other.late.count(it => fairness.was_never_retaken(other, it))
+  prove one.places.count(it => not it.came and fairness.was_given_up(one, it))
+    == other.places.count(it => not it.came and fairness.was_given_up(one, it))
+  prove fairness.places_left_empty(one, capacity) == fairness.places_left_empty(other, capacity)
+}
+
+proof fn the_last_given_up_is_vacated(list: Roster) {
+  require list.has_turns_in_order()
+  require list.late.last() is some(last) and not list.places.any(it => it.seat == last.seat)
+  claim list.vacated().last() == list.late.last()?.seat
+}
+
+proof fn each_place_retakes_one(late: [LateCancellation], places: [Place]) {
+  require late.all_distinct(it => it.seat)
+  claim late.count(it => places.any(place => place.seat == it.seat))
+    <= places.count(place => late.any(it => it.seat == place.seat))
+
+  if late.size > 0 {
+    each_place_retakes_one(late[1..], places)
+    prove places.count(place => late.any(it => it.seat == place.seat))
+      == places.count(place => late[1..].any(it => it.seat == place.seat))
+        + places.count(place => place.seat == late[0].seat)
+  }
 }

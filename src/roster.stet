@@ -1,14 +1,20 @@
 // A class's list: who has a place, who is waiting, and who canceled late. It knows nothing of the
 // time or of who is asking, which class.stet and access.stet see to.
+import server/store
+import ./old_roster { RosterV1 }
 
 // Each new place and each late cancellation takes the next turn. That puts them in order even if
 // they happen at the same instant, as a cancellation and its replacement do.
 pub type Turn = Int
 
-pub data Place { member: Text, turn: Turn, came: Bool = false }
+// Tells a class's places apart, so that one can be followed from hand to hand. It's the turn at
+// which someone first got that place.
+pub type Seat = Int
 
-// `booked_turn` is the turn of the place that they gave up.
-pub data LateCancellation { member: Text, at: Moment, turn: Turn, booked_turn: Turn }
+pub data Place { member: Text, turn: Turn, seat: Seat, came: Bool = false }
+
+// `booked_turn` and `seat` are those of the place that they gave up.
+pub data LateCancellation { member: Text, at: Moment, turn: Turn, booked_turn: Turn, seat: Seat }
 
 pub data Roster {
   places: List<Place> = [],
@@ -17,8 +23,15 @@ pub data Roster {
   last_turn: Turn = 0,
 }
 
+pub Roster is store.Row {
+  version = 2
+  fn upgrade(take old: RosterV1) -> Roster { old.with_seats() }
+}
+
 // Strikes are only fair if a list is sound. Each method below keeps it so.
-pub spec fn Roster.is_sound(self) -> Bool { @has_nobody_twice() and @has_turns_in_order() }
+pub spec fn Roster.is_sound(self) -> Bool {
+  @has_nobody_twice() and @has_turns_in_order() and @shares_no_seat()
+}
 
 // Someone who has canceled late may wait for another place, but can't also have one.
 pub spec fn Roster.has_nobody_twice(self) -> Bool {
@@ -36,6 +49,13 @@ pub spec fn Roster.has_turns_in_order(self) -> Bool {
   }
 }
 
+// No seat is named after a turn that's still to come, so a new one won't be shared either.
+pub spec fn Roster.shares_no_seat(self) -> Bool {
+  @places.all_distinct(it => it.seat)
+    and (every place in @places { place.seat <= @last_turn })
+    and every it in @late { it.seat <= @last_turn }
+}
+
 pub fn Roster.is_empty(self) -> Bool {
   @places.is_empty() and @waiting.is_empty() and @late.is_empty()
 }
@@ -46,6 +66,16 @@ pub fn Roster.is_listed(self, member: Str) -> Bool { @has_place(member) or @wait
 
 // Everyone who has a place, and then everyone who is waiting.
 pub fn Roster.line(self) -> List<Text> { @places.map(place => place.member) + @waiting }
+
+// The places that were given up late and that nobody has now, earliest first.
+pub fn Roster.vacated(self) -> List<Seat> {
+  @late.filter(it => not @has_passed_on(it)).map(it => it.seat)
+}
+
+fn Roster.has_passed_on(self, cancellation: LateCancellation) -> Bool {
+  @places.any(it => it.seat == cancellation.seat)
+    or @late.any(it => it.seat == cancellation.seat and it.turn > cancellation.turn)
+}
 
 // Puts someone at the back of the line. If there's room, `fill` then gives them a place.
 pub fn Roster.join(edit self, member: Str) {
@@ -67,11 +97,19 @@ pub fn Roster.leave(edit self, member: Str) {
 }
 
 pub fn Roster.cancel_late(edit self, member: Str, at: Moment) {
-  // It's recorded after everything that has happened so far, with the turn of the place given up.
+  // It's recorded after everything that has happened so far, with the place that was given up.
   claim if (old @places).first_where(it => it.member == member) is some(place) {
     @last_turn > old @last_turn
       and @late
-        == old @late + [LateCancellation { member, at, turn: @last_turn, booked_turn: place.turn }]
+        == old @late + [
+          LateCancellation {
+            member,
+            at,
+            turn: @last_turn,
+            booked_turn: place.turn,
+            seat: place.seat,
+          },
+        ]
       and @places == (old @places).filter(it => it.member != member)
       and @waiting == (old @waiting).filter(it => it != member)
   } else {
@@ -80,9 +118,10 @@ pub fn Roster.cancel_late(edit self, member: Str, at: Moment) {
 
   claim if (old self).is_sound() { @is_sound() }
 
-  booked_turn = @places.first_where(place => place.member == member)?.turn else return
+  given_up = @places.first_where(place => place.member == member) else return
+  (booked_turn, seat) = (given_up.turn, given_up.seat)
   @last_turn += 1
-  @late.push(LateCancellation { member, at, turn: @last_turn, booked_turn })
+  @late.push(LateCancellation { member, at, turn: @last_turn, booked_turn, seat })
   @leave(member)
 }
 
@@ -106,6 +145,12 @@ pub fn Roster.fill(edit self, capacity: Size) -> List<Text> {
   claim @last_turn >= old @last_turn
   claim if (old self).is_sound() { @is_sound() }
 
+  // The first of them is offered any place that was given up late.
+  claim if result.first() is some(first)
+      and (old self).vacated_seat_for(first, capacity) is some(seat) {
+    @places[(old @places).size].seat == seat
+  }
+
   count = (capacity - @places.size).clamp(0, @waiting.size)
   promoted: List<Text> = @waiting[..count]
   @waiting.remove_range(0, count)
@@ -116,19 +161,48 @@ pub fn Roster.fill(edit self, capacity: Size) -> List<Text> {
       every place in @places[(old @places).size..] { (old self).could_give(place) }
     }
 
-    @give_place(member)
+    invariant if done == 0 {
+      identical(@places, old @places) and identical(@late, old @late)
+    }
+
+    invariant if done > 0 and (old self).vacated_seat_for(promoted[0], capacity) is some(seat) {
+      @places[(old @places).size].seat == seat
+    }
+
+    @give_place(member, @vacated_seat_for(member, capacity))
     proof dropping_one_more(old @late, promoted, done)
   }
 
   promoted
 }
 
+// Someone gets their own place back if it's still empty. Otherwise a place that was given up late
+// is only handed on when there's no other, and the last to be given up goes first.
+pub fn Roster.vacated_seat_for(self, member: Str, capacity: Size) -> Seat? {
+  claim if result is some(seat) {
+    @late.any(it => it.seat == seat) and not @places.any(it => it.seat == seat)
+  }
+
+  claim if capacity == @places.size + 1 { result == @vacated().last() }
+
+  (vacated, free) = (@vacated(), capacity - @places.size)
+
+  // If the class has shrunk so that they don't all fit, the earliest are the ones that have gone.
+  on_offer = vacated[max(0, vacated.size - free)..]
+  if @late.first_where(it => it.member == member) is some(own) and on_offer.has(own.seat) {
+    return own.seat
+  }
+
+  if on_offer.size < free { none } else { on_offer.last() }
+}
+
 // Someone who canceled late gets their old turn back, as though they had never left. Otherwise they
 // could cancel and rebook to pass for a friend's replacement.
-fn Roster.give_place(edit self, member: Str) {
+fn Roster.give_place(edit self, member: Str, vacated_seat: Seat?) {
   claim @places.last() is some(place)
     and @places == old @places + [place]
     and place.member == member
+    and place.seat == (vacated_seat else @last_turn)
     and (old self).could_give(place)
   claim @late == (old @late).filter(it => it.member != member)
   claim @last_turn > old @last_turn
@@ -136,7 +210,7 @@ fn Roster.give_place(edit self, member: Str) {
   @last_turn += 1
   turn = @late.first_where(it => it.member == member)?.booked_turn else @last_turn
   @late.retain(it => it.member != member)
-  @places.push(Place { member, turn })
+  @places.push(Place { member, turn, seat: vacated_seat else @last_turn })
 }
 
 // A new place comes after everything that has happened so far, unless it's one that's taken back.

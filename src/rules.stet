@@ -39,6 +39,15 @@ pub fn has_turns_in_order(class: Class) -> Bool {
   places.all(it => it.turn <= last_turn)
 }
 
+pub fn shares_no_seat(class: Class) -> Bool {
+  claim result == class.roster.shares_no_seat()
+
+  Roster { places, late, last_turn, .. } = class.roster
+  Set.of(places.map(it => it.seat)).size == places.size
+    and places.all(it => it.seat <= last_turn)
+    and late.all(it => it.seat <= last_turn)
+}
+
 // Those who stay keep their order, and anyone who is new comes after them.
 pub fn keeps_order(before: Class, after: Class) -> Bool {
   line = after.roster.line()
@@ -90,19 +99,33 @@ fn had_turn(list: Roster, member: Str, turn: Int) -> Bool {
     or list.late.any(it => it.member == member and it.booked_turn == turn)
 }
 
+// Seats are what "your place" goes by. Nobody's changes while they have it, and a late cancellation
+// names the one that was given up.
+pub fn records_seats(before: Class, after: Class) -> Bool {
+  (was, list) = (before.roster, after.roster)
+  list.places.all(it => not was.has_place(it.member) or has_seat(was, it.member, it.seat))
+    and list.late.all(it => was.late.has(it) or has_seat(was, it.member, it.seat))
+}
+
+fn has_seat(list: Roster, member: Str, seat: Int) -> Bool {
+  list.places.any(it => it.member == member and it.seat == seat)
+}
+
 pub fn keeps_agreed_times(before: Class, after: Class) -> Bool {
   before.roster.is_empty()
     or (after.details.starts_at == before.details.starts_at
       and after.details.deadline() == before.details.deadline())
 }
 
-// Strikes are worked out afresh from a class's size and turns, and expire by its start.
+// Strikes are worked out afresh from a class's size, turns and seats, and expire by its start.
 pub fn keeps_the_past(before: Class, after: Class, now: Moment) -> Bool {
   now < before.details.starts_at
-    or (after.details == before.details and turns(after) == turns(before))
+    or (after.details == before.details and turns_and_seats(after) == turns_and_seats(before))
 }
 
-fn turns(class: Class) -> List<Int> { class.roster.places.map(it => it.turn) }
+fn turns_and_seats(class: Class) -> List<(Int, Int)> {
+  class.roster.places.map(it => (it.turn, it.seat))
+}
 
 pub fn stays_called_off(before: Class, after: Class) -> Bool {
   before.stage is not :called_off or after == before

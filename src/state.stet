@@ -141,6 +141,9 @@ pub State is saved_state.Stored {
 
     in_order = each_change(before, after, read_as, (_, class) => rules.has_turns_in_order(class))
     checks.guard_rule("a list's turns are in order", in_order)
+
+    seated_apart = each_change(before, after, read_as, (_, class) => rules.shares_no_seat(class))
+    checks.guard_rule("nobody shares a seat", seated_apart)
   }
 }
 
@@ -167,6 +170,9 @@ fn rules_for_places(
   proved require kept_none_wasted
 
   tx.guard_rule("nobody jumps the queue", each_change(before, after, reader_for, rules.keeps_order))
+
+  seats_stay = each_change(before, after, reader_for, rules.records_seats)
+  tx.guard_rule("everyone keeps their seat", seats_stay)
 }
 
 // Who may book and cancel, and when.

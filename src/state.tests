@@ -119,6 +119,25 @@ test "someone who takes a place back can't be given a new turn" {
   expect broken_between("bo", march(2, 12), was, class) == out_of_turn
 }
 
+test "everyone keeps a seat of their own, and a late cancellation names it" {
+  slip = each(0..4)
+  broken = broken_in_class("ann", march(2, 12), class => {
+    _ = class.cancel("ann", march(2, 12), knows_it_is_late: true) catch _ { panic("she may") }
+    match slip {
+      1 => class.roster.late[0].seat = 99
+      2 => class.roster.places[0].seat = 99
+      3 => class.roster.places[1].seat = class.roster.places[0].seat
+      else => {}
+    }
+  })
+
+  expect broken == match slip {
+    0 => ""
+    3 => "nobody shares a seat"
+    else => "everyone keeps their seat"
+  }
+}
+
 test "nobody jumps the queue" {
   expect broken_by_steps("ann", march(1, 9), "-ann") == ""
   expect broken_by_steps("ann", march(1, 9), "-cy -ann +cy").contains("jumps")

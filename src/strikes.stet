@@ -51,9 +51,12 @@ pub fn late_outcomes(list: Roster, capacity: Size) -> List<Outcome> {
     }
   }
 
-  // A place that nobody took is a strike for someone who wasn't forgiven.
+  // A place that was given up late, and that nobody took, is a strike for someone who wasn't
+  // forgiven.
   claim every i in forgivers(list).size..result.size {
-    if result.size - i <= capacity - list.places.size { result[i].is_strike() }
+    if result.size - i <= min(list.vacated().size, capacity - list.places.size) {
+      result[i].is_strike()
+    }
   }
 
   forgiven = forgivers(list).size
@@ -114,13 +117,11 @@ fn forgivers(list: Roster) -> List<Place> {
   chosen
 }
 
-// The empty places that can be put down to late cancellations: those that nobody had, and those of
-// replacements who didn't come. Any other no-show answers for their own.
+// The places that were given up late and that nobody used: those that nobody has, unless the class
+// has shrunk to leave them out, and those of replacements who didn't come.
 fn unused_places(list: Roster, capacity: Size) -> Int {
-  claim if list.is_sound() and not list.late.is_empty() {
-    result == fairness.places_left_empty(list, capacity)
-  }
+  claim result == fairness.places_left_empty(list, capacity)
 
-  first = list.late.first() else return 0
-  capacity - list.places.size + list.places.count(it => not it.came and it.turn > first.turn)
+  min(list.vacated().size, capacity - list.places.size)
+    + list.places.count(place => not place.came and list.late.any(it => it.seat == place.seat))
 }

@@ -60,9 +60,9 @@ test "taking your own place back clears you, and nobody else" {
 test "whoever had your place meanwhile doesn't become the next canceler's replacement" {
   (story, without_anns) = ("+ann +bo +cy !ann +ann !bo", "+ann +bo +cy !bo")
   expect late_outcomes(held(2, without_anns, "ann cy"), 2) == [:forgiven]
-  expect late_outcomes(held(2, story, "ann cy"), 2) == [:left_no_gap]
-  expect late_outcomes(held(2, story, "ann cy"), 3) == [:left_empty_place]
+  expect late_outcomes(held(2, story, "ann cy"), each(2, 3)) == [:left_no_gap]
   expect struck(2, without_anns, came: "ann") == "bo cy" and struck(2, story, came: "ann") == "cy"
+  expect struck(2, story, came: "cy") == "ann bo"
 }
 
 type Step = joins | cancels_late | leaves
