@@ -65,3 +65,19 @@ test "a notice outlasts a mail outage and a restart, but not its class" {
     expect sent == if outage == 10m { 1 } else { 0 }
   })
 }
+
+test "a mail that was held up doesn't offer a place in a class that has since been called off" {
+  play(() => {
+    (ida, ann) = (instructor(), joined("ann"))
+    id = post(ida, yoga(capacity: 1))
+    book(id, [ann, joined("bo")])
+    since = checkpoint()
+    set_peer("smtp", :down)
+    ann.send(Server.bookings.cancel(id, false))
+    wait(20m)
+    set_peer("smtp", :ok)
+    ida.send(Server.classes.call_off(id))
+    expect mail_to("bo", since)
+      == ["Yoga on Tuesday, March 2 at 18:00 UTC has been called off. Nobody gets a strike for it."]
+  })
+}
