@@ -6,7 +6,8 @@ import ./model { Model, SmallCapacity, Who, names, signing_up, those_who }
 import ./people { invited }
 import ./records
 import ./studio {
-  book, cancel_late, instructor, march, post, seen_by, take_attendance, wait_until, yoga,
+  book, cancel_late, change_mind, instructor, march, post, seen_by, take_attendance, wait_until,
+  yoga,
 }
 import ./classes
 
@@ -178,12 +179,7 @@ test "the preview, the records and each member's own screens all agree with the 
     book(id, members[..4])
     wait_until(march(2, 12))
     for who in late_changes {
-      match seen_by(members[who], id).standing {
-        :booked => cancel_late(id, [members[who]])
-        :waiting(_) => members[who].send(Server.bookings.leave_waiting_list(id))
-        else => book(id, [members[who]])
-      }
-
+      change_mind(members[who], id)
       plain.apply(:changes_mind(who))
     }
 

@@ -4,7 +4,9 @@ import ./account { joined }
 import ./bookings
 import ./classes
 import ./main { play }
-import ./studio { book, cancel_late, instructor, march, post, revise, wait_until, yoga }
+import ./studio {
+  book, cancel_late, change_mind, instructor, march, post, revise, seen_by, wait_until, yoga,
+}
 
 with scenarios
 
@@ -79,5 +81,56 @@ test "a mail that was held up doesn't offer a place in a class that has since be
     ida.send(Server.classes.call_off(id))
     expect mail_to("bo", since)
       == ["Yoga on Tuesday, March 2 at 18:00 UTC has been called off. Nobody gets a strike for it."]
+  })
+}
+
+type Step = ann_changes_mind | bo_changes_mind | class_moves | hours_pass
+
+test "after an outage, each mail is true when it's sent, and no news is lost" (
+  steps: [Step; 6],
+  is_called_off: Bool,
+) {
+  set_time_limit(5m)
+  play(() => {
+    (ida, ann, bo) = (instructor(), joined("ann"), joined("bo"))
+    id = post(ida, yoga(capacity: 1))
+    book(id, [ann, bo])
+    wait_until(march(2, 5))
+    since = checkpoint()
+    set_peer("smtp", :down, optional: true)
+    var has_moved_on_bo = false
+    for i, step in steps {
+      match step {
+        :ann_changes_mind => change_mind(ann, id)
+        :bo_changes_mind => change_mind(bo, id)
+        :class_moves => {
+          revise(ida, id, Details { ..yoga(capacity: 1), location: "Hall {i}" })
+          if seen_by(bo, id).standing is not :not_listed { has_moved_on_bo = true }
+        }
+        :hours_pass => wait(90m)
+      }
+    }
+
+    if is_called_off { ida.send(Server.classes.call_off(id)) }
+    set_peer("smtp", :ok, optional: true)
+
+    (shown, which) = (seen_by(bo, id), "Yoga on Tuesday, March 2 at 18:00 UTC")
+    var news = List<Text>()
+    if shown.standing is not :not_listed {
+      if is_called_off {
+        news.push("{which} has been called off.")
+      } else if has_moved_on_bo {
+        news.push("{which} has moved to {shown.details.location}.")
+      }
+    }
+
+    if shown.standing is :booked and not is_called_off {
+      how = if shown.phase is :before_deadline { "by Tuesday" } else { "as soon as you can" }
+      news.push("A place has come free in {which}, and it's yours. If you can't come, cancel {how}")
+    }
+
+    sent = mail_to("bo", since)
+    for line in sent { expect news.any(it => line.starts_with(it)) }
+    for it in news { expect sent.any(line => line.starts_with(it)) }
   })
 }

@@ -49,6 +49,15 @@ pub fn cancel_late(id: Str, members: [TestClient]) {
   for member in members { member.send(Server.bookings.cancel(id, true)) }
 }
 
+// They leave the list if they're on it, and otherwise join it.
+pub fn change_mind(member: TestClient, id: Str) {
+  match seen_by(member, id).standing {
+    :booked => cancel_late(id, [member])
+    :waiting(_) => member.send(Server.bookings.leave_waiting_list(id))
+    else => book(id, [member])
+  }
+}
+
 // Ticks off those who are named, and confirms.
 pub fn take_attendance(teacher: TestClient, id: Str, came: [Text]) {
   booked = teacher.send(Server.attendance.register(id)).booked
