@@ -47,7 +47,7 @@ Strikes:
 - A class can be called off until its attendance is confirmed, and that can't be undone.
 - An instructor can reopen attendance to correct it. The class's strikes are lifted until it's confirmed again.
 - A class starts within a year of being posted. A weekly class keeps its time of day in the instructor's time zone when the clocks change.
-- People get an email when they're given a place from the waiting list, and when their class changes location or is called off.
+- People get an email when they're given a place from the waiting list, and when their class changes location or is called off. One that's held up says what's true when it's sent, and is dropped if it no longer applies or the class is over.
 - Disabling an account gives up its upcoming bookings, with no strikes. The classes of an instructor who is disabled or demoted stay until an admin calls them off.
 - Only someone who has a place can be ticked off, so a walk-in forgives nobody.
 - Lists of past classes go back 90 days.

@@ -36,7 +36,7 @@ Open http://127.0.0.1:8081, sign in as that admin, and post a class under Teachi
 - A member's limit is 4, less one for each strike that counts in anyone's class, and at least 1. Booking or joining a waiting list never succeeds if it leaves them over that. That no class is counted twice, and that a booking within the limit gets through, are only tested.
 
 **Proved about secrecy** (src/privacy.stet and access.stet):
-- A member's listing of a class is the same whoever else was ticked off or excused, as long as their own outcome is. That can still tell them that a replacement didn't come, though not who it was.
+- A member's listing of a class, and the wording of a mail about it, are the same whoever else was ticked off or excused, as long as their own outcome is. That can still tell them that a replacement didn't come, though not who it was.
 - Only its instructor gets a class's register. Another instructor or an admin gets the same refusal whatever is in it.
 - The compiler checks that only the functions listed in src/main.stet can open a saved class.
 
@@ -46,7 +46,7 @@ These proofs take the store's word for what it saves and finds, and the server l
 
 **Only tested:**
 - That the instructor's preview and records show the right outcomes, and that a tick lands on the right person. Generated evenings are played through the server, and compared with a plain model (src/model.tests).
-- That lists of classes, and the replies to mutations, give no strike away. src/access.tests plays scenes twice, and compares all that classmates, another instructor, an admin and a visitor are sent. The two runs differ in who has a strike, in whether one was excused, or in whether a member's limit is lowered. Nothing compares mail, or how long a reply takes.
+- That lists of classes, and the replies to mutations, give no strike away. src/access.tests plays scenes twice, and compares all that classmates, another instructor, an admin and a visitor are sent. The two runs differ in who has a strike, in whether one was excused, or in whether a member's limit is lowered. Nothing compares which mails are sent, or how long a reply takes.
 - That a list which was saved before places were told apart gets no new strike (src/old_roster.stet).
 - Accounts, mail, weekly dates and the whole page.
 

@@ -5,7 +5,7 @@ import server/backend { Staff, Tx, User }
 import server/private_rows { Private }
 import ./class { Class }
 import ./listing { Listing }
-import ./notices
+import ./notices { Letter, Notice }
 import ./roles { Role }
 import ./rules
 import ./state { State }
@@ -29,6 +29,12 @@ pub fn listings(db: State, user: User, since: Moment, now: Moment) -> List<Listi
   db.classes_after(since).map(((id, stored)) => listing(db, user, id, stored, now))
 }
 
+// A mail says nothing about anyone else on the list, or about any strike.
+pub fn letter(notice: Notice, stored: Private<Class>, now: Moment) -> Letter? {
+  class = stored.read(private_rows.read_as(stored.owner)) else never
+  notice.letter(class, now)
+}
+
 pub type BookingChange = book(will_wait: Bool) | cancel(knows_it_is_late: Bool) | stop_waiting
 
 // Every member may change their own booking in any class, without being shown its list.
@@ -41,7 +47,7 @@ pub fn change_own_booking(edit db: State, edit tx: Tx, id: Str, change: BookingC
     :book(will_wait) => class.book(tx.user_id, tx.now, will_wait)
     :cancel(knows_it_is_late) => {
       promoted = class.cancel(tx.user_id, tx.now, knows_it_is_late)
-      notices.tell(edit tx, promoted, :got_place, id, class)
+      notices.tell(edit tx, promoted, :got_place, id)
     }
     :stop_waiting => class.stop_waiting(tx.user_id, tx.now)
   }
@@ -81,7 +87,7 @@ pub fn call_off(edit db: State, edit tx: Tx, id: Str) {
   if stored.owner != tx.user_id and tx.role < Role.admin.rank() { fail calls.forbidden(not_yours) }
   var class: Class = stored.read(private_rows.read_as(stored.owner)) else never
   class.call_off()
-  notices.tell(edit tx, class.roster.line(), :called_off, id, class)
+  notices.tell(edit tx, class.roster.line(), :called_off, id)
   db.classes.put(id, Private(stored.owner, class))
 }
 
@@ -101,7 +107,7 @@ pub fn release_bookings(edit db: State, edit tx: Tx, disabled_member: Str) {
     var class: Class = stored.read(private_rows.read_as(stored.owner)) else never
     if class.stage is :called_off or not class.roster.is_listed(disabled_member) { continue }
     promoted = class.release(disabled_member, tx.now)
-    notices.tell(edit tx, promoted, :got_place, id, class)
+    notices.tell(edit tx, promoted, :got_place, id)
     db.classes.put(id, Private(stored.owner, class))
   }
 }

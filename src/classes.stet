@@ -66,9 +66,9 @@ export mutation revise(
   is_relocated = details.location != class.details.location
   promoted = class.revise(details, tx.now)
   schedule.check_start(details.starts_at, tx.now)
-  notices.tell(edit tx, promoted, :got_place, id, class)
+  notices.tell(edit tx, promoted, :got_place, id)
   if is_relocated {
-    notices.tell(edit tx, class.roster.line(), :relocated, id, class)
+    notices.tell(edit tx, class.roster.line(), :relocated, id)
   }
 
   access.save_own_class(edit db, tx, id, class)

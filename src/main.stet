@@ -22,6 +22,7 @@ import ./state { database }
 // A class's list shows who has a strike, so only these may look inside a saved class.
 claim never uses private_rows.read_as except [
   access.listing,
+  access.letter,
   access.change_own_booking,
   access.own_class,
   access.class_to_change,

@@ -1,10 +1,13 @@
 // Emails about a class. Each is saved along with the change that it reports, and sent afterward.
+// That can be hours later, and in any order, so it's worded from the class as it is by then.
 import error
 import json { Json }
 import smtp
 import server/backend { Tx }
 import server/jobs
 import server/mail
+import ../share/details { Details }
+import ./access
 import ./class { Class }
 import ./mail_settings
 import ./schedule
@@ -18,8 +21,25 @@ table subject(news: News) -> Str {
   :called_off => "Called off"
 }
 
-data Notice { member: Text, class_id: Text, subject: Text, text: Text, useful_until: Moment }
-Notice is Json { is_saved = true }
+pub data Notice { member: Text, class_id: Text, news: News }
+
+pub Notice is Json {
+  is_saved = true
+  version = 2
+
+  fn upgrade(take old: NoticeV1) -> Notice {
+    news: News = match old.subject.cut(':').0 {
+      "You have a place" => :got_place
+      "New location" => :relocated
+      else => :called_off
+    }
+
+    Notice { member: old.member, class_id: old.class_id, news }
+  }
+}
+
+data NoticeV1 { member: Text, class_id: Text, subject: Text, text: Text, useful_until: Moment }
+pub NoticeV1 is Json
 
 data Notices {}
 
@@ -28,32 +48,42 @@ Notices is jobs.Queue {
   Value = Notice
 }
 
-pub fn tell(edit tx: Tx, members: [Text], news: News, class_id: Str, class: Class) {
+pub fn tell(edit tx: Tx, members: [Text], news: News, class_id: Str) {
   for member in members {
-    Notices {}.add(edit tx, class_id, Notice {
-      member,
-      class_id,
-      subject: "{subject(news)}: {class.details.title.words().list().join(" ")}",  // on one line
-      text: text_of(news, class, tx.now),
-      useful_until: class.details.ends_at(),
-    })
+    Notices {}.add(edit tx, class_id, Notice { member, class_id, news })
   }
 }
 
-fn text_of(news: News, class: Class, now: Moment) -> Text {
-  details = class.details
-  which = "{details.title} on {local_time(details.starts_at, class.zone)}"
+pub data Letter { subject: Text, text: Text }
+
+// Returns none if the news is no longer true, or no longer concerns them.
+pub fn Notice.letter(self, class: Class, now: Moment) -> Letter? {
+  is_concerned = if @news is :got_place {
+    class.roster.has_place(@member)
+  } else {
+    class.roster.is_listed(@member)
+  }
+
+  is_overtaken = class.stage is :called_off and @news is not :called_off
+  if not is_concerned or is_overtaken or now >= class.details.ends_at() { return none }
+  Letter {
+    subject: "{subject(@news)}: {class.details.title.words().list().join(" ")}",  // on one line
+    text: text_of(@news, class.details, class.zone, now),
+  }
+}
+
+fn text_of(news: News, details: Details, zone: Str, now: Moment) -> Text {
+  which = "{details.title} on {local_time(details.starts_at, zone)}"
   match news {
-    :got_place => "A place has come free in {which}, and it's yours. {how_to_cancel(class, now)}"
+    :got_place => "A place has come free in {which}, and it's yours. {how_to_cancel(details.deadline(), zone, now)}"
     :relocated => "{which} has moved to {details.location}."
     :called_off => "{which} has been called off. Nobody gets a strike for it."
   }
 }
 
-fn how_to_cancel(class: Class, now: Moment) -> Text {
-  deadline = class.details.deadline()
+fn how_to_cancel(deadline: Moment, zone: Str, now: Moment) -> Text {
   if now <= deadline {
-    return "If you can't come, cancel by {local_time(deadline, class.zone)}."
+    return "If you can't come, cancel by {local_time(deadline, zone)}."
   }
 
   "If you can't come, cancel as soon as you can. That's only a strike if the place goes unused."
@@ -70,7 +100,9 @@ pub fn send_all() { Notices {}.run_calls(database, :one_peer, send) }
 fn send(job: jobs.Job<Notice>) {
   notice = job.value
   member = database.members().get(notice.member) else return
-  if member.disabled or Clock.now() >= notice.useful_until { return }
+  if member.disabled { return }
+  stored = database.state().classes.get(notice.class_id) else panic("a class is never deleted")
+  letter = access.letter(notice, stored, Clock.now()) else return
 
   mailer = mail_settings.mailer()
   address =
@@ -79,11 +111,10 @@ fn send(job: jobs.Job<Notice>) {
   message = smtp.Mail {
     sender: smtp.Mailbox { name: "Class Places", address: mailer.sender },
     to: [smtp.Mailbox { name: "", address }],
-    subject: notice.subject,
-    text: "{notice.text}\n\n{link}\n",
+    subject: letter.subject,
+    text: "{letter.text}\n\n{link}\n",
   }
 
-  with mail.Transport = mailer.relay {
-    jobs.require_sent(mail.try_send(job.idempotency_key, message))
-  }
+  // There's no key, since a mailbox might then hide a second try whose words had changed.
+  with mail.Transport = mailer.relay { jobs.require_sent(mail.try_send("", message)) }
 }

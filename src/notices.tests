@@ -84,6 +84,24 @@ test "a mail that was held up doesn't offer a place in a class that has since be
   })
 }
 
+test "a notice that an earlier release queued is still understood" {
+  (heading, news) = each(
+    ("You have a place", News.got_place),
+    ("New location", News.relocated),
+    ("Called off", News.called_off),
+  )
+  queued = NoticeV1 {
+    member: "bo",
+    class_id: "1",
+    subject: "{heading}: Yoga: level 2",
+    text: "",
+    useful_until: march(2, 19),
+  }
+
+  expect json.decode_saved<Notice>(json.encode(queued))
+    == Notice { member: "bo", class_id: "1", news }
+}
+
 type Step = ann_changes_mind | bo_changes_mind | class_moves | hours_pass
 
 test "after an outage, each mail is true when it's sent, and no news is lost" (

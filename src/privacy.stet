@@ -5,6 +5,7 @@ import server/private_rows { Private }
 import ./access
 import ./attendance
 import ./class { Class }
+import ./notices { Notice }
 import ./roster { Roster }
 import ./state { State, class_in }
 import ./timetable
@@ -34,6 +35,17 @@ pub fn a_listing_hides_strikes(
   claim if differ_only_for_others(class_in(one), class_in(other), user.id) { result }
 
   access.listing(db, user, id, one, now) == access.listing(db, user, id, other, now)
+}
+
+pub fn a_mail_hides_strikes(
+  notice: Notice,
+  now: Moment,
+  one: Private<Class>,
+  other: Private<Class>,
+) -> Bool fails nothing {
+  claim if differ_only_for_others(class_in(one), class_in(other), notice.member) { result }
+
+  access.letter(notice, one, now) == access.letter(notice, other, now)
 }
 
 pub fn a_class_screen_hides_strikes(
