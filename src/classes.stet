@@ -67,9 +67,7 @@ export mutation revise(
   promoted = class.revise(details, tx.now)
   schedule.check_start(details.starts_at, tx.now)
   notices.tell(edit tx, promoted, :got_place, id)
-  if is_relocated {
-    notices.tell(edit tx, class.roster.line(), :relocated, id)
-  }
+  if is_relocated { notices.tell(edit tx, class.roster.line(), :relocated, id) }
 
   access.save_own_class(edit db, tx, id, class)
   details

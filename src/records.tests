@@ -1,3 +1,4 @@
+import calls { Edit }
 import test_tabs { css }
 import server/scenarios
 import ./account { signed_in }
@@ -39,6 +40,15 @@ test "an instructor sees their strikes and turnout, and excuses a strike" with t
     tab.click("Records")
     tab.click("Restore ann's strike for Yoga")
     expect ann.send(Server.bookings.my_allowance()).limit == 3
+  })
+}
+
+test "two people with the same name are told apart, so that the right one is excused"
+    with test_tabs {
+  play(() => {
+    Evening { ida, ann, .. } = after_tuesday()
+    _ = ann.send(Server.account.rename(Edit.of("ann", each("cy", "Cy "))))
+    expect ida.open_tab("/records").texts(css("td small")) == ["cy@example.com", "ann@example.com"]
   })
 }
 

@@ -72,7 +72,7 @@ test "two people with the same name are told apart by their email addresses" wit
   play(() => {
     evening = tuesday()
     book(evening.id, [joined("ed")])
-    _ = evening.di.send(Server.account.rename(Edit.of("di", "cy")))
+    _ = evening.di.send(Server.account.rename(Edit.of("di", each("cy", "Cy", "cy ", " CY"))))
     wait_until(march(2, 19))
     expect evening.ida.open_tab("/classes/{evening.id}").texts(css(".booked small"))
       == ["cy@example.com", "di@example.com"]
