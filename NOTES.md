@@ -51,3 +51,4 @@ Strikes:
 - Disabling an account gives up its upcoming bookings, with no strikes. The classes of an instructor who is disabled or demoted stay until an admin calls them off.
 - Only someone who has a place can be ticked off, so a walk-in forgives nobody.
 - Lists of past classes go back 90 days.
+- If two people on a register or in an instructor's records have the same name, apart from capitals, accents and spacing, their email addresses are shown too.

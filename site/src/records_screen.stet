@@ -6,6 +6,7 @@ import ../../share/policy { history_days }
 import ../../src/records { PastClass, Strike }
 import ./badges { OutcomeBadge }
 import ./layout { Shell }
+import ./namesakes { EmailAddress }
 
 table Part | label: Str {
   strikes  | "Strikes"
@@ -49,6 +50,7 @@ view StrikeTable(strikes: List<Strike>) {
     actions_column("Excuse", width: 120),
   ]
   live table = data_table.table(strikes, it => "{it.class_id} {it.member_id}", @columns)
+  live alike = namesakes.among(strikes.map(it => (it.member_id, it.member)))
 
   <DataTable
     table={@table}
@@ -62,7 +64,10 @@ view StrikeTable(strikes: List<Strike>) {
         "outcome" => <OutcomeBadge outcome={strike.outcome}/>
         "counts_until" => "{status_of(strike)}"
         "actions" => <ExcuseButton strike={strike}/>
-        else => "{strike.member}"
+        else => <span>
+          {strike.member}
+          if @alike.has(strike.member_id) { " " <EmailAddress member_id={strike.member_id}/> }
+        </span>
       }
     }
   </DataTable>

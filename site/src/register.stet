@@ -4,15 +4,16 @@ import avatar { Avatar }
 import ../../share/outcome { Outcome }
 import ../../share/phase { Phase }
 import ../../src/attendance { Attendee, LateCanceler, Register, Waiter }
-import ../../src/people
 import ./badges { OutcomeBadge }
 import ./confirmation { Confirmation, Confirmed }
+import ./namesakes { EmailAddress }
 import ./when
 
 pub view ClassRegister(id: Text, phase: Phase) {
   live loaded = Server.attendance.register(id)
 
   register = @loaded else return
+  alike = namesakes.among(register.booked.map(it => (it.id, it.name)))
 
   if phase is :running | :ended {
     <Confirmation id={id} register={register} is_over={phase is :ended}/>
@@ -26,7 +27,7 @@ pub view ClassRegister(id: Text, phase: Phase) {
       if register.booked.is_empty() { <p class="muted">"Nobody has a place."</p> }
       <ul class="list">
         for attendee in register.booked {
-          <AttendeeRow id={id} attendee={attendee} phase={phase} register={register}/>
+          <AttendeeRow id={id} attendee={attendee} phase={phase} register={register} has_namesake={alike.has(attendee.id)}/>
         }
       </ul>
     </div>
@@ -37,10 +38,9 @@ pub view ClassRegister(id: Text, phase: Phase) {
   </div>
 }
 
-view AttendeeRow(id: Text, attendee: Attendee, phase: Phase, register: Register) {
+view AttendeeRow(id: Text, attendee: Attendee, phase: Phase, register: Register, has_namesake: Bool) {
   // The box shows a tick at once, and goes back if it can't be saved.
   live came = Server.attendance.tick.pending_for(attendee.id)?.came else attendee.came
-  live has_namesake = register.booked.count(it => it.name == attendee.name) > 1
 
   <li>
     if phase is :running | :ended {
@@ -53,7 +53,7 @@ view AttendeeRow(id: Text, attendee: Attendee, phase: Phase, register: Register)
         />
         <Avatar name={attendee.name}/>
         <span class="name">{attendee.name}</span>
-        if @has_namesake { <EmailAddress member_id={attendee.id}/> }
+        if has_namesake { <EmailAddress member_id={attendee.id}/> }
       </label>
     } else {
       <Avatar name={attendee.name}/>
@@ -66,15 +66,6 @@ view AttendeeRow(id: Text, attendee: Attendee, phase: Phase, register: Register)
       }
     }
   </li>
-}
-
-// Ticking the wrong one of two people with the same name would give the other a strike.
-view EmailAddress(member_id: Text) {
-  live everyone = Server.people.list()
-
-  person = @everyone?.first_where(it => it.id == member_id) else return
-
-  <small class="muted">{person.email}</small>
 }
 
 view LateCancelers(late: List<LateCanceler>, excused: List<Text>, phase: Phase) {
