@@ -3,7 +3,10 @@ import test_tabs { css }
 import server/scenarios { becomes_true, wait }
 import ./account { joined, signed_in }
 import ./main { play }
-import ./studio { book, instructor, march, post, seen_by, wait_until, yoga }
+import ./people { invited }
+import ./studio {
+  book, cancel_late, instructor, march, post, revise, seen_by, take_attendance, wait_until, yoga,
+}
 
 with scenarios
 
@@ -77,6 +80,34 @@ test "of two people who both see the last place, the second is told that it has 
   })
 }
 
+test "someone who asks to wait is told whether they got a place instead" with test_tabs {
+  play(() => {
+    (id, ann) = (post(instructor(), yoga(capacity: 1, day: 1)), joined("ann"))
+    book(id, [ann])
+    (tab, comes_free) = (joined("bo").open_tab("/"), each(false, true))
+    tab.set_network(:late_request(1s))
+    tab.click("Join waiting list for Yoga")
+    if comes_free { cancel_late(id, [ann]) }
+    wait(3s)
+    expect tab.has_text(css("body"), "You have a place in Yoga.") == comes_free
+    expect tab.has_text(css("body"), "When it's your turn") == not comes_free
+  })
+}
+
+test "a late canceler whose place was taken out isn't told that someone took it" with test_tabs {
+  play(() => {
+    (ida, ann) = (instructor(), joined("ann"))
+    id = post(ida, yoga(capacity: 2, day: 1))
+    book(id, [ann, joined("bo")])
+    cancel_late(id, [ann])
+    revise(ida, id, yoga(capacity: 1, day: 1))
+    wait_until(march(1, 19))
+    take_attendance(ida, id, ["bo"])
+    expect ann.open_tab("/classes/{id}").texts(css(".own-part .badge, .own-part p"))
+      == ["Left no gap", "You canceled late, but didn't leave a place empty, so there's no strike."]
+  })
+}
+
 test "a booking is made once, whatever the network does" with test_tabs {
   play(() => {
     (id, ann) = (post(instructor(), yoga()), joined("ann"))
@@ -110,5 +141,16 @@ test "a class's screen offers each person just what they may do" with test_tabs 
       person => person.open_tab("/classes/{id}").texts(css("main button, main .button")).join(", ")
     )
     expect offered == ["Edit, Call off", "Book", "Call off, Book", "Book"]
+  })
+}
+
+test "an instructor who has been demoted isn't offered what would be refused" with test_tabs {
+  play(() => {
+    (ida, ida_id) = invited("ida", :instructor)
+    id = post(ida, yoga())
+    signed_in("admin").send(Server.people.set_role(ida_id, :member))
+    tab = ida.open_tab("/classes/{id}")
+    expect tab.count(css("main button, main .button")) == 0
+    expect tab.is_visible("0 of 2 booked") and not tab.has_text(css("body"), "permission")
   })
 }
