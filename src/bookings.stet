@@ -5,7 +5,7 @@ import ../share/details { Terms }
 import ../share/policy { booking_limit, history_days, strike_days }
 import ./access
 import ./allowance { Allowance }
-import ./listing { Listing }
+import ./listing { Listing, Standing }
 import ./state { State }
 
 // `past` has the most recent first.
@@ -38,15 +38,16 @@ export mutation book(user: User, edit db: State, edit tx: Tx, id: Text, seen: Se
   add_booking(user, edit db, edit tx, id, seen, will_wait: false)
 }
 
-// If a place has come free since their screen was drawn, they get it.
+// If a place has come free since their screen was drawn, they get it, so this returns where they stand.
 export mutation join_waiting_list(
   user: User,
   edit db: State,
   edit tx: Tx,
   id: Text,
   seen: Seen<Terms>,
-) {
+) -> Standing {
   add_booking(user, edit db, edit tx, id, seen, will_wait: true)
+  access.listing(db, user, id, access.stored_class(db, id), tx.now).standing
 }
 
 // The limit is checked last, so that nobody gives up a place to make room for a booking that would

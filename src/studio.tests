@@ -32,7 +32,7 @@ pub fn revise(teacher: TestClient, id: Str, details: Details) {
 // Each of them takes a place, or else joins the waiting list.
 pub fn book(id: Str, members: [TestClient]) {
   for member in members {
-    member.send(Server.bookings.join_waiting_list(id, terms_seen_by(member, id)))
+    _ = member.send(Server.bookings.join_waiting_list(id, terms_seen_by(member, id)))
   }
 }
 

@@ -59,6 +59,6 @@ table outcome_label(outcome: Outcome) -> Str {
   :came             => "Came"
   :no_show          => "No-show"
   :forgiven         => "Forgiven"
-  :left_no_gap      => "Place was taken"
+  :left_no_gap      => "Left no gap"
   :left_empty_place => "Left an empty place"
 }

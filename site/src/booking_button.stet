@@ -40,11 +40,16 @@ pub view BookingButton(listing: Listing) {
 
 fn book(listing: Listing, seen: Seen<Terms>) {
   await Server.bookings.book(listing.id, seen)
+  announce_place(listing)
+}
+
+fn announce_place(listing: Listing) {
   toasts.show("You have a place in {listing.details.title}.", kind: :success)
 }
 
 fn start_waiting(listing: Listing, seen: Seen<Terms>) {
-  await Server.bookings.join_waiting_list(listing.id, seen)
+  standing = await Server.bookings.join_waiting_list(listing.id, seen)
+  if standing is :booked { return announce_place(listing) }
   toasts.show(
     "When it's your turn, you're booked automatically. Leave the list if your plans change."
   )

@@ -16,7 +16,8 @@ import ./when
 view ClassScreen(id: Text) at "/classes/{id}" in Shell {
   live listing = await Server.timetable.one(id)
   live is_admin = await Server.account.is_admin()
-  live is_teaching = @listing.standing is :teaching
+  live is_instructor = await Server.account.is_instructor()
+  live is_teaching = @listing.standing is :teaching and @is_instructor
 
   <ClassHeading listing={@listing}>
     if @is_teaching and @listing.phase.is_upcoming() {
@@ -28,7 +29,7 @@ view ClassScreen(id: Text) at "/classes/{id}" in Shell {
   </ClassHeading>
   if @listing.phase is :called_off {
     <p class="alert warning">"This class has been called off. Nobody gets a strike for it."</p>
-  } else if not @is_teaching {
+  } else if @listing.standing is not :teaching {
     <OwnPart listing={@listing}/>
   }
   if @is_teaching { <ClassRegister id={id} phase={@listing.phase}/> }
@@ -110,6 +111,6 @@ table explanation(outcome: Outcome) -> Str {
   :came             => "Thanks for coming!"
   :no_show          => "You had a place and weren't ticked off, which is a strike. If that's a mistake, tell the instructor."
   :forgiven         => "You canceled late, but a replacement came, so there's no strike."
-  :left_no_gap      => "You canceled late, but someone else took your place, so there's no strike."
+  :left_no_gap      => "You canceled late, but didn't leave a place empty, so there's no strike."
   :left_empty_place => "You canceled late and a place went unused, which is a strike. Those who cancel earliest are forgiven first."
 }
