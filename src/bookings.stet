@@ -38,7 +38,8 @@ export mutation book(user: User, edit db: State, edit tx: Tx, id: Text, seen: Se
   add_booking(user, edit db, edit tx, id, seen, will_wait: false)
 }
 
-// If a place has come free since their screen was drawn, they get it, so this returns where they stand.
+// If a place has come free since their screen was drawn, they get it, so this returns where they
+// stand.
 export mutation join_waiting_list(
   user: User,
   edit db: State,

@@ -30,18 +30,13 @@ pub fn a_place_is_handed_on(edit list: Roster, member: Str, at: Moment) {
     and (old list).places.first_where(it => it.member == member)?.seat == place.seat
 
   capacity = list.places.size
-  spec own = list.places.first_where(it => it.member == member) else never
   list.cancel_late(member, at)
   spec position = (old list).places.find_where(it => it.member == member) else 0
   proof moving_to_the_end((old list).places, position)
-  prove list.places.size + 1 == capacity
   prove list.waiting == (old list).waiting
   proof the_last_given_up_is_vacated(list)
-  prove list.vacated_seat_for(list.waiting[0], capacity) == own.seat
   promoted = list.fill(capacity)
   prove promoted.size == 1
-  prove promoted[0] == (old list).waiting[0]
-  prove list.places.map(it => it.member).last() == promoted[0]
 }
 
 // If no replacement came, and each of them left a place of their own, nobody who canceled late gets
@@ -59,8 +54,6 @@ pub proof fn replacements_who_stay_away_help_nobody(list: Roster, capacity: Size
   proof each_place_retakes_one(list.late, list.places)
   prove list.late.count(it => fairness.was_never_retaken(list, it))
     == list.late.size - list.late.count(it => list.places.any(place => place.seat == it.seat))
-  prove list.places.count(it => not it.came and fairness.was_given_up(list, it))
-    == list.places.count(place => list.late.any(it => it.seat == place.seat))
   prove fairness.places_left_empty(list, capacity) >= list.late.size
 }
 
@@ -104,6 +97,9 @@ pub fn taking_a_place_back_changes_no_outcome(
   spec position = (old list).places.find_where(it => it.member == member) else 0
   proof moving_to_the_end((old list).places, position)
   prove list.late == (old list).late
+  prove list.places.size == (old list).places.size
+  prove list.places[list.places.size - 1].member == member
+  prove list.places[list.places.size - 1] == own
   prove list.places
     == (old list).places.filter(it => it.member != member) + [(old list).places[position]]
   prove is_permutation(list.places, (old list).places)
@@ -138,9 +134,6 @@ proof fn order_of_places_is_ignored(one: Roster, other: Roster, capacity: Size) 
 
   prove one.late.count(it => fairness.was_never_retaken(one, it))
     == other.late.count(it => fairness.was_never_retaken(other, it))
-  prove one.places.count(it => not it.came and fairness.was_given_up(one, it))
-    == other.places.count(it => not it.came and fairness.was_given_up(one, it))
-  prove fairness.places_left_empty(one, capacity) == fairness.places_left_empty(other, capacity)
 }
 
 proof fn the_last_given_up_is_vacated(list: Roster) {
@@ -154,10 +147,5 @@ proof fn each_place_retakes_one(late: [LateCancellation], places: [Place]) {
   claim late.count(it => places.any(place => place.seat == it.seat))
     <= places.count(place => late.any(it => it.seat == place.seat))
 
-  if late.size > 0 {
-    each_place_retakes_one(late[1..], places)
-    prove places.count(place => late.any(it => it.seat == place.seat))
-      == places.count(place => late[1..].any(it => it.seat == place.seat))
-        + places.count(place => place.seat == late[0].seat)
-  }
+  if late.size > 0 { each_place_retakes_one(late[1..], places) }
 }

@@ -1,4 +1,5 @@
-// Ticking or excusing the wrong one of two people with the same name leaves the other with a strike.
+// Ticking or excusing the wrong one of two people with the same name leaves the other with a
+// strike.
 import text_search
 import ../../src/people
 

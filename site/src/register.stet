@@ -27,7 +27,13 @@ pub view ClassRegister(id: Text, phase: Phase) {
       if register.booked.is_empty() { <p class="muted">"Nobody has a place."</p> }
       <ul class="list">
         for attendee in register.booked {
-          <AttendeeRow id={id} attendee={attendee} phase={phase} register={register} has_namesake={alike.has(attendee.id)}/>
+          <AttendeeRow
+            id={id}
+            attendee={attendee}
+            phase={phase}
+            register={register}
+            has_namesake={alike.has(attendee.id)}
+          />
         }
       </ul>
     </div>
@@ -38,7 +44,13 @@ pub view ClassRegister(id: Text, phase: Phase) {
   </div>
 }
 
-view AttendeeRow(id: Text, attendee: Attendee, phase: Phase, register: Register, has_namesake: Bool) {
+view AttendeeRow(
+  id: Text,
+  attendee: Attendee,
+  phase: Phase,
+  register: Register,
+  has_namesake: Bool,
+) {
   // The box shows a tick at once, and goes back if it can't be saved.
   live came = Server.attendance.tick.pending_for(attendee.id)?.came else attendee.came
 
