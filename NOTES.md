@@ -3,12 +3,16 @@
 ## Open questions about the spec
 1. **What if one place is canceled late twice?** Ann cancels late, Bo gets her place and cancels late too, and Cy takes it and comes. Cy forgives exactly one person, Ann, but the place was used, so Bo gets no strike either. If the class had other places free when Bo and Cy booked, they count as having taken those, so Bo's place stays empty and he gets one. In general there are never more strikes for late cancellations than places that were given up late and went unused, and they fall on those who canceled last.
 2. **Who is a replacement in a class that wasn't full?** Anyone who gets a place after a late cancellation, from the waiting list or by booking. If nobody does, the cancellation is a strike even though nobody was turned away.
-3. **What if a replacement doesn't come?** They get a strike for the no-show, and forgive nobody. So the person who canceled gets one too.
-4. **Is it late to cancel a place that you only got after the deadline?** Yes, since the spec makes no exception. People are told so while they wait, and leaving the waiting list is always free.
-5. **Who is "the instructor" if there are several?** The one who posted the class. Other instructors and admins can't see its strikes, though all of a member's strikes count toward their limit.
+3. **What if a replacement doesn't come?** They get a strike for the no-show, and forgive nobody. So the person who canceled gets one too, and can work out that a replacement has a strike if they know who was waiting. The alternative is to strike only the no-show.
+4. **Is it late to cancel a place that you only got after the deadline?** Yes, since the spec makes no exception. People are told so while they wait, and leaving the waiting list is always free. But someone who is given a place a second before the class gets a no-show if they aren't there. The alternative is a cutoff, or having them accept it.
+5. **Who is "the instructor" if there are several?** The one who posted the class. Other instructors and admins can't see its strikes, though all of a member's strikes count toward their limit. So nobody can excuse or correct the strikes of an instructor who has been demoted or disabled.
 6. **How recent, and how many fewer?** A strike counts for 30 days from the start of its class. A member may hold 4 bookings, less one for each strike, and always at least 1.
 7. **May an instructor let someone off, as for an illness?** The spec doesn't say. They may excuse a strike from their own class, which never moves it to anyone else.
 8. **Is someone who gets a place back a replacement?** Ann cancels late, Cy gets her place, and Ann waits. Bo then cancels late, and Ann gets his. She doesn't forgive him, or anyone could cancel and rebook to clear a friend. But she has his place, so it's unused just if she doesn't come. Cy got his before Bo canceled, and makes no difference to Bo.
+9. **Which wins, "earliest first" or "only if your place goes unused"?** Ann and then Bo cancel late. Ann's replacement stays away, and Bo's comes. Earliest first wins, so Ann is forgiven, and Bo gets the strike although his own place was used.
+10. **Should any instructor be able to take a member out of everyone's classes?** Disabling a member and enabling them again drops all their bookings, and they get no email. The alternative is to leave disabling to admins.
+11. **May a class's length change after people sign up?** Yes, even from one hour to eight after the deadline, and nobody is emailed. The alternative is to fix it, as the start is.
+12. **Should there be limits on accounts and mail?** There are none. Someone with strikes can join again under another address, and two accounts that pass a place back and forth cause an email each time. Joining by invitation only (share/joining.stet) would curb both.
 
 ## Rules that always hold
 Who may see and do what:

@@ -48,7 +48,8 @@ These proofs take the store's word for what it saves and finds, and the server l
 - That the instructor's preview and records show the right outcomes, and that a tick lands on the right person. Generated evenings are played through the server, and compared with a plain model (src/model.tests).
 - That lists of classes, and the replies to mutations, give no strike away. src/access.tests plays scenes twice, and compares all that classmates, another instructor, an admin and a visitor are sent. The two runs differ in who has a strike, in whether one was excused, or in whether a member's limit is lowered. Nothing compares which mails are sent, or how long a reply takes.
 - That a list which was saved before places were told apart gets no new strike (src/old_roster.stet).
-- Accounts, mail, weekly dates and the whole page.
+- That a mail is true when it's sent, even after an outage.
+- Accounts, weekly dates and the whole page.
 
 ## Finding your way
 - src/roster.stet, class.stet and strikes.stet have the rules, as plain functions. Start there.
