@@ -3,6 +3,7 @@ import ../share/details { Details }
 import ./account { joined }
 import ./bookings
 import ./classes
+import ./listing { Listing }
 import ./main { play }
 import ./studio {
   book, cancel_late, change_mind, instructor, march, post, revise, seen_by, wait_until, yoga,
@@ -116,39 +117,58 @@ test "after an outage, each mail is true when it's sent, and no news is lost" (
     wait_until(march(2, 5))
     since = checkpoint()
     set_peer("smtp", :down, optional: true)
-    var has_moved_on_bo = false
+
+    // Bo is only owed what has happened since he last joined the list, when he saw the class.
+    var happened = List<News>(), owed = List<News>()
     for i, step in steps {
+      was = seen_by(bo, id).standing
+      var news = List<News>()
       match step {
-        :ann_changes_mind => change_mind(ann, id)
-        :bo_changes_mind => change_mind(bo, id)
+        :ann_changes_mind => {
+          change_mind(ann, id)
+          if was is :waiting(_) { news.push(:got_place) }
+        }
+        :bo_changes_mind => {
+          change_mind(bo, id)
+          owed.clear()
+        }
         :class_moves => {
           revise(ida, id, Details { ..yoga(capacity: 1), location: "Hall {i}" })
-          if seen_by(bo, id).standing is not :not_listed { has_moved_on_bo = true }
+          if was is not :not_listed { news.push(:relocated) }
         }
         :hours_pass => wait(90m)
       }
+
+      happened.extend(news)
+      owed.extend(news)
     }
 
-    if is_called_off { ida.send(Server.classes.call_off(id)) }
+    if is_called_off {
+      ida.send(Server.classes.call_off(id))
+      happened.push(:called_off)
+      owed.push(:called_off)
+    }
+
     set_peer("smtp", :ok, optional: true)
-
-    (shown, which) = (seen_by(bo, id), "Yoga on Tuesday, March 2 at 18:00 UTC")
-    var news = List<Text>()
-    if shown.standing is not :not_listed {
-      if is_called_off {
-        news.push("{which} has been called off.")
-      } else if has_moved_on_bo {
-        news.push("{which} has moved to {shown.details.location}.")
-      }
+    (shown, sent) = (seen_by(bo, id), mail_to("bo", since))
+    allowed = happened.filter_map(it => opening_if_true(it, shown))
+    for line in sent { expect allowed.any(opening => line.starts_with(opening)) }
+    for opening in owed.filter_map(it => opening_if_true(it, shown)) {
+      expect sent.any(line => line.starts_with(opening))
     }
-
-    if shown.standing is :booked and not is_called_off {
-      how = if shown.phase is :before_deadline { "by Tuesday" } else { "as soon as you can" }
-      news.push("A place has come free in {which}, and it's yours. If you can't come, cancel {how}")
-    }
-
-    sent = mail_to("bo", since)
-    for line in sent { expect news.any(it => line.starts_with(it)) }
-    for it in news { expect sent.any(line => line.starts_with(it)) }
   })
+}
+
+// How a mail with that news begins, if the member's own screen bears it out.
+fn opening_if_true(news: News, shown: Listing) -> Text? {
+  if shown.standing is :not_listed { return none }
+  which = "Yoga on Tuesday, March 2 at 18:00 UTC"
+  how = if shown.phase is :before_deadline { "by Tuesday" } else { "as soon as you can" }
+  match (news, shown.phase is :called_off) {
+    (:called_off, true) => "{which} has been called off."
+    (:relocated, false) => "{which} has moved to {shown.details.location}."
+    (:got_place, false) if shown.standing is :booked =>
+      "A place has come free in {which}, and it's yours. If you can't come, cancel {how}"
+    else => none
+  }
 }
