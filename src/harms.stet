@@ -89,13 +89,15 @@ pub fn taking_a_place_back_changes_no_outcome(
   list.join(member)
   proof the_last_given_up_is_vacated(list)
   spec own = (old list).places.first_where(it => it.member == member) else never
-  prove list.places.size < capacity
-  prove list.late.first_where(it => it.member == member)?.seat == own.seat
-  prove list.vacated_seat_for(member, capacity) == own.seat
-  _ = list.fill(capacity)
-
   spec position = (old list).places.find_where(it => it.member == member) else 0
   proof moving_to_the_end((old list).places, position)
+  prove list.places.size + 1 == (old list).places.size
+  prove list.late.first_where(it => it.member == member)?.seat == own.seat
+  prove list.vacated_seat_for(member, capacity) == own.seat
+  prove list.waiting == [member]
+  promoted = list.fill(capacity)
+
+  prove promoted == [member]
   prove list.late == (old list).late
   prove list.places.size == (old list).places.size
   prove list.places[list.places.size - 1].member == member
