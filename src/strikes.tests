@@ -56,7 +56,7 @@ test "taking your own place back clears you, and nobody else" {
   expect outcome_for(held(1, "+ann !ann +ann", ""), 1, "ann") == :no_show
 }
 
-// See question 8 in NOTES.md.
+// NOTES.md tells this story, under "Who answers for a late cancellation".
 test "whoever had your place meanwhile doesn't become the next canceler's replacement" {
   (story, without_anns) = ("+ann +bo +cy !ann +ann !bo", "+ann +bo +cy !bo")
   expect late_outcomes(held(2, without_anns, "ann cy"), 2) == [:forgiven]
