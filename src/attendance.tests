@@ -22,6 +22,15 @@ pub data Evening {
   di: TestClient,
 }
 
+// Ann and Bo have the two places in Ida's class, Cy is waiting, and Di isn't on the list. The class
+// is tomorrow from 18:00 to 19:00, and its deadline is at 06:00.
+pub fn monday() -> Evening {
+  (ida, ann, bo, cy, di) = (instructor(), joined("ann"), joined("bo"), joined("cy"), joined("di"))
+  id = post(ida, yoga(capacity: 2))
+  book(id, [ann, bo, cy])
+  Evening { id, ida, ann, bo, cy, di }
+}
+
 // Ann, Bo and Cy had the three places in Ida's class. Bo and then Ann canceled late, and Di got a
 // place from the waiting list. It's now 13:00, and the class runs from 18:00 to 19:00.
 pub fn tuesday() -> Evening {
