@@ -1,11 +1,14 @@
 // Anyone can take any name, so an instructor goes by email addresses.
 import calls { Edit }
-import test_tabs { css }
+import test_tabs { BrowserTab, css }
 import server/scenarios
-import ./account
+import ./account { joined }
 import ./attendance { Evening, monday }
 import ./main { play }
-import ./studio { march, take_attendance, wait_until }
+import ./model { SmallCapacity, Who, names, those_who }
+import ./studio {
+  book, change_mind, instructor, march, post, seen_by, take_attendance, wait_until, yoga,
+}
 
 with scenarios
 
@@ -20,5 +23,56 @@ test "a name that only looks like another's doesn't pass for it" with test_tabs 
     wait_until(march(2, 19))
     take_attendance(ida, id, [])
     expect ida.open_tab("/records").texts(css("td small")) == ["ann@example.com", "bo@example.com"]
+  })
+}
+
+// Each name ends in a mark of its own, so that it can be found on the page whatever the rest is.
+fn mark(who: Int) -> Text { "member#{who}" }
+
+// Each mention of someone, whether it's shown or read out, is followed by their own address.
+// Returns how many people are mentioned.
+fn check_addresses(tab: BrowserTab) -> Int {
+  screen = tab.screen()
+  for mention in screen.split_text("member#").list()[1..] {
+    if mention[1..].starts_with(")") { continue }  // an avatar, which is beside the name itself
+    who = mention[..1].to_int() else panic("a mark ends in a digit")
+    expect mention.contains("{names[who]}@example.com")
+  }
+
+  those_who(who => screen.contains(mark(who))).size
+}
+
+test "an instructor never sees a name without its address, whatever the names and the evening" (
+  spellings: [Char; 6],
+  capacity: SmallCapacity,
+  late_changes: [Who; 4],
+) with test_tabs {
+  set_time_limit(5m)
+  play(() => {
+    (ida, members) = (instructor(), names.map(name => joined(name)))
+    for who, member in members {
+      _ = member.send(Server.account.rename(Edit.of(names[who], "{spellings[who]}{mark(who)}")))
+    }
+
+    id = post(ida, yoga(capacity))
+    book(id, members)
+    wait_until(march(2, 12))
+    for who in late_changes { change_mind(members[who], id) }
+    listed = members
+      .map(it => seen_by(it, id))
+      .count(it => it.standing is not :not_listed or it.has_canceled_late)
+    before = ida.open_tab("/classes/{id}")
+    expect check_addresses(before) == listed
+    before.close()
+
+    wait_until(march(2, 19))
+    tab = ida.open_tab("/classes/{id}")
+    expect check_addresses(tab) == listed
+    tab.click("Confirm attendance")
+    expect check_addresses(tab) > 0
+    tab.click("Confirm")
+    expect check_addresses(tab) == listed
+    tab.click("Records")
+    expect check_addresses(tab) == members.count(it => seen_by(it, id).strike_until is not none)
   })
 }
