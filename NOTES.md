@@ -6,7 +6,7 @@ None.
 ## Rules that always hold
 Who may see and do what:
 - A visitor can only join, sign in or reset a password.
-- A member sees the timetable, how full each class is, and their own bookings and strikes. They never see who else is on a list.
+- A member sees the timetable, how full each class is, and their own bookings and strikes. They never see who else is on a list, or another member's name or address.
 - An instructor also posts classes. For their own classes alone, they see the list, edit the details, tick off who came, and see and excuse strikes. They can invite members and withdraw their invitations.
 - An admin is an instructor who also gives out roles, and can call off anyone's class. Only an admin disables or enables an account.
 - Only the member concerned and the instructor who posted the class can see a strike, and not other instructors or admins. A class never passes to another instructor.
@@ -64,7 +64,7 @@ Running a class:
 - An instructor can reopen attendance to correct it. The class's strikes are lifted until it's confirmed again.
 - An instructor may excuse a strike from their own class, as for an illness, which never moves it to anyone else.
 - Lists of past classes go back 90 days.
-- If two people on a register or in an instructor's records have the same name, apart from capitals, accents and spacing, their email addresses are shown too.
+- Every name on a register or in Records has its email address with it, in full, even on a phone.
 
 Accounts and mail:
 - People get an email when they're given a place from the waiting list, and when their class changes location or is called off. One that's held up says what's true when it's sent, and is dropped if it no longer applies or the class is over.

@@ -11,6 +11,9 @@
 
 .own-name { max-width: 10rem; overflow: hidden; text-overflow: ellipsis; white-space: nowrap }
 
+/* A question may quote a long email address. */
+dialog p { overflow-wrap: anywhere }
+
 /* Lists of classes */
 .day { display: grid; gap: .6rem }
 .day h2 { margin: 0; font-size: 1rem }

@@ -76,3 +76,49 @@ test "an instructor never sees a name without its address, whatever the names an
     expect check_addresses(tab) == members.count(it => seen_by(it, id).strike_until is not none)
   })
 }
+
+test "long names and addresses fit on a phone, in full" with test_tabs {
+  set_time_limit(2m)
+  play(() => {
+    (ida, members) = (instructor(), [0, 1, 2].map(i => joined("{"w".repeat(60)}{i}")))
+    id = post(ida, yoga(capacity: 1, day: 1))
+    book(id, members)
+    change_mind(members[0], id)
+    wait_until(march(1, 19))
+    tab = ida.open_tab("/classes/{id}")
+    tab.resize(320, 700)
+    check_fit(tab, addresses: 3)
+    tab.click("Confirm attendance")
+    expect not tab.overflows_horizontally(css("dialog"))
+    tab.click("Confirm")
+    check_fit(tab, addresses: 3)
+    tab.click("Records")
+    check_fit(tab, addresses: 2)
+  })
+}
+
+fn check_fit(tab: BrowserTab, addresses: Int) {
+  boxes = tab.bounding_boxes(css(".email"))
+  expect boxes.size == addresses and boxes.all(it => 0.0 <= it.x and it.x + it.width <= 320.0)
+  expect not tab.overflows_horizontally(css("html"))
+  for text in tab.texts(css(".email")) {
+    expect not tab.overflows_horizontally(css(".email", text))
+  }
+}
+
+test "a member's browser is sent no classmate's name or address" with test_tabs {
+  play(() => {
+    Evening { id, ida, ann, bo, cy, .. } = monday()
+    _ = bo.send(Server.account.rename(Edit.of("bo", mark(1))))
+    _ = cy.send(Server.account.rename(Edit.of("cy", mark(2))))
+    wait_until(march(2, 19))
+    take_attendance(ida, id, [])
+    for (viewer, is_sent) in [(ida, true), (ann, false)] {
+      tab = viewer.open_tab("/")
+      for address in ["/mine", "/people", "/records", "/classes/{id}"] { tab.visit(address) }
+      for secret in ["member#", "bo@example.com", "cy@example.com"] {
+        expect tab.received_text().contains(secret) == is_sent
+      }
+    }
+  })
+}

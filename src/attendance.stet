@@ -1,16 +1,17 @@
 // A class's list as its instructor sees it, and ticking off who came.
 import calls { Seen }
-import server/backend { Staff, Tx }
+import server/backend { Request, Staff, Tx }
 import ../share/outcome { Outcome }
 import ./access
-import ./state { State }
+import ./people
+import ./state { State, database }
 import ./strikes
 
-pub data Attendee { key id: Text, name: Text, came: Bool }
-pub data Waiter { key id: Text, name: Text }
+pub data Attendee { key id: Text, name: Text, email: Text = "", came: Bool }
+pub data Waiter { key id: Text, name: Text, email: Text = "" }
 
 // Until attendance is confirmed, `outcome` is what the ticks so far would lead to.
-pub data LateCanceler { key id: Text, name: Text, at: Moment, outcome: Outcome }
+pub data LateCanceler { key id: Text, name: Text, email: Text = "", at: Moment, outcome: Outcome }
 
 pub data Register {
   booked: List<Attendee>,
@@ -19,7 +20,15 @@ pub data Register {
   excused: List<Text>,
 }
 
-export query register(staff: Staff, db: State, id: Text) -> Register {
+export query register(request: Request, staff: Staff, id: Text) -> Register {
+  var found = database.read(request, db => read_register(staff, db, id))
+  for edit row in found.booked { row.email = people.email_of(row.id) }
+  for edit row in found.waiting { row.email = people.email_of(row.id) }
+  for edit row in found.late { row.email = people.email_of(row.id) }
+  found
+}
+
+pub fn read_register(staff: Staff, db: State, id: Text) -> Register {
   claim succeeds == (db.classes.row(id)?.owner == staff.id)
 
   class = access.class_to_show(db, staff, id)

@@ -27,6 +27,13 @@ pub fn add_first_admin() {
   )
 }
 
+// Only for what's sent to an instructor. Accounts are kept apart from the State, so a query reads
+// its rows first, and then adds their addresses.
+pub fn email_of(member_id: Str) -> Text {
+  database.members().get(member_id)?.name
+    else panic("an account that has been used is never removed")
+}
+
 pub data Person {
   key id: Text,
   name: Text,

@@ -81,9 +81,9 @@ pub fn a_refused_register_hides_its_class(
 
   saved = db.classes.get(id) else return proof_only(true)
   if saved.owner == staff.id { return proof_only(true) }
-  before = reply(() => attendance.register(staff, db, id))
+  before = reply(() => attendance.read_register(staff, db, id))
   db.classes.put(id, Private(saved.owner, other))
-  after = reply(() => attendance.register(staff, db, id))
+  after = reply(() => attendance.read_register(staff, db, id))
   proof_only(identical(before, after))
 }
 

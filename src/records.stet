@@ -1,11 +1,12 @@
 // What has come of an instructor's own past classes.
 import fields
-import server/backend { Now, Staff, Tx }
+import server/backend { Now, Request, Staff, Tx }
 import ../share/outcome { Outcome }
 import ../share/policy { history_days }
 import ./access
 import ./class { Class }
-import ./state { State }
+import ./people
+import ./state { State, database }
 
 pub data PastClass {
   id: Text,
@@ -26,6 +27,7 @@ pub data Strike {
   starts_at: Moment,
   member_id: Text,
   member: Text,
+  email: Text = "",
   outcome: Outcome,
   is_excused: Bool,
   counts_until: Moment?,
@@ -36,7 +38,13 @@ pub Strike is fields.Fields
 // Both have the most recent class first.
 pub data Records { classes: List<PastClass> = [], strikes: List<Strike> = [] }
 
-export query recent(staff: Staff, db: State, now: Now) -> Records {
+export query recent(request: Request, staff: Staff, now: Now) -> Records {
+  var records = database.read(request, db => read_records(staff, db, now))
+  for edit strike in records.strikes { strike.email = people.email_of(strike.member_id) }
+  records
+}
+
+fn read_records(staff: Staff, db: State, now: Moment) -> Records {
   var records = Records {}
   for (id, stored) in reverse db.classes_after(now - 24h * history_days) {
     class = access.own_class(staff, stored) else continue

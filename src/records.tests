@@ -22,10 +22,10 @@ test "an instructor sees their strikes and turnout, and excuses a strike" with t
   play(() => {
     Evening { id, ida, ann, bo, .. } = after_tuesday()
     tab = ida.open_tab("/records")
-    tab.click("Excuse ann's strike for Yoga")
+    tab.click("Excuse the strike of ann (ann@example.com) for Yoga")
     expect tab.texts(css("td")) == [
-      "cy", "Yoga", "Mar 2, 2027", "No-show", "Apr 1, 2027", "Excuse",
-      "ann", "Yoga", "Mar 2, 2027", "Left an empty place", "Excused", "Restore",
+      "cy cy@example.com", "Yoga", "Mar 2, 2027", "No-show", "Apr 1, 2027", "Excuse",
+      "ann ann@example.com", "Yoga", "Mar 2, 2027", "Left an empty place", "Excused", "Restore",
     ]
     expect ann.send(Server.bookings.my_allowance()).limit == 4
     expect ann.open_tab("/mine").texts(css(".history .badge")) == ["Excused"]
@@ -35,10 +35,10 @@ test "an instructor sees their strikes and turnout, and excuses a strike" with t
     expect tab.texts(css("td")) == ["Yoga", "Mar 2, 2027, 6:00 PM", "3", "1", "2", "1"]
     tab.click("Yoga")
     expect tab.texts(css(".late .badge")) == ["Forgiven", "Excused"]
-    expect tab.is_visible("1 of 2 came. 1 strike: cy.")
+    expect tab.is_visible("1 of 2 came. 1 strike: cy (cy@example.com).")
 
     tab.click("Records")
-    tab.click("Restore ann's strike for Yoga")
+    tab.click("Restore the strike of ann (ann@example.com) for Yoga")
     expect ann.send(Server.bookings.my_allowance()).limit == 3
   })
 }

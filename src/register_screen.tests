@@ -18,8 +18,8 @@ test "before a class, its instructor sees who is booked, waiting and late" with 
     expect tab.texts(css(".waiting .name")) == ["gus", "flo"]
     expect tab.texts(css(".waiting .position")) == ["1", "2"]
     expect tab.texts(css(".late .name")) == ["bo", "ann"]
-    expect tab.texts(css(".late small")) == ["Mar 2, 12:00 PM", "Mar 2, 1:00 PM"]
-    expect not tab.is_visible("cy came")
+    expect tab.texts(css(".late .when")) == ["Mar 2, 12:00 PM", "Mar 2, 1:00 PM"]
+    expect not tab.is_visible("cy (cy@example.com) came")
   })
 }
 
@@ -32,13 +32,13 @@ test "the instructor sees what the ticks mean before confirming, and members see
     tab.click("Take attendance for Yoga")
     expect tab.is_disabled("Confirm attendance")
     expect tab.texts(css(".late .badge")) == ["Left an empty place", "Left an empty place"]
-    tab.click("di came")
+    tab.click("di (di@example.com) came")
     expect tab.texts(css(".late .badge")) == ["Forgiven", "Left an empty place"]
     expect tab.has_text(css(".bar"), "1 of 2 ticked.")
 
     wait(30s)
     tab.click("Confirm attendance")
-    expect tab.is_visible("1 of 2 came. 2 strikes: cy and ann.")
+    expect tab.is_visible("1 of 2 came. 2 strikes: cy (cy@example.com) and ann (ann@example.com).")
     expect anns.texts(css(".own-part .badge")) == ["You canceled late"]
     tab.click("Confirm")
     expect tab.texts(css(".booked .badge")) == ["No-show", "Came"]
@@ -48,7 +48,7 @@ test "the instructor sees what the ticks mean before confirming, and members see
     tab.click("Tick everyone")
     tab.click("Confirm attendance")
     tab.click("Confirm")
-    expect tab.is_visible("2 of 2 came. 1 strike: ann.")
+    expect tab.is_visible("2 of 2 came. 1 strike: ann (ann@example.com).")
     tab.click("Teaching")
     expect not tab.is_visible("Take attendance for Yoga")
   })
@@ -61,10 +61,10 @@ test "a tick that can't be saved goes back, and holds up the confirmation meanwh
     wait_until(march(2, 19))
     tab = evening.ida.open_tab("/classes/{evening.id}")
     tab.set_network(:offline)
-    tab.click("cy came")
-    expect tab.is_checked("cy came") and tab.is_disabled("Confirm attendance")
+    tab.click("cy (cy@example.com) came")
+    expect tab.is_checked("cy (cy@example.com) came") and tab.is_disabled("Confirm attendance")
     wait(1m)
-    expect not tab.is_checked("cy came")
+    expect not tab.is_checked("cy (cy@example.com) came")
   })
 }
 
@@ -75,6 +75,6 @@ test "two people with the same name are told apart by their email addresses" wit
     _ = evening.di.send(Server.account.rename(Edit.of("di", each("cy", "Cy", "cy ", " CY"))))
     wait_until(march(2, 19))
     expect evening.ida.open_tab("/classes/{evening.id}").texts(css(".booked small"))
-      == ["cy@example.com", "di@example.com"]
+      == ["cy@example.com", "di@example.com", "ed@example.com"]
   })
 }

@@ -23,7 +23,7 @@ pub ClassIndexes is store.Indexes<Text, Private<Class>> {
 }
 
 pub type State {
-  // By user id. Show these to others, and not email addresses.
+  // By user id. A member only sees instructors' names, and never anyone's email address.
   pub names: store.Table<Text, UserName> = store.Table(),
 
   // By id. Strikes are worked out from a class's list, so each row is private to its instructor.

@@ -3,6 +3,7 @@ import calls
 import locale
 import widgets/dialog
 import ../../src/attendance { Register }
+import ./identity
 
 pub view Confirmation(id: Text, register: Register, is_over: Bool) {
   live decision = calls.deciding_on(register.booked.filter(it => it.came).map(it => it.id))
@@ -46,10 +47,11 @@ pub view Confirmed(id: Text, register: Register) {
 fn came_count(register: Register) -> Int { register.booked.count(it => it.came) }
 
 fn summary(register: Register) -> Text {
-  at_fault = register.booked.filter(it => not it.came).map(it => (it.id, it.name))
-    + register.late.filter(it => it.outcome.is_strike()).map(it => (it.id, it.name))
-  struck =
-    at_fault.filter_map(((id, name)) => if register.excused.has(id) { none } else { some(name) })
+  at_fault = register.booked.filter(it => not it.came).map(it => (it.id, it.name, it.email))
+    + register.late.filter(it => it.outcome.is_strike()).map(it => (it.id, it.name, it.email))
+  struck = at_fault
+    .filter(((id, _, _)) => not register.excused.has(id))
+    .map(((_, name, email)) => identity.in_words(name, email))
   strikes = if struck.is_empty() {
     "No strikes"
   } else {

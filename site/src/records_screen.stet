@@ -5,8 +5,8 @@ import widgets/tabs
 import ../../share/policy { history_days }
 import ../../src/records { PastClass, Strike }
 import ./badges { OutcomeBadge }
+import ./identity { Identity }
 import ./layout { Shell }
-import ./namesakes { EmailAddress }
 
 table Part | label: Str {
   strikes  | "Strikes"
@@ -42,7 +42,7 @@ view RecordsScreen(edit show: Part = :strikes) at "/records" in Shell {
 
 view StrikeTable(strikes: List<Strike>) {
   live columns = [
-    column("member", "Member"),
+    column("member", "Member", cell_class: "wrap", also_shows: ["email"]),
     column("title", "Class"),
     column("starts_at", "Date"),
     column("outcome", "Reason"),
@@ -50,7 +50,6 @@ view StrikeTable(strikes: List<Strike>) {
     actions_column("Excuse", width: 120),
   ]
   live table = data_table.table(strikes, it => "{it.class_id} {it.member_id}", @columns)
-  live alike = namesakes.among(strikes.map(it => (it.member_id, it.member)))
 
   <DataTable
     table={@table}
@@ -64,10 +63,7 @@ view StrikeTable(strikes: List<Strike>) {
         "outcome" => <OutcomeBadge outcome={strike.outcome}/>
         "counts_until" => "{status_of(strike)}"
         "actions" => <ExcuseButton strike={strike}/>
-        else => <span>
-          {strike.member}
-          if @alike.has(strike.member_id) { " " <EmailAddress member_id={strike.member_id}/> }
-        </span>
+        else => <Identity name={strike.member} email={strike.email}/>
       }
     }
   </DataTable>
@@ -83,7 +79,7 @@ view ExcuseButton(strike: Strike) {
 
   <button
     class="small"
-    aria-label="{@verb} {strike.member}'s strike for {strike.title}"
+    aria-label="{@verb} the strike of {identity.in_words(strike.member, strike.email)} for {strike.title}"
     on.click={await Server.records.excuse(strike.class_id, strike.member_id, not strike.is_excused)}
   >
     {@verb}

@@ -1,7 +1,6 @@
 .columns { align-items: start; --gap: 1rem }
 .card { --gap: .5rem }
 .list > li { align-items: center }
-.name { overflow-wrap: anywhere }
 .list:empty { display: none }
 
 /* The whole row is the target, since ticks are made on a phone at the door. */
@@ -9,3 +8,6 @@
 .tick input { width: 1.5rem; height: 1.5rem; margin: 0 }
 
 .position { width: 2rem; color: var(--muted-foreground); font-weight: 600; text-align: center }
+
+/* On a phone a badge goes under the address, which it would otherwise squeeze. */
+.entry { display: flex; flex-wrap: wrap; gap: .25rem .75rem; align-items: center; justify-content: space-between }

@@ -6,14 +6,13 @@ import ../../share/phase { Phase }
 import ../../src/attendance { Attendee, LateCanceler, Register, Waiter }
 import ./badges { OutcomeBadge }
 import ./confirmation { Confirmation, Confirmed }
-import ./namesakes { EmailAddress }
+import ./identity { Identity }
 import ./when
 
 pub view ClassRegister(id: Text, phase: Phase) {
   live loaded = Server.attendance.register(id)
 
   register = @loaded else return
-  alike = namesakes.among(register.booked.map(it => (it.id, it.name)))
 
   if phase is :running | :ended {
     <Confirmation id={id} register={register} is_over={phase is :ended}/>
@@ -27,13 +26,7 @@ pub view ClassRegister(id: Text, phase: Phase) {
       if register.booked.is_empty() { <p class="muted">"Nobody has a place."</p> }
       <ul class="list">
         for attendee in register.booked {
-          <AttendeeRow
-            id={id}
-            attendee={attendee}
-            phase={phase}
-            register={register}
-            has_namesake={alike.has(attendee.id)}
-          />
+          <AttendeeRow id={id} attendee={attendee} phase={phase} register={register}/>
         }
       </ul>
     </div>
@@ -44,13 +37,7 @@ pub view ClassRegister(id: Text, phase: Phase) {
   </div>
 }
 
-view AttendeeRow(
-  id: Text,
-  attendee: Attendee,
-  phase: Phase,
-  register: Register,
-  has_namesake: Bool,
-) {
+view AttendeeRow(id: Text, attendee: Attendee, phase: Phase, register: Register) {
   // The box shows a tick at once, and goes back if it can't be saved.
   live came = Server.attendance.tick.pending_for(attendee.id)?.came else attendee.came
 
@@ -59,23 +46,24 @@ view AttendeeRow(
       <label class="tick">
         <input
           type="checkbox"
-          aria-label="{attendee.name} came"
+          aria-label="{identity.in_words(attendee.name, attendee.email)} came"
           checked={@came}
           on.change={Server.attendance.tick(attendee.id, id, checked)}
         />
         <Avatar name={attendee.name}/>
-        <span class="name">{attendee.name}</span>
-        if has_namesake { <EmailAddress member_id={attendee.id}/> }
+        <Identity name={attendee.name} email={attendee.email}/>
       </label>
     } else {
       <Avatar name={attendee.name}/>
-      <div class="name">{attendee.name}</div>
-      if phase is :confirmed {
-        <OutcomeBadge
-          outcome={if @came { Outcome.came } else { Outcome.no_show }}
-          is_excused={register.excused.has(attendee.id)}
-        />
-      }
+      <div class="entry">
+        <Identity name={attendee.name} email={attendee.email}/>
+        if phase is :confirmed {
+          <OutcomeBadge
+            outcome={if @came { Outcome.came } else { Outcome.no_show }}
+            is_excused={register.excused.has(attendee.id)}
+          />
+        }
+      </div>
     }
   </li>
 }
@@ -96,13 +84,15 @@ view LateCancelers(late: List<LateCanceler>, excused: List<Text>, phase: Phase) 
       for canceler in late {
         <li>
           <Avatar name={canceler.name}/>
-          <div>
-            <span class="name">{canceler.name}</span>
-            <small>{when.briefly(canceler.at)}</small>
+          <div class="entry">
+            <div>
+              <Identity name={canceler.name} email={canceler.email}/>
+              <small class="when muted">{when.briefly(canceler.at)}</small>
+            </div>
+            if phase is :running | :ended | :confirmed {
+              <OutcomeBadge outcome={canceler.outcome} is_excused={excused.has(canceler.id)}/>
+            }
           </div>
-          if phase is :running | :ended | :confirmed {
-            <OutcomeBadge outcome={canceler.outcome} is_excused={excused.has(canceler.id)}/>
-          }
         </li>
       }
     </ul>
@@ -115,7 +105,10 @@ view WaitingList(waiting: List<Waiter>) {
     if waiting.is_empty() { <p class="muted">"Nobody."</p> }
     <ul class="list">
       for i, waiter in waiting {
-        <li><span class="position">"{i + 1}"</span><div class="name">{waiter.name}</div></li>
+        <li>
+          <span class="position">"{i + 1}"</span>
+          <div><Identity name={waiter.name} email={waiter.email}/></div>
+        </li>
       }
     </ul>
   </div>
