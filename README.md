@@ -18,7 +18,7 @@ Open http://127.0.0.1:8081, sign in as that admin, and post a class under Teachi
 - Every list stays *sound*: nobody is on it twice, no two people have the same place, and its late cancellations are in order. A new release also checks that of the saved lists before it starts.
 - Each late cancellation and each new place is recorded as coming after all that went before. Someone who is listed as having canceled late, and gets a place again, has the position in that order that they had at first.
 - Once a class has started, nobody joins or leaves its list, and that order, who has which place, its size and its other details never change.
-- A class's start and deadline don't change while anyone is on its list.
+- A class's start, length and deadline don't change while anyone is on its list.
 - Only an instructor posts a class. None is ever deleted or changes hands, and one that's called off never changes again.
 - Attendance isn't confirmed before a class ends.
 

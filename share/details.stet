@@ -41,6 +41,6 @@ pub fn Details.ends_at(self) -> Moment {
 spec fn is_ordinary(moment: Moment) -> Bool { moment.seconds().abs() <= 9000 * 366 * 86_400 }
 
 // What a member agrees to when they sign up.
-pub data Terms { starts_at: Moment, deadline: Moment }
+pub data Terms { starts_at: Moment, minutes: Minutes, deadline: Moment }
 
-pub fn Details.terms(self) -> Terms { Terms { starts_at: @starts_at, deadline: @deadline() } }
+pub fn Details.terms(self) -> Terms { Terms { starts_at: @starts_at, minutes: @minutes, deadline: @deadline() } }

@@ -70,7 +70,7 @@ fn add_booking(
   terms = access.listing(db, user, id, access.stored_class(db, id), tx.now).details.terms()
   seen.check_unchanged(
     terms,
-    message: "This class's time or deadline has just changed. Check it, and try again.",
+    message: "This class's start, length or deadline has just changed. Check it, and try again.",
   )
   access.change_own_booking(edit db, edit tx, id, :book(will_wait))
   my_allowance(user, db, tx.now).check_not_exceeded()

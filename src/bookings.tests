@@ -1,5 +1,6 @@
 import tasks
 import server/scenarios { TestClient, anonymous, kill, start, wait }
+import ../share/details { Details }
 import ./account { joined }
 import ./listing { Standing }
 import ./main { play }
@@ -79,6 +80,20 @@ test "nobody is booked for a time that they haven't seen" {
     studio.revise(ida, id, yoga(day: 1))
     expect ann.send(from_old_screen) fails e and e.message.contains("has just changed")
     ann.send(booking(ann, id))
+  })
+}
+
+test "nobody is booked for a length that they haven't seen" {
+  play(() => {
+    (ida, di) = (instructor(), joined("di"))
+    id = post(ida, yoga())
+    studio.revise(ida, id, Details { ..yoga(), minutes: each(480, 45) })
+    seen = Seen.of(yoga().terms())
+    expect di.send(Server.bookings.book(id, seen)) fails e
+      and e.message.contains("has just changed")
+    expect di.send(Server.bookings.join_waiting_list(id, seen)) fails e
+      and e.message.contains("has just changed")
+    di.send(booking(di, id))
   })
 }
 

@@ -138,7 +138,7 @@ pub fn Class.revise(edit self, details: Details, now: Moment) -> List<Text> {
   @check_is_upcoming(now)
   if details.terms() != @details.terms() and not @roster.is_empty() {
     fail calls.invalid(
-      "People have signed up, so the time and the deadline can't change. Call the class off and post another."
+      "People have signed up, so the start, length and deadline can't change. Call the class off and post another."
     )
   }
 

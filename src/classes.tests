@@ -89,6 +89,19 @@ test "a class can only be moved while its list is empty, and only edited until i
   })
 }
 
+test "a class's length is fixed while anyone is on its list, even as having canceled late" {
+  (minutes, now) = (each(480, 45), each(march(1, 12), march(2, 12)))
+  play(() => {
+    (ida, ann) = (instructor(), joined("ann"))
+    id = studio.post(ida, yoga())
+    book(id, [ann])
+    wait_until(now)
+    if now > yoga().deadline() and each(false, true) { cancel_late(id, [ann]) }
+    expect studio.revise(ida, id, Details { ..yoga(), minutes }) fails e
+      and e.message.starts_with("People have signed up")
+  })
+}
+
 test "only its instructor can edit a class, and only they or an admin can call it off" {
   play(() => {
     (id, admin) = (studio.post(instructor(), yoga()), signed_in("admin"))

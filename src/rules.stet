@@ -114,6 +114,7 @@ fn has_seat(list: Roster, member: Str, seat: Int) -> Bool {
 pub fn keeps_agreed_times(before: Class, after: Class) -> Bool {
   before.roster.is_empty()
     or (after.details.starts_at == before.details.starts_at
+      and after.details.minutes == before.details.minutes
       and after.details.deadline() == before.details.deadline())
 }
 

@@ -224,7 +224,8 @@ fn rules_for_instructors(
   reader_for: fn(Str) -> Reader,
 ) {
   times_stay = each_change(before, after, reader_for, rules.keeps_agreed_times)
-  kept_times = tx.keeps_rule("the time and the deadline are fixed once people sign up", times_stay)
+  kept_times =
+    tx.keeps_rule("the start, length and deadline are fixed once people sign up", times_stay)
   proved require kept_times
 
   past_stays = each_change(before, after, reader_for, (was, class) => {

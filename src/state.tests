@@ -164,7 +164,8 @@ test "a cancellation is late just when it's after the deadline" {
   expect if is_recorded == (now > march(2, 6)) { broken == "" } else { broken.contains("deadline") }
 }
 
-test "the time and the deadline are fixed once people sign up" {
+test "the start, length and deadline are fixed once people sign up" {
+  expect broken_in_class("ida", march(1, 9), it => { it.details.minutes = 45 }).contains("fixed")
   expect broken_in_class("ida", march(1, 9), it => { it.details.starts_at += 1h }).contains("fixed")
   expect broken_in_class("ida", march(1, 9), it => { it.details.notice_hours = 48 })
     .contains("fixed")

@@ -55,7 +55,7 @@ view EditClassScreen(id: Text) at "/classes/{id}/edit" in ForInstructors {
   >
     <h1>"Edit a class"</h1>
     <p class="muted">
-      "The time and the deadline are fixed once anyone has signed up. Extra places go to those who are waiting."
+      "The start, length and deadline are fixed once anyone has signed up. Extra places go to those who are waiting."
     </p>
     <ClassFields class={edit @draft}/>
     <footer>
