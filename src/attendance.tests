@@ -147,7 +147,7 @@ test "a place that's added, or freed by disabling someone, isn't held against a 
     if each(true, false) {
       studio.revise(ida, id, yoga(capacity: 3))
     } else {
-      ida.send(Server.people.set_disabled(ed_id, true))
+      signed_in("admin").send(Server.people.set_disabled(ed_id, true))
     }
 
     wait_until(march(2, 19))

@@ -1,7 +1,7 @@
-import test_tabs { open_tab }
+import test_tabs { css, open_tab }
 import server/scenarios { TestClient, anonymous, checkpoint }
 import ./account { joined, mailed_code, signed_in }
-import ./attendance
+import ./attendance { Evening, monday }
 import ./main { play }
 import ./people
 import ./reset
@@ -16,7 +16,7 @@ pub fn invited(name: Str, role: Role = :member) -> (TestClient, Text) {
   (signed_in(name), id_of(admin, name))
 }
 
-fn id_of(staff: TestClient, name: Str) -> Text {
+pub fn id_of(staff: TestClient, name: Str) -> Text {
   everyone = staff.send(Server.people.list())
   copy (everyone.first_where(it => it.email == "{name}@example.com") else panic("not listed")).id
 }
@@ -73,10 +73,46 @@ test "disabling a member passes on their upcoming places, and isn't a late cance
     for id in [past, next] { book(id, [ann, bo]) }
     book(later, [bo, ann])
     wait_until(march(2, 12))
-    ida.send(Server.people.set_disabled(ann_id, true))
+    signed_in("admin").send(Server.people.set_disabled(ann_id, true))
 
     expect seen_by(bo, past).standing == :waiting(1)
     expect seen_by(bo, next).standing == :booked and seen_by(bo, later).waiting == 0
     expect ida.send(Server.attendance.register(next)).late.is_empty()
+  })
+}
+
+test "only an admin disables or enables a member" with scenarios {
+  play(() => {
+    (Evening { id, ida, ann, cy, .. }, admin) = (monday(), signed_in("admin"))
+    [disabling, enabling] =
+      [true, false].map(it => Server.people.set_disabled(id_of(ida, "ann"), it)) else never
+    for teacher in [ida, instructor("joe")] {
+      expect teacher.send(disabling) fails e and e.kind is :forbidden
+    }
+
+    expect seen_by(ann, id).standing == :booked
+    wait_until(march(2, 12))
+    admin.send(disabling)
+    expect seen_by(cy, id).standing == :booked
+    expect ida.send(enabling) fails e and e.kind is :forbidden
+    expect ida.send(Server.people.list()).filter(it => it.is_disabled).map(it => it.name) == ["ann"]
+    admin.send(enabling)
+    expect seen_by(signed_in("ann"), id).standing == :not_listed
+  })
+}
+
+test "an instructor is only offered to invite a member, and to withdraw that"
+    with scenarios, test_tabs {
+  play(() => {
+    (ida, admin, (_, ann_id), _) = (instructor(), signed_in("admin"), invited("ann"), joined("bo"))
+    admin.send(Server.people.set_disabled(ann_id, true))
+    admin.send(Server.people.invite("joe", "joe@example.com", :instructor))
+    ida.send(Server.people.invite("cy", "cy@example.com", :member))
+    tab = ida.open_tab("/people")
+    expect tab.is_visible("Invite someone") and tab.count(css("td button")) == 1
+    tab.click("Change cy@example.com")
+    expect tab.texts(css("[role=menuitem]")) == ["Withdraw invitation"]
+    tab.click("Withdraw invitation")
+    expect not tab.is_visible("cy@example.com")
   })
 }

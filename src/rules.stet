@@ -60,6 +60,11 @@ pub fn only_in(class: Class, other: Class) -> List<Text> {
   class.roster.line().filter(member => not other.roster.is_listed(member))
 }
 
+// Who no longer has a place, even if they're still on the list.
+pub fn lost_places(before: Class, after: Class) -> List<Text> {
+  before.roster.places.map(it => it.member).filter(member => not after.roster.has_place(member))
+}
+
 pub fn list_changes_in_time(before: Class, after: Class, now: Moment) -> Bool {
   now < before.details.starts_at
     or (after.roster.line() == before.roster.line() and after.roster.late == before.roster.late)

@@ -184,8 +184,9 @@ fn rules_for_members(
 ) {
   only_own_booking = each_change(before, after, reader_for, (was, class) => {
     rules.only_in(class, was).all(member => member == tx.user_id)
-      and rules.only_in(was, class).all(member => {
-        member == tx.user_id or tx.members.get(member)?.disabled == true
+      and (rules.only_in(was, class) + rules.lost_places(was, class)).all(member => {
+        member == tx.user_id
+          or (tx.role >= Role.admin.rank() and tx.members.get(member)?.disabled == true)
       })
   })
 

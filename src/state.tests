@@ -149,6 +149,37 @@ test "nobody books or cancels for someone else" {
     .contains("someone else")
 }
 
+test "nobody is moved from a place to the waiting list" {
+  broken = broken_in_class("ida", march(1, 9), class => {
+    class.details.capacity = 1
+    class.roster.leave("bo")
+    class.roster.waiting.insert(0, "bo")
+  })
+
+  expect broken.contains("someone else")
+}
+
+test "only an admin takes a place away, and only from someone who is disabled" {
+  (role, is_disabled) = (each(Role.instructor, Role.admin), each(false, true))
+  var tx = saved_state.fake_tx("joe", march(1, 9), role.rank())
+  ann = members.add_account(edit tx, "ann", members.no_password(), database).id
+  if is_disabled {
+    members.disable(edit tx, ann, members.allowed_by_app(), database)
+  }
+
+  var before = State {}
+  before.add_class("yoga", idas_class("+{ann}"))
+  var after = copy before
+  after.classes.put("yoga", Private("ida", idas_class("+{ann} -{ann}")))
+  saved_state.run_rules(before, after, edit tx)
+  expect tx.broken_rule.map(rule => "{rule.text()}")
+    == if role is :admin and is_disabled {
+      none
+    } else {
+      some("nobody books or cancels for someone else")
+    }
+}
+
 test "a list is closed once its class starts" {
   expect broken_by_steps("ed", march(2, 18) - 1ms, "+ed") == ""
   expect broken_by_steps("ed", march(2, 18), "+ed").contains("closed")

@@ -75,11 +75,11 @@ view PersonMenu(person: Person, is_admin: Bool) {
         "Make {role.name}"
       </menus.MenuItem>
     }
-    if person.is_disabled {
+    if is_admin and person.is_disabled {
       <menus.MenuItem on.click={Server.people.set_disabled(person.id, false)}>
         "Enable"
       </menus.MenuItem>
-    } else {
+    } else if is_admin {
       <menus.MenuItem on.click={disable()}>"Disable"</menus.MenuItem>
     }
     if person.is_invited {
