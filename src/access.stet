@@ -5,7 +5,7 @@ import server/backend { Staff, Tx, User }
 import server/private_rows { Private }
 import ./class { Class }
 import ./listing { Listing }
-import ./notices { Letter, Notice }
+import ./notices { Letter, News, Notice }
 import ./roles { Role }
 import ./rules
 import ./state { State }
@@ -106,7 +106,9 @@ pub fn release_bookings(edit db: State, edit tx: Tx, disabled_member: Str) {
     stored = stored_class(db, id)
     var class: Class = stored.read(private_rows.read_as(stored.owner)) else never
     if class.stage is :called_off or not class.roster.is_listed(disabled_member) { continue }
+    loss: News = if class.roster.has_place(disabled_member) { :lost_place } else { :lost_waiting_spot }
     promoted = class.release(disabled_member, tx.now)
+    notices.tell(edit tx, [disabled_member], loss, id)
     notices.tell(edit tx, promoted, :got_place, id)
     db.classes.put(id, Private(stored.owner, class))
   }

@@ -13,12 +13,17 @@ import ./mail_settings
 import ./schedule
 import ./state { database }
 
-pub type News = got_place | relocated | called_off
+pub type News = got_place | relocated | called_off | lost_place | lost_waiting_spot
+
+// These two come of an account being disabled, so they're all that such an account is sent.
+fn News.is_loss(self) -> Bool { self is :lost_place | :lost_waiting_spot }
 
 table subject(news: News) -> Str {
-  :got_place  => "You have a place"
-  :relocated  => "New location"
-  :called_off => "Called off"
+  :got_place         => "You have a place"
+  :relocated         => "New location"
+  :called_off        => "Called off"
+  :lost_place        => "You've lost your place"
+  :lost_waiting_spot => "You're off the waiting list"
 }
 
 pub data Notice { member: Text, class_id: Text, news: News }
@@ -58,10 +63,10 @@ pub data Letter { subject: Text, text: Text }
 
 // Returns none if the news is no longer true, or no longer concerns them.
 pub fn Notice.letter(self, class: Class, now: Moment) -> Letter? {
-  is_concerned = if @news is :got_place {
-    class.roster.has_place(@member)
-  } else {
-    class.roster.is_listed(@member)
+  is_concerned = match @news {
+    :got_place => class.roster.has_place(@member)
+    :relocated | :called_off => class.roster.is_listed(@member)
+    :lost_place | :lost_waiting_spot => not class.roster.is_listed(@member)
   }
 
   is_overtaken = class.stage is :called_off and @news is not :called_off
@@ -78,6 +83,9 @@ fn text_of(news: News, details: Details, zone: Str, now: Moment) -> Text {
     :got_place => "A place has come free in {which}, and it's yours. {how_to_cancel(details.deadline(), zone, now)}"
     :relocated => "{which} has moved to {details.location}."
     :called_off => "{which} has been called off. Nobody gets a strike for it."
+    :lost_place => "You lost your place in {which}, because an admin disabled your account."
+    :lost_waiting_spot =>
+      "You lost your spot on the waiting list for {which}, because an admin disabled your account."
   }
 }
 
@@ -100,7 +108,7 @@ pub fn send_all() { Notices {}.run_calls(database, :one_peer, send) }
 fn send(job: jobs.Job<Notice>) {
   notice = job.value
   member = database.members().get(notice.member) else return
-  if member.disabled { return }
+  if member.disabled and not notice.news.is_loss() { return }
   stored = database.state().classes.get(notice.class_id) else panic("a class is never deleted")
   letter = access.letter(notice, stored, Clock.now()) else return
 

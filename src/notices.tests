@@ -1,10 +1,12 @@
 import server/scenarios { Checkpoint, checkpoint, kill, last_as_reply, set_peer, start, wait }
 import ../share/details { Details }
-import ./account { joined }
+import ./account { joined, signed_in }
+import ./attendance { Evening, monday }
 import ./bookings
 import ./classes
 import ./listing { Listing }
 import ./main { play }
+import ./people { id_of }
 import ./studio {
   book, cancel_late, change_mind, instructor, march, post, revise, seen_by, wait_until, yoga,
 }
@@ -85,6 +87,49 @@ test "a mail that was held up doesn't offer a place in a class that has since be
   })
 }
 
+fn set_disabled(name: Str, is_disabled: Bool) {
+  admin = signed_in("admin")
+  admin.send(Server.people.set_disabled(id_of(admin, name), is_disabled))
+}
+
+test "a member who is disabled gets one mail for each place or waiting spot that they lose" {
+  play(() => {
+    Evening { ida, ann, bo, .. } = monday()
+    [past, full, off] =
+      [1, 3, 4].map(day => post(ida, yoga(capacity: 1, day, title: "Spin"))) else never
+    book(full, [bo, ann])
+    for id in [past, off] { book(id, [ann]) }
+    ida.send(Server.classes.call_off(off))
+    wait_until(march(2, 12))
+    since = checkpoint()
+    for _ in 0..2 { set_disabled("ann", true) }
+    expect mail_to("ann", since).sorted() == [
+      "You lost your place in Yoga on Tuesday, March 2 at 18:00 UTC, because an admin disabled your account.",
+      "You lost your spot on the waiting list for Spin on Wednesday, March 3 at 18:00 UTC, because an admin disabled your account.",
+    ]
+    expect mail_to("cy", since).size == 1 and mail_to("bo", since).is_empty()
+  })
+}
+
+type Meanwhile = nothing_changes | she_rejoins | it_is_called_off | it_ends
+
+test "a mail about a lost place that's held up is only dropped if it has been overtaken" {
+  meanwhile = each(Meanwhile.all)
+  play(() => {
+    Evening { id, ida, .. } = monday()
+    wait_until(march(2, 11))
+    since = checkpoint()
+    set_peer("smtp", :down)
+    wait_until(march(2, 12))
+    for is_disabled in [true, false] { set_disabled("ann", is_disabled) }
+    if meanwhile is :she_rejoins { book(id, [signed_in("ann")]) }
+    if meanwhile is :it_is_called_off { ida.send(Server.classes.call_off(id)) }
+    wait_until(march(2, if meanwhile is :it_ends { 19 } else { 13 }))
+    set_peer("smtp", :ok)
+    expect mail_to("ann", since).size == Int(meanwhile is :nothing_changes)
+  })
+}
+
 test "a notice that an earlier release queued is still understood" {
   (heading, news) = each(
     ("You have a place", News.got_place),
@@ -103,7 +148,7 @@ test "a notice that an earlier release queued is still understood" {
     == Notice { member: "bo", class_id: "1", news }
 }
 
-type Step = ann_changes_mind | bo_changes_mind | class_moves | hours_pass
+type Step = ann_changes_mind | bo_changes_mind | bo_is_disabled | class_moves | hours_pass
 
 test "after an outage, each mail is true when it's sent, and no news is lost" (
   steps: [Step; 6],
@@ -111,7 +156,8 @@ test "after an outage, each mail is true when it's sent, and no news is lost" (
 ) {
   set_time_limit(5m)
   play(() => {
-    (ida, ann, bo) = (instructor(), joined("ann"), joined("bo"))
+    (ida, ann) = (instructor(), joined("ann"))
+    var bo = joined("bo")
     id = post(ida, yoga(capacity: 1))
     book(id, [ann, bo])
     wait_until(march(2, 5))
@@ -131,6 +177,12 @@ test "after an outage, each mail is true when it's sent, and no news is lost" (
         :bo_changes_mind => {
           change_mind(bo, id)
           owed.clear()
+        }
+        :bo_is_disabled => {
+          for is_disabled in [true, false] { set_disabled("bo", is_disabled) }
+          bo = signed_in("bo")
+          if was is :booked { news.push(:lost_place) }
+          if was is :waiting(_) { news.push(:lost_waiting_spot) }
         }
         :class_moves => {
           revise(ida, id, Details { ..yoga(capacity: 1), location: "Hall {i}" })
@@ -161,7 +213,7 @@ test "after an outage, each mail is true when it's sent, and no news is lost" (
 
 // How a mail with that news begins, if the member's own screen bears it out.
 fn opening_if_true(news: News, shown: Listing) -> Text? {
-  if shown.standing is :not_listed { return none }
+  if (shown.standing is :not_listed) != (news is :lost_place | :lost_waiting_spot) { return none }
   which = "Yoga on Tuesday, March 2 at 18:00 UTC"
   how = if shown.phase is :before_deadline { "by Tuesday" } else { "as soon as you can" }
   match (news, shown.phase is :called_off) {
@@ -169,6 +221,8 @@ fn opening_if_true(news: News, shown: Listing) -> Text? {
     (:relocated, false) => "{which} has moved to {shown.details.location}."
     (:got_place, false) if shown.standing is :booked =>
       "A place has come free in {which}, and it's yours. If you can't come, cancel {how}"
+    (:lost_place, false) => "You lost your place in {which}"
+    (:lost_waiting_spot, false) => "You lost your spot on the waiting list for {which}"
     else => none
   }
 }

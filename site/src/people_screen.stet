@@ -57,7 +57,7 @@ view PersonMenu(person: Person, is_admin: Bool) {
   action disable() {
     skip if running
 
-    detail = "They'll be signed out, and their upcoming places will go to others."
+    detail = "They'll be signed out, and their upcoming places will go to others. We email them about each one."
     if await dialog.confirm(
       "Disable {person.name}?",
       detail,
