@@ -43,4 +43,6 @@ spec fn is_ordinary(moment: Moment) -> Bool { moment.seconds().abs() <= 9000 * 3
 // What a member agrees to when they sign up.
 pub data Terms { starts_at: Moment, minutes: Minutes, deadline: Moment }
 
-pub fn Details.terms(self) -> Terms { Terms { starts_at: @starts_at, minutes: @minutes, deadline: @deadline() } }
+pub fn Details.terms(self) -> Terms {
+  Terms { starts_at: @starts_at, minutes: @minutes, deadline: @deadline() }
+}

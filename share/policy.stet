@@ -6,6 +6,10 @@ pub const history_days = 90
 // How long a strike counts, from the start of its class.
 pub const strike_days = 30
 
+// A place from the waiting list is at short notice if it comes less than this long before the
+// start.
+pub const short_notice_hours = 2
+
 pub const most_bookings = 4
 
 pub fn booking_limit(recent_strikes: Size) -> Int {

@@ -106,7 +106,12 @@ pub fn release_bookings(edit db: State, edit tx: Tx, disabled_member: Str) {
     stored = stored_class(db, id)
     var class: Class = stored.read(private_rows.read_as(stored.owner)) else never
     if class.stage is :called_off or not class.roster.is_listed(disabled_member) { continue }
-    loss: News = if class.roster.has_place(disabled_member) { :lost_place } else { :lost_waiting_spot }
+    loss: News = if class.roster.has_place(disabled_member) {
+      :lost_place
+    } else {
+      :lost_waiting_spot
+    }
+
     promoted = class.release(disabled_member, tx.now)
     notices.tell(edit tx, [disabled_member], loss, id)
     notices.tell(edit tx, promoted, :got_place, id)

@@ -2,7 +2,7 @@
 import calls
 import ../share/details { Details }
 import ../share/outcome { Outcome }
-import ../share/policy { strike_days }
+import ../share/policy { short_notice_hours, strike_days }
 import ./fairness
 import ./roster { Roster }
 import ./rules
@@ -83,28 +83,28 @@ pub fn Class.book(edit self, member: Str, now: Moment, will_wait: Bool) {
   }
 
   @roster.join(member)
-  _ = @roster.fill(@details.capacity)
+  _ = @roster.fill(@details.capacity, at_short_notice: false)  // since they take it themselves
 }
 
 // Gives up the member's place, and returns who got it. Their screen may have been drawn before the
 // deadline, so a late cancellation is only made if they know that it's late.
 pub fn Class.cancel(edit self, member: Str, now: Moment, knows_it_is_late: Bool) -> List<Text> {
+  spec is_late = now > (old @details).deadline() and not (old @roster).has_short_notice(member)
   claim succeeds
     == (now < @details.starts_at
       and @stage is not :called_off
       and (old @roster).has_place(member)
-      and (knows_it_is_late or now <= @details.deadline()))
+      and (knows_it_is_late or not is_late))
   claim if succeeds { rules.keeps_turns(old @roster, @roster) }
 
-  // It's late just when it's after the deadline.
+  // It's late just when it's after the deadline, unless the place came at short notice.
   claim if succeeds and (old @roster).is_sound() {
-    not @roster.is_listed(member)
-      and @roster.late.any(it => it.member == member) == (now > @details.deadline())
+    not @roster.is_listed(member) and @roster.late.any(it => it.member == member) == is_late
   }
 
   @check_is_upcoming(now)
   if not @roster.has_place(member) { fail calls.invalid("You don't have a place in this class.") }
-  if now <= @details.deadline() {
+  if now <= @details.deadline() or @roster.has_short_notice(member) {
     @roster.leave(member)
   } else if knows_it_is_late {
     @roster.cancel_late(member, now)
@@ -114,7 +114,7 @@ pub fn Class.cancel(edit self, member: Str, now: Moment, knows_it_is_late: Bool)
     )
   }
 
-  @roster.fill(@details.capacity)
+  @hand_out_places(now)
 }
 
 pub fn Class.stop_waiting(edit self, member: Str, now: Moment) {
@@ -147,7 +147,7 @@ pub fn Class.revise(edit self, details: Details, now: Moment) -> List<Text> {
   }
 
   @details = details
-  @roster.fill(details.capacity)
+  @hand_out_places(now)
 }
 
 // Takes someone off the list with no risk of a strike, and returns who got their place.
@@ -158,7 +158,13 @@ pub fn Class.release(edit self, member: Str, now: Moment) -> List<Text> {
 
   @check_is_upcoming(now)
   @roster.leave(member)
-  @roster.fill(@details.capacity)
+  @hand_out_places(now)
+}
+
+// Gives any free places to those who were waiting, and returns who got one.
+fn Class.hand_out_places(edit self, now: Moment) -> List<Text> {
+  at_short_notice = @details.starts_at - now < 1h * short_notice_hours
+  @roster.fill(@details.capacity, at_short_notice)
 }
 
 pub fn Class.call_off(edit self) {

@@ -21,3 +21,25 @@ test "a strike stops counting exactly 30 days after its class began" {
   end = march(31, 18) + 24h
   expect class.strike_until("ann", end - 1ms) == end and class.strike_until("ann", end) is none
 }
+
+type Freeing = canceling | disabling | growing
+
+test "exactly two hours is ordinary notice, whatever freed the place and whatever the deadline" {
+  (delay, is_short) = each((0ms, false), (1ms, true))
+  (now, details) = (march(2, 16) + delay, Details { ..yoga(), notice_hours: each(0, 1, 2, 12) })
+  var class = Class { instructor_id: "ida", details, roster: roster.after(2, "+ann +bo +cy") }
+  promoted = match each(Freeing.all) {
+    :canceling => class.cancel("ann", now, knows_it_is_late: true)
+    :disabling => class.release("ann", now)
+    :growing => class.revise(Details { ..details, capacity: 3 }, now)
+  }
+
+  expect promoted == ["cy"] and class.roster.has_short_notice("cy") == is_short
+  expect not class.roster.has_short_notice("bo")
+}
+
+test "a free place that you take yourself is ordinary, even if you asked to wait" {
+  var class = with_ann()
+  class.book("bo", march(2, 18) - 1m, will_wait: each(false, true))
+  expect class.roster.has_place("bo") and not class.roster.has_short_notice("bo")
+}

@@ -23,7 +23,7 @@ pub proof fn other_empty_places_give_no_strikes(list: Roster, capacity: Size, me
 
 // The first person waiting gets the very place that was given up, so it isn't left counting as
 // empty.
-pub fn a_place_is_handed_on(edit list: Roster, member: Str, at: Moment) {
+pub fn a_place_is_handed_on(edit list: Roster, member: Str, at: Moment, at_short_notice: Bool) {
   proved require list.is_sound() and list.has_place(member) and not list.waiting.is_empty()
   claim list.places.last() is some(place)
     and place.member == (old list).waiting[0]
@@ -35,7 +35,7 @@ pub fn a_place_is_handed_on(edit list: Roster, member: Str, at: Moment) {
   proof moving_to_the_end((old list).places, position)
   prove list.waiting == (old list).waiting
   proof the_last_given_up_is_vacated(list)
-  promoted = list.fill(capacity)
+  promoted = list.fill(capacity, at_short_notice)
   prove promoted.size == 1
 }
 
@@ -78,6 +78,7 @@ pub fn taking_a_place_back_changes_no_outcome(
   capacity: Size,
   member: Str,
   at: Moment,
+  at_short_notice: Bool,
 ) {
   proved require list.is_sound() and list.has_place(member) and not list.places.any(it => it.came)
   require list.waiting.is_empty() and list.places.size <= capacity
@@ -95,7 +96,7 @@ pub fn taking_a_place_back_changes_no_outcome(
   prove list.late.first_where(it => it.member == member)?.seat == own.seat
   prove list.vacated_seat_for(member, capacity) == own.seat
   prove list.waiting == [member]
-  promoted = list.fill(capacity)
+  promoted = list.fill(capacity, at_short_notice)
 
   prove promoted == [member]
   prove list.late == (old list).late

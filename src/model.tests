@@ -10,7 +10,12 @@ pub type Who = Int where 0 <= it <= 5
 pub type SmallCapacity = Int where 1 <= it <= 4
 
 // Someone who `changes_mind` joins the list if they aren't on it, and otherwise leaves it.
-pub type Step = changes_mind(Who) | is_disabled(Who) | resizes(SmallCapacity) | deadline_passes
+pub type Step =
+  | changes_mind(Who)
+  | is_disabled(Who)
+  | resizes(SmallCapacity)
+  | deadline_passes
+  | last_hour_begins
 
 type Event = got_place(Text) | canceled_late(Text)
 
@@ -22,18 +27,21 @@ pub data Model {
   mats: Map<Text, Int> = Map(),  // the one that each person has, or last had
   mats_handed_out: Int = 0,
   is_past_deadline: Bool = false,
+  is_last_hour: Bool = false,
+  surprised: List<Text> = [],  // those who have a place at short notice
 }
 
 pub fn Model.booked(self) -> List<Text> { @queue[..min(@capacity, @queue.size)] }
 
 pub fn Model.apply(edit self, step: Step) {
-  had_places = @booked()
+  (had_places, were_listed) = (@booked(), copy @queue)
   match step {
     :changes_mind(who) if not @queue.has(names[who]) => @queue.push(names[who])
     :changes_mind(who) => @leave(names[who], is_late: @is_past_deadline)
     :is_disabled(who) => @leave(names[who], is_late: false)
     :resizes(capacity) => if capacity >= had_places.size { @capacity = capacity }
     :deadline_passes => @is_past_deadline = true
+    :last_hour_begins => (@is_past_deadline, @is_last_hour) = (true, true)
   }
 
   for ahead, name in @booked() {
@@ -41,7 +49,10 @@ pub fn Model.apply(edit self, step: Step) {
     @hand_out_mat(name, @booked()[..ahead])
     match @diary.find(:canceled_late(name)) {
       some(position) => _ = @diary.remove(position)  // as though they had never canceled
-      none => @diary.push(:got_place(name))
+      none => {
+        @diary.push(:got_place(name))
+        if @is_last_hour and were_listed.has(name) { @surprised.push(name) }
+      }
     }
   }
 }
@@ -73,7 +84,7 @@ fn Model.abandoned_mats(self, booked: [Text]) -> List<Int> {
 
 fn Model.leave(edit self, name: Str, is_late: Bool) {
   if @booked().has(name) {
-    if is_late {
+    if is_late and not @surprised.has(name) {
       @diary.push(:canceled_late(name))
     } else {
       @diary.retain(it => it != :got_place(name))
@@ -81,6 +92,7 @@ fn Model.leave(edit self, name: Str, is_late: Bool) {
   }
 
   @queue.retain(it => it != name)
+  @surprised.retain(it => it != name)
 }
 
 // Returns an outcome for each of `names`.
@@ -119,7 +131,8 @@ fn real_outcomes(capacity: SmallCapacity, steps: [Step], came: [Text]) -> List<O
       :changes_mind(who) => class.book(names[who], now, will_wait: true)
       :is_disabled(who) => _ = class.release(names[who], now)
       :resizes(size) => if size >= class.roster.places.size { _ = class.revise(yoga(size), now) }
-      :deadline_passes => now = march(2, 12)
+      :deadline_passes => now = max(now, march(2, 12))
+      :last_hour_begins => now = march(2, 17)
     }
   }
 
@@ -162,8 +175,9 @@ test "everyone's outcome matches the model's, whatever happens to a class" (
 test "outcomes match the model's after any four late changes of mind, whoever comes" {
   set_time_limit(2m)
   (capacity, count) = each((1, 3), (2, 2), (2, 4), (3, 2), (4, 2))
+  start = signing_up(count) + [each(Step.deadline_passes, Step.last_hour_begins)]
   for story in 0..256 {
-    steps = signing_up(count) + List.filled_by(4, i => Step.changes_mind((story >> (2 * i)) & 3))
+    steps = start + List.filled_by(4, i => Step.changes_mind((story >> (2 * i)) & 3))
     for turnout in 0..16 {
       came = those_who(who => ((turnout >> who) & 1) == 1)
       expect real_outcomes(capacity, steps, came) == expected_outcomes(capacity, steps, came)

@@ -44,7 +44,7 @@ test "an upgrade loses nothing, seats nobody together, and gives no new strike" 
   for i in 0..played.places.size { played.places[i].came = turnout[i] }
   saved = without_seats(played)
   list = saved.with_seats()
-  expect without_seats(list) == saved
+  expect without_seats(list) == saved and not list.places.any(it => it.is_short_notice)
   expect Set.of(list.places.map(it => it.seat)).size == list.places.size
 
   // This is how many the earlier release held against late cancellations.

@@ -11,7 +11,13 @@ pub type Turn = Int
 // which someone first got that place.
 pub type Seat = Int
 
-pub data Place { member: Text, turn: Turn, seat: Seat, came: Bool = false }
+pub data Place {
+  member: Text,
+  turn: Turn,
+  seat: Seat,
+  came: Bool = false,
+  is_short_notice: Bool = false,
+}
 
 // `booked_turn` and `seat` are those of the place that they gave up.
 pub data LateCancellation { member: Text, at: Moment, turn: Turn, booked_turn: Turn, seat: Seat }
@@ -61,6 +67,10 @@ pub fn Roster.is_empty(self) -> Bool {
 }
 
 pub fn Roster.has_place(self, member: Str) -> Bool { @places.any(place => place.member == member) }
+
+pub fn Roster.has_short_notice(self, member: Str) -> Bool {
+  @places.any(place => place.member == member and place.is_short_notice)
+}
 
 pub fn Roster.is_listed(self, member: Str) -> Bool { @has_place(member) or @waiting.has(member) }
 
@@ -126,7 +136,7 @@ pub fn Roster.cancel_late(edit self, member: Str, at: Moment) {
 }
 
 // Gives any free places to those who are waiting, and returns who got one.
-pub fn Roster.fill(edit self, capacity: Size) -> List<Text> {
+pub fn Roster.fill(edit self, capacity: Size, at_short_notice: Bool) -> List<Text> {
   // The places go to the front of the queue, and the rest keep their order.
   claim result + @waiting == old @waiting
   claim @places.map(place => place.member) == (old @places).map(place => place.member) + result
@@ -169,7 +179,7 @@ pub fn Roster.fill(edit self, capacity: Size) -> List<Text> {
       @places[(old @places).size].seat == seat
     }
 
-    @give_place(member, @vacated_seat_for(member, capacity))
+    @give_place(member, @vacated_seat_for(member, capacity), at_short_notice)
     proof dropping_one_more(old @late, promoted, done)
   }
 
@@ -197,8 +207,9 @@ pub fn Roster.vacated_seat_for(self, member: Str, capacity: Size) -> Seat? {
 }
 
 // Someone who canceled late gets their old turn back, as though they had never left. Otherwise they
-// could cancel and rebook to pass for a friend's replacement.
-fn Roster.give_place(edit self, member: Str, vacated_seat: Seat?) {
+// could cancel and rebook to pass for a friend's replacement. Nor is it ever at short notice for
+// them, or they could shed their own strike that way.
+fn Roster.give_place(edit self, member: Str, vacated_seat: Seat?, at_short_notice: Bool) {
   claim @places.last() is some(place)
     and @places == old @places + [place]
     and place.member == member
@@ -209,8 +220,9 @@ fn Roster.give_place(edit self, member: Str, vacated_seat: Seat?) {
 
   @last_turn += 1
   turn = @late.first_where(it => it.member == member)?.booked_turn else @last_turn
+  is_short_notice = at_short_notice and not @late.any(it => it.member == member)
   @late.retain(it => it.member != member)
-  @places.push(Place { member, turn, seat: vacated_seat else @last_turn })
+  @places.push(Place { member, turn, seat: vacated_seat else @last_turn, is_short_notice })
 }
 
 // A new place comes after everything that has happened so far, unless it's one that's taken back.

@@ -11,7 +11,7 @@ pub fn after(capacity: Size, story: Str) -> Roster {
       else => panic("a step starts with +, - or !")
     }
 
-    _ = list.fill(capacity)
+    _ = list.fill(capacity, at_short_notice: false)
   }
 
   list

@@ -70,16 +70,34 @@ pub fn list_changes_in_time(before: Class, after: Class, now: Moment) -> Bool {
     or (after.roster.line() == before.roster.line() and after.roster.late == before.roster.late)
 }
 
-// A late cancellation is recorded just when the user gives up a place after the deadline, and it
-// stays until they have a place again.
+// A late cancellation is recorded just when the user gives up an ordinary place after the deadline,
+// and it stays until they have a place again.
 pub fn records_late_cancellations(before: Class, after: Class, user_id: Str, now: Moment) -> Bool {
   var expected = before.roster.late.map(it => (it.member, it.at))
-  if before.roster.has_place(user_id) and now > before.details.deadline() {
+  if before.roster.has_place(user_id)
+      and not before.roster.has_short_notice(user_id)
+      and now > before.details.deadline() {
     expected.push((user_id, now))
   }
 
   expected.retain(((member, _)) => not after.roster.has_place(member))
   after.roster.late.map(it => (it.member, it.at)) == expected
+}
+
+// A new place is at short notice just if it comes to someone who was waiting and hadn't canceled
+// late, less than two hours before the start. That doesn't change while they have it.
+pub fn records_short_notice(before: Class, after: Class, now: Moment) -> Bool {
+  was = before.roster
+  after.roster.places.all(place => {
+    place.is_short_notice
+      == if was.has_place(place.member) {
+        was.has_short_notice(place.member)
+      } else {
+        was.waiting.has(place.member)
+          and not was.late.any(it => it.member == place.member)
+          and after.details.starts_at - now < 2h
+      }
+  })
 }
 
 // Turns are what "earliest" and "replacement" go by. Whatever is new comes after all that went

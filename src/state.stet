@@ -214,7 +214,19 @@ fn rules_for_members(
     rules.records_late_cancellations(was, class, tx.user_id, tx.now)
   })
 
-  tx.guard_rule("a cancellation is late just when it's after the deadline", late_is_recorded)
+  tx.guard_rule(
+    "giving up an ordinary place is late just when the deadline has passed",
+    late_is_recorded,
+  )
+
+  notice_is_recorded = each_change(before, after, reader_for, (was, class) => {
+    rules.records_short_notice(was, class, tx.now)
+  })
+
+  tx.guard_rule(
+    "short notice is for a place that's handed over in the last two hours",
+    notice_is_recorded,
+  )
 }
 
 // How a class is edited, called off and ticked off.

@@ -69,8 +69,11 @@ test "a class never changes hands" {
 }
 
 test "a class is never overbooked" {
-  expect broken_in_class("cy", march(1, 9), class => _ = class.roster.fill(3))
-    .contains("overbooked")
+  expect broken_in_class(
+    "cy",
+    march(1, 9),
+    class => _ = class.roster.fill(3, at_short_notice: false),
+  ).contains("overbooked")
 }
 
 test "nobody waits while a place is free" {
@@ -189,10 +192,42 @@ test "a cancellation is late just when it's after the deadline" {
   (now, is_recorded) = (march(2, 6) + each(0ms, 1ms), each(false, true))
   broken = broken_in_class("ann", now, class => {
     if is_recorded { class.roster.cancel_late("ann", now) } else { class.roster.leave("ann") }
-    _ = class.roster.fill(2)
+    _ = class.roster.fill(2, at_short_notice: false)
   })
 
   expect if is_recorded == (now > march(2, 6)) { broken == "" } else { broken.contains("deadline") }
+}
+
+test "a place is at short notice just if it's handed over less than two hours before" {
+  (now, at_short_notice) = (march(2, 16) + each(0ms, 1ms), each(false, true))
+  broken = broken_in_class("ann", now, class => {
+    class.roster.cancel_late("ann", now)
+    _ = class.roster.fill(2, at_short_notice)
+  })
+
+  expect if at_short_notice == (now > march(2, 16)) {
+    broken == ""
+  } else {
+    broken.contains("short notice")
+  }
+}
+
+test "no place is at short notice if it was taken, already held, or given to a late canceler" {
+  (story, step) = each(("+ann", "+bo"), ("+ann +cy", "+bo"), ("+ann +bo +cy !ann +ann", "-bo"))
+  var was = idas_class(story), class = idas_class("{story} {step}")
+  was.details.notice_hours = 0
+  class.details.notice_hours = 0
+  expect broken_between("bo", march(2, 17), was, class) == ""
+  class.roster.places[1].is_short_notice = true
+  expect broken_between("bo", march(2, 17), was, class).contains("short notice")
+}
+
+test "giving up a place at short notice can't be recorded as late" {
+  var was = idas_class("+ann")
+  was.roster.places[0].is_short_notice = true
+  var class = copy was
+  class.roster.cancel_late("ann", march(2, 17))
+  expect broken_between("ann", march(2, 17), was, class).contains("deadline")
 }
 
 test "the start, length and deadline are fixed once people sign up" {
