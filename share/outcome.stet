@@ -3,7 +3,8 @@
 pub type Outcome =
   | came
   | no_show
-  | forgiven  // They canceled late, and a replacement came.
+  | missed_at_short_notice  // a no-show that's excused automatically
+  | forgiven                // They canceled late, and a replacement came.
   // They canceled late and weren't forgiven, but there's no empty place to answer for.
   | left_no_gap
   | left_empty_place

@@ -7,10 +7,10 @@ import ./people
 import ./state { State, database }
 import ./strikes
 
-pub data Attendee { key id: Text, name: Text, email: Text = "", came: Bool }
 pub data Waiter { key id: Text, name: Text, email: Text = "" }
 
 // Until attendance is confirmed, `outcome` is what the ticks so far would lead to.
+pub data Attendee { key id: Text, name: Text, email: Text = "", came: Bool, outcome: Outcome }
 pub data LateCanceler { key id: Text, name: Text, email: Text = "", at: Moment, outcome: Outcome }
 
 pub data Register {
@@ -44,6 +44,7 @@ pub fn read_register(staff: Staff, db: State, id: Text) -> Register {
       id: it.member,
       name: db.name_of(it.member),
       came: it.came,
+      outcome: strikes.outcome_of(it),
     }),
     waiting: list.waiting.map(member => Waiter { id: member, name: db.name_of(member) }),
     late,

@@ -174,9 +174,12 @@ test "a place that goes to an earlier canceler is a strike just if they don't us
   })
 }
 
+type ChangeCount = Int where 0 <= it <= 8
+
 test "the preview, the records and each member's own screens all agree with the model" (
   capacity: SmallCapacity,
   late_changes: [Who; 8],
+  before_last_hour: ChangeCount,
   turnout: [Bool; 6],
 ) {
   set_time_limit(5m)
@@ -187,7 +190,12 @@ test "the preview, the records and each member's own screens all agree with the 
     for step in signing_up(4) { plain.apply(step) }
     book(id, members[..4])
     wait_until(march(2, 12))
-    for who in late_changes {
+    for i, who in late_changes {
+      if i == before_last_hour {
+        wait_until(march(2, 17))
+        plain.apply(:last_hour_begins)
+      }
+
       change_mind(members[who], id)
       plain.apply(:changes_mind(who))
     }
@@ -195,15 +203,18 @@ test "the preview, the records and each member's own screens all agree with the 
     wait_until(march(2, 19))
     came = those_who(who => turnout[who])
     take_attendance(ida, id, came)
-    previews = ida.send(Server.attendance.register(id)).late
+    shown = ida.send(Server.attendance.register(id))
+    previews =
+      shown.booked.map(it => (it.name, it.outcome)) + shown.late.map(it => (it.name, it.outcome))
     recorded = ida.send(Server.records.recent()).strikes
     for who, expected in plain.outcomes(came) {
       strike_count = Int(expected is some(:no_show | :left_empty_place))
       expect seen_by(members[who], id).outcome == expected
       expect members[who].send(Server.bookings.my_allowance()).limit == 4 - strike_count
-      expect recorded.count(it => it.member == names[who]) == strike_count
-      expect previews.first_where(it => it.name == names[who])?.outcome
-        == if expected is some(:came | :no_show) { none } else { expected }
+      own = recorded.filter(it => it.member == names[who])
+      expect own.count(it => not it.is_excused) == strike_count
+      expect own.count(it => it.is_excused) == Int(expected is some(:missed_at_short_notice))
+      expect previews.first_where(it => it.0 == names[who]).map(it => it.1) == expected
     }
   })
 }

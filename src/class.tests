@@ -35,7 +35,9 @@ test "exactly two hours is ordinary notice, whatever freed the place and whateve
   }
 
   expect promoted == ["cy"] and class.roster.has_short_notice("cy") == is_short
-  expect not class.roster.has_short_notice("bo")
+  class.confirm(march(2, 19))
+  expect (class.strike_until("cy", march(2, 19)) is none) == is_short
+  expect class.outcome_for("bo") == :no_show
 }
 
 test "a free place that you take yourself is ordinary, even if you asked to wait" {

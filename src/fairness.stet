@@ -5,6 +5,10 @@ import ./roster { LateCancellation, Place, Roster }
 
 pub spec fn outcome_due(list: Roster, capacity: Int, member: Str) -> Outcome? {
   if list.places.any(it => it.member == member and it.came) { return :came }
+  if list.places.any(it => it.member == member and it.is_short_notice) {
+    return :missed_at_short_notice
+  }
+
   if list.places.any(it => it.member == member) { return :no_show }
   late_outcome_due(list, capacity, try list.late.find_where(it => it.member == member))
 }

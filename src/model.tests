@@ -106,6 +106,7 @@ pub fn Model.outcomes(self, came: [Text]) -> List<Outcome?> {
         outcomes[name] = :came
         if not unforgiven.is_empty() { outcomes[unforgiven.remove(0)] = :forgiven }
       }
+      :got_place(name) if @surprised.has(name) => outcomes[name] = :missed_at_short_notice
       :got_place(name) => outcomes[name] = :no_show
     }
   }

@@ -71,7 +71,8 @@ fn strikes_from(db: State, class_id: Str, class: Class, now: Moment) -> List<Str
   for member_id in class.roster.places.map(it => it.member)
       + class.roster.late.map(it => it.member) {
     outcome = class.outcome_for(member_id) else continue
-    if not outcome.is_strike() { continue }
+    had_short_notice = outcome is :missed_at_short_notice
+    if not (outcome.is_strike() or had_short_notice) { continue }
     strikes.push(Strike {
       class_id,
       title: class.details.title,
@@ -79,7 +80,7 @@ fn strikes_from(db: State, class_id: Str, class: Class, now: Moment) -> List<Str
       member_id,
       member: db.name_of(member_id),
       outcome,
-      is_excused: class.excused.has(member_id),
+      is_excused: had_short_notice or class.excused.has(member_id),
       counts_until: class.strike_until(member_id, now),
     })
   }

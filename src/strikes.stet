@@ -8,9 +8,11 @@ import ./roster { Place, Roster }
 
 // Returns none for someone who neither had a place nor canceled late.
 pub fn outcome_for(list: Roster, capacity: Size, member: Str) -> Outcome? {
-  // Someone who came never gets a strike, and a no-show always does.
+  // Someone who came never gets a strike, and a no-show does unless they had short notice.
   claim if list.places.first_where(it => it.member == member) is some(own) {
-    result == some(if own.came { Outcome.came } else { Outcome.no_show })
+    (result == :came) == own.came
+      and (result == :no_show) == not (own.came or own.is_short_notice)
+      and result is some(:came | :no_show | :missed_at_short_notice)
   }
 
   // Nothing is held against someone who only waited, or who canceled in time.
@@ -19,12 +21,20 @@ pub fn outcome_for(list: Roster, capacity: Size, member: Str) -> Outcome? {
   // Everyone gets just what they're due, including those who canceled late.
   claim if list.is_sound() { result == fairness.outcome_due(list, capacity, member) }
 
-  if list.places.first_where(it => it.member == member) is some(place) {
-    return if place.came { :came } else { :no_show }
-  }
+  if list.places.first_where(it => it.member == member) is some(place) { return outcome_of(place) }
 
   position = try list.late.find_where(it => it.member == member)
   late_outcomes(list, capacity)[position]
+}
+
+pub fn outcome_of(place: Place) -> Outcome {
+  if place.came {
+    :came
+  } else if place.is_short_notice {
+    :missed_at_short_notice
+  } else {
+    :no_show
+  }
 }
 
 // Returns the outcome of each late cancellation, earliest first.

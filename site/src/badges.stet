@@ -46,7 +46,9 @@ view BookingBadges(listing: Listing) {
 }
 
 pub view OutcomeBadge(outcome: Outcome, is_excused: Bool = false) {
-  if not outcome.is_strike() {
+  if outcome is :missed_at_short_notice {
+    <span class="badge">{outcome_label(outcome)}</span>
+  } else if not outcome.is_strike() {
     <span class="badge success">{outcome_label(outcome)}</span>
   } else if is_excused {
     <span class="badge">"Excused"</span>
@@ -56,9 +58,10 @@ pub view OutcomeBadge(outcome: Outcome, is_excused: Bool = false) {
 }
 
 table outcome_label(outcome: Outcome) -> Str {
-  :came             => "Came"
-  :no_show          => "No-show"
-  :forgiven         => "Forgiven"
-  :left_no_gap      => "Left no gap"
-  :left_empty_place => "Left an empty place"
+  :came                   => "Came"
+  :no_show                => "No-show"
+  :missed_at_short_notice => "Excused: short notice"
+  :forgiven               => "Forgiven"
+  :left_no_gap            => "Left no gap"
+  :left_empty_place       => "Left an empty place"
 }

@@ -108,9 +108,10 @@ fn advice(listing: Listing) -> Str {
 }
 
 table explanation(outcome: Outcome) -> Str {
-  :came             => "Thanks for coming!"
-  :no_show          => "You had a place and weren't ticked off, which is a strike. If that's a mistake, tell the instructor."
-  :forgiven         => "You canceled late, but a replacement came, so there's no strike."
-  :left_no_gap      => "You canceled late, but didn't leave a place empty, so there's no strike."
-  :left_empty_place => "You canceled late and a place went unused, which is a strike. Those who cancel earliest are forgiven first."
+  :came                   => "Thanks for coming!"
+  :no_show                => "You had a place and weren't ticked off, which is a strike. If that's a mistake, tell the instructor."
+  :missed_at_short_notice => "You weren't ticked off, but you got this place at short notice, so it doesn't count against you."
+  :forgiven               => "You canceled late, but a replacement came, so there's no strike."
+  :left_no_gap            => "You canceled late, but didn't leave a place empty, so there's no strike."
+  :left_empty_place       => "You canceled late and a place went unused, which is a strike. Those who cancel earliest are forgiven first."
 }

@@ -47,7 +47,9 @@ pub view Confirmed(id: Text, register: Register) {
 fn came_count(register: Register) -> Int { register.booked.count(it => it.came) }
 
 fn summary(register: Register) -> Text {
-  at_fault = register.booked.filter(it => not it.came).map(it => (it.id, it.name, it.email))
+  at_fault = register.booked
+      .filter(it => it.outcome.is_strike())
+      .map(it => (it.id, it.name, it.email))
     + register.late.filter(it => it.outcome.is_strike()).map(it => (it.id, it.name, it.email))
   struck = at_fault
     .filter(((id, _, _)) => not register.excused.has(id))

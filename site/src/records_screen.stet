@@ -62,7 +62,7 @@ view StrikeTable(strikes: List<Strike>) {
         "starts_at" => "{locale.moment_date(strike.starts_at)}"
         "outcome" => <OutcomeBadge outcome={strike.outcome}/>
         "counts_until" => "{status_of(strike)}"
-        "actions" => <ExcuseButton strike={strike}/>
+        "actions" => if strike.outcome.is_strike() { <ExcuseButton strike={strike}/> }
         else => <Identity name={strike.member} email={strike.email}/>
       }
     }
@@ -70,6 +70,7 @@ view StrikeTable(strikes: List<Strike>) {
 }
 
 fn status_of(strike: Strike) -> Text {
+  if strike.outcome is :missed_at_short_notice { return "Doesn't count" }
   if strike.is_excused { return "Excused" }
   strike.counts_until.map(end => locale.moment_date(end)) else "Expired"
 }

@@ -1,7 +1,6 @@
 // A class's list, which only its instructor sees. Once the class has started, they tick off who
 // came.
 import avatar { Avatar }
-import ../../share/outcome { Outcome }
 import ../../share/phase { Phase }
 import ../../src/attendance { Attendee, LateCanceler, Register, Waiter }
 import ./badges { OutcomeBadge }
@@ -58,10 +57,7 @@ view AttendeeRow(id: Text, attendee: Attendee, phase: Phase, register: Register)
       <div class="entry">
         <Identity name={attendee.name} email={attendee.email}/>
         if phase is :confirmed {
-          <OutcomeBadge
-            outcome={if @came { Outcome.came } else { Outcome.no_show }}
-            is_excused={register.excused.has(attendee.id)}
-          />
+          <OutcomeBadge outcome={attendee.outcome} is_excused={register.excused.has(attendee.id)}/>
         }
       </div>
     }
