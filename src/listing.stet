@@ -18,6 +18,7 @@ pub data Listing {
   waiting: Size,
   phase: Phase,
   standing: Standing,
+  has_short_notice: Bool,
   has_canceled_late: Bool,
   outcome: Outcome?,
   is_excused: Bool,
@@ -36,6 +37,7 @@ pub fn Listing.new(id: Str, class: Class, instructor: Str, member: Str, now: Mom
     waiting: class.roster.waiting.size,
     phase: phase_of(class, now),
     standing: standing_of(class, member),
+    has_short_notice: class.roster.has_short_notice(member),
     has_canceled_late: class.roster.late.any(it => it.member == member),
     outcome,
     is_excused: outcome?.is_strike() == true and class.excused.has(member),

@@ -6,7 +6,6 @@ import smtp
 import server/backend { Tx }
 import server/jobs
 import server/mail
-import ../share/details { Details }
 import ./access
 import ./class { Class }
 import ./mail_settings
@@ -73,14 +72,16 @@ pub fn Notice.letter(self, class: Class, now: Moment) -> Letter? {
   if not is_concerned or is_overtaken or now >= class.details.ends_at() { return none }
   Letter {
     subject: "{subject(@news)}: {class.details.title.words().list().join(" ")}",  // on one line
-    text: text_of(@news, class.details, class.zone, now),
+    text: text_of(self, class, now),
   }
 }
 
-fn text_of(news: News, details: Details, zone: Str, now: Moment) -> Text {
-  which = "{details.title} on {local_time(details.starts_at, zone)}"
-  match news {
-    :got_place => "A place has come free in {which}, and it's yours. {how_to_cancel(details.deadline(), zone, now)}"
+fn text_of(notice: Notice, class: Class, now: Moment) -> Text {
+  details = class.details
+  which = "{details.title} on {local_time(details.starts_at, class.zone)}"
+  match notice.news {
+    :got_place =>
+      "A place has come free in {which}, and it's yours. {how_to_cancel(class, notice.member, now)}"
     :relocated => "{which} has moved to {details.location}."
     :called_off => "{which} has been called off. Nobody gets a strike for it."
     :lost_place => "You lost your place in {which}, because an admin disabled your account."
@@ -89,9 +90,14 @@ fn text_of(news: News, details: Details, zone: Str, now: Moment) -> Text {
   }
 }
 
-fn how_to_cancel(deadline: Moment, zone: Str, now: Moment) -> Text {
+fn how_to_cancel(class: Class, member: Str, now: Moment) -> Text {
+  if class.roster.has_short_notice(member) {
+    return "It's short notice, so missing it won't count against you. If you can't come, please cancel to free it."
+  }
+
+  deadline = class.details.deadline()
   if now <= deadline {
-    return "If you can't come, cancel by {local_time(deadline, zone)}."
+    return "If you can't come, cancel by {local_time(deadline, class.zone)}."
   }
 
   "If you can't come, cancel as soon as you can. That's only a strike if the place goes unused."

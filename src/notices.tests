@@ -14,7 +14,7 @@ import ./studio {
 with scenarios
 
 // The first line of each mail that they've been sent.
-fn mail_to(name: Str, since: Checkpoint) -> List<Text> {
+pub fn mail_to(name: Str, since: Checkpoint) -> List<Text> {
   wait(15m)
   since.outgoing_calls("MAIL {name}@example.com")
     .map(it => Text(last_as_reply([copy it]).body.lines()[0]))
@@ -58,15 +58,21 @@ test "a notice outlasts a mail outage and a restart, but not its class" {
   play(() => {
     (id, ann) = (post(instructor(), yoga(capacity: 1)), joined("ann"))
     book(id, [ann, joined("bo")])
-    wait_until(march(2, 17))
-    (since, outage) = (checkpoint(), each(10m, 3h))
+
+    // What it says goes by when he got the place, and not by when it's sent.
+    (given_at, advice) = each(
+      (march(2, 16) - 5m, "cancel as soon as you can"),
+      (march(2, 17), "missing it won't count against you"),
+    )
+    wait_until(given_at)
+    (since, outage) = (checkpoint(), each(10m, 4h))
     set_peer("smtp", :down)
     cancel_late(id, [ann])
     wait(outage)
     kill()
     set_peer("smtp", :ok)
     start([])
-    sent = mail_to("bo", since).count(it => it.contains("cancel as soon as you can"))
+    sent = mail_to("bo", since).count(it => it.contains(advice))
     expect sent == if outage == 10m { 1 } else { 0 }
   })
 }

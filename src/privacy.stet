@@ -10,8 +10,8 @@ import ./roster { Roster }
 import ./state { State, class_in }
 import ./timetable
 
-// Anyone else may have been ticked off or excused, or not. Whether a replacement came can change
-// the viewer's own outcome, which they're meant to see.
+// Anyone else may have been ticked off, excused or given short notice, or not. Whether a
+// replacement came can change the viewer's own outcome, which they're meant to see.
 spec fn differ_only_for_others(one: Class, other: Class, viewer: Str) -> Bool {
   other == Class {
     ..one,
@@ -19,6 +19,7 @@ spec fn differ_only_for_others(one: Class, other: Class, viewer: Str) -> Bool {
     roster: Roster { ..one.roster, places: other.roster.places },
   }
     and other.roster.places.map(it => it.member) == one.roster.places.map(it => it.member)
+    and other.roster.has_short_notice(viewer) == one.roster.has_short_notice(viewer)
     and other.excused.has(viewer) == one.excused.has(viewer)
     and other.outcome_for(viewer) == one.outcome_for(viewer)
 }

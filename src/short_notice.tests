@@ -1,13 +1,18 @@
 // Places that are handed over in the last two hours before a class.
+import calls { Seen }
+import tasks
 import test_tabs { css }
-import server/scenarios { TestClient, kill, start }
+import server/scenarios { TestClient, checkpoint, kill, start }
+import ./account { joined }
 import ./attendance { Evening, monday }
 import ./bookings
 import ./main { play }
+import ./notices { mail_to }
 import ./people { id_of }
 import ./records
 import ./studio {
-  book, booking, cancel_late, march, revise, seen_by, take_attendance, wait_until, yoga,
+  book, booking, cancel_late, instructor, march, post, revise, seen_by, take_attendance, wait_until,
+  yoga,
 }
 
 with scenarios
@@ -104,5 +109,58 @@ test "someone who canceled late and gets a place again isn't excused" {
     take_attendance(ida, id, ["bo", "cy"])
     expect seen_by(ann, id).outcome == :no_show and not seen_by(ann, id).is_excused
     expect limits([ann]) == [3]
+  })
+}
+
+test "its holder is told that it won't count, and passes it on with no warning" with test_tabs {
+  play(() => {
+    (Evening { id, ann, bo, cy, di, .. }, since) = (monday(), checkpoint())
+    book(id, [di])
+    wait_until(march(2, 17))
+    cancel_late(id, [ann])
+    plea = "missing it won't count against you. If you can't come, please cancel to free it."
+    mail = "A place has come free in Yoga on Tuesday, March 2 at 18:00 UTC, and it's yours. It's short notice, so {plea}"
+    expect mail_to("cy", since) == [mail]
+    expect bo.open_tab("/").is_visible("Any cancellation is now late")
+
+    tab = cy.open_tab("/")
+    expect tab.texts(css(".line small")) == ["Short notice: please cancel if you can't come"]
+    tab.click("Yoga")
+    expect tab.is_visible("You got this place at short notice, so {plea}")
+    tab.click("Cancel Yoga")
+    expect tab.is_visible("You got it at short notice, so this won't count against you.")
+    tab.click("Give up my place")
+    expect seen_by(cy, id).standing == :not_listed and not seen_by(cy, id).has_canceled_late
+    expect mail_to("di", since) == [mail]
+  })
+}
+
+test "those who wait are told about short notice, unless they canceled late" with test_tabs {
+  play(() => {
+    Evening { id, ann, di, .. } = after_ann_cancels(march(2, 12))
+    book(id, [ann, di])
+    are_told = [ann, di].map(
+      it => it.open_tab("/classes/{id}").has_text(css(".own-part"), "less than 2 hours before")
+    )
+    expect are_told == [false, true]
+  })
+}
+
+test "a place is ordinary just if it was free when they asked to wait, whichever call wins" {
+  play(() => {
+    (ida, ann, bo) = (instructor(), joined("ann"), joined("bo"))
+    id = post(ida, yoga(capacity: 1, day: 1))
+    book(id, [ann])
+    wait_until(march(1, 17))
+    asking = Server.bookings.join_waiting_list(id, Seen.of(yoga(day: 1).terms()))
+    simulate(only: [], () => {
+      had_to_wait = tasks.map_index(2, i => {
+        if i == 0 { return bo.send(asking) is :waiting(_) }
+        cancel_late(id, [ann])
+        false
+      })[0]
+
+      expect seen_by(bo, id).standing == :booked and seen_by(bo, id).has_short_notice == had_to_wait
+    })
   })
 }

@@ -1,6 +1,6 @@
 // How many bookings the reader may hold, and why.
 import icons { Icon }
-import ../../share/policy { most_bookings, strike_days }
+import ../../share/policy { most_bookings, short_notice_hours, strike_days }
 import ../../src/allowance { Allowance }
 
 // Puts `children` in the main column, and the allowance and the house rules beside them.
@@ -50,6 +50,9 @@ view HouseRules() {
         "Cancel later, and it's only a strike if a place goes unused. Each replacement who comes forgives one person, earliest first."
       </li>
       <li>"Not turning up is a strike."</li>
+      <li>
+        "A place from the waiting list never counts against you if it comes less than {short_notice_hours} hours before the class, unless you had canceled late."
+      </li>
       <li>
         "You can hold {most_bookings} bookings, counting waiting lists. Each strike takes one away for {strike_days} days, but you always keep one."
       </li>

@@ -69,10 +69,10 @@ fn stop_waiting(listing: Listing) {
 // The server is told which of the two questions they answered, in case the deadline passes
 // meanwhile.
 fn cancel(listing: Listing) {
-  is_late = listing.phase is :after_deadline
+  is_late = listing.phase is :after_deadline and not listing.has_short_notice
   is_sure = await dialog.confirm(
     "Give up your place in {listing.details.title}?",
-    detail: consequence(is_late, is_anyone_waiting: listing.waiting > 0),
+    detail: consequence(listing.has_short_notice, is_late, is_anyone_waiting: listing.waiting > 0),
     accept: if is_late { "Cancel late" } else { "Give up my place" },
     decline: "Keep my place",
     is_destructive: is_late,
@@ -83,8 +83,9 @@ fn cancel(listing: Listing) {
   }
 }
 
-table consequence(is_late: Bool, is_anyone_waiting: Bool) -> Str {
-  false | _     => "You're in time, so this won't count against you."
-  true  | true  => "The deadline has passed. Your place goes to the first person waiting, and you only get a strike if it still ends up unused."
-  true  | false => "The deadline has passed, and nobody is waiting. You get a strike unless someone takes the place and comes. The sooner you cancel, the better your chance."
+table consequence(has_short_notice: Bool, is_late: Bool, is_anyone_waiting: Bool) -> Str {
+  true  | _     | _     => "You got it at short notice, so this won't count against you."
+  false | false | _     => "You're in time, so this won't count against you."
+  false | true  | true  => "The deadline has passed. Your place goes to the first person waiting, and you only get a strike if it still ends up unused."
+  false | true  | false => "The deadline has passed, and nobody is waiting. You get a strike unless someone takes the place and comes. The sooner you cancel, the better your chance."
 }

@@ -53,7 +53,9 @@ view ClassCard(listing: Listing) {
       if listing.phase.is_upcoming() {
         <div class="line">
           <PlacesMeter listing={listing}/>
-          if listing.phase is :after_deadline {
+          if listing.has_short_notice {
+            <small>"Short notice: please cancel if you can't come"</small>
+          } else if listing.phase is :after_deadline {
             <small class="warning">"Any cancellation is now late"</small>
           } else {
             <small>"Cancel by {when.briefly(@details.deadline())}"</small>

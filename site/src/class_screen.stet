@@ -3,6 +3,7 @@ import icons { Icon }
 import locale
 import widgets/dialog
 import ../../share/outcome { Outcome }
+import ../../share/policy { short_notice_hours }
 import ../../src/account
 import ../../src/classes
 import ../../src/listing { Listing }
@@ -89,7 +90,9 @@ view OwnPart(listing: Listing) {
   </div>
 }
 
-fn advice(listing: Listing) -> Str {
+const how_waiting_works = "When it's your turn you're booked automatically, and we email you. The deadline applies even if it has passed by then, so leave the list if your plans change."
+
+fn advice(listing: Listing) -> Text {
   if listing.is_excused {
     return "The instructor has excused your strike, so it doesn't count."
   }
@@ -97,7 +100,9 @@ fn advice(listing: Listing) -> Str {
   if listing.outcome is some(outcome) { return explanation(outcome) }
   if not listing.phase.is_upcoming() { return "This class has started, so its list is closed." }
   match listing.standing {
-    :waiting(_) => "When it's your turn you're booked automatically, and we email you. The deadline applies even if it has passed by then, so leave the list if your plans change."
+    :waiting(_) if listing.has_canceled_late => how_waiting_works
+    :waiting(_) => "{how_waiting_works} But a place that comes less than {short_notice_hours} hours before the start never counts against you."
+    :booked if listing.has_short_notice => "You got this place at short notice, so missing it won't count against you. If you can't come, please cancel to free it."
     :booked if listing.phase is :after_deadline => "The deadline has passed. If you can't come, cancel anyway: that's only a strike if your place goes unused."
     :booked => "If you can't come, cancel by the deadline and it won't count against you."
     _ if listing.has_canceled_late => "That's only a strike if your place goes unused. You'll see here once the instructor has ticked off who came."
