@@ -70,6 +70,7 @@ pub fn Class.book(edit self, member: Str, now: Moment, will_wait: Bool) {
       and not (old @roster).is_listed(member)
       and (will_wait or (old @roster).places.size < @details.capacity))
   claim if succeeds { rules.keeps_turns(old @roster, @roster) }
+  claim if succeeds { rules.gives_true_notice(old self, self, now) }
 
   @check_is_upcoming(now)
   if member == @instructor_id { fail calls.invalid("You're teaching this class.") }
@@ -96,6 +97,7 @@ pub fn Class.cancel(edit self, member: Str, now: Moment, knows_it_is_late: Bool)
       and (old @roster).has_place(member)
       and (knows_it_is_late or not is_late))
   claim if succeeds { rules.keeps_turns(old @roster, @roster) }
+  claim if succeeds { rules.gives_true_notice(old self, self, now) }
 
   // It's late just when it's after the deadline, unless the place came at short notice.
   claim if succeeds and (old @roster).is_sound() {
@@ -134,6 +136,7 @@ pub fn Class.stop_waiting(edit self, member: Str, now: Moment) {
 // Returns who got a place because the class has grown.
 pub fn Class.revise(edit self, details: Details, now: Moment) -> List<Text> {
   claim if succeeds { rules.keeps_turns(old @roster, @roster) }
+  claim if succeeds { rules.gives_true_notice(old self, self, now) }
 
   @check_is_upcoming(now)
   if details.terms() != @details.terms() and not @roster.is_empty() {
@@ -155,6 +158,7 @@ pub fn Class.release(edit self, member: Str, now: Moment) -> List<Text> {
   claim if succeeds { not @roster.is_listed(member) }
   claim every it in @roster.late { (old @roster).late.has(it) }
   claim if succeeds { rules.keeps_turns(old @roster, @roster) }
+  claim if succeeds { rules.gives_true_notice(old self, self, now) }
 
   @check_is_upcoming(now)
   @roster.leave(member)

@@ -1,4 +1,5 @@
 // What must never happen to a member, whatever the rules for strikes say. Nothing calls this code.
+import ./class { Class }
 import ./fairness
 import ./roster { LateCancellation, Place, Roster }
 
@@ -81,6 +82,7 @@ pub fn taking_a_place_back_changes_no_outcome(
   at_short_notice: Bool,
 ) {
   proved require list.is_sound() and list.has_place(member) and not list.places.any(it => it.came)
+  require not list.has_short_notice(member)  // since such a place can't be canceled late
   require list.waiting.is_empty() and list.places.size <= capacity
   claim every came: List<Text> {
     have_same_outcomes(attended_by(list, came), attended_by(old list, came), capacity)
@@ -111,6 +113,35 @@ pub fn taking_a_place_back_changes_no_outcome(
   } by {
     order_of_places_is_ignored(attended_by(list, came), attended_by(old list, came), capacity)
   }
+}
+
+// That holds whether or not they come, and whatever the instructor does.
+pub proof fn short_notice_never_lowers_a_limit(class: Class, member: Str, now: Moment) {
+  require class.roster.is_sound(), class.roster.has_short_notice(member)
+  claim not class.counts_against(member, now)
+}
+
+// They need no warning, and are left with nothing to answer for.
+pub fn a_place_at_short_notice_is_free_to_give_up(edit class: Class, member: Str, now: Moment) {
+  proved require class.roster.is_sound() and class.roster.has_short_notice(member)
+  require class.stage is :scheduled and now < class.details.starts_at
+  claim succeeds and fairness.outcome_due(class.roster, class.details.capacity, member) is none
+
+  _ = class.cancel(member, now, knows_it_is_late: false)
+}
+
+pub proof fn short_notice_changes_no_other_outcome(
+  list: Roster,
+  capacity: Size,
+  position: Size,
+  other: Str,
+) {
+  require position < list.places.size and other != list.places[position].member
+
+  spec places =
+    list.places.with_item_at(position, Place { ..list.places[position], is_short_notice: true })
+  claim fairness.outcome_due(Roster { ..list, places }, capacity, other)
+    == fairness.outcome_due(list, capacity, other)
 }
 
 spec fn attended_by(list: Roster, came: [Text]) -> Roster {

@@ -148,7 +148,7 @@ pub fn Roster.fill(edit self, capacity: Size, at_short_notice: Bool) -> List<Tex
   // Those who had a place keep their turns, and a late cancellation is only undone by a new place.
   claim @places[..(old @places).size] == old @places
   claim if (old self).is_sound() {
-    every place in @places[(old @places).size..] { (old self).could_give(place) }
+    every place in @places[(old @places).size..] { (old self).could_give(place, at_short_notice) }
   }
 
   claim @late == (old @late).filter(it => not result.has(it.member))
@@ -168,7 +168,7 @@ pub fn Roster.fill(edit self, capacity: Size, at_short_notice: Bool) -> List<Tex
     invariant @late == (old @late).filter(it => not promoted[..done].has(it.member))
     invariant @last_turn >= old @last_turn and @places.size == (old @places).size + done
     invariant if (old self).is_sound() {
-      every place in @places[(old @places).size..] { (old self).could_give(place) }
+      every place in @places[(old @places).size..] { (old self).could_give(place, at_short_notice) }
     }
 
     invariant if done == 0 {
@@ -214,7 +214,7 @@ fn Roster.give_place(edit self, member: Str, vacated_seat: Seat?, at_short_notic
     and @places == old @places + [place]
     and place.member == member
     and place.seat == (vacated_seat else @last_turn)
-    and (old self).could_give(place)
+    and (old self).could_give(place, at_short_notice)
   claim @late == (old @late).filter(it => it.member != member)
   claim @last_turn > old @last_turn
 
@@ -226,10 +226,10 @@ fn Roster.give_place(edit self, member: Str, vacated_seat: Seat?, at_short_notic
 }
 
 // A new place comes after everything that has happened so far, unless it's one that's taken back.
-pub spec fn Roster.could_give(self, place: Place) -> Bool {
+pub spec fn Roster.could_give(self, place: Place, at_short_notice: Bool) -> Bool {
   not place.came and match @late.first_where(it => it.member == place.member) {
-    some(cancellation) => place.turn == cancellation.booked_turn
-    none => place.turn > @last_turn
+    some(cancellation) => place.turn == cancellation.booked_turn and not place.is_short_notice
+    none => place.turn > @last_turn and place.is_short_notice == at_short_notice
   }
 }
 

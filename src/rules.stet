@@ -192,3 +192,10 @@ pub fn is_within_limit(classes: [Class], member: Str, now: Moment) -> Bool {
 pub spec fn keeps_turns(before: Roster, after: Roster) -> Bool {
   if before.is_sound() { after.is_sound() and records_turns(before, after) }
 }
+
+// What each way of getting a place claims.
+pub spec fn gives_true_notice(before: Class, after: Class, now: Moment) -> Bool {
+  if before.roster.is_sound() and wastes_no_place(before) {
+    records_short_notice(before, after, now)
+  }
+}
