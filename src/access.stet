@@ -40,6 +40,7 @@ pub type BookingChange = book(will_wait: Bool) | cancel(knows_it_is_late: Bool) 
 // Every member may change their own booking in any class, without being shown its list.
 pub fn change_own_booking(edit db: State, edit tx: Tx, id: Str, change: BookingChange) {
   claim if succeeds { changes_only_lists(old db, db, tx.now) }
+  claim if succeeds { keeps_others_places(old db, db, tx.user_id) }
 
   stored = stored_class(db, id)
   var class: Class = stored.read(private_rows.read_as(stored.owner)) else never
@@ -127,6 +128,14 @@ pub spec fn changes_only_lists(before: State, after: State, now: Moment) -> Bool
         and after.classes.row(id) is some(stored)
         and stored.owner == was.owner
         and is_list_change(state.class_in(was), state.class_in(stored), now))
+  }
+}
+
+pub spec fn keeps_others_places(before: State, after: State, user_id: Str) -> Bool {
+  every id: Text {
+    if before.classes.row(id) is some(was) and after.classes.row(id) is some(stored) {
+      rules.keeps_others_places(state.class_in(was), state.class_in(stored), user_id)
+    }
   }
 }
 

@@ -66,6 +66,7 @@ fn add_booking(
   }
 
   claim if succeeds { access.changes_only_lists(old db, db, tx.now) }
+  claim if succeeds { access.keeps_others_places(old db, db, tx.user_id) }
 
   terms = access.listing(db, user, id, access.stored_class(db, id), tx.now).details.terms()
   seen.check_unchanged(

@@ -70,6 +70,7 @@ pub fn Class.book(edit self, member: Str, now: Moment, will_wait: Bool) {
       and not (old @roster).is_listed(member)
       and (will_wait or (old @roster).places.size < @details.capacity))
   claim if succeeds { rules.keeps_turns(old @roster, @roster) }
+  claim if succeeds { rules.keeps_others_places(old self, self, member) }
   claim if succeeds { rules.gives_true_notice(old self, self, now) }
 
   @check_is_upcoming(now)
@@ -97,6 +98,7 @@ pub fn Class.cancel(edit self, member: Str, now: Moment, knows_it_is_late: Bool)
       and (old @roster).has_place(member)
       and (knows_it_is_late or not is_late))
   claim if succeeds { rules.keeps_turns(old @roster, @roster) }
+  claim if succeeds { rules.keeps_others_places(old self, self, member) }
   claim if succeeds { rules.gives_true_notice(old self, self, now) }
 
   // It's late just when it's after the deadline, unless the place came at short notice.
@@ -121,6 +123,7 @@ pub fn Class.cancel(edit self, member: Str, now: Moment, knows_it_is_late: Bool)
 
 pub fn Class.stop_waiting(edit self, member: Str, now: Moment) {
   claim if succeeds { rules.keeps_turns(old @roster, @roster) }
+  claim if succeeds { rules.keeps_others_places(old self, self, member) }
 
   @check_is_upcoming(now)
   if @roster.has_place(member) {

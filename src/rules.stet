@@ -65,6 +65,10 @@ pub fn lost_places(before: Class, after: Class) -> List<Text> {
   before.roster.places.map(it => it.member).filter(member => not after.roster.has_place(member))
 }
 
+pub fn keeps_others_places(before: Class, after: Class, user_id: Str) -> Bool {
+  before.roster.places.all(it => it.member == user_id or after.roster.has_place(it.member))
+}
+
 pub fn list_changes_in_time(before: Class, after: Class, now: Moment) -> Bool {
   now < before.details.starts_at
     or (after.roster.line() == before.roster.line() and after.roster.late == before.roster.late)

@@ -182,6 +182,14 @@ fn rules_for_members(
   edit tx: saved_state.Tx,
   reader_for: fn(Str) -> Reader,
 ) {
+  places_stay = tx.role >= Role.admin.rank()
+    or each_change(before, after, reader_for, (was, class) => {
+      rules.keeps_others_places(was, class, tx.user_id)
+    })
+
+  kept_places = tx.keeps_rule("only an admin takes someone else's place away", places_stay)
+  proved require kept_places
+
   only_own_booking = each_change(before, after, reader_for, (was, class) => {
     rules.only_in(class, was).all(member => member == tx.user_id)
       and (rules.only_in(was, class) + rules.lost_places(was, class)).all(member => {

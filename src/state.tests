@@ -8,7 +8,12 @@ import ./studio { march, yoga }
 fn broken_by(user_id: Str, now: Moment, saved: Class, make_edit: fn(edit State)) -> Text {
   var before = State {}
   before.add_class("yoga", saved)
-  role = if user_id is "ida" | "joe" { Role.instructor } else { Role.member }
+  role = match user_id {
+    "admin" => Role.admin
+    "ida" | "joe" => :instructor
+    else => :member
+  }
+
   var after = copy before, tx = saved_state.fake_tx(user_id, now, role.rank())
   make_edit(edit after)
   saved_state.run_rules(before, after, edit tx)
@@ -152,18 +157,19 @@ test "nobody books or cancels for someone else" {
     .contains("someone else")
 }
 
-test "nobody is moved from a place to the waiting list" {
-  broken = broken_in_class("ida", march(1, 9), class => {
+test "not even an admin moves someone from a place to the waiting list" {
+  broken = broken_in_class("admin", march(1, 9), class => {
     class.details.capacity = 1
     class.roster.leave("bo")
     class.roster.waiting.insert(0, "bo")
   })
 
-  expect broken.contains("someone else")
+  expect broken == "nobody books or cancels for someone else"
 }
 
-test "only an admin takes a place away, and only from someone who is disabled" {
+test "only an admin takes a place or a waiting spot away, and only from someone who is disabled" {
   (role, is_disabled) = (each(Role.instructor, Role.admin), each(false, true))
+  ahead = each("", "+bo +cy")
   var tx = saved_state.fake_tx("joe", march(1, 9), role.rank())
   ann = members.add_account(edit tx, "ann", members.no_password(), database).id
   if is_disabled {
@@ -171,16 +177,16 @@ test "only an admin takes a place away, and only from someone who is disabled" {
   }
 
   var before = State {}
-  before.add_class("yoga", idas_class("+{ann}"))
+  before.add_class("yoga", idas_class("{ahead} +{ann}"))
   var after = copy before
-  after.classes.put("yoga", Private("ida", idas_class("+{ann} -{ann}")))
+  after.classes.put("yoga", Private("ida", idas_class("{ahead} +{ann} -{ann}")))
   saved_state.run_rules(before, after, edit tx)
-  expect tx.broken_rule.map(rule => "{rule.text()}")
-    == if role is :admin and is_disabled {
-      none
-    } else {
-      some("nobody books or cancels for someone else")
-    }
+  broken = tx.broken_rule.map(rule => "{rule.text()}") else ""
+  expect broken == match role {
+    :admin if is_disabled => ""
+    :instructor if ahead == "" => "only an admin takes someone else's place away"
+    else => "nobody books or cancels for someone else"
+  }
 }
 
 test "a list is closed once its class starts" {
