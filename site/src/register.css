@@ -11,3 +11,4 @@
 
 /* On a phone a badge goes under the address, which it would otherwise squeeze. */
 .entry { display: flex; flex-wrap: wrap; gap: .25rem .75rem; align-items: center; justify-content: space-between }
+.entry > div { flex: auto }
