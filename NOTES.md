@@ -41,7 +41,7 @@ Booking and canceling:
 Short notice:
 - A place is at short notice if it comes to someone who was waiting, less than two hours before the start, whatever freed it and whatever the deadline.
 - Every other place is ordinary, even if you got it after the deadline. That includes one that comes exactly two hours before, a free one that you take yourself, even by asking to wait just as it comes free, and one that was saved before there was short notice.
-- Someone who canceled late in that class and gets a place again is never at short notice.
+- Someone who canceled late in that class and gets a place again is never at short notice. Getting that place wipes the cancellation, so if they're then disabled and enabled, they start afresh.
 - Giving it up is never late, and needs no warning. It goes to the next person waiting, and if it stays empty, any earlier late cancellation of it still counts. Booking again afterward is a new, ordinary booking.
 - If its holder doesn't come, their no-show is excused automatically, and the instructor can't restore it. The member, the register and Records show "Excused: short notice". The place still went unused. If they come, they forgive as any replacement does.
 - The email that gives the place and the class's page say that it won't count against them, and ask them to free it if they can't come.
@@ -69,5 +69,6 @@ Running a class:
 Accounts and mail:
 - People get an email when they're given a place from the waiting list, and when their class changes location or is called off. One that's held up says what's true when it's sent, and is dropped if it no longer applies or the class is over.
 - Disabling an account gives up its upcoming bookings, with no strikes. The member gets one email for each place or waiting spot, which names the class and its time. One that's held up is dropped if they're back on that list, or the class is over or called off.
+- An instructor may withdraw any member's invitation that hasn't been accepted, even one that an admin has disabled, which frees the address.
 - The classes of an instructor who is disabled or demoted stay until an admin calls them off. Nobody can excuse or correct their strikes.
 - There are no limits on accounts or mail. Someone with strikes can join again under another address, and two accounts that pass a place back and forth cause an email each time.

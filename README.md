@@ -1,6 +1,6 @@
 # Class Places
 
-A list for free exercise classes, where a late cancellation counts against you only if your place goes unused. Instructors post classes and tick off who came. Members book or wait their turn, and get an email when a place comes free. A no-show is a strike, and so is a late cancellation that left an empty place. Recent strikes lower how many bookings you may hold.
+A list for free exercise classes, where a late cancellation counts against you only if your place goes unused. Instructors post classes and tick off who came. Members book or wait their turn, and get an email when a place comes free. A no-show is a strike, and so is a late cancellation that left an empty place. A place from the waiting list that comes less than two hours before the class is at short notice, and never counts against you. Recent strikes lower how many bookings you may hold.
 
 [NOTES.md](NOTES.md) has the rules, and the choices that were made where the spec is silent.
 
@@ -12,6 +12,11 @@ It's written in Stet, and needs Node 22.15 or later to develop and test.
 
 Open http://127.0.0.1:8081, sign in as that admin, and post a class under Teaching. Set your name under Your account, and make others instructors under People. Anyone can join as a member, with a mailed code that `stet run` prints, unless share/joining.stet says otherwise. Admins can demote or disable each other.
 
+## Limits
+- Only the instructor who posted a class can excuse or correct its strikes. While they're demoted or disabled nobody can, not even an admin, and the strikes count until they expire.
+- There are no limits on accounts or mail. Someone with strikes can join again under another address, and two accounts that pass a place back and forth cause an email each time. Joining by invitation only (share/joining.stet) would curb both.
+- Instructors tell people apart by their email addresses. Those can be in any script, so someone who can get mail at a look-alike address can still resemble another.
+
 ## What's proved, and what's only tested
 **Proved for every mutation** (src/state.stet), and checked on every change too:
 - No change overbooks a class, or leaves someone waiting while a place is free.
@@ -19,11 +24,13 @@ Open http://127.0.0.1:8081, sign in as that admin, and post a class under Teachi
 - Each late cancellation and each new place is recorded as coming after all that went before. Someone who is listed as having canceled late, and gets a place again, has the position in that order that they had at first.
 - Once a class has started, nobody joins or leaves its list, and that order, who has which place, its size and its other details never change.
 - A class's start, length and deadline don't change while anyone is on its list.
+- Nobody but you or an admin can take your place away.
 - Only an instructor posts a class. None is ever deleted or changes hands, and one that's called off never changes again.
 - Attendance isn't confirmed before a class ends.
 
 **Proved about strikes,** for any sound list. src/fairness.stet says what each person is due, apart from the code. A confirmed class gives everyone exactly that, as does the listing of it that's made for a member, and any other class gives nothing.
-- Someone who came gets no strike, and a no-show gets one.
+- Someone who came gets no strike, and a no-show gets one unless their place came at short notice.
+- A place at short notice never gives its holder a strike, whether they miss it or give it up. Their excuse changes nobody else's outcome.
 - Each person who is forgiven has a different replacement, who came and got a place after they canceled. They're forgiven earliest first, and no other pairing could forgive the next one too.
 - The rest get a strike for each place that was given up late, is still in the class and had nobody in it, starting from whoever canceled last. Nobody else gets one.
 - If every place that was given up late is used, nobody gets a strike for canceling, however many others are empty. A full room gives no strikes, and coming to a class never gives anyone one. Canceling late and booking straight back, with nobody waiting, changes nobody's outcome (src/harms.stet).
@@ -32,24 +39,27 @@ Open http://127.0.0.1:8081, sign in as that admin, and post a class under Teachi
 
 **Proved about bookings:**
 - Free places go to the front of the queue, and the rest keep their order. The first person waiting gets the very place that was given up late. Which place someone gets when several are free is only tested.
-- A class accepts a booking or a cancellation just when it should, leaving aside the member's limit. It records a cancellation as late just when it's after the deadline. Its deadline and its end are as far from its start as the instructor said.
+- A class accepts a booking or a cancellation just when it should, leaving aside the member's limit. It records a cancellation as late just when it's after the deadline and the place didn't come at short notice. Its deadline and its end are as far from its start as the instructor said.
+- Booking, canceling, adding places and releasing a disabled member each mark a new place as short notice just when it goes to someone who was waiting and isn't listed as having canceled late, less than two hours before the start. They change no other place's mark.
 - A member's limit is 4, less one for each strike that counts in anyone's class, and at least 1. Booking or joining a waiting list never succeeds if it leaves them over that. That no class is counted twice, and that a booking within the limit gets through, are only tested.
 
 **Proved about secrecy** (src/privacy.stet and access.stet):
-- A member's listing of a class, and the wording of a mail about it, are the same whoever else was ticked off or excused, as long as their own outcome is. That can still tell them that a replacement didn't come, though not who it was.
-- Only its instructor gets a class's register. Another instructor or an admin gets the same refusal whatever is in it.
+- A member's listing of a class, and the wording of a mail about it, are the same whoever else was ticked off, excused or given short notice, as long as their own outcome is. That can still tell them that a replacement didn't come, though not who it was.
+- Only its instructor gets a class's register. Another instructor or an admin gets the same refusal whatever is in it. That's proved of the read that the query begins with. Adding the email addresses afterward is only tested.
 - The compiler checks that only the functions listed in src/main.stet can open a saved class.
 
 These proofs take the store's word for what it saves and finds, and the server library's for who is calling.
 
-**Checked on every change, and tested, but not proved for every mutation:** nobody jumps the queue, books or cancels for someone else, or books beyond their limit. A cancellation is late just when it's after the deadline, and stays listed until that member has a place again. It names the place that was given up, and nobody's place is swapped for another. Only its instructor edits a class, ticks people off or excuses them, and ticks only change between the start and the confirmation.
+**Checked on every change, and tested, but not proved for every mutation:** nobody jumps the queue, books or cancels for someone else, or books beyond their limit. An admin only takes a place or a waiting spot from someone who is disabled, and nobody else takes a waiting spot. A place is marked as short notice just when it should be. Giving up any other is late just when it's after the deadline, and that stays listed until that member has a place again. It names the place that was given up, and nobody's place is swapped for another. Only its instructor edits a class, ticks people off or excuses them, and ticks only change between the start and the confirmation.
 
 **Only tested:**
 - That the instructor's preview and records show the right outcomes, and that a tick lands on the right person. Generated evenings are played through the server, and compared with a plain model (src/model.tests).
 - That lists of classes, and the replies to mutations, give no strike away. src/access.tests plays scenes twice, and compares all that classmates, another instructor, an admin and a visitor are sent. The two runs differ in who has a strike, in whether one was excused, or in whether a member's limit is lowered. Nothing compares which mails are sent, or how long a reply takes.
 - That a list which was saved before places were told apart gets no new strike (src/old_roster.stet).
-- That a mail is true when it's sent, even after an outage.
-- Accounts, weekly dates and the whole page.
+- That a mail is true when it's sent, even after an outage, and that a disabled member gets one for each booking that they lose.
+- That every name on a register or in Records has its address, which fits on a phone, and that a member is sent no classmate's (src/addresses.tests).
+- That a booking is refused if the class's start, length or deadline has changed since it was shown.
+- Accounts, including who may disable them, weekly dates and the whole page.
 
 ## Finding your way
 - src/roster.stet, class.stet and strikes.stet have the rules, as plain functions. Start there.

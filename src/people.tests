@@ -108,6 +108,7 @@ test "an instructor is only offered to invite a member, and to withdraw that"
     admin.send(Server.people.set_disabled(ann_id, true))
     admin.send(Server.people.invite("joe", "joe@example.com", :instructor))
     ida.send(Server.people.invite("cy", "cy@example.com", :member))
+    admin.send(Server.people.set_disabled(id_of(admin, "cy"), each(false, true)))
     tab = ida.open_tab("/people")
     expect tab.is_visible("Invite someone") and tab.count(css("td button")) == 1
     tab.click("Change cy@example.com")
