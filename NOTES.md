@@ -6,8 +6,8 @@ None.
 ## Rules that always hold
 Who may see and do what:
 - A visitor can only join, sign in or reset a password.
-- A member sees the timetable, how full each class is, and their own bookings and strikes. They never see who else is on a list, or another member's name or address.
-- An instructor also posts classes. For their own classes alone, they see the list, edit the details, tick off who came, and see and excuse strikes. They can invite members and withdraw their invitations.
+- A member sees the timetable, how full each class is, and their own bookings and strikes. They never see who else is on a list, or another member's name or address. They learn nothing about other walk-ins, beyond their own outcome.
+- An instructor also posts classes. For their own classes alone, they see the list, edit the details, tick off who came, record walk-ins, and see and excuse strikes. They can invite members and withdraw their invitations.
 - An admin is an instructor who also gives out roles, and can call off anyone's class. Only an admin disables or enables an account.
 - Only the member concerned and the instructor who posted the class can see a strike, and not other instructors or admins. A class never passes to another instructor.
 
@@ -19,12 +19,15 @@ Places:
 - Giving up a place after the deadline is a late cancellation, unless it came at short notice. Nothing else is.
 - A class's start, length and deadline don't change while anyone is on its list.
 - Nobody makes a booking that takes them over their limit.
+- A confirmed class never has more people present than places. Those present are the people ticked off, plus the walk-ins.
 
 Strikes:
-- Nobody is ticked off before a class starts, and there are no strikes until its instructor confirms who came, after it ends.
+- Nobody is ticked off or walks in before a class starts, and there are no strikes until its instructor confirms who came, after it ends.
 - Each no-show is a strike, unless their place came at short notice. So is each late cancellation that left an empty place.
 - A place that you're handed at short notice never lowers your limit, and your excuse changes nobody else's outcome.
-- Someone who came never gets a strike, and nobody gets two for one class.
+- Someone who came never gets a strike, even if they canceled late and then walked in. Nobody gets two for one class.
+- Adding a walk-in never gives anyone a strike, and lifts at most one.
+- If a class was full, nobody gets a strike for canceling late.
 - A replacement who comes forgives exactly one person, and those who canceled earliest are forgiven first.
 - A class that's called off gives no strikes.
 - Once a class has started, its size, who had which place and the order in which people booked and canceled never change.
@@ -47,8 +50,8 @@ Short notice:
 - The email that gives the place and the class's page say that it won't count against them, and ask them to free it if they can't come.
 
 Who answers for a late cancellation:
-- A replacement is anyone who gets a place after a late cancellation, from the waiting list or by booking. If nobody does, the cancellation is a strike even though nobody was turned away.
-- A replacement who doesn't come forgives nobody, so the person who canceled gets a strike. If they know who was waiting, they can work out that the replacement stayed away.
+- A replacement is anyone who gets a place after a late cancellation, from the waiting list, by booking or by walking in. If nobody does, the cancellation is a strike even though nobody was turned away.
+- A replacement who doesn't come forgives nobody, so the person who canceled gets a strike, unless a walk-in uses the place. If they know who was waiting, they can work out that the replacement stayed away.
 - There are never more strikes for late cancellations than places that were given up late and went unused, and they fall on those who canceled last.
 - "Earliest first" wins over "only if your place goes unused". If Ann and then Bo cancel late, and only Bo's replacement comes, Ann is forgiven and Bo gets the strike.
 - A place that's canceled late twice is one strike at most. Ann cancels late, Bo gets her place and cancels late too, and Cy takes it and comes. Cy forgives Ann, and the place was used, so Bo gets no strike either. If the class had other places free when Bo and Cy booked, they count as having taken those, so Bo's stays empty and he gets one.
@@ -56,15 +59,31 @@ Who answers for a late cancellation:
 - If you cancel late and book straight back with nobody waiting, it's as though you had never canceled, for everyone.
 - If you get a place again in any other way, you have no late cancellation, and your booking dates from when you first had a place. Ann cancels late, Cy gets her place, and Ann waits. Bo then cancels late, and Ann gets his. She doesn't forgive him, or anyone could cancel and rebook to clear a friend. But she has his place, so it's unused just if she doesn't come. Cy got his before Bo canceled, and makes no difference to Bo.
 
+Walk-ins:
+- A class's instructor can add and remove walk-ins just when they can tick people off, which includes after reopening attendance.
+- A walk-in is a member, or a guest with no account. Guests are only counted.
+- Someone who was waiting or canceled late is added from their row, in any order. Anyone else is found by part of their name or address.
+- These are refused, with the reason: someone who has a place or is already a walk-in, the class's instructor, a disabled account, and an invitation that hasn't been accepted. A walk-in who is disabled later stays recorded.
+- Walking in isn't booking. It works whatever the member's limit, sends no mail, and changes nobody's place or position on the list. Removing a walk-in leaves everything as though they had never been added.
+- A walk-in is refused once those present fill the class, so one may use the place of someone who hasn't come. That person is still a no-show.
+- A tick is never refused for lack of room. If too many are then present, the register says so, and attendance can't be confirmed until that's put right.
+- Confirming is refused if the ticks or the walk-ins have changed since the instructor saw them.
+- A walk-in is a replacement who came, and got their place after every cancellation. So each forgives one person, earliest first, while anyone is left to forgive.
+- A late canceler who walks in came, and drops out of the order of forgiveness. They forgive nobody, but a replacement who would have forgiven them can forgive the next person, if they got their place after that cancellation too.
+- Every walk-in, including a late canceler, uses a place that was given up late and would otherwise have gone unused, while any is left. That includes the place of a replacement who stayed away.
+- A member who walked in sees "Came", on the class's page and among their past classes, once attendance is confirmed. Until then they see nothing of it.
+- Turnout in Records counts walk-ins among those who came, and shows how many there were. A late canceler who walked in also counts as having canceled late.
+
 Running a class:
 - A class can grow, which gives places to those waiting, but can't shrink below the number booked. It can't be edited once it has started.
 - A class can be called off until its attendance is confirmed, and that can't be undone.
 - A class starts within a year of being posted. A weekly class keeps its time of day in the instructor's time zone when the clocks change.
-- Only someone who has a place can be ticked off, so a walk-in forgives nobody.
+- Only someone who has a place can be ticked off, even by "Tick everyone".
+- From the start of a class, its instructor's page has the names first, and keeps "Add walk-in" on the screen. The details and "Call off" come last.
 - An instructor can reopen attendance to correct it. The class's strikes are lifted until it's confirmed again.
 - An instructor may excuse a strike from their own class, as for an illness, which never moves it to anyone else.
 - Lists of past classes go back 90 days.
-- Every name on a register or in Records has its email address with it, in full, even on a phone.
+- Every name on a register, in the search for a walk-in or in Records has its email address with it, in full, even on a phone.
 
 Accounts and mail:
 - People get an email when they're given a place from the waiting list, and when their class changes location or is called off. One that's held up says what's true when it's sent, and is dropped if it no longer applies or the class is over.

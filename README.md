@@ -16,6 +16,7 @@ Open http://127.0.0.1:8081, sign in as that admin, and post a class under Teachi
 - Only the instructor who posted a class can excuse or correct its strikes. While they're demoted or disabled nobody can, not even an admin, and the strikes count until they expire.
 - There are no limits on accounts or mail. Someone with strikes can join again under another address, and two accounts that pass a place back and forth cause an email each time. Joining by invitation only (share/joining.stet) would curb both.
 - Instructors tell people apart by their email addresses. Those can be in any script, so someone who can get mail at a look-alike address can still resemble another.
+- Someone who gives up a place at short notice and books again counts as a new replacement. So they can forgive a friend who canceled late after they first got the place.
 
 ## What's proved, and what's only tested
 **Proved for every mutation** (src/state.stet), and checked on every change too:
