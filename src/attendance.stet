@@ -33,11 +33,16 @@ pub fn read_register(staff: Staff, db: State, id: Text) -> Register {
 
   class = access.class_to_show(db, staff, id)
   list = class.roster
-  var late = List<LateCanceler>()
-  for i, outcome in strikes.late_outcomes(list, class.details.capacity) {
-    (member, at) = (list.late[i].member, list.late[i].at)
-    late.push(LateCanceler { id: member, name: db.name_of(member), at, outcome })
-  }
+  (absent, outcomes) = (list.late_and_absent(), strikes.late_outcomes(list, class.details.capacity))
+  late = list.late.map(it => LateCanceler {
+    id: it.member,
+    name: db.name_of(it.member),
+    at: it.at,
+    outcome: match absent.find(it) {
+      some(position) => outcomes[position]
+      none => :came  // They walked in.
+    },
+  })
 
   Register {
     booked: list.places.map(it => Attendee {

@@ -1,7 +1,8 @@
-// A class's list: who has a place, who is waiting, and who canceled late. It knows nothing of the
-// time or of who is asking, which class.stet and access.stet see to.
+// A class's list: who has a place, who is waiting, who canceled late, and who walked in. It knows
+// nothing of the time or of who is asking, which class.stet and access.stet see to.
 import server/store
 import ./old_roster { RosterV1 }
+import ./walk_ins { WalkIns }
 
 // Each new place and each late cancellation takes the next turn. That puts them in order even if
 // they happen at the same instant, as a cancellation and its replacement do.
@@ -27,6 +28,7 @@ pub data Roster {
   waiting: List<Text> = [],           // first in line first
   late: List<LateCancellation> = [],  // earliest first
   last_turn: Turn = 0,
+  walk_ins: WalkIns = WalkIns {},
 }
 
 pub Roster is store.Row {
@@ -76,6 +78,14 @@ pub fn Roster.is_listed(self, member: Str) -> Bool { @has_place(member) or @wait
 
 // Everyone who has a place, and then everyone who is waiting.
 pub fn Roster.line(self) -> List<Text> { @places.map(place => place.member) + @waiting }
+
+// How many have been ticked off or have walked in.
+pub fn Roster.present(self) -> Int { @places.count(it => it.came) + @walk_ins.count() }
+
+// The late cancellations of those who didn't walk in after all, earliest first.
+pub fn Roster.late_and_absent(self) -> List<LateCancellation> {
+  @late.filter(it => not @walk_ins.members.has(it.member))
+}
 
 // The places that were given up late and that nobody has now, earliest first.
 pub fn Roster.vacated(self) -> List<Seat> {

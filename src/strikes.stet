@@ -6,24 +6,29 @@ import ../share/outcome { Outcome }
 import ./fairness
 import ./roster { Place, Roster }
 
-// Returns none for someone who neither had a place nor canceled late.
+// Returns none for someone who didn't have a place, cancel late or walk in.
 pub fn outcome_for(list: Roster, capacity: Size, member: Str) -> Outcome? {
+  spec walked_in = list.walk_ins.members.has(member)
+  claim if walked_in { result == :came }
+
   // Someone who came never gets a strike, and a no-show does unless they had short notice.
-  claim if list.places.first_where(it => it.member == member) is some(own) {
+  claim if not walked_in and list.places.first_where(it => it.member == member) is some(own) {
     (result == :came) == own.came
       and (result == :no_show) == not (own.came or own.is_short_notice)
       and result is some(:came | :no_show | :missed_at_short_notice)
   }
 
   // Nothing is held against someone who only waited, or who canceled in time.
-  claim (result is none) == not (list.has_place(member) or list.late.any(it => it.member == member))
+  claim (result is none)
+    == not (walked_in or list.has_place(member) or list.late.any(it => it.member == member))
 
   // Everyone gets just what they're due, including those who canceled late.
   claim if list.is_sound() { result == fairness.outcome_due(list, capacity, member) }
 
+  if list.walk_ins.members.has(member) { return :came }
   if list.places.first_where(it => it.member == member) is some(place) { return outcome_of(place) }
 
-  position = try list.late.find_where(it => it.member == member)
+  position = try list.late_and_absent().find_where(it => it.member == member)
   late_outcomes(list, capacity)[position]
 }
 
@@ -37,15 +42,15 @@ pub fn outcome_of(place: Place) -> Outcome {
   }
 }
 
-// Returns the outcome of each late cancellation, earliest first.
+// Returns the outcome of each late canceler who didn't walk in, earliest first.
 pub fn late_outcomes(list: Roster, capacity: Size) -> List<Outcome> {
-  claim result.size == list.late.size
+  claim result.size == list.late_and_absent().size
   claim if list.is_sound() {
     every i in 0..result.size { result[i] == fairness.late_outcome_due(list, capacity, i) }
   }
 
   // Each replacement who came forgives exactly one person, starting from the earliest.
-  claim every i in 0..result.size { (result[i] is :forgiven) == (i < forgivers(list).size) }
+  claim every i in 0..result.size { (result[i] is :forgiven) == (i < forgiven_count(list)) }
 
   // Nobody gets a strike while someone who canceled after them gets none.
   claim every i in 0..result.size {
@@ -56,22 +61,21 @@ pub fn late_outcomes(list: Roster, capacity: Size) -> List<Outcome> {
 
   // There was an empty place in the room for each strike.
   claim every i in 0..result.size {
-    if result[i].is_strike() {
-      result.size - i <= capacity - list.places.count(it => it.came)
-    }
+    if result[i].is_strike() { result.size - i <= capacity - list.present() }
   }
 
-  // A place that was given up late, and that nobody took, is a strike for someone who wasn't
-  // forgiven.
-  claim every i in forgivers(list).size..result.size {
-    if result.size - i <= min(list.vacated().size, capacity - list.places.size) {
+  // A place that was given up late, and that nobody took or walked into, is a strike for someone
+  // who wasn't forgiven.
+  claim every i in forgiven_count(list)..result.size {
+    if result.size - i + list.walk_ins.count()
+        <= min(list.vacated().size, capacity - list.places.size) {
       result[i].is_strike()
     }
   }
 
-  forgiven = forgivers(list).size
-  first_struck = list.late.size - unused_places(list, capacity)
-  List.filled_by(list.late.size, i => {
+  (absent, forgiven) = (list.late_and_absent().size, forgiven_count(list))
+  first_struck = absent - unused_places(list, capacity)
+  List.filled_by(absent, i => {
     if i < forgiven {
       Outcome.forgiven
     } else if i < first_struck {
@@ -80,6 +84,15 @@ pub fn late_outcomes(list: Roster, capacity: Size) -> List<Outcome> {
       :left_empty_place
     }
   })
+}
+
+// A walk-in could forgive anyone, so each takes the next person that the other replacements don't
+// reach. One who had canceled late neither forgives nor needs forgiving.
+fn forgiven_count(list: Roster) -> Int {
+  late = list.late_and_absent()
+  newcomers = list.walk_ins.guests
+    + list.walk_ins.members.count(member => not list.late.any(it => it.member == member))
+  min(late.size, forgivers(Roster { ..list, late }).size + newcomers)
 }
 
 // Pairs the late cancellations, earliest first, with the replacements who came, until those run
@@ -105,8 +118,8 @@ fn forgivers(list: Roster) -> List<Place> {
 
   // No other pairing could forgive the next person too.
   claim if list.is_sound() {
-    fairness.can_forgive_first(list, result.size)
-      and (result.size == list.late.size or not fairness.can_forgive_first(list, result.size + 1))
+    can_pair_first(list, result.size)
+      and (result.size == list.late.size or not can_pair_first(list, result.size + 1))
   }
 
   var chosen = List<Place>()
@@ -128,10 +141,11 @@ fn forgivers(list: Roster) -> List<Place> {
 }
 
 // The places that were given up late and that nobody used: those that nobody has, unless the class
-// has shrunk to leave them out, and those of replacements who didn't come.
+// has shrunk to leave them out, and those of replacements who didn't come. Each walk-in uses one.
 fn unused_places(list: Roster, capacity: Size) -> Int {
   claim result == fairness.places_left_empty(list, capacity)
 
-  min(list.vacated().size, capacity - list.places.size)
+  free = min(list.vacated().size, capacity - list.places.size)
     + list.places.count(place => not place.came and list.late.any(it => it.seat == place.seat))
+  max(0, free - list.walk_ins.count())
 }

@@ -65,6 +65,52 @@ test "whoever had your place meanwhile doesn't become the next canceler's replac
   expect struck(2, story, came: "cy") == "ann bo"
 }
 
+// Gives the outcomes of Ann, Bo, Cy and Di in a class of two.
+fn with_walk_ins(story: Str, came: Str, walked_in: Str) -> List<Outcome?> {
+  var list = held(2, story, came)
+  for name in walked_in.words() {
+    list.walk_ins.add(if name == "guest" { :guest } else { :member(name) })
+  }
+
+  everyone: List<Text> = ["ann", "bo", "cy", "di"]
+  everyone.map(member => outcome_for(list, 2, member))
+}
+
+test "a walk-in forgives the person whose replacement stayed away, who is still a no-show" {
+  expect with_walk_ins("+ann +bo +cy +di !ann", came: "bo", walked_in: "di")
+    == [:forgiven, :came, :no_show, :came]
+}
+
+test "each walk-in forgives one person, earliest first" {
+  story = "+ann +bo !ann !bo"
+  expect with_walk_ins(story, "", each("guest", "ed")) == [:forgiven, :left_empty_place, none, none]
+  expect with_walk_ins(story, "", "guest guest") == [:forgiven, :forgiven, none, none]
+}
+
+test "a late canceler who walks in came, and forgives nobody" {
+  story = "+ann +bo !ann !bo"
+  expect with_walk_ins(story, "", "ann") == [:came, :left_empty_place, none, none]
+  expect with_walk_ins(story, "", "bo") == [:left_empty_place, :came, none, none]
+}
+
+test "a late canceler who walks in uses a place that was given up" {
+  story = "+ann +bo +cy !ann !bo"
+  expect with_walk_ins(story, came: "cy", walked_in: "ann") == [:came, :left_no_gap, :came, none]
+  expect with_walk_ins(story, came: "", walked_in: "ann")
+    == [:came, :left_empty_place, :no_show, none]
+}
+
+test "a replacement forgives the next person, if the first walks in" {
+  expect with_walk_ins("+ann +bo !ann !bo +cy", came: "cy", walked_in: "ann")
+    == [:came, :forgiven, :came, none]
+}
+
+test "a walk-in uses a place that was canceled late twice, and forgives only the first" {
+  story = "+ann +bo +cy +di !ann !cy"
+  expect with_walk_ins(story, "bo", "guest") == [:forgiven, :came, :left_no_gap, :no_show]
+  expect with_walk_ins(story, "bo", "") == [:left_no_gap, :came, :left_empty_place, :no_show]
+}
+
 type Step = joins | cancels_late | leaves
 type Member = Int where 0 <= it <= 7
 type SmallCapacity = Int where 1 <= it <= 5

@@ -1,6 +1,13 @@
 // Why taking the earliest replacement each time forgives as many people as any pairing could.
 part of strikes
 
+// Whether those who were ticked off are enough for the first `count`, with no help from walk-ins.
+spec fn can_pair_first(list: Roster, count: Int) -> Bool {
+  every i, it in list.late {
+    if i < count { fairness.came_after(list.places, it.turn) >= count - i }
+  }
+}
+
 // How many of those who came after `turn` haven't yet forgiven anyone.
 spec fn spare(places: [Place], chosen: [Place], turn: Int) -> Int {
   places.count(it => it.came and it.turn > turn and not chosen.has(it))
