@@ -207,7 +207,7 @@ test "the preview, the records and each member's own screens all agree with the 
     previews =
       shown.booked.map(it => (it.name, it.outcome)) + shown.late.map(it => (it.name, it.outcome))
     recorded = ida.send(Server.records.recent()).strikes
-    for who, expected in plain.outcomes(came) {
+    for who, expected in plain.outcomes(came, walk_ins: []) {
       strike_count = Int(expected is some(:no_show | :left_empty_place))
       expect seen_by(members[who], id).outcome == expected
       expect members[who].send(Server.bookings.my_allowance()).limit == 4 - strike_count

@@ -7,6 +7,7 @@ import ./fairness
 import ./roster { Roster }
 import ./rules
 import ./strikes
+import ./walk_ins { WalkIn }
 
 // A class is `confirmed` once its instructor has finished ticking off who came.
 pub type Stage = scheduled | confirmed | called_off
@@ -179,19 +180,46 @@ pub fn Class.call_off(edit self) {
   @stage = :called_off
 }
 
-// Ticking can begin at the door, as soon as the list has closed.
+// Someone who has a place is never turned away, even if a walk-in has filled the room.
 pub fn Class.tick(edit self, member: Str, came: Bool, now: Moment) {
-  @check_is_unsettled()
-  if now < @details.starts_at { fail calls.invalid("This class hasn't started yet.") }
+  @check_is_taking_attendance(now)
   position = @roster.places.find_where(it => it.member == member)
     else fail calls.invalid("That person doesn't have a place in this class.")
   @roster.places[position].came = came
+}
+
+pub fn Class.add_walk_in(edit self, walk_in: WalkIn, now: Moment) {
+  @check_is_taking_attendance(now)
+  if walk_in is :member(member) {
+    if member == @instructor_id { fail calls.invalid("You're teaching this class.") }
+    if @roster.has_place(member) {
+      fail calls.invalid("That person has a place, so tick them off instead.")
+    }
+
+    if @roster.walk_ins.has(walk_in) { fail calls.invalid("That person is already a walk-in.") }
+  }
+
+  if @roster.present() >= @details.capacity {
+    fail calls.invalid("Those present already fill the class.")
+  }
+
+  @roster.walk_ins.add(walk_in)
+}
+
+pub fn Class.remove_walk_in(edit self, walk_in: WalkIn, now: Moment) {
+  @check_is_taking_attendance(now)
+  if not @roster.walk_ins.has(walk_in) { fail calls.invalid("There's no such walk-in.") }
+  @roster.walk_ins.remove(walk_in)
 }
 
 pub fn Class.confirm(edit self, now: Moment) {
   @check_is_unsettled()
   if now < @details.ends_at() {
     fail calls.invalid("You can confirm who came once the class is over.")
+  }
+
+  if @roster.present() > @details.capacity {
+    fail calls.invalid("More people are present than there are places. Remove a walk-in or a tick.")
   }
 
   @stage = :confirmed
@@ -223,6 +251,12 @@ fn Class.check_is_unsettled(self) {
   if @stage is :confirmed {
     fail calls.invalid("This class's attendance has already been confirmed.")
   }
+}
+
+// That can begin at the door, as soon as the list has closed.
+fn Class.check_is_taking_attendance(self, now: Moment) {
+  @check_is_unsettled()
+  if now < @details.starts_at { fail calls.invalid("This class hasn't started yet.") }
 }
 
 fn Class.check_is_confirmed(self) {

@@ -45,3 +45,23 @@ test "a free place that you take yourself is ordinary, even if you asked to wait
   class.book("bo", march(2, 18) - 1m, will_wait: each(false, true))
   expect class.roster.has_place("bo") and not class.roster.has_short_notice("bo")
 }
+
+test "walk-ins can be added and removed from the very start, as ticks can" {
+  var class = with_ann()
+  expect class.add_walk_in(:guest, march(2, 18) - 1ms) fails e
+    and e.message.contains("hasn't started")
+  class.add_walk_in(:guest, march(2, 18))
+  class.remove_walk_in(:guest, march(2, 18))
+  expect class.remove_walk_in(each(WalkIn.guest, WalkIn.member("ann")), march(2, 18)) fails e
+    and e.message == "There's no such walk-in."
+  expect class == with_ann()
+}
+
+test "a tick may overfill the room, which holds up the confirmation" {
+  var class = with_ann()
+  for _ in 0..2 { class.add_walk_in(:guest, march(2, 18)) }
+  class.tick("ann", came: true, march(2, 18))
+  expect class.confirm(march(2, 19)) fails e and e.message.contains("More people are present")
+  class.remove_walk_in(:guest, march(2, 19))
+  class.confirm(march(2, 19))
+}

@@ -3,6 +3,7 @@
 import ../share/outcome { Outcome }
 import ./class { Class }
 import ./studio { march, yoga }
+import ./walk_ins { WalkIn }
 
 pub const names: List<Text> = ["ann", "bo", "cy", "di", "ed", "flo"]
 
@@ -95,12 +96,26 @@ fn Model.leave(edit self, name: Str, is_late: Bool) {
   @surprised.retain(it => it != name)
 }
 
+// Each of `arrivals` is a name or "guest". Returns those who are let in, once `came` are ticked
+// off.
+pub fn Model.admitted(self, came: [Text], arrivals: [Text]) -> List<Text> {
+  var inside = @booked().filter(name => came.has(name)), walk_ins = List<Text>()
+  for name in arrivals {
+    if inside.size == @capacity { break }
+    if name != "guest" and (@booked().has(name) or inside.has(name)) { continue }
+    inside.push(name)
+    walk_ins.push(name)
+  }
+
+  walk_ins
+}
+
 // Returns an outcome for each of `names`.
-pub fn Model.outcomes(self, came: [Text]) -> List<Outcome?> {
+pub fn Model.outcomes(self, came: [Text], walk_ins: [Text]) -> List<Outcome?> {
   var outcomes = Map<Text, Outcome>(), unforgiven = List<Text>()
   for event in @diary {
     match event {
-      :canceled_late(name) => unforgiven.push(name)
+      :canceled_late(name) => if not walk_ins.has(name) { unforgiven.push(name) }
       :got_place(name) if not @booked().has(name) => {}
       :got_place(name) if came.has(name) => {
         outcomes[name] = :came
@@ -111,8 +126,16 @@ pub fn Model.outcomes(self, came: [Text]) -> List<Outcome?> {
     }
   }
 
-  unused = @abandoned_mats(@booked()).size
+  var unused = @abandoned_mats(@booked()).size
     + @booked().count(name => not came.has(name) and @mats_given_up().has(@mats[name]))
+  for name in walk_ins {
+    outcomes[name] = :came
+    if unused > 0 { unused -= 1 }
+    if not @diary.has(:canceled_late(name)) and not unforgiven.is_empty() {
+      outcomes[unforgiven.remove(0)] = :forgiven
+    }
+  }
+
   for i, name in unforgiven.reversed() {
     outcomes[name] = if i < unused { :left_empty_place } else { :left_no_gap }
   }
@@ -120,8 +143,8 @@ pub fn Model.outcomes(self, came: [Text]) -> List<Outcome?> {
   names.map(name => copy outcomes.get(name))
 }
 
-// Takes the same steps in a real class.
-fn real_outcomes(capacity: SmallCapacity, steps: [Step], came: [Text]) -> List<Outcome?> {
+// Takes the same steps in a real class, and ticks off those who came.
+fn real_class(capacity: SmallCapacity, steps: [Step], came: [Text]) -> Class {
   var class = Class { instructor_id: "ida", details: yoga(capacity) }, now = march(1, 12)
   for step in steps {
     match step {
@@ -141,15 +164,43 @@ fn real_outcomes(capacity: SmallCapacity, steps: [Step], came: [Text]) -> List<O
     if class.roster.has_place(name) { class.tick(name, came: true, march(2, 18)) }
   }
 
+  class
+}
+
+fn as_walk_in(name: Str) -> WalkIn {
+  if name == "guest" { :guest } else { :member(name) }
+}
+
+// Returns whether they were let in.
+fn arrives(edit class: Class, name: Str) -> Bool {
+  class.add_walk_in(as_walk_in(name), march(2, 18)) catch _ { return false }
+  true
+}
+
+fn once_confirmed(take class: Class) -> List<Outcome?> {
   class.confirm(march(2, 19))
   names.map(name => class.outcome_for(name))
 }
 
-fn expected_outcomes(capacity: SmallCapacity, steps: [Step], came: [Text]) -> List<Outcome?> {
-  var model = Model { capacity }
+fn check_against_model(
+  capacity: SmallCapacity,
+  steps: [Step],
+  came: [Text],
+  arrivals: [Text] = [],
+) {
+  var model = Model { capacity }, class = real_class(capacity, steps, came)
   for step in steps { model.apply(step) }
-  model.outcomes(came)
+  var admitted = List<Text>()
+  for name in arrivals {
+    if arrives(edit class, name) { admitted.push(name) }
+  }
+
+  expect admitted == model.admitted(came, arrivals)
+  expect once_confirmed(class) == model.outcomes(came, admitted)
 }
+
+// None is a guest.
+pub fn name_at_door(who: Who?) -> Text { who.map(it => copy names[it]) else "guest" }
 
 // The first `count` people join the list, and then the deadline passes.
 pub fn signing_up(count: Who) -> List<Step> {
@@ -165,11 +216,13 @@ test "everyone's outcome matches the model's, whatever happens to a class" (
   early: List<Step>,
   late: List<(Who, Who, Step)>,
   turnout: [Bool; 6],
+  arrivals: List<Who?>,
 ) {
   var steps = early + signing_up(4)
   for (one, other, step) in late { steps += [:changes_mind(one), :changes_mind(other), step] }
   came = those_who(who => turnout[who])
-  expect real_outcomes(capacity, steps, came) == expected_outcomes(capacity, steps, came)
+  check_against_model(capacity, steps, came)
+  check_against_model(capacity, steps, came, arrivals.map(name_at_door))
 }
 
 // Each base 4 digit of `story` says who changes their mind, and each bit of `turnout` who came.
@@ -181,7 +234,48 @@ test "outcomes match the model's after any four late changes of mind, whoever co
     steps = start + List.filled_by(4, i => Step.changes_mind((story >> (2 * i)) & 3))
     for turnout in 0..16 {
       came = those_who(who => ((turnout >> who) & 1) == 1)
-      expect real_outcomes(capacity, steps, came) == expected_outcomes(capacity, steps, came)
+      check_against_model(capacity, steps, came)
     }
   }
+}
+
+test "outcomes match the model's after any three late changes of mind, whoever comes or walks in" {
+  set_time_limit(2m)
+  (capacity, count) = each((2, 2), (2, 4), (3, 4), (4, 3))
+  first = each("ann", "bo", "di", "guest")
+  for story in 0..64 {
+    steps = signing_up(count) + List.filled_by(3, i => Step.changes_mind((story >> (2 * i)) & 3))
+    for turnout in 0..16 {
+      came = those_who(who => ((turnout >> who) & 1) == 1)
+      check_against_model(capacity, steps, came, [first])
+      check_against_model(capacity, steps, came, [first, "cy", "guest"])
+    }
+  }
+}
+
+test "a walk-in gives no strike and lifts at most one, and removing them undoes it all" (
+  capacity: SmallCapacity,
+  late: [Who; 6],
+  turnout: [Bool; 6],
+  arrivals: [Who?; 5],
+) {
+  steps = signing_up(4) + late.map(who => Step.changes_mind(who))
+  var class = real_class(capacity, steps, those_who(who => turnout[who]))
+  for name in arrivals.map(name_at_door) {
+    before = copy class
+    if not arrives(edit class, name) { continue }
+    (was_struck, is_struck) = (struck_in(before), struck_in(class))
+    expect is_struck.all(it => was_struck.has(it)) and was_struck.size <= is_struck.size + 1
+    expect not is_struck.has(name)
+    expect class.roster.present() < capacity or is_struck.all(it => class.roster.has_place(it))
+
+    var undone = copy class
+    undone.remove_walk_in(as_walk_in(name), march(2, 18))
+    expect undone == before
+  }
+}
+
+fn struck_in(class: Class) -> List<Text> {
+  outcomes = once_confirmed(class)
+  those_who(who => outcomes[who]?.is_strike() == true)
 }

@@ -14,3 +14,19 @@ pub fn WalkIns.add(edit self, walk_in: WalkIn) {
     :guest => @guests += 1
   }
 }
+
+pub fn WalkIns.has(self, walk_in: WalkIn) -> Bool {
+  match walk_in {
+    :member(id) => @members.has(id)
+    :guest => @guests > 0
+  }
+}
+
+pub fn WalkIns.remove(edit self, walk_in: WalkIn) {
+  require @has(walk_in)
+
+  match walk_in {
+    :member(id) => @members.retain(it => it != id)
+    :guest => @guests -= 1
+  }
+}
