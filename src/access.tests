@@ -4,13 +4,13 @@ import server/scenarios { TestClient, anonymous, wait }
 import server/two_worlds
 import ../share/details { Details }
 import ./account { joined, signed_in }
-import ./attendance { Evening, tuesday }
+import ./attendance { Evening, Present, tuesday }
 import ./bookings
 import ./main { play }
 import ./people { invited }
 import ./records
 import ./studio {
-  book, booking, cancel_late, instructor, march, post, take_attendance, wait_until, yoga,
+  book, booking, cancel_late, instructor, march, post, take_attendance, wait_until, walk_in, yoga,
 }
 
 // This fails if a user can see or change what's another's, or use what's only for instructors. It
@@ -66,10 +66,12 @@ test "nobody else can tell who has a strike: not a classmate, another instructor
     )
 
     came = ida.send(Server.attendance.register(id)).booked.filter(it => it.came).map(it => it.id)
-    ida.send(Server.attendance.confirm(id, Seen.of(came)))
+    ida.send(Server.attendance.confirm(id, Seen.of(Present { ticked: came })))
     try_booking(outsiders, next_week, yoga(day: 9))
     for outsider in outsiders {
-      _ = outsider.post_call(Server.attendance.confirm(id, Seen.of(booked[..1].map(it => it.id))))
+      _ = outsider.post_call(Server.attendance.confirm(id, Seen.of(Present {
+        ticked: [booked[0].id],
+      })))
     }
   })
 }
@@ -125,7 +127,7 @@ test "nobody else can tell that a member's limit has been lowered" with scenario
     )
 
     came = ida.send(Server.attendance.register(id)).booked.filter(it => it.came).map(it => it.id)
-    ida.send(Server.attendance.confirm(id, Seen.of(came)))
+    ida.send(Server.attendance.confirm(id, Seen.of(Present { ticked: came })))
     ann.send(Server.bookings.cancel(later[0], false))
     studio.revise(joe, later[1], yoga(capacity: 2, day: 9))
     cy.send(Server.bookings.leave_waiting_list(later[2]))
@@ -178,6 +180,8 @@ fn use_every_feature(member: TestClient, teacher: TestClient) {
   wait(6m)
   member_id = teacher.send(Server.attendance.register(soon)).booked[0].id
   teacher.send(Server.attendance.tick(member_id, soon, false))
+  walk_in(teacher, soon, ["guest", "guest"])
+  teacher.send(Server.attendance.remove_walk_in(soon, :guest))
   take_attendance(teacher, soon, [])
   teacher.send(Server.attendance.reopen(soon))
   take_attendance(teacher, soon, [])

@@ -1,4 +1,4 @@
-// A class's list as its instructor sees it, and ticking off who came.
+// A class's list as its instructor sees it, ticking off who came, and recording walk-ins.
 import calls { Seen }
 import server/backend { Request, Staff, Tx }
 import ../share/outcome { Outcome }
@@ -6,10 +6,12 @@ import ./access
 import ./people
 import ./state { State, database }
 import ./strikes
+import ./walk_ins { WalkIn }
 
 pub data Waiter { key id: Text, name: Text, email: Text = "" }
+pub data WalkInMember { key id: Text, name: Text, email: Text = "" }
 
-// Until attendance is confirmed, `outcome` is what the ticks so far would lead to.
+// Until attendance is confirmed, `outcome` is what the ticks and walk-ins so far would lead to.
 pub data Attendee { key id: Text, name: Text, email: Text = "", came: Bool, outcome: Outcome }
 pub data LateCanceler { key id: Text, name: Text, email: Text = "", at: Moment, outcome: Outcome }
 
@@ -18,6 +20,10 @@ pub data Register {
   waiting: List<Waiter>,
   late: List<LateCanceler>,
   excused: List<Text>,
+  walk_ins: List<WalkInMember>,
+  guests: Size,
+  present: Int,
+  capacity: Int,
 }
 
 export query register(request: Request, staff: Staff, id: Text) -> Register {
@@ -25,6 +31,7 @@ export query register(request: Request, staff: Staff, id: Text) -> Register {
   for edit row in found.booked { row.email = people.email_of(row.id) }
   for edit row in found.waiting { row.email = people.email_of(row.id) }
   for edit row in found.late { row.email = people.email_of(row.id) }
+  for edit row in found.walk_ins { row.email = people.email_of(row.id) }
   found
 }
 
@@ -54,6 +61,13 @@ pub fn read_register(staff: Staff, db: State, id: Text) -> Register {
     waiting: list.waiting.map(member => Waiter { id: member, name: db.name_of(member) }),
     late,
     excused: class.excused,
+    walk_ins: list.walk_ins.members.map(member => WalkInMember {
+      id: member,
+      name: db.name_of(member),
+    }),
+    guests: list.walk_ins.guests,
+    present: list.present(),
+    capacity: class.details.capacity,
   }
 }
 
@@ -63,11 +77,39 @@ export mutation tick(_: Staff, edit db: State, edit tx: Tx, member: Text, id: Te
   access.save_own_class(edit db, tx, id, class)
 }
 
-// `seen` has the ids of those who were ticked on the instructor's screen.
-export mutation confirm(_: Staff, edit db: State, edit tx: Tx, id: Text, seen: Seen<List<Text>>) {
+export mutation add_walk_in(_: Staff, edit db: State, edit tx: Tx, id: Text, walk_in: WalkIn) {
+  var class = access.class_to_change(db, tx, id)
+  if walk_in is :member(member) { check_is_active(tx, member) }
+  class.add_walk_in(walk_in, tx.now)
+  access.save_own_class(edit db, tx, id, class)
+}
+
+fn check_is_active(tx: Tx, member: Str) {
+  account = tx.members.get(member) else fail calls.invalid("There's no such account.")
+  if account.disabled { fail calls.invalid("That person's account is disabled.") }
+  if account.invited {
+    fail calls.invalid("That person hasn't accepted their invitation.")
+  }
+}
+
+export mutation remove_walk_in(_: Staff, edit db: State, edit tx: Tx, id: Text, walk_in: WalkIn) {
+  var class = access.class_to_change(db, tx, id)
+  class.remove_walk_in(walk_in, tx.now)
+  access.save_own_class(edit db, tx, id, class)
+}
+
+// Who was present on the instructor's screen. The lists have members' ids.
+pub data Present { ticked: List<Text> = [], walk_ins: List<Text> = [], guests: Size = 0 }
+
+export mutation confirm(_: Staff, edit db: State, edit tx: Tx, id: Text, seen: Seen<Present>) {
   var class = access.class_to_change(db, tx, id)
   class.confirm(tx.now)
-  seen.check_unchanged(class.roster.places.filter(it => it.came).map(it => it.member))
+  seen.check_unchanged(Present {
+    ticked: class.roster.places.filter(it => it.came).map(it => it.member),
+    walk_ins: class.roster.walk_ins.members,
+    guests: class.roster.walk_ins.guests,
+  })
+
   access.save_own_class(edit db, tx, id, class)
 }
 

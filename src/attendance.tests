@@ -101,7 +101,7 @@ test "attendance isn't confirmed from a screen whose ticks are out of date" {
     evening = tuesday()
     wait_until(march(2, 19))
     evening.tick_cy(evening.ida)
-    expect evening.ida.send(Server.attendance.confirm(evening.id, Seen.of(List<Text>()))) fails e
+    expect evening.ida.send(Server.attendance.confirm(evening.id, Seen.of(Present {}))) fails e
       and e.code == "changed_elsewhere"
     expect evening.outcomes().all(it => it is none)
   })
@@ -113,7 +113,7 @@ test "a class that's called off gives no strikes" {
     Evening { id, ida, .. } = evening
     ida.send(Server.classes.call_off(id))
     wait_until(march(2, 19))
-    expect ida.send(Server.attendance.confirm(id, Seen.of(List<Text>()))) fails e
+    expect ida.send(Server.attendance.confirm(id, Seen.of(Present {}))) fails e
       and e.message.contains("called off")
     expect ida.send(Server.attendance.reopen(id)) fails e
       and e.message.contains("hasn't been confirmed")
@@ -129,7 +129,7 @@ test "nobody but its instructor sees a class's list or takes its attendance, eve
     for other in [evening.cy, instructor("joe"), signed_in("admin")] {
       expect other.send(Server.attendance.register(id)) fails e and e.kind is :forbidden
       expect evening.tick_cy(other) fails e and e.kind is :forbidden
-      expect other.send(Server.attendance.confirm(id, Seen.of(List<Text>()))) fails e
+      expect other.send(Server.attendance.confirm(id, Seen.of(Present {}))) fails e
         and e.kind is :forbidden
       expect other.send(Server.attendance.reopen(id)) fails e and e.kind is :forbidden
     }

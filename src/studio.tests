@@ -3,12 +3,13 @@ import calls { Edit, ExportCall, Seen }
 import time
 import server/scenarios { TestClient, wait }
 import ../share/details { Capacity, Details, Terms, Title }
-import ./attendance
+import ./attendance { Present }
 import ./bookings
 import ./classes
 import ./listing { Listing }
-import ./people { invited }
+import ./people { id_of, invited }
 import ./timetable
+import ./walk_ins { WalkIn }
 
 pub fn march(day: Int, hour: Int) -> Moment {
   (time.Date.of(2027, 3, day) else panic("March has no such day")).start_of_day() + 1h * hour
@@ -60,10 +61,33 @@ pub fn change_mind(member: TestClient, id: Str) {
 
 // Ticks off those who are named, and confirms.
 pub fn take_attendance(teacher: TestClient, id: Str, came: [Text]) {
-  booked = teacher.send(Server.attendance.register(id)).booked
-  ids = booked.filter(it => came.has(it.name)).map(it => it.id)
-  for member in ids { teacher.send(Server.attendance.tick(member, id, true)) }
-  teacher.send(Server.attendance.confirm(id, Seen.of(ids)))
+  tick_off(teacher, id, came)
+  teacher.send(confirming(teacher, id))
+}
+
+pub fn tick_off(teacher: TestClient, id: Str, came: [Text]) {
+  for attendee in teacher.send(Server.attendance.register(id)).booked {
+    if came.has(attendee.name) { teacher.send(Server.attendance.tick(attendee.id, id, true)) }
+  }
+}
+
+// The call that Confirm would make, from the register as it is now.
+pub fn confirming(teacher: TestClient, id: Str) -> ExportCall<()> {
+  shown = teacher.send(Server.attendance.register(id))
+  ticked = shown.booked.filter(it => it.came).map(it => it.id)
+  walk_ins = shown.walk_ins.map(it => it.id)
+  Server.attendance.confirm(id, Seen.of(Present { ticked, walk_ins, guests: shown.guests }))
+}
+
+// Each of `names` is a member's, or "guest".
+pub fn walk_in(teacher: TestClient, id: Str, names: [Text]) {
+  for name in names {
+    teacher.send(Server.attendance.add_walk_in(id, named(teacher, name)))
+  }
+}
+
+pub fn named(teacher: TestClient, name: Str) -> WalkIn {
+  if name == "guest" { :guest } else { :member(id_of(teacher, name)) }
 }
 
 pub fn seen_by(member: TestClient, id: Str) -> Listing { member.send(Server.timetable.one(id)) }

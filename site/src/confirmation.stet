@@ -2,11 +2,16 @@
 import calls
 import locale
 import widgets/dialog
-import ../../src/attendance { Register }
+import ../../src/attendance { Present, Register }
 import ./identity
 
 pub view Confirmation(id: Text, register: Register, is_over: Bool) {
-  live decision = calls.deciding_on(register.booked.filter(it => it.came).map(it => it.id))
+  live decision = calls.deciding_on(Present {
+    ticked: register.booked.filter(it => it.came).map(it => it.id),
+    walk_ins: register.walk_ins.map(it => it.id),
+    guests: register.guests,
+  })
+
   live is_saving = not Server.attendance.tick.pending.is_empty()
 
   fn tick_everyone() {
