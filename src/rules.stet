@@ -1,5 +1,6 @@
 // The tests that `State.rules` makes of a class that has changed. They're written apart from the
 // code that makes the changes, so that a slip there isn't repeated here.
+import server/members { Member }
 import ../share/policy { booking_limit, strike_days }
 import ./class { Class }
 import ./roster { Roster }
@@ -164,6 +165,7 @@ pub fn leaves_instructors_part(before: Class, after: Class, is_admin: Bool) -> B
   after.instructor_id == before.instructor_id
     and after.details == before.details
     and ticked(after) == ticked(before)
+    and after.roster.walk_ins == before.roster.walk_ins
     and after.excused == before.excused
     and (after.stage == before.stage or (is_admin and after.stage is :called_off))
 }
@@ -174,6 +176,40 @@ fn ticked(class: Class) -> List<Text> {
 
 pub fn ticks_in_time(before: Class, after: Class, now: Moment) -> Bool {
   ticked(after) == ticked(before) or (now >= after.details.starts_at and before.stage is :scheduled)
+}
+
+pub fn walk_ins_change_in_time(before: Class, after: Class, now: Moment) -> Bool {
+  after.roster.walk_ins == before.roster.walk_ins
+    or (now >= after.details.starts_at and before.stage is :scheduled)
+}
+
+// The members who have just been recorded as walk-ins.
+pub fn new_walk_ins(before: Class, after: Class) -> List<Text> {
+  after.roster.walk_ins.members.filter(member => not before.roster.walk_ins.members.has(member))
+}
+
+pub fn counts_each_walk_in_once(before: Class, after: Class) -> Bool {
+  are_distinct(after.roster.walk_ins.members)
+    and new_walk_ins(before, after).all(it => it != after.instructor_id and not after.roster.has_place(it))
+}
+
+pub fn is_in_use(account: Member?) -> Bool {
+  account is some(it) and not it.disabled and not it.invited
+}
+
+// A tick may overfill the room, but a walk-in may not.
+pub fn has_room_for_new_walk_ins(before: Class, after: Class) -> Bool {
+  fits_those_present(after)
+    or (new_walk_ins(before, after).is_empty() and after.roster.walk_ins.guests <= before.roster.walk_ins.guests)
+}
+
+pub fn fits_if_confirmed(class: Class) -> Bool {
+  class.stage is not :confirmed or fits_those_present(class)
+}
+
+fn fits_those_present(class: Class) -> Bool {
+  Roster { places, walk_ins, .. } = class.roster
+  places.count(it => it.came) + walk_ins.members.size + walk_ins.guests <= class.details.capacity
 }
 
 pub fn confirms_in_time(before: Class, after: Class, now: Moment) -> Bool {

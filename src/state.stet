@@ -130,6 +130,7 @@ pub State is saved_state.Stored {
     rules_for_places(before, after, edit tx, read_as)
     rules_for_members(before, after, edit tx, read_as)
     rules_for_instructors(before, after, edit tx, read_as)
+    rules_for_walk_ins(before, after, edit tx, read_as)
     rules_for_turns(before, after, edit tx, read_as)
   }
 
@@ -279,6 +280,38 @@ fn rules_for_instructors(
 
   kept_confirming = tx.keeps_rule("attendance isn't confirmed before the end", confirms_in_time)
   proved require kept_confirming
+}
+
+// Who may walk in, and when.
+fn rules_for_walk_ins(
+  before: State,
+  after: State,
+  edit tx: saved_state.Tx,
+  reader_for: fn(Str) -> Reader,
+) {
+  in_time = each_change(before, after, reader_for, (was, class) => {
+    rules.walk_ins_change_in_time(was, class, tx.now)
+  })
+
+  tx.guard_rule("walk-ins only change between the start and the confirmation", in_time)
+
+  counted_once = each_change(before, after, reader_for, rules.counts_each_walk_in_once)
+  tx.guard_rule("a walk-in isn't in the class already", counted_once)
+
+  are_active = each_change(before, after, reader_for, (was, class) => {
+    rules.new_walk_ins(was, class).all(member => rules.is_in_use(tx.members.get(member)))
+  })
+
+  tx.guard_rule("a new walk-in's account is in use", are_active)
+
+  has_room = each_change(before, after, reader_for, rules.has_room_for_new_walk_ins)
+  tx.guard_rule("a walk-in never overfills the room", has_room)
+
+  fits = each_change(before, after, reader_for, (was, class) => {
+    rules.fits_if_confirmed(class) or not rules.fits_if_confirmed(was)
+  })
+
+  tx.guard_rule("a confirmed class has no more people present than places", fits)
 }
 
 // What the proofs about strikes take for granted about a list.

@@ -264,6 +264,7 @@ test "only its instructor runs a class" {
   expect broken_in_class(user_id, march(1, 9), it => { it.details.title = "Judo" }) == broken
   expect broken_in_class(user_id, march(1, 9), it => { it.stage = :called_off }) == broken
   expect broken_in_class(user_id, march(2, 18), it => { it.roster.places[0].came = true }) == broken
+  expect broken_in_class(user_id, march(2, 18), it => it.roster.walk_ins.add(:guest)) == broken
   expect broken_in_class(user_id, march(2, 19), it => { it.stage = :confirmed }) == broken
   expect broken_in_class(user_id, march(2, 19), it => it.excused.push("ann")) == broken
 }
@@ -274,6 +275,53 @@ test "ticks only change between the start and the confirmation" {
   var ticked = copy was
   ticked.roster.places[0].came = true
   expect broken_between("ida", now, was, ticked).contains("ticks")
+}
+
+test "walk-ins only change between the start and the confirmation" {
+  (now, stage) = each((march(2, 18) - 1ms, Stage.scheduled), (march(2, 20), Stage.confirmed))
+  var was = Class { ..idas_class("+ann"), stage }
+  was.roster.walk_ins.guests = 1
+  var class = copy was
+  class.roster.walk_ins.guests = each(0, 2)
+  expect broken_between("ida", now, was, class).contains("walk-ins only change")
+}
+
+test "a walk-in isn't the instructor, someone with a place, or a walk-in already" {
+  var was = idas_class("+ann")
+  was.roster.walk_ins.add(:member("ed"))
+  var class = copy was
+  class.roster.walk_ins.add(:member(each("ida", "ann", "ed")))
+  expect broken_between("ida", march(2, 18), was, class) == "a walk-in isn't in the class already"
+}
+
+// A fake transaction can't give anyone a password, so here Ed is only invited.
+test "a new walk-in's account is in use" {
+  var tx = saved_state.fake_tx("ida", march(2, 18), Role.instructor.rank())
+  ed = members.add_account(edit tx, "ed", members.no_password(), database).id
+  var before = State {}, class = idas_class()
+  before.add_class("yoga", class)
+  class.roster.walk_ins.add(:member(if each(false, true) { ed } else { "nobody" }))
+  var after = copy before
+  after.classes.put("yoga", Private("ida", class))
+  saved_state.run_rules(before, after, edit tx)
+  expect tx.broken_rule.map(rule => "{rule.text()}") == "a new walk-in's account is in use"
+
+  disabled = each(false, true)
+  expect rules.is_in_use(members.Member { id: ed, name: "ed", role: 0, disabled }) != disabled
+}
+
+test "a tick may overfill the room, but a walk-in or a confirmation may not" {
+  var full = idas_class("+ann +bo")
+  full.roster.places[0].came = true
+  full.roster.walk_ins.add(:guest)
+  var ticked = copy full, crowded = copy full
+  ticked.roster.places[1].came = true
+  crowded.roster.walk_ins.add(:guest)
+  expect broken_between("ida", march(2, 19), full, ticked) == ""
+  expect broken_between("ida", march(2, 19), full, crowded).contains("overfills")
+  expect broken_between("ida", march(2, 19), full, Class { ..full, stage: :confirmed }) == ""
+  expect broken_between("ida", march(2, 19), ticked, Class { ..ticked, stage: :confirmed })
+    .contains("more people present")
 }
 
 test "attendance isn't confirmed before the end" {
