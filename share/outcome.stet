@@ -1,4 +1,4 @@
-// How a class ended for someone who had a place in it, or who gave one up late.
+// How a class ended for someone who had a place in it, gave one up late, or walked in.
 
 pub type Outcome =
   | came

@@ -10,8 +10,10 @@ import ./main { play }
 import ./people { invited }
 import ./records
 import ./studio {
-  book, booking, cancel_late, instructor, march, post, take_attendance, wait_until, walk_in, yoga,
+  book, booking, cancel_late, instructor, march, post, take_attendance, tick_off, wait_until,
+  walk_in, yoga,
 }
+import ./walk_ins { fully_booked }
 
 // This fails if a user can see or change what's another's, or use what's only for instructors. It
 // finds each export by itself.
@@ -139,6 +141,58 @@ test "nobody else can tell that a member's limit has been lowered" with scenario
     }
 
     try_booking(outsiders, fifth, yoga(day: 12))
+  })
+}
+
+// Ed takes the place of Ann, who doesn't come. Nobody canceled, so he changes nobody's outcome.
+test "nobody else can tell whether someone walked in" with scenarios {
+  set_time_limit(5m)
+  two_worlds.run(play, worlds => {
+    (Evening { id, ida, ann, bo, .. }, (_, ed_id)) = (fully_booked(), invited("ed"))
+    wait_until(march(2, 19))
+    tick_off(ida, id, ["bo"])
+    outsiders = [ann, bo, instructor("joe"), signed_in("admin"), anonymous()]
+    _ = worlds.secretly(
+      owner: ida,
+      outsiders,
+      () => ida.post_call(Server.attendance.add_walk_in(id, :member(ed_id))),
+    )
+
+    take_attendance(ida, id, [])
+    try_booking(outsiders, post(ida, yoga(day: 9)), yoga(day: 9))
+  })
+}
+
+// Ed holds a booking for Thursday, and three strikes from Joe's classes would leave him a limit
+// of 1.
+test "walking in works whatever the member's limit, and doesn't give their strikes away"
+    with scenarios {
+  set_time_limit(5m)
+  two_worlds.run(play, worlds => {
+    (ida, joe, (ed, ed_id)) = (instructor(), instructor("joe"), invited("ed"))
+    (id, missed) = (post(ida, yoga()), [0, 1, 2].map(_ => post(joe, yoga(day: 1))))
+    (thursday, friday) = (post(joe, yoga(capacity: 1, day: 4)), post(joe, yoga(day: 5)))
+    for class_id in missed + [thursday] { book(class_id, [ed]) }
+    wait_until(march(2, 18) + 5m)
+    for class_id in missed[1..] { take_attendance(joe, class_id, []) }
+    _ = worlds.secretly(
+      owner: joe,
+      outsiders: [ida],
+      () => joe.post_call(Server.attendance.tick(ed_id, missed[0], true)),
+    )
+
+    was_ticked = joe.send(Server.attendance.register(missed[0])).present == 1
+    take_attendance(joe, missed[0], [])
+    allowance = ed.send(Server.bookings.my_allowance())
+    expect allowance.held == 1 and allowance.limit == if was_ticked { 2 } else { 1 }
+    walk_in(ida, id, ["ed"])
+    expect ida.send(Server.attendance.register(id)).walk_ins.size == 1
+
+    try_booking([ida], thursday, yoga(day: 4))
+    try_booking([ida], friday, yoga(day: 5))
+    _ = ida.post_call(Server.bookings.cancel(friday, false))
+    _ = ida.post_call(Server.people.withdraw(ed_id))
+    _ = ida.post_call(Server.records.excuse(missed[0], ed_id, true))
   })
 }
 

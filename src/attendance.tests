@@ -2,12 +2,12 @@ import server/scenarios { TestClient, kill, start }
 import ./account { joined, signed_in }
 import ./bookings
 import ./main { play }
-import ./model { Model, SmallCapacity, Who, names, signing_up, those_who }
+import ./model { Model, SmallCapacity, Who, name_at_door, names, signing_up, those_who }
 import ./people { invited }
 import ./records
 import ./studio {
   book, cancel_late, change_mind, instructor, march, post, seen_by, take_attendance, wait_until,
-  yoga,
+  walk_in, yoga,
 }
 import ./classes
 
@@ -181,6 +181,7 @@ test "the preview, the records and each member's own screens all agree with the 
   late_changes: [Who; 8],
   before_last_hour: ChangeCount,
   turnout: [Bool; 6],
+  arrivals: List<Who?>,
 ) {
   set_time_limit(5m)
   play(() => {
@@ -202,12 +203,15 @@ test "the preview, the records and each member's own screens all agree with the 
 
     wait_until(march(2, 19))
     came = those_who(who => turnout[who])
+    walk_ins = plain.admitted(came, arrivals.map(name_at_door))
+    walk_in(ida, id, walk_ins)
     take_attendance(ida, id, came)
     shown = ida.send(Server.attendance.register(id))
-    previews =
-      shown.booked.map(it => (it.name, it.outcome)) + shown.late.map(it => (it.name, it.outcome))
+    previews = shown.booked.map(it => (it.name, it.outcome))
+      + shown.late.map(it => (it.name, it.outcome))
+      + shown.walk_ins.map(it => (it.name, Outcome.came))
     recorded = ida.send(Server.records.recent()).strikes
-    for who, expected in plain.outcomes(came, walk_ins: []) {
+    for who, expected in plain.outcomes(came, walk_ins) {
       strike_count = Int(expected is some(:no_show | :left_empty_place))
       expect seen_by(members[who], id).outcome == expected
       expect members[who].send(Server.bookings.my_allowance()).limit == 4 - strike_count

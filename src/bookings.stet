@@ -16,7 +16,7 @@ export query mine(user: User, db: State, now: Now) -> MyClasses {
   for listing in access.listings(db, user, since: now - 24h * history_days, now) {
     had_place = listing.standing is :booked or listing.has_canceled_late
     if listing.details.starts_at <= now {
-      if had_place { found.past.insert(0, listing) }
+      if had_place or listing.outcome is some(:came) { found.past.insert(0, listing) }
     } else if had_place or listing.standing is :waiting(_) {
       found.upcoming.push(listing)
     }

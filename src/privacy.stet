@@ -10,13 +10,13 @@ import ./roster { Roster }
 import ./state { State, class_in }
 import ./timetable
 
-// Anyone else may have been ticked off, excused or given short notice, or not. Whether a
+// Anyone else may have walked in, or been ticked off, excused or given short notice, or not. Whether a
 // replacement came can change the viewer's own outcome, which they're meant to see.
 spec fn differ_only_for_others(one: Class, other: Class, viewer: Str) -> Bool {
   other == Class {
     ..one,
     excused: other.excused,
-    roster: Roster { ..one.roster, places: other.roster.places },
+    roster: Roster { ..one.roster, places: other.roster.places, walk_ins: other.roster.walk_ins },
   }
     and other.roster.places.map(it => it.member) == one.roster.places.map(it => it.member)
     and other.roster.has_short_notice(viewer) == one.roster.has_short_notice(viewer)

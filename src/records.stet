@@ -14,6 +14,7 @@ pub data PastClass {
   starts_at: Moment,
   capacity: Int,
   came: Int,
+  walked_in: Int,  // of those who came
   canceled_late: Int,
   strikes: Int,
 }
@@ -55,7 +56,8 @@ fn read_records(staff: Staff, db: State, now: Moment) -> Records {
       title: class.details.title,
       starts_at: class.details.starts_at,
       capacity: class.details.capacity,
-      came: class.roster.places.count(it => it.came),
+      came: class.roster.present(),
+      walked_in: class.roster.walk_ins.count(),
       canceled_late: class.roster.late.size,
       strikes: strikes.count(it => not it.is_excused),
     })

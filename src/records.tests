@@ -5,7 +5,8 @@ import ./account { signed_in }
 import ./attendance { Evening, tuesday }
 import ./bookings
 import ./main { play }
-import ./studio { instructor, march, post, seen_by, take_attendance, wait_until, yoga }
+import ./studio { instructor, march, post, seen_by, take_attendance, wait_until, walk_in, yoga }
+import ./walk_ins { di_still_waiting }
 
 with scenarios
 
@@ -32,7 +33,7 @@ test "an instructor sees their strikes and turnout, and excuses a strike" with t
     expect seen_by(bo, id).outcome == :forgiven
 
     tab.click("Turnout")
-    expect tab.texts(css("td")) == ["Yoga", "Mar 2, 2027, 6:00 PM", "3", "1", "2", "1"]
+    expect tab.texts(css("td")) == ["Yoga", "Mar 2, 2027, 6:00 PM", "3", "1", "0", "2", "1"]
     tab.click("Yoga")
     expect tab.texts(css(".late .badge")) == ["Forgiven", "Excused"]
     expect tab.is_visible("1 of 2 came. 1 strike: cy (cy@example.com).")
@@ -40,6 +41,18 @@ test "an instructor sees their strikes and turnout, and excuses a strike" with t
     tab.click("Records")
     tab.click("Restore the strike of ann (ann@example.com) for Yoga")
     expect ann.send(Server.bookings.my_allowance()).limit == 3
+  })
+}
+
+test "turnout counts walk-ins among those who came, and says how many there were" with test_tabs {
+  name = each("di", "ann", "guest")
+  play(() => {
+    Evening { id, ida, .. } = di_still_waiting()
+    walk_in(ida, id, [name])
+    take_attendance(ida, id, ["bo"])
+    tab = ida.open_tab("/records?show=turnout")
+    expect tab.texts(css("th"))[2..] == ["Places", "Came", "Walked in", "Canceled late", "Strikes"]
+    expect tab.texts(css("td"))[2..] == ["2", "2", "1", "1", "1"]
   })
 }
 

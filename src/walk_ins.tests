@@ -1,5 +1,6 @@
 // Recording walk-ins through the server. strikes.tests and model.tests have more on the outcomes.
 import tasks
+import test_tabs { css }
 import server/scenarios { TestClient, kill, start }
 import ../share/outcome { Outcome }
 import ./account { joined, signed_in }
@@ -68,6 +69,26 @@ test "a walk-in from the waiting list forgives a late canceler, until they're re
     take_attendance(ida, id, [])
     expect outcomes(id, [ann, cy, di]) == [:left_empty_place, :no_show, none]
     expect limits([ann]) == [3] and seen_by(di, id).standing == :waiting(1)
+  })
+}
+
+test "a member who walked in sees that they came, only while attendance is confirmed"
+    with test_tabs {
+  which = each(0..3)
+  play(() => {
+    Evening { id, ida, ann, di, .. } = di_still_waiting()
+    (name, member) = [("ed", joined("ed")), ("di", di), ("ann", ann)][which]
+    before = (seen_by(member, id), member.send(Server.bookings.mine()))
+    walk_in(ida, id, [name])
+    expect (seen_by(member, id), member.send(Server.bookings.mine())) == before
+    take_attendance(ida, id, [])
+    tab = member.open_tab("/classes/{id}")
+    expect tab.texts(css(".own-part .badge")) == ["Came"]
+    tab.click("My classes")
+    expect tab.texts(css(".history a")) == ["Yoga"]
+      and tab.texts(css(".history .badge")) == ["Came"]
+    ida.send(Server.attendance.reopen(id))
+    expect (seen_by(member, id), member.send(Server.bookings.mine())) == before
   })
 }
 

@@ -93,6 +93,7 @@ view TurnoutTable(classes: List<PastClass>) {
     column("starts_at", "Date"),
     column("capacity", "Places"),
     column("came", "Came"),
+    column("walked_in", "Walked in"),
     column("canceled_late", "Canceled late"),
     column("strikes", "Strikes"),
   ]
