@@ -10,8 +10,8 @@ import ./roster { Roster }
 import ./state { State, class_in }
 import ./timetable
 
-// Anyone else may have walked in, or been ticked off, excused or given short notice, or not. Whether a
-// replacement came can change the viewer's own outcome, which they're meant to see.
+// Anyone else may have walked in, or been ticked off, excused or given short notice, or not.
+// Whether a replacement came can change the viewer's own outcome, which they're meant to see.
 spec fn differ_only_for_others(one: Class, other: Class, viewer: Str) -> Bool {
   other == Class {
     ..one,

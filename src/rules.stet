@@ -190,7 +190,8 @@ pub fn new_walk_ins(before: Class, after: Class) -> List<Text> {
 
 pub fn counts_each_walk_in_once(before: Class, after: Class) -> Bool {
   are_distinct(after.roster.walk_ins.members)
-    and new_walk_ins(before, after).all(it => it != after.instructor_id and not after.roster.has_place(it))
+    and new_walk_ins(before, after)
+      .all(it => it != after.instructor_id and not after.roster.has_place(it))
 }
 
 pub fn is_in_use(account: Member?) -> Bool {
@@ -200,7 +201,8 @@ pub fn is_in_use(account: Member?) -> Bool {
 // A tick may overfill the room, but a walk-in may not.
 pub fn has_room_for_new_walk_ins(before: Class, after: Class) -> Bool {
   fits_those_present(after)
-    or (new_walk_ins(before, after).is_empty() and after.roster.walk_ins.guests <= before.roster.walk_ins.guests)
+    or (new_walk_ins(before, after).is_empty()
+      and after.roster.walk_ins.guests <= before.roster.walk_ins.guests)
 }
 
 pub fn fits_if_confirmed(class: Class) -> Bool {

@@ -13,6 +13,7 @@ pub view Confirmation(id: Text, register: Register, is_over: Bool) {
   })
 
   live is_saving = not Server.attendance.tick.pending.is_empty()
+  live is_overfull = register.present > register.capacity
 
   fn tick_everyone() {
     for attendee in register.booked {
@@ -29,14 +30,20 @@ pub view Confirmation(id: Text, register: Register, is_over: Bool) {
   <div class="bar card">
     <p>
       <strong>"{came_count(register)} of {register.booked.size} ticked. "</strong>
-      if is_over {
+      if @is_overfull {
+        "Too many are present, so remove a walk-in or a tick before you confirm."
+      } else if is_over {
         "There are no strikes until you confirm."
       } else {
         "You can confirm when the class is over."
       }
     </p>
     <button on.click={tick_everyone()}>"Tick everyone"</button>
-    <button class="primary" disabled={not is_over or @is_saving} on.click={await confirm()}>
+    <button
+      class="primary"
+      disabled={not is_over or @is_saving or @is_overfull}
+      on.click={await confirm()}
+    >
       "Confirm attendance"
     </button>
   </div>
@@ -65,5 +72,8 @@ fn summary(register: Register) -> Text {
     "{struck.size.with_noun("strike", "strikes")}: {locale.list(struck)}"
   }
 
-  "{came_count(register)} of {register.booked.size} came. {strikes}."
+  ticked = "{came_count(register)} of {register.booked.size}"
+  walk_ins = register.walk_ins.size + register.guests
+  if walk_ins == 0 { return "{ticked} came. {strikes}." }
+  "{register.present} came: {ticked} booked, and {walk_ins.with_noun("walk-in", "walk-ins")}. {strikes}."
 }

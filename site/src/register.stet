@@ -1,22 +1,27 @@
 // A class's list, which only its instructor sees. Once the class has started, they tick off who
-// came.
+// came and record walk-ins.
 import avatar { Avatar }
 import ../../share/phase { Phase }
-import ../../src/attendance { Attendee, LateCanceler, Register, Waiter }
+import ../../src/attendance { Attendee, Register }
 import ./badges { OutcomeBadge }
 import ./confirmation { Confirmation, Confirmed }
 import ./identity { Identity }
+import ./walk_ins { AddFromRow, Headcount, WalkInList }
 import ./when
 
 pub view ClassRegister(id: Text, phase: Phase) {
   live loaded = Server.attendance.register(id)
 
   register = @loaded else return
+  can_change = phase is :running | :ended
 
-  if phase is :running | :ended {
+  if can_change {
     <Confirmation id={id} register={register} is_over={phase is :ended}/>
   }
   if phase is :confirmed { <Confirmed id={id} register={register}/> }
+  if can_change or phase is :confirmed {
+    <Headcount id={id} register={register} can_change={can_change}/>
+  }
   <div class="columns">
     <div class="booked card stack">
       <h2>
@@ -30,8 +35,9 @@ pub view ClassRegister(id: Text, phase: Phase) {
       </ul>
     </div>
     <div class="stack">
-      <LateCancelers late={register.late} excused={register.excused} phase={phase}/>
-      <WaitingList waiting={register.waiting}/>
+      <WalkInList id={id} register={register} can_change={can_change}/>
+      <LateCancelers id={id} register={register} phase={phase}/>
+      <WaitingList id={id} register={register} can_change={can_change}/>
     </div>
   </div>
 }
@@ -64,20 +70,20 @@ view AttendeeRow(id: Text, attendee: Attendee, phase: Phase, register: Register)
   </li>
 }
 
-view LateCancelers(late: List<LateCanceler>, excused: List<Text>, phase: Phase) {
+view LateCancelers(id: Text, register: Register, phase: Phase) {
   <div class="late card stack">
     <h2>"Canceled late"</h2>
     <p class="muted">
-      if late.is_empty() {
+      if register.late.is_empty() {
         "Nobody."
       } else if phase is :running | :ended {
-        "Earliest first, with what your ticks so far would mean."
+        "Earliest first, with what your ticks and walk-ins so far would mean."
       } else {
         "Earliest first, which is the order that they're forgiven in."
       }
     </p>
     <ul class="list">
-      for canceler in late {
+      for canceler in register.late {
         <li>
           <Avatar name={canceler.name}/>
           <div class="entry">
@@ -86,7 +92,13 @@ view LateCancelers(late: List<LateCanceler>, excused: List<Text>, phase: Phase) 
               <small class="when muted">{when.briefly(canceler.at)}</small>
             </div>
             if phase is :running | :ended | :confirmed {
-              <OutcomeBadge outcome={canceler.outcome} is_excused={excused.has(canceler.id)}/>
+              <OutcomeBadge
+                outcome={canceler.outcome}
+                is_excused={register.excused.has(canceler.id)}
+              />
+            }
+            if phase is :running | :ended and canceler.outcome is not :came {
+              <AddFromRow id={id} member={canceler.id} name={canceler.name} email={canceler.email}/>
             }
           </div>
         </li>
@@ -95,15 +107,22 @@ view LateCancelers(late: List<LateCanceler>, excused: List<Text>, phase: Phase) 
   </div>
 }
 
-view WaitingList(waiting: List<Waiter>) {
+view WaitingList(id: Text, register: Register, can_change: Bool) {
   <div class="waiting card stack">
     <h2>"Waiting list"</h2>
-    if waiting.is_empty() { <p class="muted">"Nobody."</p> }
+    if register.waiting.is_empty() { <p class="muted">"Nobody."</p> }
     <ul class="list">
-      for i, waiter in waiting {
+      for i, waiter in register.waiting {
         <li>
           <span class="position">"{i + 1}"</span>
-          <div><Identity name={waiter.name} email={waiter.email}/></div>
+          <div class="entry">
+            <div><Identity name={waiter.name} email={waiter.email}/></div>
+            if register.walk_ins.any(it => it.id == waiter.id) {
+              <span class="badge success">"Walked in"</span>
+            } else if can_change {
+              <AddFromRow id={id} member={waiter.id} name={waiter.name} email={waiter.email}/>
+            }
+          </div>
         </li>
       }
     </ul>

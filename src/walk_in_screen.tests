@@ -1,0 +1,118 @@
+// Recording walk-ins through the page.
+import calls { Edit }
+import test_tabs { css }
+import server/scenarios { becomes_true, wait }
+import ./account { joined }
+import ./attendance { Evening }
+import ./main { play }
+import ./studio { march, seen_by, wait_until, walk_in }
+import ./walk_ins { both_canceled, di_still_waiting, fully_booked }
+
+with scenarios
+
+test "someone who was waiting is added from their row, and the preview follows" with test_tabs {
+  play(() => {
+    Evening { id, ida, .. } = di_still_waiting()
+    tab = ida.open_tab("/classes/{id}")
+    tab.click("bo (bo@example.com) came")
+    expect tab.is_visible("1 present, 1 place left")
+    tab.click("Add di (di@example.com) as a walk-in")
+    expect tab.is_visible("2 present, 0 places left")
+    expect tab.texts(css(".walk-ins .name")) == ["di"]
+      and tab.texts(css(".waiting .badge")) == ["Walked in"]
+    expect tab.texts(css(".late .badge")) == ["Forgiven"]
+    tab.click("Confirm attendance")
+    expect tab.is_visible("2 came: 1 of 2 booked, and 1 walk-in. 1 strike: cy (cy@example.com).")
+    tab.click("Confirm")
+    expect tab.texts(css("main button")) == ["Correct attendance"]
+    expect tab.texts(css(".walk-ins .name")) == ["di"]
+      and tab.is_visible("2 present, 0 places left")
+
+    tab.click("Correct attendance")
+    tab.click("Remove di (di@example.com)")
+    expect tab.texts(css(".late .badge")) == ["Left an empty place"]
+      and tab.count(css(".walk-ins")) == 0
+    tab.click("Tick everyone")
+    expect tab.is_visible("2 present, 0 places left") and tab.count(css(".walk-ins")) == 0
+  })
+}
+
+test "a late canceler is added from their row, and guests are counted" with test_tabs {
+  play(() => {
+    Evening { id, ida, .. } = both_canceled()
+    tab = ida.open_tab("/classes/{id}")
+    tab.click("Add ann (ann@example.com) as a walk-in")
+    expect tab.texts(css(".late .badge")) == ["Came", "Left an empty place"]
+    expect tab.count(css(".late button")) == 1
+    tab.click("Remove ann (ann@example.com)")
+    for _ in 0..3 {
+      tab.click("Add walk-in")
+      tab.click("Add a guest")
+    }
+
+    expect tab.has_text(css("dialog"), "Those present already fill the class.")
+    tab.click("Close")
+    expect tab.is_visible("2 guests") and tab.texts(css(".late .badge")) == ["Forgiven", "Forgiven"]
+    tab.click("Remove a guest")
+    expect tab.is_visible("1 guest")
+    expect tab.texts(css(".late .badge")) == ["Forgiven", "Left an empty place"]
+  })
+}
+
+test "anyone else is found by part of their name or address, and a refusal says why"
+    with test_tabs {
+  play(() => {
+    (Evening { id, ida, .. }, ed, _) = (fully_booked(), joined("ed"), joined("fred"))
+    _ = ed.send(Server.account.rename(Edit.of("ed", "Édouard Roy")))
+    wait_until(march(2, 18) + 5m)
+    tab = ida.open_tab("/classes/{id}")
+    tab.click("Add walk-in")
+    for (typed, found) in [
+      ("roy edou", "ed@example.com"),
+      ("ED@EX", "ed@example.com fred@example.com"),
+      ("zed", ""),
+      (" ", ""),
+    ] {
+      tab.type("Find a member", typed)
+      expect tab.texts(css("[role=option] .email")).join(" ") == found
+    }
+
+    tab.type("Find a member", "bo@")
+    tab.click(css("[role=option]"))
+    expect tab.has_text(css("dialog"), "That person has a place, so tick them off instead.")
+    tab.type("Find a member", "ed@")
+    tab.press("enter")
+    expect tab.count(css("dialog")) == 0
+      and tab.texts(css(".walk-ins .email")) == ["ed@example.com"]
+  })
+}
+
+test "the register says when too many are present, and holds up the confirmation" with test_tabs {
+  play(() => {
+    Evening { id, ida, .. } = fully_booked()
+    wait_until(march(2, 19))
+    walk_in(ida, id, ["di"])
+    tab = ida.open_tab("/classes/{id}")
+    tab.click("Tick everyone")
+    expect tab.is_visible("3 present for 2 places") and tab.is_disabled("Confirm attendance")
+    expect tab.has_text(css(".bar"), "Too many are present")
+    tab.click("Remove di (di@example.com)")
+    expect tab.is_enabled("Confirm attendance")
+  })
+}
+
+test "a guest from another device stops a confirmation that didn't show them" with test_tabs {
+  play(() => {
+    Evening { id, ida, ann, .. } = both_canceled()
+    tab = ida.open_tab("/classes/{id}")
+    tab.click("Confirm attendance")
+    walk_in(ida, id, ["guest"])
+    wait(each(0s, 10s))
+    tab.click("Confirm")
+    expect seen_by(ann, id).outcome is none
+    expect becomes_true(5s, () => tab.is_visible("1 guest"))
+    tab.click("Confirm attendance")
+    tab.click("Confirm")
+    expect seen_by(ann, id).outcome == :forgiven
+  })
+}
