@@ -19,6 +19,11 @@ dialog p { overflow-wrap: anywhere }
 .day h2 { margin: 0; font-size: 1rem }
 .cards { display: grid; gap: .6rem; margin: 0; padding: 0; list-style: none }
 
+/* A row of a register. On a phone a badge or a button goes under the address, which it would
+   otherwise squeeze. */
+.entry { display: flex; flex-wrap: wrap; gap: .25rem .75rem; align-items: center; justify-content: space-between }
+.entry > div { flex: auto }
+
 /* Signing in */
 .sign-in { width: 100%; max-width: 24rem; margin-inline: auto }
 .signed-out { visibility: hidden }

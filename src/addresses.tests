@@ -7,7 +7,7 @@ import ./attendance { Evening, monday }
 import ./main { play }
 import ./model { SmallCapacity, Who, names, those_who }
 import ./studio {
-  book, change_mind, instructor, march, post, seen_by, take_attendance, wait_until, yoga,
+  book, change_mind, instructor, march, post, seen_by, take_attendance, wait_until, walk_in, yoga,
 }
 
 with scenarios
@@ -94,6 +94,27 @@ test "long names and addresses fit on a phone, in full" with test_tabs {
     check_fit(tab, addresses: 3)
     tab.click("Records")
     check_fit(tab, addresses: 2)
+  })
+}
+
+test "long addresses fit on a phone among the walk-ins, and in the search for one" with test_tabs {
+  set_time_limit(2m)
+  play(() => {
+    (ida, long_names) = (instructor(), [0, 1].map(i => "{"w".repeat(60)}{i}"))
+    for name in long_names { _ = joined(name) }
+    id = post(ida, yoga(day: 1))
+    wait_until(march(1, 18))
+    walk_in(ida, id, long_names[..1])
+    tab = ida.open_tab("/classes/{id}")
+    tab.resize(320, 700)
+    check_fit(tab, addresses: 1)
+    tab.click("Add walk-in")
+    tab.type("Find a member", "w1")
+    shown = tab.texts(css(".walk-ins .email")) + tab.texts(css("[role=option] .email"))
+    expect shown == long_names.map(name => "{name}@example.com")
+    check_fit(tab, addresses: 2)
+    expect not tab.overflows_horizontally(css("dialog"))
+    expect not tab.overflows_horizontally(css("[role=option]"))
   })
 }
 

@@ -1,23 +1,26 @@
 // Recording walk-ins through the page.
 import calls { Edit }
-import test_tabs { css }
+import test_tabs { BrowserTab, css }
 import server/scenarios { becomes_true, wait }
+import ../share/details { Details }
 import ./account { joined }
 import ./attendance { Evening }
 import ./main { play }
-import ./studio { march, seen_by, wait_until, walk_in }
+import ./studio { book, instructor, march, post, seen_by, wait_until, walk_in, yoga }
 import ./walk_ins { both_canceled, di_still_waiting, fully_booked }
 
 with scenarios
+
+fn headcount(tab: BrowserTab) -> Text { tab.texts(css(".headcount p")).join("") }
 
 test "someone who was waiting is added from their row, and the preview follows" with test_tabs {
   play(() => {
     Evening { id, ida, .. } = di_still_waiting()
     tab = ida.open_tab("/classes/{id}")
     tab.click("bo (bo@example.com) came")
-    expect tab.is_visible("1 present, 1 place left")
+    expect headcount(tab) == "1 present 1 place left"
     tab.click("Add di (di@example.com) as a walk-in")
-    expect tab.is_visible("2 present, 0 places left")
+    expect headcount(tab) == "2 present 0 places left"
     expect tab.texts(css(".walk-ins .name")) == ["di"]
       and tab.texts(css(".waiting .badge")) == ["Walked in"]
     expect tab.texts(css(".late .badge")) == ["Forgiven"]
@@ -26,14 +29,14 @@ test "someone who was waiting is added from their row, and the preview follows" 
     tab.click("Confirm")
     expect tab.texts(css("main button")) == ["Correct attendance"]
     expect tab.texts(css(".walk-ins .name")) == ["di"]
-      and tab.is_visible("2 present, 0 places left")
+      and headcount(tab) == "2 present 0 places left"
 
     tab.click("Correct attendance")
     tab.click("Remove di (di@example.com)")
     expect tab.texts(css(".late .badge")) == ["Left an empty place"]
       and tab.count(css(".walk-ins")) == 0
     tab.click("Tick everyone")
-    expect tab.is_visible("2 present, 0 places left") and tab.count(css(".walk-ins")) == 0
+    expect headcount(tab) == "2 present 0 places left" and tab.count(css(".walk-ins")) == 0
   })
 }
 
@@ -55,6 +58,9 @@ test "a late canceler is added from their row, and guests are counted" with test
     expect tab.is_visible("2 guests") and tab.texts(css(".late .badge")) == ["Forgiven", "Forgiven"]
     tab.click("Remove a guest")
     expect tab.is_visible("1 guest")
+    tab.click("Confirm attendance")
+    tab.click("Confirm")
+    expect tab.is_visible("Correct attendance")
     expect tab.texts(css(".late .badge")) == ["Forgiven", "Left an empty place"]
   })
 }
@@ -94,7 +100,7 @@ test "the register says when too many are present, and holds up the confirmation
     walk_in(ida, id, ["di"])
     tab = ida.open_tab("/classes/{id}")
     tab.click("Tick everyone")
-    expect tab.is_visible("3 present for 2 places") and tab.is_disabled("Confirm attendance")
+    expect headcount(tab) == "3 present for 2 places" and tab.is_disabled("Confirm attendance")
     expect tab.has_text(css(".bar"), "Too many are present")
     tab.click("Remove di (di@example.com)")
     expect tab.is_enabled("Confirm attendance")
@@ -114,5 +120,37 @@ test "a guest from another device stops a confirmation that didn't show them" wi
     tab.click("Confirm attendance")
     tab.click("Confirm")
     expect seen_by(ann, id).outcome == :forgiven
+  })
+}
+
+// Whether it's all on the screen, between the bars at the top and the bottom.
+fn is_in_view(tab: BrowserTab, box: test_tabs.BoundingBox) -> Bool {
+  top = tab.bounding_box(css(".shell > header"))
+  box.y >= max(0.0, top.y + top.height) and box.y + box.height <= tab.bounding_box(css("nav")).y
+}
+
+test "on a phone the names come first, and a walk-in can be added from anywhere among them"
+    with test_tabs {
+  set_time_limit(2m)
+  details = each(yoga(capacity: 12), Details {
+    ..yoga(capacity: 12, title: "Gentle yoga ".repeat(5)),
+    notes: "Bring a mat. ".repeat(46),
+  })
+
+  play(() => {
+    ida = instructor()
+    id = post(ida, details)
+    book(id, List.filled_by(12, i => joined("member{i}")))
+    wait_until(march(2, 18))
+    tab = ida.open_tab("/classes/{id}")
+    tab.resize(390, 800)
+    rows = tab.bounding_boxes(css(".booked .identity"))
+    expect rows.count(it => is_in_view(tab, it)) >= 4
+    expect is_in_view(tab, tab.bounding_box("Add walk-in"))
+    expect tab.bounding_box("Call off").y > rows[11].y
+
+    tab.click("member11 (member11@example.com) came")
+    expect not is_in_view(tab, tab.bounding_boxes(css(".booked .identity"))[0])
+    expect is_in_view(tab, tab.bounding_box("Add walk-in"))
   })
 }

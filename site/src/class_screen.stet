@@ -19,21 +19,32 @@ view ClassScreen(id: Text) at "/classes/{id}" in Shell {
   live is_admin = await Server.account.is_admin()
   live is_instructor = await Server.account.is_instructor()
   live is_teaching = @listing.standing is :teaching and @is_instructor
+  live can_call_off = (@is_teaching or @is_admin) and @listing.phase is not :called_off | :confirmed
 
-  <ClassHeading listing={@listing}>
+  // At the door, the instructor needs the names before anything else.
+  live has_names_first = @is_teaching and @listing.phase.has_begun()
+
+  <ClassHeading listing={@listing} shows_time={@has_names_first}>
     if @is_teaching and @listing.phase.is_upcoming() {
       <a class="button" href="/classes/{id}/edit"><Icon name={icons.pencil}/>"Edit"</a>
     }
-    if (@is_teaching or @is_admin) and @listing.phase is not :called_off | :confirmed {
-      <button on.click={await call_off(@listing)}><Icon name={icons.calendar_x}/>"Call off"</button>
-    }
+    if @can_call_off and not @has_names_first { <CallOffButton listing={@listing}/> }
   </ClassHeading>
+  if not @has_names_first { <ClassFacts listing={@listing}/> }
   if @listing.phase is :called_off {
     <p class="alert warning">"This class has been called off. Nobody gets a strike for it."</p>
   } else if @listing.standing is not :teaching {
     <OwnPart listing={@listing}/>
   }
   if @is_teaching { <ClassRegister id={id} phase={@listing.phase}/> }
+  if @has_names_first {
+    <ClassFacts listing={@listing}/>
+    if @can_call_off { <div><CallOffButton listing={@listing}/></div> }
+  }
+}
+
+view CallOffButton(listing: Listing) {
+  <button on.click={await call_off(listing)}><Icon name={icons.calendar_x}/>"Call off"</button>
 }
 
 fn call_off(listing: Listing) {
@@ -49,14 +60,24 @@ fn call_off(listing: Listing) {
 }
 
 // `children` are the buttons that go beside the title.
-view ClassHeading(listing: Listing, children: view()) {
+view ClassHeading(listing: Listing, shows_time: Bool, children: view()) {
   live details = listing.details
 
   <title>{@details.title}</title>
   <header>
-    <hgroup><h1>{@details.title}</h1><p>"with {listing.instructor}"</p></hgroup>
+    <hgroup>
+      <h1>{@details.title}</h1>
+      <p>
+        if shows_time { {when.briefly(@details.starts_at)} } else { "with {listing.instructor}" }
+      </p>
+    </hgroup>
     children()
   </header>
+}
+
+view ClassFacts(listing: Listing) {
+  live details = listing.details
+
   <dl class="facts card">
     <div>
       <dt><Icon name={icons.clock}/>"When"</dt>

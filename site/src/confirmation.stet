@@ -1,4 +1,4 @@
-// The bar above a class's list, where its instructor confirms who came, or corrects that.
+// The bar below a class's list, where its instructor confirms who came, or corrects that.
 import calls
 import locale
 import widgets/dialog
@@ -14,12 +14,6 @@ pub view Confirmation(id: Text, register: Register, is_over: Bool) {
 
   live is_saving = not Server.attendance.tick.pending.is_empty()
   live is_overfull = register.present > register.capacity
-
-  fn tick_everyone() {
-    for attendee in register.booked {
-      if not attendee.came { Server.attendance.tick(attendee.id, id, true) }
-    }
-  }
 
   fn confirm() {
     if await dialog.confirm("Confirm who came?", detail: summary(register), accept: "Confirm") {
@@ -38,7 +32,6 @@ pub view Confirmation(id: Text, register: Register, is_over: Bool) {
         "You can confirm when the class is over."
       }
     </p>
-    <button on.click={tick_everyone()}>"Tick everyone"</button>
     <button
       class="primary"
       disabled={not is_over or @is_saving or @is_overfull}

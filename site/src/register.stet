@@ -15,18 +15,19 @@ pub view ClassRegister(id: Text, phase: Phase) {
   register = @loaded else return
   can_change = phase is :running | :ended
 
-  if can_change {
-    <Confirmation id={id} register={register} is_over={phase is :ended}/>
-  }
-  if phase is :confirmed { <Confirmed id={id} register={register}/> }
-  if can_change or phase is :confirmed {
+  if phase.has_begun() {
     <Headcount id={id} register={register} can_change={can_change}/>
   }
   <div class="columns">
     <div class="booked card stack">
-      <h2>
-        if phase is :running | :ended | :confirmed { "Who came" } else { "Booked" }
-      </h2>
+      <div class="row">
+        <h2>
+          if phase.has_begun() { "Who came" } else { "Booked" }
+        </h2>
+        if can_change {
+          <button class="small end" on.click={tick_everyone(id, register)}>"Tick everyone"</button>
+        }
+      </div>
       if register.booked.is_empty() { <p class="muted">"Nobody has a place."</p> }
       <ul class="list">
         for attendee in register.booked {
@@ -40,6 +41,16 @@ pub view ClassRegister(id: Text, phase: Phase) {
       <WaitingList id={id} register={register} can_change={can_change}/>
     </div>
   </div>
+  if can_change {
+    <Confirmation id={id} register={register} is_over={phase is :ended}/>
+  }
+  if phase is :confirmed { <Confirmed id={id} register={register}/> }
+}
+
+fn tick_everyone(id: Text, register: Register) {
+  for attendee in register.booked {
+    if not attendee.came { Server.attendance.tick(attendee.id, id, true) }
+  }
 }
 
 view AttendeeRow(id: Text, attendee: Attendee, phase: Phase, register: Register) {
@@ -91,7 +102,7 @@ view LateCancelers(id: Text, register: Register, phase: Phase) {
               <Identity name={canceler.name} email={canceler.email}/>
               <small class="when muted">{when.briefly(canceler.at)}</small>
             </div>
-            if phase is :running | :ended | :confirmed {
+            if phase.has_begun() {
               <OutcomeBadge
                 outcome={canceler.outcome}
                 is_excused={register.excused.has(canceler.id)}

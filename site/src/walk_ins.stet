@@ -11,23 +11,22 @@ import ./identity { Identity }
 
 pub view Headcount(id: Text, register: Register, can_change: Bool) {
   var is_adding = false
+  live left = register.capacity - register.present
 
-  <div class="headcount card" class.overfull={register.present > register.capacity}>
-    <p role="status">{headcount(register)}</p>
+  <div class="headcount card" class.overfull={@left < 0}>
+    <p role="status">
+      <strong>"{register.present} present "</strong>
+      if @left < 0 {
+        "for {register.capacity.with_noun("place", "places")}"
+      } else {
+        "{@left.with_noun("place", "places")} left"
+      }
+    </p>
     if can_change {
       <button on.click={@is_adding = true}><Icon name={icons.user_plus}/>"Add walk-in"</button>
     }
   </div>
   if can_change and @is_adding { <WalkInDialog id={id} on.close={@is_adding = false}/> }
-}
-
-fn headcount(register: Register) -> Text {
-  Register { present, capacity, .. } = register
-  if present > capacity {
-    return "{present} present for {capacity.with_noun("place", "places")}"
-  }
-
-  "{present} present, {(capacity - present).with_noun("place", "places")} left"
 }
 
 const most_shown = 50
@@ -105,14 +104,16 @@ pub view WalkInList(id: Text, register: Register, can_change: Bool) {
       for member in register.walk_ins {
         <li>
           <Avatar name={member.name}/>
-          <div><Identity name={member.name} email={member.email}/></div>
-          if can_change {
-            <Remove
-              id={id}
-              walk_in={:member(member.id)}
-              who={identity.in_words(member.name, member.email)}
-            />
-          }
+          <div class="entry">
+            <div><Identity name={member.name} email={member.email}/></div>
+            if can_change {
+              <Remove
+                id={id}
+                walk_in={:member(member.id)}
+                who={identity.in_words(member.name, member.email)}
+              />
+            }
+          </div>
         </li>
       }
       if register.guests > 0 {
@@ -127,10 +128,10 @@ pub view WalkInList(id: Text, register: Register, can_change: Bool) {
 
 view Remove(id: Text, walk_in: WalkIn, who: Str) {
   <button
-    class="ghost icon"
+    class="small"
     aria-label="Remove {who}"
     on.click={await Server.attendance.remove_walk_in(id, walk_in)}
   >
-    <Icon name={icons.user_minus}/>
+    if walk_in is :guest { "Remove one" } else { "Remove" }
   </button>
 }
