@@ -59,6 +59,10 @@ pub spec fn Class.is_held_by(self, member: Str, now: Moment) -> Bool {
     and now < @details.starts_at
 }
 
+pub spec fn Class.is_taking_attendance(self, now: Moment) -> Bool {
+  @stage is :scheduled and now >= @details.starts_at
+}
+
 // ## What members do
 
 // Gives the member a place, or else a spot on the waiting list if they're willing to wait.
@@ -182,6 +186,8 @@ pub fn Class.call_off(edit self) {
 
 // Someone who has a place is never turned away, even if a walk-in has filled the room.
 pub fn Class.tick(edit self, member: Str, came: Bool, now: Moment) {
+  claim succeeds == (@is_taking_attendance(now) and (old @roster).has_place(member))
+
   @check_is_taking_attendance(now)
   position = @roster.places.find_where(it => it.member == member)
     else fail calls.invalid("That person doesn't have a place in this class.")
@@ -189,6 +195,18 @@ pub fn Class.tick(edit self, member: Str, came: Bool, now: Moment) {
 }
 
 pub fn Class.add_walk_in(edit self, walk_in: WalkIn, now: Moment) {
+  spec was = old @roster
+  claim succeeds
+    == (@is_taking_attendance(now)
+      and was.places.count(it => it.came) + was.walk_ins.members.size + was.walk_ins.guests
+        < @details.capacity
+      and if walk_in is :member(id) {
+        id != @instructor_id and not was.has_place(id) and not was.walk_ins.members.has(id)
+      })
+
+  // It isn't a booking, so nobody's place or position changes.
+  claim self == Class { ..old self, roster: Roster { ..was, walk_ins: @roster.walk_ins } }
+
   @check_is_taking_attendance(now)
   if walk_in is :member(member) {
     if member == @instructor_id { fail calls.invalid("You're teaching this class.") }

@@ -1,7 +1,10 @@
 // What must never happen to a member, whatever the rules for strikes say. Nothing calls this code.
+part proofs/walk_ins
+
 import ./class { Class }
 import ./fairness
 import ./roster { LateCancellation, Place, Roster }
+import ./walk_ins { WalkIn, WalkIns }
 
 spec fn is_struck(list: Roster, capacity: Size, member: Str) -> Bool {
   fairness.outcome_due(list, capacity, member) is some(:no_show | :left_empty_place)
@@ -40,10 +43,10 @@ pub fn a_place_is_handed_on(edit list: Roster, member: Str, at: Moment, at_short
   prove promoted.size == 1
 }
 
-// If no replacement came, and each of them left a place of their own, nobody who canceled late gets
-// away with it.
+// If no replacement came and nobody walked in, and each of them left a place of their own, nobody
+// who canceled late gets away with it.
 pub proof fn replacements_who_stay_away_help_nobody(list: Roster, capacity: Size) {
-  require list.is_sound(), list.late.all_distinct(it => it.seat)
+  require list.is_sound(), list.late.all_distinct(it => it.seat), list.walk_ins == WalkIns {}
   require every place in list.places {
     not (place.came
       and (fairness.is_replacement(list, place) or fairness.was_given_up(list, place)))
@@ -125,6 +128,7 @@ pub proof fn short_notice_never_lowers_a_limit(class: Class, member: Str, now: M
 pub fn a_place_at_short_notice_is_free_to_give_up(edit class: Class, member: Str, now: Moment) {
   proved require class.roster.is_sound() and class.roster.has_short_notice(member)
   require class.stage is :scheduled and now < class.details.starts_at
+  require class.roster.walk_ins == WalkIns {}  // since it hasn't started
   claim succeeds and fairness.outcome_due(class.roster, class.details.capacity, member) is none
 
   _ = class.cancel(member, now, knows_it_is_late: false)
@@ -142,6 +146,58 @@ pub proof fn short_notice_changes_no_other_outcome(
     list.places.with_item_at(position, Place { ..list.places[position], is_short_notice: true })
   claim fairness.outcome_due(Roster { ..list, places }, capacity, other)
     == fairness.outcome_due(list, capacity, other)
+}
+
+pub proof fn a_walk_in_never_gets_a_strike(class: Class, member: Str, now: Moment) {
+  require class.roster.walk_ins.members.has(member)
+  claim not class.counts_against(member, now)
+}
+
+// That holds however many of those in it are walk-ins, and whose places they use.
+pub proof fn a_full_class_excuses_every_late_canceler(list: Roster, capacity: Size, member: Str) {
+  require list.places.count(it => it.came) + list.walk_ins.members.size + list.walk_ins.guests
+    == capacity
+  claim fairness.outcome_due(list, capacity, member) != :left_empty_place
+}
+
+pub fn removing_a_walk_in_undoes_it(edit class: Class, walk_in: WalkIn, now: Moment) {
+  claim succeeds and class == old class
+
+  class.add_walk_in(walk_in, now) catch _ { return }
+  class.remove_walk_in(walk_in, now)
+}
+
+pub fn a_walk_in_gives_no_strike_and_lifts_at_most_one(
+  edit class: Class,
+  walk_in: WalkIn,
+  now: Moment,
+) {
+  proved require class.roster.is_sound()
+  spec before = old class.roster
+  claim if succeeds {
+    lifts_at_most_one(before, class.roster, class.details.capacity)
+  }
+
+  class.add_walk_in(walk_in, now)
+  proof one_more_walk_in(before, class.roster, class.details.capacity, walk_in)
+}
+
+// Nobody gains a strike, and no two people lose one.
+spec fn lifts_at_most_one(before: Roster, after: Roster, capacity: Size) -> Bool {
+  (every member: Text {
+    is_struck(before, capacity, member) or not is_struck(after, capacity, member)
+  })
+    and every one: Text {
+      every other: Text {
+        if is_lifted(before, after, capacity, one) and is_lifted(before, after, capacity, other) {
+          one == other
+        }
+      }
+    }
+}
+
+spec fn is_lifted(before: Roster, after: Roster, capacity: Size, member: Str) -> Bool {
+  is_struck(before, capacity, member) and not is_struck(after, capacity, member)
 }
 
 spec fn attended_by(list: Roster, came: [Text]) -> Roster {
@@ -163,7 +219,9 @@ proof fn moving_to_the_end(places: [Place], position: Int) {
 }
 
 proof fn order_of_places_is_ignored(one: Roster, other: Roster, capacity: Size) {
-  require one.late == other.late, is_permutation(one.places, other.places)
+  require one.late == other.late,
+    one.walk_ins == other.walk_ins,
+    is_permutation(one.places, other.places)
   claim have_same_outcomes(one, other, capacity)
 
   prove one.late.count(it => fairness.was_never_retaken(one, it))

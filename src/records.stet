@@ -98,7 +98,20 @@ export mutation excuse(
   member: Text,
   is_excused: Bool,
 ) {
+  // This spares the proofs of `State.rules` from working out who has a strike.
+  claim if succeeds { changes_only_excuses(old db, db) }
+
   var class = access.class_to_change(db, tx, id)
   class.excuse(member, is_excused)
   access.save_own_class(edit db, tx, id, class)
+}
+
+spec fn changes_only_excuses(before: State, after: State) -> Bool {
+  every id: Text {
+    identical(after.classes.row(id), before.classes.row(id))
+      or (after.classes.row(id)?.owner == before.classes.row(id)?.owner
+        and before.class_at(id) is some(was)
+        and after.class_at(id) is some(class)
+        and identical(class, Class { ..was, excused: class.excused }))
+  }
 }

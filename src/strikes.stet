@@ -89,10 +89,23 @@ pub fn late_outcomes(list: Roster, capacity: Size) -> List<Outcome> {
 // A walk-in could forgive anyone, so each takes the next person that the other replacements don't
 // reach. One who had canceled late neither forgives nor needs forgiving.
 fn forgiven_count(list: Roster) -> Int {
-  late = list.late_and_absent()
+  claim 0 <= result <= list.late_and_absent().size
+  claim if list.is_sound() {
+    every i in 0..list.late_and_absent().size {
+      fairness.can_forgive_first(list, i + 1) == (i < result)
+    }
+  }
+
+  absent = Roster { ..list, late: list.late_and_absent() }
   newcomers = list.walk_ins.guests
     + list.walk_ins.members.count(member => not list.late.any(it => it.member == member))
-  min(late.size, forgivers(Roster { ..list, late }).size + newcomers)
+  prove if list.is_sound() { absent.is_sound() }
+  prove newcomers == fairness.forgiving_walk_ins(list)
+  prove every count: Int {
+    fairness.can_forgive_first(list, count) == can_pair_first(absent, count - newcomers)
+  }
+
+  min(absent.late.size, forgivers(absent).size + newcomers)
 }
 
 // Pairs the late cancellations, earliest first, with the replacements who came, until those run
