@@ -106,7 +106,7 @@ pub fn release_bookings(edit db: State, edit tx: Tx, disabled_member: Str) {
 
     stored = stored_class(db, id)
     var class: Class = stored.read(private_rows.read_as(stored.owner)) else never
-    if class.stage is :called_off or not class.roster.is_listed(disabled_member) { continue }
+    if class.stage is not :scheduled or not class.roster.is_listed(disabled_member) { continue }
     loss: News = if class.roster.has_place(disabled_member) {
       :lost_place
     } else {
@@ -141,7 +141,7 @@ pub spec fn keeps_others_places(before: State, after: State, user_id: Str) -> Bo
 
 spec fn is_list_change(was: Class, class: Class, now: Moment) -> Bool {
   now < was.details.starts_at
-    and was.stage is not :called_off
+    and was.stage is :scheduled
     and class.stage == was.stage
     and class.details == was.details
     and rules.keeps_turns(was.roster, class.roster)

@@ -70,7 +70,7 @@ pub fn Class.book(edit self, member: Str, now: Moment, will_wait: Bool) {
   // The rules would all hold if every booking were refused, so this says when one is accepted.
   claim succeeds
     == (now < @details.starts_at
-      and @stage is not :called_off
+      and @stage is :scheduled
       and member != @instructor_id
       and not (old @roster).is_listed(member)
       and (will_wait or (old @roster).places.size < @details.capacity))
@@ -99,7 +99,7 @@ pub fn Class.cancel(edit self, member: Str, now: Moment, knows_it_is_late: Bool)
   spec is_late = now > (old @details).deadline() and not (old @roster).has_short_notice(member)
   claim succeeds
     == (now < @details.starts_at
-      and @stage is not :called_off
+      and @stage is :scheduled
       and (old @roster).has_place(member)
       and (knows_it_is_late or not is_late))
   claim if succeeds { rules.keeps_turns(old @roster, @roster) }
@@ -287,7 +287,10 @@ fn Class.check_is_on(self) {
   if @stage is :called_off { fail calls.invalid("This class has been called off.") }
 }
 
+// A confirmed class stays closed even if the server's clock is set back.
 fn Class.check_is_upcoming(self, now: Moment) {
   @check_is_on()
-  if now >= @details.starts_at { fail calls.invalid("This class has already started.") }
+  if now >= @details.starts_at or @stage is :confirmed {
+    fail calls.invalid("This class has already started.")
+  }
 }

@@ -65,3 +65,11 @@ test "a tick may overfill the room, which holds up the confirmation" {
   class.remove_walk_in(:guest, march(2, 19))
   class.confirm(march(2, 19))
 }
+
+test "a confirmed class can't shrink around its walk-ins, even if the clock is set back" {
+  var class = with_ann()
+  for _ in 0..2 { class.add_walk_in(:guest, march(2, 18)) }
+  class.confirm(march(2, 19))
+  expect class.revise(yoga(capacity: 1), march(2, 17)) fails e
+    and e.message.contains("already started")
+}

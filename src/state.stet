@@ -311,7 +311,8 @@ fn rules_for_walk_ins(
     rules.fits_if_confirmed(class) or not rules.fits_if_confirmed(was)
   })
 
-  tx.guard_rule("a confirmed class has no more people present than places", fits)
+  kept_fit = tx.keeps_rule("a confirmed class has no more people present than places", fits)
+  proved require kept_fit
 }
 
 // What the proofs about strikes take for granted about a list.
