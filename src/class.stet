@@ -204,6 +204,10 @@ pub fn Class.add_walk_in(edit self, walk_in: WalkIn, now: Moment) {
         id != @instructor_id and not was.has_place(id) and not was.walk_ins.members.has(id)
       })
 
+  claim if succeeds {
+    @roster.walk_ins.has(walk_in) and @roster.present() == was.present() + 1
+  }
+
   // It isn't a booking, so nobody's place or position changes.
   claim self == Class { ..old self, roster: Roster { ..was, walk_ins: @roster.walk_ins } }
 
