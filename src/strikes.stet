@@ -101,6 +101,8 @@ fn forgiven_count(list: Roster) -> Int {
     + list.walk_ins.members.count(member => not list.late.any(it => it.member == member))
   prove if list.is_sound() { absent.is_sound() }
   prove newcomers == fairness.forgiving_walk_ins(list)
+
+  // The walk-ins can take the last of them, which leaves the rest to those who were ticked off.
   prove every count: Int {
     fairness.can_forgive_first(list, count) == can_pair_first(absent, count - newcomers)
   }

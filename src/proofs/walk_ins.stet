@@ -27,44 +27,11 @@ proof fn one_more_walk_in(before: Roster, after: Roster, capacity: Size, walk_in
         is some(position) {
     prove fairness.order_of_forgiveness(after)
       == fairness.order_of_forgiveness(before).filter(it => it.member != id)
-    prove fairness.forgiving_walk_ins(after) == fairness.forgiving_walk_ins(before)
     a_late_canceler_walks_in(before, after, capacity, position)
   } else {
+    // Anyone else leaves the order as it was, and forgives one more person.
     prove fairness.order_of_forgiveness(after) == fairness.order_of_forgiveness(before)
     prove fairness.forgiving_walk_ins(after) == fairness.forgiving_walk_ins(before) + 1
-    a_newcomer_walks_in(before, after, capacity)
-  }
-}
-
-// They forgive one more person, and use one more place.
-proof fn a_newcomer_walks_in(before: Roster, after: Roster, capacity: Size) {
-  spec order = fairness.order_of_forgiveness(before)
-
-  require after.places == before.places, fairness.order_of_forgiveness(after) == order
-  require fairness.forgiving_walk_ins(after) == fairness.forgiving_walk_ins(before) + 1
-  require fairness.places_left_empty(after, capacity)
-    == max(0, fairness.places_left_empty(before, capacity) - 1)
-  require every member: Text {
-    if before.walk_ins.members.has(member) != after.walk_ins.members.has(member) {
-      not before.has_place(member) and not before.walk_ins.members.has(member)
-    }
-  }
-
-  claim lifts_at_most_one(before, after, capacity)
-
-  prove every count: Int {
-    fairness.can_forgive_first(after, count + 1) == fairness.can_forgive_first(before, count)
-  }
-
-  prove every i in 0..order.size {
-    is_struck_at(after, capacity, i)
-      == (is_struck_at(before, capacity, i) and is_struck_at(before, capacity, i - 1))
-  }
-
-  prove every i in 0..order.size {
-    every j in i..order.size {
-      if is_struck_at(before, capacity, i) { is_struck_at(before, capacity, j) }
-    }
   }
 }
 
@@ -82,9 +49,10 @@ proof fn a_late_canceler_walks_in(before: Roster, after: Roster, capacity: Size,
 
   claim lifts_at_most_one(before, after, capacity)
 
-  prove order.all_distinct(it => it.member)
   dropping_at(order, position)
   prove shorter == order[..position] + order[position + 1..]
+
+  // Whoever came after one cancellation came after the earlier ones too.
   prove every i in 0..order.size {
     every j in 0..i {
       fairness.came_after(before.places, order[i].turn)
@@ -96,6 +64,7 @@ proof fn a_late_canceler_walks_in(before: Roster, after: Roster, capacity: Size,
     is_struck_at(after, capacity, i) == is_struck_at(before, capacity, i)
   }
 
+  // Moving up leaves everyone forgiven who was, and reaches one more person at most.
   prove every i in position + 1..order.size {
     if fairness.can_forgive_first(before, i + 1) { fairness.can_forgive_first(after, i) }
   }
@@ -106,10 +75,6 @@ proof fn a_late_canceler_walks_in(before: Roster, after: Roster, capacity: Size,
 
   prove every i in position + 1..order.size {
     if is_struck_at(after, capacity, i - 1) { is_struck_at(before, capacity, i) }
-  }
-
-  prove every i in position + 1..order.size {
-    if is_struck_at(before, capacity, i - 1) { is_struck_at(after, capacity, i - 1) }
   }
 
   prove every i in 0..order.size {
@@ -130,9 +95,4 @@ proof fn dropping_at(order: [LateCancellation], position: Size) {
   require order.all_distinct(it => it.member), position < order.size
   claim order.filter(it => it.member != order[position].member)
     == order[..position] + order[position + 1..]
-
-  spec id = order[position].member
-  prove order == order[..position] + [order[position]] + order[position + 1..]
-  prove order[..position].filter(it => it.member != id) == order[..position]
-  prove order[position + 1..].filter(it => it.member != id) == order[position + 1..]
 }
