@@ -62,7 +62,7 @@ Who answers for a late cancellation:
 Walk-ins:
 - A class's instructor can add and remove walk-ins just when they can tick people off, which includes after reopening attendance.
 - A walk-in is a member, or a guest with no account. Guests are only counted.
-- Someone who was waiting or canceled late is added from their row, in any order. Anyone else is found by part of their name or address.
+- Someone who was waiting or canceled late is added from their row, in any order. Anyone else is found by part of their name or address. The search shows up to 50 matches, with the shortest matching addresses first, and includes people who would be refused.
 - These are refused, with the reason: someone who has a place or is already a walk-in, the class's instructor, a disabled account, and an invitation that hasn't been accepted. A walk-in who is disabled later stays recorded.
 - Walking in isn't booking. It works whatever the member's limit, sends no mail, and changes nobody's place or position on the list. Removing a walk-in leaves everything as though they had never been added.
 - A walk-in is refused once those present fill the class, so one may use the place of someone who hasn't come. That person is still a no-show.

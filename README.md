@@ -1,6 +1,6 @@
 # Class Places
 
-A list for free exercise classes, where a late cancellation counts against you only if your place goes unused. Instructors post classes and tick off who came. Members book or wait their turn, and get an email when a place comes free. A no-show is a strike, and so is a late cancellation that left an empty place. A place from the waiting list that comes less than two hours before the class is at short notice, and never counts against you. Recent strikes lower how many bookings you may hold.
+A list for free exercise classes, where a late cancellation counts against you only if your place goes unused. Instructors post classes, tick off who came and record walk-ins. Members book or wait their turn, and get an email when a place comes free. A no-show is a strike, and so is a late cancellation that left an empty place. A place from the waiting list that comes less than two hours before the class is at short notice, and never counts against you. Recent strikes lower how many bookings you may hold.
 
 [NOTES.md](NOTES.md) has the rules, and the choices that were made where the spec is silent.
 
@@ -28,13 +28,15 @@ Open http://127.0.0.1:8081, sign in as that admin, and post a class under Teachi
 - Nobody but you or an admin can take your place away.
 - Only an instructor posts a class. None is ever deleted or changes hands, and one that's called off never changes again.
 - Attendance isn't confirmed before a class ends.
+- A confirmed class never has more people present than places, counting those ticked off and the walk-ins.
 
 **Proved about strikes,** for any sound list. src/fairness.stet says what each person is due, apart from the code. A confirmed class gives everyone exactly that, as does the listing of it that's made for a member, and any other class gives nothing.
-- Someone who came gets no strike, and a no-show gets one unless their place came at short notice.
+- Someone who was ticked off or walked in gets no strike, and a no-show gets one unless their place came at short notice.
 - A place at short notice never gives its holder a strike, whether they miss it or give it up. Their excuse changes nobody else's outcome.
-- Each person who is forgiven has a different replacement, who came and got a place after they canceled. They're forgiven earliest first, and no other pairing could forgive the next one too.
-- The rest get a strike for each place that was given up late, is still in the class and had nobody in it, starting from whoever canceled last. Nobody else gets one.
-- If every place that was given up late is used, nobody gets a strike for canceling, however many others are empty. A full room gives no strikes, and coming to a class never gives anyone one. Canceling late and booking straight back, with nobody waiting, changes nobody's outcome (src/harms.stet).
+- Each person who is forgiven has a different replacement, who came and got a place after they canceled, or walked in. A late canceler who walks in forgives nobody, and drops out of the order. The others are forgiven earliest first, and no other pairing could forgive the next one too.
+- The rest get a strike for each place that was given up late, is still in the class and had nobody in it, starting from whoever canceled last. Each walk-in uses one such place, while any is left. Nobody else gets one.
+- If every place that was given up late is used, nobody gets a strike for canceling, however many others are empty. Nor does anyone if the class was full, counting walk-ins. A room that's full of those who booked gives no strikes at all, and coming to a class never gives anyone one. Canceling late and booking straight back, with nobody waiting, changes nobody's outcome (src/harms.stet).
+- Adding a walk-in never gives anyone a strike, and lifts at most one.
 - Excusing a strike changes nobody else's outcome.
 - A strike counts until 30 days after its class began, unless it's excused.
 
@@ -44,32 +46,38 @@ Open http://127.0.0.1:8081, sign in as that admin, and post a class under Teachi
 - Booking, canceling, adding places and releasing a disabled member each mark a new place as short notice just when it goes to someone who was waiting and isn't listed as having canceled late, less than two hours before the start. They change no other place's mark.
 - A member's limit is 4, less one for each strike that counts in anyone's class, and at least 1. Booking or joining a waiting list never succeeds if it leaves them over that. That no class is counted twice, and that a booking within the limit gets through, are only tested.
 
+**Proved about walk-ins:**
+- A class accepts one just when people can be ticked off, those present don't fill it, and they aren't its instructor, someone with a place or a walk-in already. Refusing a disabled or invited account is checked on every change.
+- Adding one changes nothing else in the class, and removing them straight afterward leaves it as it was. Removing one after other changes is only tested.
+- Someone who has a place can be ticked off however full the room is.
+
 **Proved about secrecy** (src/privacy.stet and access.stet):
-- A member's listing of a class, and the wording of a mail about it, are the same whoever else was ticked off, excused or given short notice, as long as their own outcome is. That can still tell them that a replacement didn't come, though not who it was.
+- A member's listing of a class, and the wording of a mail about it, are the same whoever else walked in or was ticked off, excused or given short notice, as long as their own outcome is. That can still tell them that a replacement didn't come, though not who it was.
 - Only its instructor gets a class's register. Another instructor or an admin gets the same refusal whatever is in it. That's proved of the read that the query begins with. Adding the email addresses afterward is only tested.
 - The compiler checks that only the functions listed in src/main.stet can open a saved class.
 
 These proofs take the store's word for what it saves and finds, and the server library's for who is calling.
 
-**Checked on every change, and tested, but not proved for every mutation:** nobody jumps the queue, books or cancels for someone else, or books beyond their limit. An admin only takes a place or a waiting spot from someone who is disabled, and nobody else takes a waiting spot. A place is marked as short notice just when it should be. Giving up any other is late just when it's after the deadline, and that stays listed until that member has a place again. It names the place that was given up, and nobody's place is swapped for another. Only its instructor edits a class, ticks people off or excuses them, and ticks only change between the start and the confirmation.
+**Checked on every change, and tested, but not proved for every mutation:** nobody jumps the queue, books or cancels for someone else, or books beyond their limit. An admin only takes a place or a waiting spot from someone who is disabled, and nobody else takes a waiting spot. A place is marked as short notice just when it should be. Giving up any other is late just when it's after the deadline, and that stays listed until that member has a place again. It names the place that was given up, and nobody's place is swapped for another. Only its instructor edits a class, ticks people off, records walk-ins or excuses anyone, and ticks and walk-ins only change between the start and the confirmation.
 
 **Only tested:**
-- That the instructor's preview and records show the right outcomes, and that a tick lands on the right person. Generated evenings are played through the server, and compared with a plain model (src/model.tests).
-- That lists of classes, and the replies to mutations, give no strike away. src/access.tests plays scenes twice, and compares all that classmates, another instructor, an admin and a visitor are sent. The two runs differ in who has a strike, in whether one was excused, or in whether a member's limit is lowered. Nothing compares which mails are sent, or how long a reply takes.
+- That the instructor's preview and records show the right outcomes, that the register and the turnout count walk-ins rightly, and that a tick lands on the right person. Generated evenings are played through the server, and compared with a plain model (src/model.tests).
+- That lists of classes, and the replies to mutations, give no strike away. src/access.tests plays scenes twice, and compares all that classmates, another instructor, an admin and a visitor are sent. The two runs differ in who has a strike, in whether one was excused, in whether someone walked in, or in whether a member's limit is lowered. Nothing compares which mails are sent, or how long a reply takes.
 - That a list which was saved before places were told apart gets no new strike (src/old_roster.stet).
 - That a mail is true when it's sent, even after an outage, and that a disabled member gets one for each booking that they lose.
-- That every name on a register or in Records has its address, which fits on a phone, and that a member is sent no classmate's (src/addresses.tests).
+- That a confirmation is refused if the ticks or the walk-ins have changed since they were shown.
+- That every name on a register, in the search for a walk-in or in Records has its address, which fits on a phone, and that a member is sent no classmate's (src/addresses.tests).
 - That a booking is refused if the class's start, length or deadline has changed since it was shown.
 - Accounts, including who may disable them, weekly dates and the whole page.
 
 ## Finding your way
-- src/roster.stet, class.stet and strikes.stet have the rules, as plain functions. Start there.
+- src/roster.stet, walk_ins.stet, class.stet and strikes.stet have the rules, as plain functions. Start there.
 - src/fairness.stet, harms.stet, privacy.stet and proofs/ are only for the prover, and never run.
 - src/state.stet and rules.stet check every change, and src/access.stet says who may see and do what. Most other files in src/ export what the page calls.
 - site/src/ has the screens, and share/ has what both sides use.
 - The .tests files in src/ include scenes, which open the page for several people at once.
 
-The page uses Stet's look, data tables, dialogs, toasts, tabs, menus, avatars and icons. The timetable and a class's list aren't data tables, since their order is their meaning and they shouldn't be sorted. The search box filters the timetable in place, so it isn't a combobox.
+The page uses Stet's look, data tables, dialogs, toasts, tabs, menus, avatars and icons, and its combobox to find a walk-in. The timetable and a class's list aren't data tables, since their order is their meaning and they shouldn't be sorted. The timetable's search box filters it in place, so it isn't a combobox.
 
 ## Putting it online
 Stet's pages are experimental, and `stet doc KNOWN.pages` lists their known bugs.
