@@ -1,4 +1,4 @@
-import calls { Seen }
+import calls { Edit, Seen }
 import server/access_test { Customer }
 import server/scenarios { TestClient, anonymous, wait }
 import server/two_worlds
@@ -104,6 +104,11 @@ test "nobody else can tell whether a strike was excused" with scenarios {
     for outsider in outsiders {
       _ = outsider.post_call(Server.records.excuse(id, member_id, true))
       _ = outsider.post_call(Server.records.excuse(id, member_id, false))
+    }
+
+    for outsider in outsiders[..4] {
+      name = outsider.send(Server.account.my_name())
+      _ = outsider.post_call(Server.account.rename(Edit.of(name, "Sam")))
     }
   })
 }
