@@ -33,7 +33,7 @@ Open http://127.0.0.1:8081, sign in as that admin, and post a class under Teachi
 **Proved about strikes,** for any sound list. src/fairness.stet says what each person is due, apart from the code. A confirmed class gives everyone exactly that, as does the listing of it that's made for a member, and any other class gives nothing.
 - Someone who was ticked off or walked in gets no strike, and a no-show gets one unless their place came at short notice.
 - A place at short notice never gives its holder a strike, whether they miss it or give it up. Their excuse changes nobody else's outcome.
-- Each person who is forgiven has a different replacement, who came and got a place after they canceled, or walked in. A late canceler who walks in forgives nobody, and drops out of the order. The others are forgiven earliest first, and no other pairing could forgive the next one too.
+- Each person who is forgiven has a different replacement: a walk-in, or someone who came and got a place after they canceled. A late canceler who walks in forgives nobody, and drops out of the order. The others are forgiven earliest first, and no other pairing could forgive the next one too.
 - The rest get a strike for each place that was given up late, is still in the class and had nobody in it, starting from whoever canceled last. Each walk-in uses one such place, while any is left. Nobody else gets one.
 - If every place that was given up late is used, nobody gets a strike for canceling, however many others are empty. Nor does anyone if the class was full, counting walk-ins. A room that's full of those who booked gives no strikes at all, and coming to a class never gives anyone one. Canceling late and booking straight back, with nobody waiting, changes nobody's outcome (src/harms.stet).
 - Adding a walk-in never gives anyone a strike, and lifts at most one.
