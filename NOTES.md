@@ -1,7 +1,8 @@
 # Notes
 
 ## Open questions about the spec
-None.
+- **Should a place be movable after its deadline?** A move gives no strike, but giving up a place after the deadline is always a late cancellation. Both can't hold, and a free move would let anyone dodge a strike by moving and then canceling in time. So that move is refused, unless the place came at short notice. It could instead be allowed with a warning, and count as a late cancellation.
+- **Should someone who is over their limit be able to move?** A new strike can leave a member holding more than they may. Their move is refused, as any booking of theirs is, or they could keep the extra bookings by moving them on. Someone who is exactly at their limit can move.
 
 ## Rules that always hold
 Who may see and do what:
@@ -15,10 +16,12 @@ Places:
 - A class never has more people booked than places, and nobody is on its list twice.
 - Nobody waits while a place is free, and a freed place goes to the first person waiting.
 - Nobody can book for you. Only an admin, by disabling your account, can take your place away.
-- Nobody books or cancels once a class has started or been called off.
+- Nobody books, cancels or moves once a class has started or been called off.
 - Giving up a place after the deadline is a late cancellation, unless it came at short notice. Nothing else is.
 - A class's start, length and deadline don't change while anyone is on its list.
 - Nobody makes a booking that takes them over their limit.
+- A move never leaves a member with both places, or with neither.
+- A move that's refused changes nothing for anyone, and sends no email.
 - A confirmed class never has more people present than places. Those present are the people ticked off, plus the walk-ins.
 
 Strikes:
@@ -40,6 +43,16 @@ Booking and canceling:
 - Canceling at the very moment of the deadline is still in time. A late cancellation is only made once you've been warned that it's late.
 - A booking is refused if the class's start, length or deadline has changed since you saw it.
 - An instructor can't book their own class.
+
+Moving to another class:
+- A member who has a place can choose "Move to another class" on that class's page, until its deadline has passed. A place at short notice can be moved until the class starts.
+- They pick from the upcoming classes that have a free place, whoever teaches them, soonest first. Each shows its title, instructor, start and deadline. Those that they teach, have a place in or are waiting for are left out, and if none is left the page says so.
+- They're asked before they move, and warned if the new class's deadline has already passed.
+- They then have an ordinary booking in the new class, just as if they had booked it. So they can be someone's replacement, and moving into a class that they canceled late is booking it again.
+- The old class drops out of their classes, and gives them no strike. Its place goes to the first person waiting, with the usual email. The member who moved gets no email.
+- They hold as many bookings as before, so someone who is at their limit can move. Someone who is over it can't.
+- A move is refused with the reason wherever booking the new class would be, as when it has just filled or been called off, or its start, length or deadline has changed since they saw it.
+- A spot on a waiting list can't be moved, and a move never joins a waiting list.
 
 Short notice:
 - A place is at short notice if it comes to someone who was waiting, less than two hours before the start, whatever freed it and whatever the deadline.
