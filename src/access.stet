@@ -35,7 +35,11 @@ pub fn letter(notice: Notice, stored: Private<Class>, now: Moment) -> Letter? {
   notice.letter(class, now)
 }
 
-pub type BookingChange = book(will_wait: Bool) | cancel(knows_it_is_late: Bool) | stop_waiting
+pub type BookingChange =
+  | book(will_wait: Bool)
+  | cancel(knows_it_is_late: Bool)
+  | move_out
+  | stop_waiting
 
 // Every member may change their own booking in any class, without being shown its list.
 pub fn change_own_booking(edit db: State, edit tx: Tx, id: Str, change: BookingChange) {
@@ -48,6 +52,10 @@ pub fn change_own_booking(edit db: State, edit tx: Tx, id: Str, change: BookingC
     :book(will_wait) => class.book(tx.user_id, tx.now, will_wait)
     :cancel(knows_it_is_late) => {
       promoted = class.cancel(tx.user_id, tx.now, knows_it_is_late)
+      notices.tell(edit tx, promoted, :got_place, id)
+    }
+    :move_out => {
+      promoted = class.move_out(tx.user_id, tx.now)
       notices.tell(edit tx, promoted, :got_place, id)
     }
     :stop_waiting => class.stop_waiting(tx.user_id, tx.now)

@@ -10,8 +10,8 @@ import ./main { play }
 import ./people { invited }
 import ./records
 import ./studio {
-  book, booking, cancel_late, instructor, march, post, take_attendance, tick_off, wait_until,
-  walk_in, yoga,
+  book, booking, cancel_late, instructor, march, moving, post, take_attendance, tick_off,
+  wait_until, walk_in, yoga,
 }
 import ./walk_ins { fully_booked }
 
@@ -256,4 +256,5 @@ fn use_every_feature(member: TestClient, teacher: TestClient) {
   next_week = post(teacher, yoga(day: 8))
   studio.revise(teacher, next_week, yoga(day: 9))
   book(next_week, [member])
+  member.send(moving(member, next_week, post(teacher, yoga(day: 10))))
 }

@@ -1,4 +1,4 @@
-// Booking, waiting and canceling.
+// Booking, waiting, moving and canceling.
 import calls { Seen }
 import server/backend { Now, Tx, User }
 import ../share/details { Terms }
@@ -75,6 +75,21 @@ fn add_booking(
   )
   access.change_own_booking(edit db, edit tx, id, :book(will_wait))
   my_allowance(user, db, tx.now).check_not_exceeded()
+}
+
+// Moves the member's place to the class `id`. The old place goes first, so that it doesn't count
+// toward their limit. If the booking is then refused, that's undone, and so is its email.
+export mutation move_place(
+  user: User,
+  edit db: State,
+  edit tx: Tx,
+  old_id: Text,
+  id: Text,
+  seen: Seen<Terms>,
+) {
+  if id == old_id { fail calls.invalid("Choose a different class to move to.") }
+  access.change_own_booking(edit db, edit tx, old_id, :move_out)
+  add_booking(user, edit db, edit tx, id, seen, will_wait: false)
 }
 
 export mutation cancel(edit db: State, edit tx: Tx, id: Text, knows_it_is_late: Bool) {

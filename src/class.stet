@@ -126,6 +126,42 @@ pub fn Class.cancel(edit self, member: Str, now: Moment, knows_it_is_late: Bool)
   @hand_out_places(now)
 }
 
+// Gives up the member's place for one in another class, and returns who got it. A move gives no
+// strike, so it's refused whenever canceling would be late.
+pub fn Class.move_out(edit self, member: Str, now: Moment) -> List<Text> {
+  claim succeeds
+    == (now < @details.starts_at
+      and @stage is :scheduled
+      and (old @roster).has_place(member)
+      and (now <= @details.deadline() or (old @roster).has_short_notice(member)))
+  claim if succeeds { rules.keeps_turns(old @roster, @roster) }
+  claim if succeeds { rules.keeps_others_places(old self, self, member) }
+  claim if succeeds { rules.gives_true_notice(old self, self, now) }
+
+  // The usual refusals say "this class", which could be taken for the other one.
+  if @stage is :called_off {
+    fail calls.invalid("The class you're leaving has been called off.")
+  }
+
+  if now >= @details.starts_at {
+    fail calls.invalid("The class you're leaving has already started.")
+  }
+
+  if not @roster.has_place(member) {
+    if @roster.waiting.has(member) {
+      fail calls.invalid("A spot on a waiting list can't be moved.")
+    }
+
+    fail calls.invalid("You don't have a place in the class you're leaving.")
+  }
+
+  if now > @details.deadline() and not @roster.has_short_notice(member) {
+    fail calls.invalid("The deadline has passed, so your place can't be moved. You still have it.")
+  }
+
+  @cancel(member, now, knows_it_is_late: false)
+}
+
 pub fn Class.stop_waiting(edit self, member: Str, now: Moment) {
   claim if succeeds { rules.keeps_turns(old @roster, @roster) }
   claim if succeeds { rules.keeps_others_places(old self, self, member) }

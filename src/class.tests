@@ -15,6 +15,14 @@ test "canceling at the very moment of the deadline is in time" {
   expect shown.has_canceled_late == is_late and (shown.phase is :after_deadline) == is_late
 }
 
+test "a place can be moved at the very moment of the deadline, and no later" {
+  var class = with_ann()
+  expect class.move_out("ann", march(2, 6) + 1ms) fails e and e.message.contains("deadline")
+  expect class == with_ann()
+  _ = class.move_out("ann", march(2, 6))
+  expect class.roster.is_empty()
+}
+
 test "a strike stops counting exactly 30 days after its class began" {
   var class = with_ann()
   class.confirm(march(9, 12))

@@ -42,6 +42,11 @@ pub fn booking(member: TestClient, id: Str) -> ExportCall<()> {
   Server.bookings.book(id, terms_seen_by(member, id))
 }
 
+// The call that "Move here" makes, from the class `id` as it is now.
+pub fn moving(member: TestClient, old_id: Str, id: Str) -> ExportCall<()> {
+  Server.bookings.move_place(old_id, id, terms_seen_by(member, id))
+}
+
 fn terms_seen_by(member: TestClient, id: Str) -> Seen<Terms> {
   Seen.of(seen_by(member, id).details.terms())
 }
