@@ -125,7 +125,7 @@ test "nobody else can tell that a member's limit has been lowered" with scenario
     wait_until(march(2, 19))
     later = [8, 9, 10, 11].map(day => post(joe, yoga(capacity: 1, day)))
     for class_id in later { book(class_id, [ann, cy, ed]) }
-    fifth = post(joe, yoga(day: 12))
+    (fifth, sixth) = (post(joe, yoga(day: 12)), post(joe, yoga(day: 13)))
     outsiders = [ann, ed, joe, signed_in("admin"), anonymous()]
     _ = worlds.secretly(
       owner: ida,
@@ -137,6 +137,13 @@ test "nobody else can tell that a member's limit has been lowered" with scenario
     ida.send(Server.attendance.confirm(id, Seen.of(Present { ticked: came })))
     ann.send(Server.bookings.cancel(later[0], false))
     studio.revise(joe, later[1], yoga(capacity: 2, day: 9))
+
+    // With the strike he can't move either, and Ed mustn't be given his place.
+    if came.is_empty() {
+      expect cy.send(moving(cy, later[0], fifth)) fails e and e.message.contains("strike")
+    }
+
+    ann.send(moving(ann, later[3], sixth))
     cy.send(Server.bookings.leave_waiting_list(later[2]))
 
     // With the strike he's now at his limit, and being refused has to look like never asking.

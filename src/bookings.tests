@@ -180,7 +180,7 @@ test "whatever people do, their standings match a simple queue" (steps: [(Step, 
 }
 
 // A refusal has to be one that's explained, and not a broken rule or a panic.
-fn is_accepted(call: fn() fails calls.CallError) -> Bool {
+pub fn is_accepted(call: fn() fails calls.CallError) -> Bool {
   call() catch refusal {
     expect refusal.kind is :invalid
     return false

@@ -6,14 +6,14 @@ import ../share/details { Details }
 import ./account { joined }
 import ./allowance { Allowance }
 import ./attendance { Evening, monday }
-import ./bookings
+import ./bookings { is_accepted }
 import ./classes
-import ./listing { Listing }
+import ./listing { Listing, Standing }
 import ./main { play }
 import ./notices { mail_to }
 import ./studio {
-  book, booking, cancel_late, instructor, march, moving, post, revise, seen_by, take_attendance,
-  wait_until, yoga,
+  book, booking, cancel_late, change_mind, instructor, march, moving, post, revise, seen_by,
+  take_attendance, wait_until, yoga,
 }
 import ./timetable
 
@@ -271,5 +271,65 @@ test "moving back in after canceling late doesn't forgive a friend" {
     wait_until(march(2, 19))
     take_attendance(ida, id, ["ann"])
     expect seen_by(ann, id).outcome == :came and seen_by(bo, id).outcome == :left_empty_place
+  })
+}
+
+type Step = changes_mind | moves_to_next | moves_to_previous | hours_pass
+type Who = Int where 0 <= it <= 3
+type Which = Int where 0 <= it <= 2
+
+// The model has a queue for each class, in which the first two people have the places. Time passes
+// in steps that never land in a class's last two hours, so no place is at short notice.
+test "whatever people do, their standings match three simple queues" (
+  steps: [(Step, Who, Which); 24],
+) {
+  set_time_limit(5m)
+  play(() => {
+    (ida, members) = (instructor(), ["ann", "bo", "cy", "di"].map(name => joined(name)))
+    ids = [2, 3, 4].map(day => post(ida, yoga(day: day)))
+    var queues: List<List<Int>> = [[0, 1, 2], [3], []], late: List<(Int, Int)> = []
+    for i, queue in queues { book(ids[i], queue.map(who => copy members[who])) }
+    for (step, who, here) in steps {
+      has_place = queues[here].find(who) is some(0 | 1)
+      is_late = Clock.now() > march(2 + here, 6)
+      match step {
+        :changes_mind => if Clock.now() < march(2 + here, 18) {
+          change_mind(members[who], ids[here])
+          if has_place and is_late { late.push((who, here)) }
+          if queues[here].has(who) {
+            queues[here].retain(other => other != who)
+          } else {
+            queues[here].push(who)
+          }
+        }
+        :moves_to_next | :moves_to_previous => {
+          there = (here + if step is :moves_to_next { 1 } else { 2 }) % 3
+          is_allowed = has_place
+            and not is_late
+            and Clock.now() < march(2 + there, 18)
+            and queues[there].size < 2
+            and not queues[there].has(who)
+          call = moving(members[who], ids[here], ids[there])
+          expect is_accepted(() => members[who].send(call)) == is_allowed
+          if is_allowed {
+            queues[here].retain(other => other != who)
+            queues[there].push(who)
+          }
+        }
+        :hours_pass => if here == 0 { wait(12h) }
+      }
+
+      late.retain(((member, class)) => queues[class].find(member) is not some(0 | 1))
+      for i, member in members {
+        for class, id in ids {
+          shown = seen_by(member, id)
+          expect shown.has_canceled_late == late.has((i, class))
+          expect shown.standing == match queues[class].find(i) {
+            none => Standing.not_listed
+            some(at) => if at < 2 { :booked } else { :waiting(at - 1) }
+          }
+        }
+      }
+    }
   })
 }
