@@ -11,8 +11,8 @@
 
 .own-name { max-width: 10rem; overflow: hidden; text-overflow: ellipsis; white-space: nowrap }
 
-/* A question may quote a long email address. */
-dialog p { overflow-wrap: anywhere }
+/* A question may quote a long email address or title. */
+dialog :is(h2, p) { overflow-wrap: anywhere }
 
 /* Lists of classes */
 .day { display: grid; gap: .6rem }

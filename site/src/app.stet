@@ -5,6 +5,7 @@ import ./account_screen
 import ./class_forms
 import ./class_screen
 import ./layout { Layout }
+import ./move_screen
 import ./my_classes_screen
 import ./people_screen
 import ./records_screen

@@ -7,7 +7,8 @@ import ./when
 
 const cards_at_a_time = 20
 
-pub view ClassesByDay(listings: List<Listing>) {
+// If the reader `is_moving` their place, each card's button sends `on.move`.
+pub view ClassesByDay(listings: List<Listing>, is_moving: Bool = false, on.move: Listing) {
   var shown: Size = cards_at_a_time
 
   for date, same_day in by_date(listings[..min(@shown, listings.size)]) key date {
@@ -15,7 +16,7 @@ pub view ClassesByDay(listings: List<Listing>) {
     <div class="day">
       <h2>{when.day(first.details.starts_at)}</h2>
       <ul class="cards">
-        for listing in same_day { <ClassCard listing={listing}/> }
+        for listing in same_day { <ClassCard listing={listing} is_moving={is_moving} on.move={on.move(listing)}/> }
       </ul>
     </div>
   }
@@ -33,7 +34,7 @@ fn by_date(listings: [Listing]) -> Map<Text, List<Listing>> {
   days
 }
 
-view ClassCard(listing: Listing) {
+view ClassCard(listing: Listing, is_moving: Bool, on.move) {
   live details = listing.details
 
   <li
@@ -55,6 +56,8 @@ view ClassCard(listing: Listing) {
           <PlacesMeter listing={listing}/>
           if listing.has_short_notice {
             <small>"Short notice: please cancel if you can't come"</small>
+          } else if listing.phase is :after_deadline and is_moving {
+            <small class="warning">"Its deadline passed on {when.briefly(@details.deadline())}"</small>
           } else if listing.phase is :after_deadline {
             <small class="warning">"Any cancellation is now late"</small>
           } else {
@@ -64,7 +67,15 @@ view ClassCard(listing: Listing) {
       }
     </div>
     <div class="action">
-      if listing.standing is :teaching and listing.phase is :running | :ended {
+      if is_moving {
+        <button
+          class="primary"
+          aria-label="Move here: {@details.title} on {when.day_and_time(@details.starts_at)}"
+          on.click={on.move()}
+        >
+          "Move here"
+        </button>
+      } else if listing.standing is :teaching and listing.phase is :running | :ended {
         <a
           class="button"
           href="/classes/{listing.id}"

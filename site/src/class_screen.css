@@ -11,5 +11,6 @@ dd, h1, .notes { overflow-wrap: anywhere }
 .notes { max-width: 65ch; white-space: pre-line }
 
 .own-part { display: flex; flex-wrap: wrap; gap: 1rem 2rem; align-items: center }
-.own-part > div { flex: 1 1 20rem; --gap: .5rem }
+.own-part > .stack { flex: 1 1 20rem; --gap: .5rem }
+.own-part > .row:empty { display: none }
 .own-part :is(h2, p) { margin: 0 }

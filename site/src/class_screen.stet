@@ -11,6 +11,7 @@ import ../../src/timetable
 import ./badges { PlacesMeter, StandingBadge }
 import ./booking_button { BookingButton }
 import ./layout { Shell }
+import ./move_screen { can_move }
 import ./register { ClassRegister }
 import ./when
 
@@ -106,8 +107,16 @@ view OwnPart(listing: Listing) {
     <div class="stack">
       <div class="row"><h2>"Your place"</h2><StandingBadge listing={listing}/></div>
       <p>{advice(listing)}</p>
+      if listing.standing is :booked and listing.phase.is_upcoming() and not can_move(listing) {
+        <p class="muted">"It's too late to move this place to another class."</p>
+      }
     </div>
-    <BookingButton listing={listing}/>
+    <div class="row">
+      if can_move(listing) {
+        <a class="button" href="/classes/{listing.id}/move">"Move to another class"</a>
+      }
+      <BookingButton listing={listing}/>
+    </div>
   </div>
 }
 

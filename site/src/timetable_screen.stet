@@ -38,6 +38,6 @@ fn mentions(listing: Listing, search: Str) -> Bool {
   search.words().list().all(word => text_search.contains(text, word))
 }
 
-fn has_room(listing: Listing) -> Bool {
+pub fn has_room(listing: Listing) -> Bool {
   listing.phase.is_upcoming() and listing.booked < listing.details.capacity
 }

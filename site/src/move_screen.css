@@ -1,0 +1,1 @@
+.moving-from { overflow-wrap: anywhere }

@@ -1,0 +1,89 @@
+// The classes that a member can move their place to.
+import calls { Seen }
+import router
+import widgets/dialog
+import widgets/toasts
+import ../../src/bookings
+import ../../src/listing { Listing }
+import ../../src/timetable
+import ./class_card { ClassesByDay }
+import ./layout { Shell }
+import ./timetable_screen { has_room }
+import ./when
+
+view MoveScreen(id: Text) at "/classes/{id}/move" in Shell {
+  live current = await Server.timetable.one(id)
+  live upcoming = await Server.timetable.upcoming()
+  live choices = @upcoming.filter(it => has_room(it) and it.standing is :not_listed)
+
+  // This is a copy of the class as they saw it, since its card goes if it fills or is called off.
+  // dialog.confirm would go with the card, and they'd never be told the reason.
+  var chosen: Listing? = none
+
+  action move_to(choice: Listing) {
+    skip if running
+
+    await Server.bookings.move_place(id, choice.id, Seen.of(choice.details.terms())) catch refusal {
+      @chosen = none
+      fail refusal
+    }
+
+    toasts.show("You've moved to {choice.details.title}.", kind: :success)
+    router.replace("/classes/{choice.id}")
+  }
+
+  <title>"Move to another class"</title>
+  <header>
+    <hgroup>
+      <h1>"Move to another class"</h1>
+      <p class="moving-from">
+        "From "
+        <a href="/classes/{id}">{@current.details.title}</a>
+        " on {when.day_and_time(@current.details.starts_at)}"
+      </p>
+    </hgroup>
+  </header>
+  if obstacle(@current) is some(reason) {
+    <p class="empty">{reason}</p>
+  } else if @choices.is_empty() {
+    <p class="empty">"No other class has a free place that you could move to."</p>
+  } else {
+    <div class="stack"><ClassesByDay listings={@choices} is_moving={true} on.move={@chosen = value}/></div>
+  }
+  if @chosen is some(choice) {
+    question = "Move to {choice.details.title} on {when.day_and_time(choice.details.starts_at)}?"
+    <dialog.Dialog aria-label={question} on.close={@chosen = none}>
+      <h2>{question}</h2>
+      <p>{consequence(@current, choice)}</p>
+      <footer>
+        <button disabled={move_to.running} on.click={@chosen = none}>"Keep my place"</button>
+        <button class="primary" disabled={move_to.running} on.click={move_to(choice)}>"Move my place"</button>
+      </footer>
+    </dialog.Dialog>
+  }
+}
+
+fn consequence(current: Listing, choice: Listing) -> Text {
+  deadline = when.day_and_time(choice.details.deadline())
+  warning = if choice.phase is :after_deadline {
+    "That has passed, so you couldn't move again, and canceling would be late. "
+  } else {
+    ""
+  }
+
+  "It lasts {choice.details.minutes} minutes, and its deadline is {deadline}. {warning}You give up your place in {current.details.title}, with no strike."
+}
+
+pub fn can_move(listing: Listing) -> Bool { obstacle(listing) is none }
+
+fn obstacle(listing: Listing) -> Text? {
+  if listing.phase is :called_off { return "This class has been called off." }
+  if not listing.phase.is_upcoming() { return "This class has already started." }
+  if listing.standing is :waiting(_) { return "A spot on a waiting list can't be moved." }
+  if listing.standing is not :booked { return "You don't have a place in this class." }
+  if listing.phase is :after_deadline and not listing.has_short_notice {
+    return "The deadline has passed, so your place can't be moved. You still have it."
+  }
+
+  none
+}
