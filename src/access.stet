@@ -45,6 +45,9 @@ pub type BookingChange =
 pub fn change_own_booking(edit db: State, edit tx: Tx, id: Str, change: BookingChange) {
   claim if succeeds { changes_only_lists(old db, db, tx.now) }
   claim if succeeds { keeps_others_places(old db, db, tx.user_id) }
+  claim if succeeds { changes_no_class_but([id], old db, db) }
+  claim if succeeds and change is :move_out { moves_out(old db, db, id, tx.user_id, tx.now) }
+  claim if succeeds and change is :book(false) { moves_in(old db, db, id, tx.user_id) }
 
   stored = stored_class(db, id)
   var class: Class = stored.read(private_rows.read_as(stored.owner)) else never
@@ -145,6 +148,24 @@ pub spec fn keeps_others_places(before: State, after: State, user_id: Str) -> Bo
       rules.keeps_others_places(state.class_in(was), state.class_in(stored), user_id)
     }
   }
+}
+
+pub spec fn changes_no_class_but(ids: [Text], before: State, after: State) -> Bool {
+  every id: Text {
+    ids.has(id) or identical(after.classes.row(id), before.classes.row(id))
+  }
+}
+
+pub spec fn moves_out(before: State, after: State, id: Text, member: Str, now: Moment) -> Bool {
+  before.classes.row(id) is some(was)
+    and after.classes.row(id) is some(stored)
+    and rules.leaves_freely(state.class_in(was), state.class_in(stored), member, now)
+}
+
+pub spec fn moves_in(before: State, after: State, id: Text, member: Str) -> Bool {
+  before.classes.row(id) is some(was)
+    and after.classes.row(id) is some(stored)
+    and rules.takes_free_place(state.class_in(was), state.class_in(stored), member)
 }
 
 spec fn is_list_change(was: Class, class: Class, now: Moment) -> Bool {

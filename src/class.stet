@@ -77,6 +77,7 @@ pub fn Class.book(edit self, member: Str, now: Moment, will_wait: Bool) {
   claim if succeeds { rules.keeps_turns(old @roster, @roster) }
   claim if succeeds { rules.keeps_others_places(old self, self, member) }
   claim if succeeds { rules.gives_true_notice(old self, self, now) }
+  claim if succeeds and not will_wait { rules.takes_free_place(old self, self, member) }
 
   @check_is_upcoming(now)
   if member == @instructor_id { fail calls.invalid("You're teaching this class.") }
@@ -137,6 +138,7 @@ pub fn Class.move_out(edit self, member: Str, now: Moment) -> List<Text> {
   claim if succeeds { rules.keeps_turns(old @roster, @roster) }
   claim if succeeds { rules.keeps_others_places(old self, self, member) }
   claim if succeeds { rules.gives_true_notice(old self, self, now) }
+  claim if succeeds { rules.leaves_freely(old self, self, member, now) }
 
   // The usual refusals say "this class", which could be taken for the other one.
   if @stage is :called_off {

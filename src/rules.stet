@@ -241,3 +241,21 @@ pub spec fn gives_true_notice(before: Class, after: Class, now: Moment) -> Bool 
     records_short_notice(before, after, now)
   }
 }
+
+// What a move claims of the old class. They had a place that they could give up without it being
+// late. Now they aren't on the list, and have no late cancellation to answer for.
+pub spec fn leaves_freely(before: Class, after: Class, member: Str, now: Moment) -> Bool {
+  before.roster.has_place(member)
+    and (now <= before.details.deadline() or before.roster.has_short_notice(member))
+    and if before.roster.is_sound() {
+      not after.roster.is_listed(member) and not after.roster.late.any(it => it.member == member)
+    }
+}
+
+// What it claims of the new one. They weren't on the list, and now they have an ordinary place.
+pub spec fn takes_free_place(before: Class, after: Class, member: Str) -> Bool {
+  not before.roster.is_listed(member)
+    and if wastes_no_place(before) {
+      after.roster.has_place(member) and not after.roster.has_short_notice(member)
+    }
+}

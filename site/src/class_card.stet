@@ -16,7 +16,9 @@ pub view ClassesByDay(listings: List<Listing>, is_moving: Bool = false, on.move:
     <div class="day">
       <h2>{when.day(first.details.starts_at)}</h2>
       <ul class="cards">
-        for listing in same_day { <ClassCard listing={listing} is_moving={is_moving} on.move={on.move(listing)}/> }
+        for listing in same_day {
+          <ClassCard listing={listing} is_moving={is_moving} on.move={on.move(listing)}/>
+        }
       </ul>
     </div>
   }
@@ -57,7 +59,9 @@ view ClassCard(listing: Listing, is_moving: Bool, on.move) {
           if listing.has_short_notice {
             <small>"Short notice: please cancel if you can't come"</small>
           } else if listing.phase is :after_deadline and is_moving {
-            <small class="warning">"Its deadline passed on {when.briefly(@details.deadline())}"</small>
+            <small class="warning">
+              "Its deadline passed on {when.briefly(@details.deadline())}"
+            </small>
           } else if listing.phase is :after_deadline {
             <small class="warning">"Any cancellation is now late"</small>
           } else {

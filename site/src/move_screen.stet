@@ -23,6 +23,7 @@ view MoveScreen(id: Text) at "/classes/{id}/move" in Shell {
   action move_to(choice: Listing) {
     skip if running
 
+    // allow(unchecked-edit): no refresh changes this copy, and the question showed its terms.
     await Server.bookings.move_place(id, choice.id, Seen.of(choice.details.terms())) catch refusal {
       @chosen = none
       fail refusal
@@ -48,7 +49,9 @@ view MoveScreen(id: Text) at "/classes/{id}/move" in Shell {
   } else if @choices.is_empty() {
     <p class="empty">"No other class has a free place that you could move to."</p>
   } else {
-    <div class="stack"><ClassesByDay listings={@choices} is_moving={true} on.move={@chosen = value}/></div>
+    <div class="stack">
+      <ClassesByDay listings={@choices} is_moving={true} on.move={@chosen = value}/>
+    </div>
   }
   if @chosen is some(choice) {
     question = "Move to {choice.details.title} on {when.day_and_time(choice.details.starts_at)}?"
@@ -57,7 +60,9 @@ view MoveScreen(id: Text) at "/classes/{id}/move" in Shell {
       <p>{consequence(@current, choice)}</p>
       <footer>
         <button disabled={move_to.running} on.click={@chosen = none}>"Keep my place"</button>
-        <button class="primary" disabled={move_to.running} on.click={move_to(choice)}>"Move my place"</button>
+        <button class="primary" disabled={move_to.running} on.click={move_to(choice)}>
+          "Move my place"
+        </button>
       </footer>
     </dialog.Dialog>
   }
