@@ -1,6 +1,6 @@
 # Class Places
 
-A list for free exercise classes, where a late cancellation counts against you only if your place goes unused. Instructors post classes, tick off who came and record walk-ins. Members book or wait their turn, and get an email when a place comes free. A no-show is a strike, and so is a late cancellation that left an empty place. A place from the waiting list that comes less than two hours before the class is at short notice, and never counts against you. Recent strikes lower how many bookings you may hold.
+A list for free exercise classes, where a late cancellation counts against you only if your place goes unused. Instructors post classes, tick off who came and record walk-ins. Members book or wait their turn, and get an email when a place comes free. Until the deadline, they can move their place to another class in one step. A no-show is a strike, and so is a late cancellation that left an empty place. A place from the waiting list that comes less than two hours before the class is at short notice, and never counts against you. Recent strikes lower how many bookings you may hold.
 
 [NOTES.md](NOTES.md) has the rules, and the choices that were made where the spec is silent.
 
@@ -43,8 +43,14 @@ Open http://127.0.0.1:8081, sign in as that admin, and post a class under Teachi
 **Proved about bookings:**
 - Free places go to the front of the queue, and the rest keep their order. The first person waiting gets the very place that was given up late. Which place someone gets when several are free is only tested.
 - A class accepts a booking or a cancellation just when it should, leaving aside the member's limit. It records a cancellation as late just when it's after the deadline and the place didn't come at short notice. Its deadline and its end are as far from its start as the instructor said.
-- Booking, canceling, adding places and releasing a disabled member each mark a new place as short notice just when it goes to someone who was waiting and isn't listed as having canceled late, less than two hours before the start. They change no other place's mark.
+- Booking, canceling, moving, adding places and releasing a disabled member each mark a new place as short notice just when it goes to someone who was waiting and isn't listed as having canceled late, less than two hours before the start. They change no other place's mark.
 - A member's limit is 4, less one for each strike that counts in anyone's class, and at least 1. Booking or joining a waiting list never succeeds if it leaves them over that. That no class is counted twice, and that a booking within the limit gets through, are only tested.
+
+**Proved about moves,** for lists that are sound and have nobody waiting beside a free place:
+- Someone whose move succeeds had a place in the old class, and wasn't on the new one's list. Afterward they have an ordinary place in the new class, and are neither on the old one's list nor among its late cancellations. No other class changes.
+- A class lets someone move out just when they could cancel without it being late.
+- A move never succeeds if it leaves them over their limit. That it works for someone who is at their limit is only tested.
+- That a refused move changes nothing and sends no email isn't proved here. A move is one change, which the store undoes if it fails. That's tested for each refusal, and in races and crashes.
 
 **Proved about walk-ins:**
 - A class accepts one just when people can be ticked off, those present don't fill it, and they aren't its instructor, someone with a place or a walk-in already. Refusing a disabled or invited account is checked on every change.
@@ -67,7 +73,8 @@ These proofs take the store's word for what it saves and finds, and the server l
 - That a mail is true when it's sent, even after an outage, and that a disabled member gets one for each booking that they lose.
 - That a confirmation is refused if the ticks or the walk-ins have changed since they were shown.
 - That every name on a register, in the search for a walk-in or in Records has its address, which fits on a phone, and that a member is sent no classmate's (src/addresses.tests).
-- That a booking is refused if the class's start, length or deadline has changed since it was shown.
+- That a booking or a move is refused if the class's start, length or deadline has changed since it was shown.
+- Which classes are offered for a move, and who is emailed about one. Generated moves among three classes are compared with plain queues (src/moves.tests).
 - Accounts, including who may disable them, weekly dates and the whole page.
 
 ## Finding your way
@@ -77,7 +84,7 @@ These proofs take the store's word for what it saves and finds, and the server l
 - site/src/ has the screens, and share/ has what both sides use.
 - The .tests files in src/ include scenes, which open the page for several people at once.
 
-The page uses Stet's look, data tables, dialogs, toasts, tabs, menus, avatars and icons, and its combobox to find a walk-in. The timetable and a class's list aren't data tables, since their order is their meaning and they shouldn't be sorted. The timetable's search box filters it in place, so it isn't a combobox.
+The page uses Stet's look, data tables, dialogs, toasts, tabs, menus, avatars and icons, and its combobox to find a walk-in. The timetable and a class's list aren't data tables, since their order is their meaning and they shouldn't be sorted. The timetable's search box filters it in place, so it isn't a combobox. The classes to move to are the timetable's cards, which stay soonest first and fit a phone.
 
 ## Putting it online
 Stet's pages are experimental, and `stet doc KNOWN.pages` lists their known bugs.
