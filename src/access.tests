@@ -153,6 +153,9 @@ test "nobody else can tell that a member's limit has been lowered" with scenario
     }
 
     try_booking(outsiders, fifth, yoga(day: 12))
+    for outsider in outsiders {
+      _ = outsider.post_call(Server.attendance.remove_walk_in(id, :member(cy_id)))
+    }
   })
 }
 
