@@ -21,58 +21,67 @@ Open http://127.0.0.1:8081, sign in as that admin, and post a class under Teachi
 ## What's proved, and what's only tested
 **Proved for every mutation** (src/state.stet), and checked on every change too:
 - No change overbooks a class, or leaves someone waiting while a place is free.
-- Every list stays *sound*: nobody is on it twice, no two people have the same place, and its late cancellations are in order. A new release also checks that of the saved lists before it starts.
-- Each late cancellation and each new place is recorded as coming after all that went before. Someone who is listed as having canceled late, and gets a place again, has the position in that order that they had at first.
-- Once a class has started, nobody joins or leaves its list, and that order, who has which place, its size and its other details never change.
+- Every list stays *sound*: nobody is on it twice, no two people have the same place, and its late cancellations are in order. The saved lists are also checked for that when a new release starts.
+- New places and late cancellations are recorded in the order that they happen. If you cancel late and get a place again, it dates from when you first had one.
+- Once a class has started, nobody joins or leaves its list. Its details, who has which place, and the order in which people booked and canceled never change.
 - A class's start, length and deadline don't change while anyone is on its list.
 - Nobody but you or an admin can take your place away.
 - Only an instructor posts a class. None is ever deleted or changes hands, and one that's called off never changes again.
 - Attendance isn't confirmed before a class ends.
 - A confirmed class never has more people present than places, counting those ticked off and the walk-ins.
 
-**Proved about strikes,** for any sound list. src/fairness.stet says what each person is due, apart from the code. A confirmed class gives everyone exactly that, as does the listing of it that's made for a member, and any other class gives nothing.
+**Proved about strikes,** for any sound list. The rules are written a second time in src/fairness.stet, and a confirmed class gives each member just the outcome that they say. Any other class gives no strikes.
 - Someone who was ticked off or walked in gets no strike, and a no-show gets one unless their place came at short notice.
 - A place at short notice never gives its holder a strike, whether they miss it or give it up. Their excuse changes nobody else's outcome.
-- Each person who is forgiven has a different replacement: a walk-in, or someone who came and got a place after they canceled. A late canceler who walks in forgives nobody, and drops out of the order. The others are forgiven earliest first, and no other pairing could forgive the next one too.
-- The rest get a strike for each place that was given up late, is still in the class and had nobody in it, starting from whoever canceled last. Each walk-in uses one such place, while any is left. Nobody else gets one.
-- If every place that was given up late is used, nobody gets a strike for canceling, however many others are empty. Nor does anyone if the class was full, counting walk-ins. A room that's full of those who booked gives no strikes at all, and coming to a class never gives anyone one. Canceling late and booking straight back, with nobody waiting, changes nobody's outcome (src/harms.stet).
+- Late cancelers are forgiven earliest first, as far as the replacements go. Each needs their own: a walk-in, or someone who got a place after they canceled, and came. A late canceler who walks in forgives nobody, and needs no forgiving.
+- Among the rest, there's one strike for each place that was given up late and went unused, starting from whoever canceled last. Each walk-in uses one such place, while any is left.
+- There are never more of those strikes than empty places in the room. A place that the instructor takes out of the class shouldn't give one, but that isn't proved, and it can if another place then comes free ([REVIEWS.md](REVIEWS.md), bug 1).
+- Nobody gets a strike for canceling if every place that was given up late is used, or if the class was full, counting walk-ins.
+- Ticking someone off never gives anyone a strike.
+- Canceling late and booking straight back, with nobody waiting, changes nobody's outcome.
 - Adding a walk-in never gives anyone a strike, and lifts at most one.
-- Excusing a strike changes nobody else's outcome.
+- Excusing a strike never moves it to someone else. That the right person is excused, and nobody else, is only tested.
 - A strike counts until 30 days after its class began, unless it's excused.
 
 **Proved about bookings:**
 - Free places go to the front of the queue, and the rest keep their order. The first person waiting gets the very place that was given up late. Which place someone gets when several are free is only tested.
-- A class accepts a booking or a cancellation just when it should, leaving aside the member's limit. It records a cancellation as late just when it's after the deadline and the place didn't come at short notice. Its deadline and its end are as far from its start as the instructor said.
-- Booking, canceling, moving, adding places and releasing a disabled member each mark a new place as short notice just when it goes to someone who was waiting and isn't listed as having canceled late, less than two hours before the start. They change no other place's mark.
-- A member's limit is 4, less one for each strike that counts in anyone's class, and at least 1. Booking or joining a waiting list never succeeds if it leaves them over that. That no class is counted twice, and that a booking within the limit gets through, are only tested.
+- A booking is refused if the class has started or been called off, if you teach it or are already on its list, or if it's full and you won't wait. Booking a free place gives you one. That asking to wait puts you on the list is only tested.
+- You can cancel a place until the class starts or is called off. That's late just when it's after the deadline and the place didn't come at short notice, and it's then refused unless you've said that you know.
+- A class's deadline and its end are as far from its start as the instructor said.
+- A place is at short notice just when it goes to someone who was waiting, less than two hours before the start, and they hadn't canceled late. That's proved for booking, canceling, moving, adding places and disabling a member.
+- A member's limit is 4, less one for each strike that counts in anyone's class, and at least 1. Booking, joining a waiting list or moving never succeeds if it leaves them over that. That no class is counted twice is only tested.
 
 **Proved about moves,** for lists that are sound and have nobody waiting beside a free place:
 - Someone whose move succeeds had a place in the old class, and wasn't on the new one's list. Afterward they have an ordinary place in the new class, and are neither on the old one's list nor among its late cancellations. No other class changes.
-- A class lets someone move out just when they could cancel without it being late.
-- A move never succeeds if it leaves them over their limit. That it works for someone who is at their limit is only tested.
-- That a refused move changes nothing and sends no email isn't proved here. A move is one change, which the store undoes if it fails. That's tested for each refusal, and in races and crashes.
+- A place can only be moved while it could be canceled without that being late.
+- That a refused move changes nothing and sends no email isn't proved. A move is one change, which the store undoes if it fails. That's tested for each refusal, and in races and crashes.
 
 **Proved about walk-ins:**
-- A class accepts one just when people can be ticked off, those present don't fill it, and they aren't its instructor, someone with a place or a walk-in already. Refusing a disabled or invited account is checked on every change.
+- A walk-in is refused unless people can be ticked off and there's room. So is the instructor, someone who has a place, or someone who is already a walk-in. Refusing a disabled or invited account is checked on every change.
 - Adding one changes nothing else in the class, and removing them straight afterward leaves it as it was. Removing one after other changes is only tested.
 - Someone who has a place can be ticked off however full the room is.
 
 **Proved about secrecy** (src/privacy.stet and access.stet):
-- A member's listing of a class, and the wording of a mail about it, are the same whoever else walked in or was ticked off, excused or given short notice, as long as their own outcome is. That can still tell them that a replacement didn't come, though not who it was.
+- What the server sends a member about a class, in a listing or a mail, doesn't tell them who else was ticked off, walked in, was excused or had short notice. Their own outcome can still tell them that a replacement didn't come. That they aren't told who else is on the list, or who canceled late, isn't proved.
 - Only its instructor gets a class's register. Another instructor or an admin gets the same refusal whatever is in it. That's proved of the read that the query begins with. Adding the email addresses afterward is only tested.
 - The compiler checks that only the functions listed in src/main.stet can open a saved class.
 
-These proofs take the store's word for what it saves and finds, and the server library's for who is calling.
+These proofs take the store's word for what it saves and finds, and the server library's for who is calling. A class is proved to accept any booking, cancellation, move out or walk-in that the rules above don't refuse. That the whole request then gets through, as when someone at their limit moves, is only tested.
 
-**Checked on every change, and tested, but not proved for every mutation:** nobody jumps the queue, books or cancels for someone else, or books beyond their limit. An admin only takes a place or a waiting spot from someone who is disabled, and nobody else takes a waiting spot. A place is marked as short notice just when it should be. Giving up any other is late just when it's after the deadline, and that stays listed until that member has a place again. It names the place that was given up, and nobody's place is swapped for another. Only its instructor edits a class, ticks people off, records walk-ins or excuses anyone, and ticks and walk-ins only change between the start and the confirmation.
+**Checked on every change, and tested, but not proved for every mutation:**
+- Nobody jumps the queue, books or cancels for someone else, or books beyond their limit.
+- An admin only takes a place or a waiting spot from someone who is disabled. Nobody else can take your waiting spot.
+- Short notice and late cancellations are recorded by the rules above. A late cancellation stays listed until that member has a place again.
+- Nobody's place is swapped for another, and a late cancellation names the one that was given up.
+- Only its instructor edits a class, ticks people off, records walk-ins or excuses anyone. Ticks and walk-ins only change between the start and the confirmation.
 
 **Only tested:**
 - That the instructor's preview and records show the right outcomes, that the register and the turnout count walk-ins rightly, and that a tick lands on the right person. Generated evenings are played through the server, and compared with a plain model (src/model.tests).
-- That lists of classes, and the replies to mutations, give no strike away. src/access.tests plays scenes twice, and compares all that classmates, another instructor, an admin and a visitor are sent. The two runs differ in who has a strike, in whether one was excused, in whether someone walked in, or in whether a member's limit is lowered. Nothing compares which mails are sent, or how long a reply takes.
+- That lists of classes, Records and the replies to mutations give no strike away. src/access.tests plays scenes twice, and compares all that classmates, another instructor, an admin and a visitor are sent. The two runs differ in who has a strike, in whether one was excused, in whether someone walked in, or in whether a member's limit is lowered. Nothing compares which mails are sent, or how long a reply takes.
 - That a list which was saved before places were told apart gets no new strike (src/old_roster.stet).
-- That a mail is true when it's sent, even after an outage, and that a disabled member gets one for each booking that they lose.
+- That a mail is true when it's sent, even after an outage, and that a disabled member gets one for each booking that they lose. One that's held up until after the start can be wrong (REVIEWS.md, bug 3).
 - That a confirmation is refused if the ticks or the walk-ins have changed since they were shown.
-- That every name on a register, in the search for a walk-in or in Records has its address, which fits on a phone, and that a member is sent no classmate's (src/addresses.tests).
+- That every name on a register, in the search for a walk-in or in Records has its address, which fits on a phone, and that a member is sent no classmate's name or address (src/addresses.tests).
 - That a booking or a move is refused if the class's start, length or deadline has changed since it was shown.
 - Which classes are offered for a move, and who is emailed about one. Generated moves among three classes are compared with plain queues (src/moves.tests).
 - Accounts, including who may disable them, weekly dates and the whole page.
