@@ -25,9 +25,16 @@ pub data Evening {
 // Ann and Bo have the two places in Ida's class, Cy is waiting, and Di isn't on the list. The class
 // is tomorrow from 18:00 to 19:00, and its deadline is at 06:00.
 pub fn monday() -> Evening {
+  evening = quiet_monday()
+  book(evening.id, [evening.cy])
+  evening
+}
+
+// The same, with nobody waiting.
+pub fn quiet_monday() -> Evening {
   (ida, ann, bo, cy, di) = (instructor(), joined("ann"), joined("bo"), joined("cy"), joined("di"))
   id = post(ida, yoga(capacity: 2))
-  book(id, [ann, bo, cy])
+  book(id, [ann, bo])
   Evening { id, ida, ann, bo, cy, di }
 }
 

@@ -6,9 +6,8 @@ import ./bookings
 import ./classes
 import ./listing { Listing }
 import ./main { play }
-import ./people { id_of }
 import ./studio {
-  book, cancel_late, change_mind, instructor, march, post, revise, seen_by, wait_until, yoga,
+  book, cancel_late, change_mind, instructor, march, post, revise, seen_by, set_disabled, wait_until, yoga,
 }
 
 with scenarios
@@ -91,11 +90,6 @@ test "a mail that was held up doesn't offer a place in a class that has since be
     expect mail_to("bo", since)
       == ["Yoga on Tuesday, March 2 at 18:00 UTC has been called off. Nobody gets a strike for it."]
   })
-}
-
-fn set_disabled(name: Str, is_disabled: Bool) {
-  admin = signed_in("admin")
-  admin.send(Server.people.set_disabled(id_of(admin, name), is_disabled))
 }
 
 test "a member who is disabled gets one mail for each place or waiting spot that they lose" {

@@ -3,6 +3,7 @@ import calls { Edit, ExportCall, Seen }
 import time
 import server/scenarios { TestClient, wait }
 import ../share/details { Capacity, Details, Terms, Title }
+import ./account { signed_in }
 import ./attendance { Present }
 import ./bookings
 import ./classes
@@ -62,6 +63,11 @@ pub fn change_mind(member: TestClient, id: Str) {
     :waiting(_) => member.send(Server.bookings.leave_waiting_list(id))
     else => book(id, [member])
   }
+}
+
+pub fn set_disabled(name: Str, is_disabled: Bool) {
+  admin = signed_in("admin")
+  admin.send(Server.people.set_disabled(id_of(admin, name), is_disabled))
 }
 
 // Ticks off those who are named, and confirms.
