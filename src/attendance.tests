@@ -194,7 +194,7 @@ test "the preview, the records and each member's own screens all agree with the 
   play(() => {
     (ida, members) = (instructor(), names.map(name => joined(name)))
     id = post(ida, yoga(capacity))
-    var plain = Model { capacity }
+    var plain = Model(capacity)
     for step in signing_up(4) { plain.apply(step) }
     book(id, members[..4])
     wait_until(march(2, 12))

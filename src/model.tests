@@ -20,19 +20,23 @@ pub type Step =
 
 type Event = got_place(Text) | canceled_late(Text)
 
-// The first `capacity` people in the queue have the places.
+// The room has a mat for each place, and those at the front of the queue have them.
 pub data Model {
-  capacity: SmallCapacity,
+  room: List<Int>,
+  mats_bought: Int,
   queue: List<Text> = [],
   diary: List<Event> = [],
   mats: Map<Text, Int> = Map(),  // the one that each person has, or last had
-  mats_handed_out: Int = 0,
   is_past_deadline: Bool = false,
   is_last_hour: Bool = false,
   surprised: List<Text> = [],  // those who have a place at short notice
 }
 
-pub fn Model.booked(self) -> List<Text> { @queue[..min(@capacity, @queue.size)] }
+pub fn Model.new(capacity: SmallCapacity) -> Model {
+  Model { room: List.filled_by(capacity, mat => mat), mats_bought: capacity }
+}
+
+pub fn Model.booked(self) -> List<Text> { @queue[..min(@room.size, @queue.size)] }
 
 pub fn Model.apply(edit self, step: Step) {
   (had_places, were_listed) = (@booked(), copy @queue)
@@ -40,7 +44,7 @@ pub fn Model.apply(edit self, step: Step) {
     :changes_mind(who) if not @queue.has(names[who]) => @queue.push(names[who])
     :changes_mind(who) => @leave(names[who], is_late: @is_past_deadline)
     :is_disabled(who) => @leave(names[who], is_late: false)
-    :resizes(capacity) => if capacity >= had_places.size { @capacity = capacity }
+    :resizes(capacity) => if capacity >= had_places.size { @resize(capacity) }
     :deadline_passes => @is_past_deadline = true
     :last_hour_begins => (@is_past_deadline, @is_last_hour) = (true, true)
   }
@@ -58,12 +62,24 @@ pub fn Model.apply(edit self, step: Step) {
   }
 }
 
+// Nothing else carries a mat out of the room, or into it.
+fn Model.resize(edit self, capacity: SmallCapacity) {
+  while @room.size > capacity {
+    unwanted = @other_free_mat(@booked()) else @abandoned_mats(@booked()).reversed()[0]
+    @room.retain(mat => mat != unwanted)
+  }
+
+  while @room.size < capacity {
+    wanted = @mats_given_up().first_where(mat => not @room.has(mat)) else @mats_bought
+    @room.push(wanted)
+    @mats_bought += 1
+  }
+}
+
 fn Model.hand_out_mat(edit self, name: Str, others: [Text]) {
   abandoned = @abandoned_mats(others)
   if @diary.has(:canceled_late(name)) and abandoned.has(@mats[name]) { return }
-  @mats_handed_out += 1
-  has_another = others.size + abandoned.size < @capacity
-  @mats[name] = if has_another { @mats_handed_out } else { abandoned[0] }
+  @mats[name] = @other_free_mat(others) else abandoned[0]
 }
 
 // The most recently given up is first.
@@ -76,11 +92,17 @@ fn Model.mats_given_up(self) -> List<Int> {
   found
 }
 
-// Those of them that nobody has, as far as there's still room for them.
+// Those of them that are in the room, and that nobody has.
 fn Model.abandoned_mats(self, booked: [Text]) -> List<Int> {
-  var found = @mats_given_up().filter(mat => booked.all(name => @mats[name] != mat))
-  found.truncate(@capacity - booked.size)
-  found
+  @mats_given_up().filter(mat => @is_free(mat, booked))
+}
+
+fn Model.other_free_mat(self, booked: [Text]) -> Int? {
+  @room.first_where(mat => @is_free(mat, booked) and not @mats_given_up().has(mat))
+}
+
+fn Model.is_free(self, mat: Int, booked: [Text]) -> Bool {
+  @room.has(mat) and booked.all(name => @mats[name] != mat)
 }
 
 fn Model.leave(edit self, name: Str, is_late: Bool) {
@@ -101,7 +123,7 @@ fn Model.leave(edit self, name: Str, is_late: Bool) {
 pub fn Model.admitted(self, came: [Text], arrivals: [Text]) -> List<Text> {
   var inside = @booked().filter(name => came.has(name)), walk_ins = List<Text>()
   for name in arrivals {
-    if inside.size == @capacity { break }
+    if inside.size == @room.size { break }
     if name != "guest" and (@booked().has(name) or inside.has(name)) { continue }
     inside.push(name)
     walk_ins.push(name)
@@ -188,7 +210,7 @@ fn check_against_model(
   came: [Text],
   arrivals: [Text] = [],
 ) {
-  var model = Model { capacity }, class = real_class(capacity, steps, came)
+  var model = Model(capacity), class = real_class(capacity, steps, came)
   for step in steps { model.apply(step) }
   var admitted = List<Text>()
   for name in arrivals {
@@ -236,6 +258,22 @@ test "outcomes match the model's after any four late changes of mind, whoever co
       came = those_who(who => ((turnout >> who) & 1) == 1)
       check_against_model(capacity, steps, came)
     }
+  }
+}
+
+// Each base 8 digit of `story` picks a step.
+test "outcomes match the model's however a class shrinks, grows and frees places after a late cancellation" {
+  set_time_limit(2m)
+  (capacity, count) = each((2, 2), (3, 2), (3, 3), (2, 4))
+  start = signing_up(count) + [each(Step.deadline_passes, Step.last_hour_begins), :changes_mind(0)]
+  choices: [Step] = [
+    :changes_mind(0), :changes_mind(1), :changes_mind(2), :changes_mind(3), :is_disabled(1),
+    :resizes(1), :resizes(2), :resizes(3),
+  ]
+  for story in 0..4096 {
+    steps = start + List.filled_by(4, i => copy choices[(story >> (3 * i)) & 7])
+    check_against_model(capacity, steps, came: [])
+    check_against_model(capacity, steps, came: ["ann", "cy"])
   }
 }
 
