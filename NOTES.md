@@ -31,6 +31,7 @@ Strikes:
 - Someone who came never gets a strike, even if they canceled late and then walked in. Nobody gets two for one class.
 - Adding a walk-in never gives anyone a strike, and lifts at most one.
 - If a class was full, nobody gets a strike for canceling late.
+- A place that the instructor has taken out of a class, and hasn't put back, never gives anyone a strike.
 - A replacement who comes forgives exactly one person, and those who canceled earliest are forgiven first.
 - A class that's called off gives no strikes.
 - Once a class has started, its size, who had which place and the order in which people booked and canceled never change.
@@ -68,7 +69,8 @@ Who answers for a late cancellation:
 - There are never more strikes for late cancellations than places that were given up late and went unused, and they fall on those who canceled last.
 - "Earliest first" wins over "only if your place goes unused". If Ann and then Bo cancel late, and only Bo's replacement comes, Ann is forgiven and Bo gets the strike.
 - A place that's canceled late twice is one strike at most. Ann cancels late, Bo gets her place and cancels late too, and Cy takes it and comes. Cy forgives Ann, and the place was used, so Bo gets no strike either. If the class had other places free when Bo and Cy booked, they count as having taken those, so Bo's stays empty and he gets one.
-- An empty place that nobody gave up late isn't held against those who canceled late: one that was added, or that of a no-show or a disabled member who replaced nobody. Nor is a place that the instructor takes out of the class, unless they put it back.
+- An empty place that nobody gave up late isn't held against those who canceled late: one that was added, or that of a no-show or a disabled member who replaced nobody.
+- A place that the instructor takes out stays out until they make the class larger again, whatever else comes free. Shrinking takes other free places first, and then those that were given up late, earliest first. Growing puts the latter back first, starting from the last to be given up.
 - If you cancel late and book straight back with nobody waiting, it's as though you had never canceled, for everyone.
 - If you get a place again in any other way, you have no late cancellation, and your booking dates from when you first had a place. Ann cancels late, Cy gets her place, and Ann waits. Bo then cancels late, and Ann gets his. She doesn't forgive him, or anyone could cancel and rebook to clear a friend. But she has his place, so it's unused just if she doesn't come. Cy got his before Bo canceled, and makes no difference to Bo.
 

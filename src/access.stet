@@ -173,6 +173,7 @@ spec fn is_list_change(was: Class, class: Class, now: Moment) -> Bool {
     and was.stage is :scheduled
     and class.stage == was.stage
     and class.details == was.details
+    and class.roster.taken_out == was.roster.taken_out
     and rules.keeps_turns(was.roster, class.roster)
     and (rules.wastes_no_place(class) or not rules.wastes_no_place(was))
     and (rules.has_room_for_everyone(class) or not rules.has_room_for_everyone(was))

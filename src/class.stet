@@ -1,9 +1,11 @@
 // A class as it's saved, and what can be done to it when. access.stet says who may do each thing.
 import calls
+import server/store
 import ../share/details { Details }
 import ../share/outcome { Outcome }
 import ../share/policy { short_notice_hours, strike_days }
 import ./fairness
+import ./old_class { ClassV1 }
 import ./roster { Roster }
 import ./rules
 import ./strikes
@@ -19,6 +21,11 @@ pub data Class {
   stage: Stage = :scheduled,
   roster: Roster = Roster {},
   excused: List<Text> = [],  // the members whose strikes don't count
+}
+
+pub Class is store.Row {
+  version = 2
+  fn upgrade(take old: ClassV1) -> Class { old.with_places_taken_out() }
 }
 
 pub fn Class.outcome_for(self, member: Str) -> Outcome? {
@@ -181,6 +188,7 @@ pub fn Class.stop_waiting(edit self, member: Str, now: Moment) {
 
 // Returns who got a place because the class has grown.
 pub fn Class.revise(edit self, details: Details, now: Moment) -> List<Text> {
+  claim if succeeds { rules.keeps_places_out(old self, self) }
   claim if succeeds { rules.keeps_turns(old @roster, @roster) }
   claim if succeeds { rules.gives_true_notice(old self, self, now) }
 
@@ -195,6 +203,8 @@ pub fn Class.revise(edit self, details: Details, now: Moment) -> List<Text> {
     fail calls.invalid("{@roster.places.size} people already have a place.", field: "capacity")
   }
 
+  added = details.capacity - @details.capacity
+  if added > 0 { @roster.grow_by(added) } else { @roster.shrink_to(details.capacity) }
   @details = details
   @hand_out_places(now)
 }

@@ -62,8 +62,12 @@ pub spec fn places_left_empty(list: Roster, capacity: Int) -> Int {
 // The places that were given up late, are still in the class, and have nobody ticked off in them.
 // One that was given up more than once is counted at its last cancellation.
 pub spec fn places_for_walk_ins(list: Roster, capacity: Int) -> Int {
-  min(list.late.count(it => was_never_retaken(list, it)), capacity - list.places.size)
+  min(list.late.count(it => stands_empty(list, it)), capacity - list.places.size)
     + list.places.count(it => not it.came and was_given_up(list, it))
+}
+
+pub spec fn stands_empty(list: Roster, cancellation: LateCancellation) -> Bool {
+  was_never_retaken(list, cancellation) and not list.taken_out.has(cancellation.seat)
 }
 
 pub spec fn was_never_retaken(list: Roster, cancellation: LateCancellation) -> Bool {

@@ -18,11 +18,22 @@ pub proof fn a_full_room_gives_no_strikes(list: Roster, member: Str) {
 // That holds however large the class has grown, and whoever else has left it or stayed away.
 pub proof fn other_empty_places_give_no_strikes(list: Roster, capacity: Size, member: Str) {
   require every cancellation in list.late {
-    any place in list.places { place.seat == cancellation.seat and place.came }
+    list.taken_out.has(cancellation.seat)
+      or any place in list.places { place.seat == cancellation.seat and place.came }
   }
 
   require list.is_sound(), not list.has_place(member)
   claim not is_struck(list, capacity, member)
+}
+
+// Strikes fall on the last few to cancel, and there are never more of them than people who gave up
+// a place that's still in the class.
+pub proof fn a_place_that_is_taken_out_gives_no_strike(list: Roster, capacity: Size, position: Size) {
+  require list.is_sound()
+  claim if is_struck_at(list, capacity, position) {
+    fairness.order_of_forgiveness(list).size - position
+      <= list.late.count(it => not list.taken_out.has(it.seat))
+  }
 }
 
 // The first person waiting gets the very place that was given up, so it isn't left counting as
@@ -43,10 +54,11 @@ pub fn a_place_is_handed_on(edit list: Roster, member: Str, at: Moment, at_short
   prove promoted.size == 1
 }
 
-// If no replacement came and nobody walked in, and each of them left a place of their own, nobody
-// who canceled late gets away with it.
+// If no replacement came and nobody walked in, and each of them left a place of their own that's
+// still in the class, nobody who canceled late gets away with it.
 pub proof fn replacements_who_stay_away_help_nobody(list: Roster, capacity: Size) {
   require list.is_sound(), list.late.all_distinct(it => it.seat), list.walk_ins == WalkIns {}
+  require every cancellation in list.late { not list.taken_out.has(cancellation.seat) }
   require every place in list.places {
     not (place.came
       and (fairness.is_replacement(list, place) or fairness.was_given_up(list, place)))
@@ -56,7 +68,7 @@ pub proof fn replacements_who_stay_away_help_nobody(list: Roster, capacity: Size
   claim every cancellation in list.late { is_struck(list, capacity, cancellation.member) }
 
   proof each_place_retakes_one(list.late, list.places)
-  prove list.late.count(it => fairness.was_never_retaken(list, it))
+  prove list.late.count(it => fairness.stands_empty(list, it))
     == list.late.size - list.late.count(it => list.places.any(place => place.seat == it.seat))
   prove fairness.places_left_empty(list, capacity) >= list.late.size
 }
@@ -221,16 +233,19 @@ proof fn moving_to_the_end(places: [Place], position: Int) {
 proof fn order_of_places_is_ignored(one: Roster, other: Roster, capacity: Size) {
   require one.late == other.late,
     one.walk_ins == other.walk_ins,
+    one.taken_out == other.taken_out,
     is_permutation(one.places, other.places)
   claim have_same_outcomes(one, other, capacity)
 
-  prove one.late.count(it => fairness.was_never_retaken(one, it))
-    == other.late.count(it => fairness.was_never_retaken(other, it))
+  prove one.late.count(it => fairness.stands_empty(one, it))
+    == other.late.count(it => fairness.stands_empty(other, it))
 }
 
 proof fn the_last_given_up_is_vacated(list: Roster) {
   require list.has_turns_in_order()
-  require list.late.last() is some(last) and not list.places.any(it => it.seat == last.seat)
+  require list.late.last() is some(last)
+    and not list.places.any(it => it.seat == last.seat)
+    and not list.taken_out.has(last.seat)
   claim list.vacated().last() == list.late.last()?.seat
 }
 

@@ -29,6 +29,7 @@ pub data Roster {
   late: List<LateCancellation> = [],  // earliest first
   last_turn: Turn = 0,
   walk_ins: WalkIns = WalkIns {},
+  taken_out: List<Seat> = [],  // given up late, and then taken out of the class
 }
 
 pub Roster is store.Row {
@@ -57,11 +58,13 @@ pub spec fn Roster.has_turns_in_order(self) -> Bool {
   }
 }
 
-// No seat is named after a turn that's still to come, so a new one won't be shared either.
+// Nobody has a seat that's been taken out. None is named after a turn that's still to come, so a
+// new one won't be shared either.
 pub spec fn Roster.shares_no_seat(self) -> Bool {
   @places.all_distinct(it => it.seat)
     and (every place in @places { place.seat <= @last_turn })
-    and every it in @late { it.seat <= @last_turn }
+    and (every it in @late { it.seat <= @last_turn })
+    and every seat in @taken_out { seat <= @last_turn and not @places.any(it => it.seat == seat) }
 }
 
 pub fn Roster.is_empty(self) -> Bool {
@@ -87,14 +90,32 @@ pub fn Roster.late_and_absent(self) -> List<LateCancellation> {
   @late.filter(it => not @walk_ins.members.has(it.member))
 }
 
-// The places that were given up late and that nobody has now, earliest first.
+// The places that were given up late, are still in the class and that nobody has, earliest first.
 pub fn Roster.vacated(self) -> List<Seat> {
-  @late.filter(it => not @has_passed_on(it)).map(it => it.seat)
+  @late.filter(it => not @has_passed_on(it) and not @taken_out.has(it.seat)).map(it => it.seat)
 }
 
 fn Roster.has_passed_on(self, cancellation: LateCancellation) -> Bool {
   @places.any(it => it.seat == cancellation.seat)
     or @late.any(it => it.seat == cancellation.seat and it.turn > cancellation.turn)
+}
+
+// Other free places go first. Then those that were given up late do, earliest first.
+pub fn Roster.shrink_to(edit self, capacity: Size) {
+  claim if (old self).is_sound() { @is_sound() }
+
+  (vacated, free) = (@vacated(), max(0, capacity - @places.size))
+  @taken_out.extend(vacated[..max(0, vacated.size - free)])
+}
+
+// Places that were given up late come back before any new one, the last to be given up first.
+pub fn Roster.grow_by(edit self, added: Size) {
+  claim Set.of((old @taken_out).filter(seat => not @taken_out.has(seat))).size <= added
+  claim if (old self).is_sound() { @is_sound() }
+
+  out = @late.filter(it => not @has_passed_on(it) and @taken_out.has(it.seat)).map(it => it.seat)
+  put_back = out[max(0, out.size - added)..]
+  @taken_out.retain(seat => not put_back.has(seat))
 }
 
 // Puts someone at the back of the line. If there's room, `fill` then gives them a place.
@@ -200,7 +221,9 @@ pub fn Roster.fill(edit self, capacity: Size, at_short_notice: Bool) -> List<Tex
 // is only handed on when there's no other, and the last to be given up goes first.
 pub fn Roster.vacated_seat_for(self, member: Str, capacity: Size) -> Seat? {
   claim if result is some(seat) {
-    @late.any(it => it.seat == seat) and not @places.any(it => it.seat == seat)
+    @late.any(it => it.seat == seat)
+      and not @places.any(it => it.seat == seat)
+      and not @taken_out.has(seat)
   }
 
   claim if capacity == @places.size + 1 { result == @vacated().last() }

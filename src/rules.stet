@@ -43,10 +43,11 @@ pub fn has_turns_in_order(class: Class) -> Bool {
 pub fn shares_no_seat(class: Class) -> Bool {
   claim result == class.roster.shares_no_seat()
 
-  Roster { places, late, last_turn, .. } = class.roster
+  Roster { places, late, last_turn, taken_out, .. } = class.roster
   Set.of(places.map(it => it.seat)).size == places.size
     and places.all(it => it.seat <= last_turn)
     and late.all(it => it.seat <= last_turn)
+    and taken_out.all(seat => seat <= last_turn and not places.any(it => it.seat == seat))
 }
 
 // Those who stay keep their order, and anyone who is new comes after them.
@@ -137,6 +138,22 @@ pub fn records_seats(before: Class, after: Class) -> Bool {
 
 fn has_seat(list: Roster, member: Str, seat: Int) -> Bool {
   list.places.any(it => it.member == member and it.seat == seat)
+}
+
+// Only shrinking takes a place out, and no more come back than the class has grown by.
+pub fn keeps_places_out(before: Class, after: Class) -> Bool {
+  (was_out, out) = (before.roster.taken_out, after.roster.taken_out)
+  growth = after.details.capacity - before.details.capacity
+  (growth < 0 or out.all(it => was_out.has(it)))
+    and Set.of(was_out.filter(it => not out.has(it))).size <= max(0, growth)
+}
+
+// A place that was given up late and no longer fits has to be recorded as taken out, or it would
+// come back when another is freed.
+pub fn has_room_for_vacated_places(class: Class) -> Bool {
+  Roster { places, late, taken_out, .. } = class.roster
+  seats = places.map(it => it.seat) + late.map(it => it.seat).filter(it => not taken_out.has(it))
+  Set.of(seats).size <= class.details.capacity
 }
 
 pub fn keeps_agreed_times(before: Class, after: Class) -> Bool {

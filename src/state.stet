@@ -174,6 +174,14 @@ fn rules_for_places(
 
   seats_stay = each_change(before, after, reader_for, rules.records_seats)
   tx.guard_rule("everyone keeps their seat", seats_stay)
+
+  stay_out = each_change(before, after, reader_for, rules.keeps_places_out)
+  kept_out = tx.keeps_rule("only resizing a class takes a place out or puts it back", stay_out)
+  proved require kept_out
+
+  all_fit =
+    each_change(before, after, reader_for, (_, class) => rules.has_room_for_vacated_places(class))
+  tx.guard_rule("a place that no longer fits is taken out", all_fit)
 }
 
 // Who may book and cancel, and when.

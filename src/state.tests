@@ -146,6 +146,39 @@ test "everyone keeps a seat of their own, and a late cancellation names it" {
   }
 }
 
+// Ann and Bo canceled late, and Ida then shrank the class from three places to one.
+fn shrunk_class() -> Class {
+  var class = Class { ..idas_class(), roster: roster.after(3, "+ann +bo +cy !ann !bo") }
+  class.roster.shrink_to(1)
+  class.details.capacity = 1
+  class
+}
+
+test "no more places are put back than a class grows by, and none is taken out unless it shrinks" {
+  (growth, put_back) = (each(0, 1, 2), each(0, 1, 2))
+  var was = shrunk_class()
+  was.roster.leave("cy")
+  var class = copy was
+  class.details.capacity += growth
+  class.roster.grow_by(put_back)
+  broken = "only resizing a class takes a place out or puts it back"
+  expect broken_between("ida", march(2, 12), was, class)
+    == if put_back > growth { broken } else { "" }
+  if growth == 0 and put_back == 1 {
+    expect broken_between("ida", march(2, 12), class, was) == broken
+  }
+}
+
+test "a place that no longer fits is taken out, and nobody is given it" {
+  was = Class { ..idas_class(), details: yoga(3), roster: roster.after(3, "+ann +bo +cy !ann !bo") }
+  var forgetful = shrunk_class(), reused = shrunk_class()
+  _ = forgetful.roster.taken_out.pop()
+  reused.roster.taken_out.push(reused.roster.places[0].seat)
+  expect broken_between("ida", march(2, 12), was, shrunk_class()) == ""
+  expect broken_between("ida", march(2, 12), was, forgetful).contains("no longer fits")
+  expect broken_between("ida", march(2, 12), was, reused) == "nobody shares a seat"
+}
+
 test "nobody jumps the queue" {
   expect broken_by_steps("ann", march(1, 9), "-ann") == ""
   expect broken_by_steps("ann", march(1, 9), "-cy -ann +cy").contains("jumps")

@@ -155,8 +155,8 @@ fn forgivers(list: Roster) -> List<Place> {
   chosen
 }
 
-// The places that were given up late and that nobody used: those that nobody has, unless the class
-// has shrunk to leave them out, and those of replacements who didn't come. Each walk-in uses one.
+// The places that were given up late and that nobody used: those in the class that nobody has, and
+// those of replacements who didn't come. Each walk-in uses one.
 fn unused_places(list: Roster, capacity: Size) -> Int {
   claim result == fairness.places_left_empty(list, capacity)
 
