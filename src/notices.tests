@@ -1,4 +1,6 @@
-import server/scenarios { Checkpoint, checkpoint, kill, last_as_reply, set_peer, start, wait }
+import server/scenarios {
+  Checkpoint, TestClient, checkpoint, kill, last_as_reply, set_peer, start, wait,
+}
 import ../share/details { Details }
 import ./account { joined, signed_in }
 import ./attendance { Evening, monday }
@@ -7,7 +9,8 @@ import ./classes
 import ./listing { Listing }
 import ./main { play }
 import ./studio {
-  book, cancel_late, change_mind, instructor, march, post, revise, seen_by, set_disabled, wait_until, yoga,
+  book, cancel_late, change_mind, instructor, march, post, revise, seen_by, set_disabled,
+  wait_until, yoga,
 }
 
 with scenarios
@@ -73,6 +76,56 @@ test "a notice outlasts a mail outage and a restart, but not its class" {
     start([])
     sent = mail_to("bo", since).count(it => it.contains(advice))
     expect sent == if outage == 10m { 1 } else { 0 }
+  })
+}
+
+// Ann has the one place in Spin on March 12, and Bo is waiting.
+fn spin() -> (Text, TestClient, TestClient) {
+  (ida, ann) = (instructor(), joined("ann"))
+  id = post(ida, yoga(capacity: 1, day: 12, title: "Spin"))
+  book(id, [ann, joined("bo")])
+  (id, ida, ann)
+}
+
+fn subjects_to(name: Str, since: Checkpoint) -> List<Text> {
+  wait(15m)
+  since.outgoing_calls("MAIL {name}@example.com").map(it => it.header("subject"))
+}
+
+type Sequel = nothing_else | a_restart | calling_off | the_end
+
+test "a mail outlasts an outage of over three days, for as long as it applies" {
+  set_time_limit(2m)
+  sequel = each(Sequel.all)
+  play(() => {
+    ((id, ida, ann), since) = (spin(), checkpoint())
+    set_peer("smtp", :down)
+    ann.send(Server.bookings.cancel(id, false))
+    wait(1h)
+    if sequel is :calling_off { ida.send(Server.classes.call_off(id)) }
+    if sequel is :a_restart {
+      kill()
+      start([])
+    }
+
+    wait_until(if sequel is :the_end { march(12, 19) } else { march(4, 12) })
+    set_peer("smtp", :ok)
+    expect subjects_to("bo", since).join(", ") == match sequel {
+      :nothing_else | :a_restart => "You have a place: Spin"
+      :calling_off => "Called off: Spin"
+      :the_end => ""
+    }
+  })
+}
+
+test "a mail is tried again after the relay says that the mailbox is full" {
+  play(() => {
+    ((id, _, ann), since) = (spin(), checkpoint())
+    set_peer("smtp", :status(552))
+    ann.send(Server.bookings.cancel(id, false))
+    wait(20s)
+    set_peer("smtp", :ok)
+    expect subjects_to("bo", since) == ["You have a place: Spin"]
   })
 }
 
