@@ -112,6 +112,13 @@ pub fn send_all() { Notices {}.run_calls(database, :one_peer, send) }
 
 // If this fails, it's called again later.
 fn send(job: jobs.Job<Notice>) {
+  // A notice is only finished with once the relay has taken it, or there's nothing left to say.
+  claim if succeeds {
+    mail.try_send returned :done(_) or access.letter returned none
+  }
+
+  claim jobs.give_up never called
+
   notice = job.value
   member = database.members().get(notice.member) else return
   if member.disabled and not notice.news.is_loss() { return }

@@ -129,6 +129,66 @@ test "a mail is tried again after the relay says that the mailbox is full" {
   })
 }
 
+type Trouble = down | hangs_up | answers(Refusal)
+type Refusal = Int where 400 <= it <= 559
+type Hours = Int where 0 <= it <= 250
+
+test "every kind of mail is sent once in the end, whatever the relay does and for however long" (
+  troubles: [(Trouble, Hours); 2],
+) {
+  set_time_limit(5m)
+  play(() => {
+    (ida, ann, bo, cy) = (instructor(), joined("ann"), joined("bo"), joined("cy"))
+    [spin, dance, judo] = ["Spin", "Dance", "Judo"].map(
+      title => post(ida, yoga(capacity: 1, day: 31, title: title))
+    ) else never
+    book(spin, [ann, bo])
+    book(dance, [bo, ann])
+    book(judo, [cy])
+    since = checkpoint()
+    for i, (trouble, hours) in troubles {
+      set_peer(
+        "smtp",
+        response: match trouble {
+          :down => :down
+          :hangs_up => :drop
+          :answers(code) => :status(code)
+        },
+        optional: true,
+      )
+
+      if i == 0 {
+        set_disabled("ann", true)
+        revise(ida, dance, Details { ..seen_by(ida, dance).details, location: "The park" })
+        ida.send(Server.classes.call_off(judo))
+      }
+
+      wait(1m + 1h * hours)
+    }
+
+    set_peer("smtp", :ok)
+    expect subjects_to("ann", since).sorted()
+      == ["You're off the waiting list: Dance", "You've lost your place: Spin"]
+    expect subjects_to("bo", since).sorted() == ["New location: Dance", "You have a place: Spin"]
+    expect subjects_to("cy", since) == ["Called off: Judo"]
+  })
+}
+
+// He stays on the list of a class that's called off, so no other mail would tell him.
+test "a mail waits while its reader's account is disabled, for as long as it applies" {
+  play(() => {
+    ((id, ida, _), since) = (spin(), checkpoint())
+    set_peer("smtp", :down)
+    ida.send(Server.classes.call_off(id))
+    set_disabled("bo", true)
+    wait(1h)
+    set_peer("smtp", :ok)
+    expect subjects_to("bo", since).is_empty()
+    set_disabled("bo", false)
+    expect subjects_to("bo", since) == ["Called off: Spin"]
+  })
+}
+
 test "a mail that was held up doesn't offer a place in a class that has since been called off" {
   play(() => {
     (ida, ann) = (instructor(), joined("ann"))
