@@ -36,6 +36,9 @@ Strikes:
 - A class that's called off gives no strikes.
 - Once a class has started, its size, who had which place and the order in which people booked and canceled never change.
 
+Mail:
+- A mail about a class is only dropped once it no longer applies or the class is over.
+
 ## Other rules that a user would notice
 Booking and canceling:
 - A member may hold 4 bookings, less one for each strike from anyone's class, and always at least 1. A strike counts for 30 days from the start of its class.
@@ -102,7 +105,8 @@ Running a class:
 
 Accounts and mail:
 - People get an email when they're given a place from the waiting list, and when their class changes location or is called off. One that's held up says what's true when it's sent, and is dropped if it no longer applies or the class is over.
-- Disabling an account gives up its upcoming bookings, with no strikes. The member gets one email for each place or waiting spot, which names the class and its time. One that's held up is dropped if they're back on that list, or the class is over or called off.
+- Until then it's tried again, at least every ten minutes, whatever the relay answered. That includes one that an earlier release gave up on in the 30 days before the upgrade. An address that keeps being refused holds up nobody else's mail.
+- Disabling an account gives up its upcoming bookings, with no strikes. The member gets one email for each place or waiting spot, which names the class and its time. One that's held up is dropped if they're back on that list, or the class is over or called off. Any other mail that still applies waits until they're enabled.
 - An instructor may withdraw any member's invitation that hasn't been accepted, even one that an admin has disabled, which frees the address.
 - The classes of an instructor who is disabled or demoted stay until an admin calls them off. Nobody can excuse or correct their strikes.
 - There are no limits on accounts or mail. Someone with strikes can join again under another address, and two accounts that pass a place back and forth cause an email each time.

@@ -6,6 +6,7 @@ import smtp
 import server/backend { Tx }
 import server/jobs
 import server/mail
+import server/rules
 import ./access
 import ./class { Class }
 import ./mail_settings
@@ -54,7 +55,7 @@ Notices is jobs.Queue {
 
 pub fn tell(edit tx: Tx, members: [Text], news: News, class_id: Str) {
   for member in members {
-    Notices {}.add(edit tx, class_id, Notice { member, class_id, news })
+    Notices {}.add(edit tx, member, Notice { member, class_id, news })
   }
 }
 
@@ -107,8 +108,17 @@ fn local_time(moment: Moment, zone_name: Str) -> Text {
   schedule.zone_named(zone_name).format("%A, %B %-d at %H:%M %Z", moment)
 }
 
-// Sends the notices until the server stops.
-pub fn send_all() { Notices {}.run_calls(database, :one_peer, send) }
+// Sends the notices until the server stops. Only `send` decides when one is finished with. Each is
+// retried on its own, and a member's go one at a time, so a bad address holds up no other.
+pub fn send_all() {
+  // An earlier release gave up on some that may still apply.
+  if database.jobs().count_given_up(Notices {}) > 0 {
+    database.change(rules.no_caller(), (_, tx) => Notices {}.retry_all_now(edit tx))
+  }
+
+  options = jobs.Options { give_up: :not_ever, max_concurrent: 8, max_concurrent_per_owner: 1 }
+  Notices {}.run_calls(database, :exact, send, options)
+}
 
 // If this fails, it's called again later.
 fn send(job: jobs.Job<Notice>) {
@@ -120,14 +130,14 @@ fn send(job: jobs.Job<Notice>) {
   claim jobs.give_up never called
 
   notice = job.value
-  member = database.members().get(notice.member) else return
-  if member.disabled and not notice.news.is_loss() { return }
   stored = database.state().classes.get(notice.class_id) else panic("a class is never deleted")
   letter = access.letter(notice, stored, Clock.now()) else return
+  member = database.members().get(notice.member)
+    else panic("an account that has been used is never removed")
+  if member.disabled and not notice.news.is_loss() { fail jobs.again_in(10m) }
 
   mailer = mail_settings.mailer()
-  address =
-    smtp.Address.parse_international(member.name) else fail jobs.give_up(error.other("bad address"))
+  address = smtp.Address.parse_international(member.name) else fail error.other("bad address")
   link: Href = "{mail_settings.site_url()}/classes/{notice.class_id}"
   message = smtp.Mail {
     sender: smtp.Mailbox { name: "Class Places", address: mailer.sender },
@@ -137,5 +147,11 @@ fn send(job: jobs.Job<Notice>) {
   }
 
   // There's no key, since a mailbox might then hide a second try whose words had changed.
-  with mail.Transport = mailer.relay { jobs.require_sent(mail.try_send("", message)) }
+  // Every refusal is an ordinary failure. `jobs.require_sent` would give up on some.
+  with mail.Transport = mailer.relay {
+    match mail.try_send("", message) {
+      :done(_) => {}
+      :give_up(e, _) | :retry(e) | :busy(e) | :outcome_unknown(e) => fail e
+    }
+  }
 }

@@ -1,6 +1,6 @@
 #!/usr/bin/env node
-// Checks that addresses which keep being refused hold up nobody else's mail. A scene's relay treats
-// every address alike, so this runs the built server against a relay of its own.
+// Checks that addresses which keep being refused hold up nobody else's mail, and get their own in
+// the end. A scene's relay treats every address alike, so this script has one of its own.
 import { spawn } from "node:child_process";
 import { randomUUID } from "node:crypto";
 import { createServer } from "node:net";
@@ -19,27 +19,27 @@ const refusals = {
   denied: socket => socket.write("530 5.7.0 Authentication required for that domain\r\n"),
   closed: socket => socket.end("421 4.7.0 Closing the connection\r\n"),
   dropped: socket => socket.destroy(),
-  ignored: () => {},
+  ignored: socket => unanswered.push(socket),
 };
 
+// The relay also stops offering SMTPUTF8, which Zoë's address needs.
+const refused = [...Object.keys(refusals), "zoë"];
+const greeting = "250-relay\r\n250-8BITMIME\r\n250-SMTPUTF8\r\n";
+
 let isRefusing = false;
-const mails = [];
+const mails = [], unanswered = [];
 
 createServer(socket => {
-  let to = null, body = null, isIgnoring = false;
+  let to = null, body = null;
   const ignoreErrors = stream => stream.on("error", () => {});
   ignoreErrors(socket).write("220 relay\r\n");
   ignoreErrors(createInterface(socket)).on("line", line => {
-    if (isIgnoring) return;
+    if (line.startsWith("EHLO") && !isRefusing) socket.write(greeting);
     if (body && line !== ".") return body.push(line);
     if (body) mails.push({ to, text: body.join("\n") });
-    to = line.match(/^RCPT TO:<(\w+)@/)?.[1] ?? to;
+    to = line.match(/^RCPT TO:<(.+)@/)?.[1] ?? to;
     body = line === "DATA" ? [] : null;
-    if (isRefusing && line.startsWith("RCPT") && refusals[to]) {
-      isIgnoring = to === "ignored";
-      return refusals[to](socket);
-    }
-
+    if (isRefusing && line.startsWith("RCPT") && refusals[to]) return refusals[to](socket);
     socket.write(body ? "354 Go on\r\n" : line === "QUIT" ? "221 Bye\r\n" : "250 OK\r\n");
   });
 }).listen(relayPort, "127.0.0.1");
@@ -88,7 +88,7 @@ const starts_at = new Date(Date.now() + 7 * 86_400_000).toISOString();
 let details = { title: "Yoga", location: "Hall", starts_at, notice_hours: 0 };
 const id = await admin("classes/post", { zone: "UTC", details, weeks: 1 });
 
-for (const name of [...Object.keys(refusals), "ann"]) {
+for (const name of [...refused, "ann"]) {
   const [member, email] = [client(), `${name}@example.com`];
   await admin("people/invite", { name, email, role: "member" });
   const invitation = await waitFor("an invitation", () => mails.find(it => it.to === name));
@@ -105,6 +105,13 @@ for (let round = 0; round < rounds; round++) {
   details = await admin("classes/revise", { id, change });
   await waitFor(`Ann's mail about Hall ${round}`, () =>
     mails.some(it => it.to === "ann" && it.text.replaceAll("=\n", "").includes(`Hall ${round}.`)));
+}
+
+isRefusing = false;
+for (const socket of unanswered) socket.destroy();
+for (const name of refused) {
+  await waitFor(`the mails to ${name}`, () =>
+    mails.filter(it => it.to === name && it.text.includes("New location")).length === rounds);
 }
 
 process.exit(0);
