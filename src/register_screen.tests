@@ -3,9 +3,9 @@ import calls { Edit }
 import test_tabs { css }
 import server/scenarios { becomes_true, wait }
 import ./account { joined }
-import ./attendance { tuesday }
+import ./attendance { Evening, quiet_monday, tuesday }
 import ./main { play }
-import ./studio { book, march, wait_until }
+import ./studio { book, march, tick_off, wait_until }
 
 with scenarios
 
@@ -65,6 +65,42 @@ test "a tick that can't be saved goes back, and holds up the confirmation meanwh
     expect tab.is_checked("cy (cy@example.com) came") and tab.is_disabled("Confirm attendance")
     wait(1m)
     expect not tab.is_checked("cy (cy@example.com) came")
+  })
+}
+
+const anns_box = "ann (ann@example.com) came"
+const bos_box = "bo (bo@example.com) came"
+
+test "\"Tick everyone\" ticks someone whose untick is still being saved" with test_tabs {
+  play(() => {
+    Evening { id, ida, .. } = quiet_monday()
+    wait_until(march(2, 19))
+    tick_off(ida, id, ["ann", "bo"])
+    tab = ida.open_tab("/classes/{id}")
+    tab.set_network(:late_request(2s))
+    tab.click(anns_box)
+    tab.click("Tick everyone")
+    wait(5s)
+    expect tab.is_checked(anns_box) and tab.is_checked(bos_box)
+    tab.reload()
+    expect tab.is_checked(anns_box) and tab.is_checked(bos_box)
+    tab.click("Confirm attendance")
+    tab.click("Confirm")
+    expect tab.is_visible("2 of 2 came. No strikes.")
+  })
+}
+
+test "an untick wins over a \"Tick everyone\" that's still being saved" with test_tabs {
+  play(() => {
+    Evening { id, ida, .. } = quiet_monday()
+    wait_until(march(2, 19))
+    tab = ida.open_tab("/classes/{id}")
+    tab.set_network(:late_request(2s))
+    tab.click("Tick everyone")
+    tab.click(bos_box)
+    wait(5s)
+    tab.reload()
+    expect tab.is_checked(anns_box) and not tab.is_checked(bos_box)
   })
 }
 
