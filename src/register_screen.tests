@@ -1,10 +1,12 @@
 // Taking attendance through the page.
 import calls { Edit }
+import test_server { NetworkMode }
 import test_tabs { css }
 import server/scenarios { becomes_true, wait }
 import ./account { joined }
 import ./attendance { Evening, quiet_monday, tuesday }
 import ./main { play }
+import ./model { those_who }
 import ./studio { book, march, tick_off, wait_until }
 
 with scenarios
@@ -101,6 +103,49 @@ test "an untick wins over a \"Tick everyone\" that's still being saved" with tes
     wait(5s)
     tab.reload()
     expect tab.is_checked(anns_box) and not tab.is_checked(bos_box)
+  })
+}
+
+type Press = ann | bo | everyone
+type Hitch = none_at_all | slow_request | slow_reply | lost_request | lost_reply | repeated
+
+table network(hitch: Hitch) -> NetworkMode {
+  :none_at_all  => :ok
+  :slow_request => :late_request(5s)
+  :slow_reply   => :late_reply(5s)
+  :lost_request => :lost_request(2)
+  :lost_reply   => :lost_reply(2)
+  :repeated     => :repeat(5s)
+}
+
+test "everyone ends up as the instructor last asked, however slowly the changes are saved" (
+  were_ticked: [Bool; 2],
+  presses: [(Hitch, Press, Bool); 6],
+) with test_tabs {
+  set_time_limit(5m)
+  play(() => {
+    Evening { id, ida, .. } = quiet_monday()
+    wait_until(march(2, 19))
+    tick_off(ida, id, those_who(who => who < 2 and were_ticked[who]))
+    (tab, boxes) = (ida.open_tab("/classes/{id}"), [anns_box, bos_box])
+    var asked = were_ticked
+    for (hitch, press, does_pause) in presses {
+      tab.set_network(network(hitch), optional: true)
+      if press is :everyone {
+        tab.click("Tick everyone")
+        asked = [true, true]
+      } else {
+        tab.click(boxes[Int(press)])
+        asked[Int(press)] = not asked[Int(press)]
+      }
+
+      if does_pause { wait(1s) }
+      expect boxes.map(box => tab.is_checked(box)) == asked[..]
+    }
+
+    wait(2m)
+    expect boxes.map(box => tab.is_checked(box)) == asked[..]
+    expect ida.send(Server.attendance.register(id)).booked.map(it => it.came) == asked[..]
   })
 }
 
