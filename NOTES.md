@@ -97,6 +97,7 @@ Running a class:
 - A class can be called off until its attendance is confirmed, and that can't be undone.
 - A class starts within a year of being posted. A weekly class keeps its time of day in the instructor's time zone when the clocks change.
 - Only someone who has a place can be ticked off, even by "Tick everyone".
+- Each person ends up as the instructor last asked on that screen, by their box or by "Tick everyone", however slowly the changes are saved.
 - From the start of a class, its instructor's page has the names first, and keeps "Add walk-in" on the screen. The details and "Call off" come last.
 - An instructor can reopen attendance to correct it. The class's strikes are lifted until it's confirmed again.
 - An instructor may excuse a strike from their own class, as for an illness, which never moves it to anyone else.

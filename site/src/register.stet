@@ -47,9 +47,11 @@ pub view ClassRegister(id: Text, phase: Phase) {
   if phase is :confirmed { <Confirmed id={id} register={register}/> }
 }
 
+// A tab's changes are saved in order, so these ticks come after any that are still on their way.
 fn tick_everyone(id: Text, register: Register) {
   for attendee in register.booked {
-    if not attendee.came { Server.attendance.tick(attendee.id, id, true) }
+    is_changing = Server.attendance.tick.pending_for(attendee.id) is not none
+    if is_changing or not attendee.came { Server.attendance.tick(attendee.id, id, true) }
   }
 }
 
