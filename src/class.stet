@@ -204,7 +204,8 @@ pub fn Class.revise(edit self, details: Details, now: Moment) -> List<Text> {
   }
 
   added = details.capacity - @details.capacity
-  if added > 0 { @roster.grow_by(added) } else { @roster.shrink_to(details.capacity) }
+  if added > 0 { @roster.grow_by(added) }
+  if added < 0 { @roster.shrink_to(details.capacity) }
   @details = details
   @hand_out_places(now)
 }
@@ -235,6 +236,7 @@ pub fn Class.call_off(edit self) {
 // Someone who has a place is never turned away, even if a walk-in has filled the room.
 pub fn Class.tick(edit self, member: Str, came: Bool, now: Moment) {
   claim succeeds == (@is_taking_attendance(now) and (old @roster).has_place(member))
+  claim if (old @roster).is_sound() { @roster.is_sound() }
 
   @check_is_taking_attendance(now)
   position = @roster.places.find_where(it => it.member == member)

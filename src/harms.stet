@@ -28,12 +28,24 @@ pub proof fn other_empty_places_give_no_strikes(list: Roster, capacity: Size, me
 
 // Strikes fall on the last few to cancel, and there are never more of them than people who gave up
 // a place that's still in the class.
-pub proof fn a_place_that_is_taken_out_gives_no_strike(list: Roster, capacity: Size, position: Size) {
+pub proof fn a_place_that_is_taken_out_gives_no_strike(
+  list: Roster,
+  capacity: Size,
+  position: Size,
+) {
   require list.is_sound()
   claim if is_struck_at(list, capacity, position) {
     fairness.order_of_forgiveness(list).size - position
       <= list.late.count(it => not list.taken_out.has(it.seat))
   }
+
+  // Those places are either empty or someone else's, and nobody has one that's been taken out.
+  proof each_retaken_place_was_given_up(list.late, list.places)
+  prove list.late.count(it => fairness.stands_empty(list, it))
+      + list.late.count(it => list.places.any(place => place.seat == it.seat))
+    <= list.late.count(it => not list.taken_out.has(it.seat))
+  prove list.places.count(it => not it.came and fairness.was_given_up(list, it))
+    <= list.places.count(place => list.late.any(it => it.seat == place.seat))
 }
 
 // The first person waiting gets the very place that was given up, so it isn't left counting as
@@ -255,4 +267,12 @@ proof fn each_place_retakes_one(late: [LateCancellation], places: [Place]) {
     <= places.count(place => late.any(it => it.seat == place.seat))
 
   if late.size > 0 { each_place_retakes_one(late[1..], places) }
+}
+
+proof fn each_retaken_place_was_given_up(late: [LateCancellation], places: [Place]) {
+  require places.all_distinct(it => it.seat)
+  claim places.count(place => late.any(it => it.seat == place.seat))
+    <= late.count(it => places.any(place => place.seat == it.seat))
+
+  if places.size > 0 { each_retaken_place_was_given_up(late, places[1..]) }
 }

@@ -1,5 +1,7 @@
 // A class's list: who has a place, who is waiting, who canceled late, and who walked in. It knows
 // nothing of the time or of who is asking, which class.stet and access.stet see to.
+part proofs/resizing
+
 import server/store
 import ./old_roster { RosterV1 }
 import ./walk_ins { WalkIns }
@@ -64,7 +66,9 @@ pub spec fn Roster.shares_no_seat(self) -> Bool {
   @places.all_distinct(it => it.seat)
     and (every place in @places { place.seat <= @last_turn })
     and (every it in @late { it.seat <= @last_turn })
-    and every seat in @taken_out { seat <= @last_turn and not @places.any(it => it.seat == seat) }
+    and every seat in @taken_out {
+      seat <= @last_turn and not @places.any(it => it.seat == seat)
+    }
 }
 
 pub fn Roster.is_empty(self) -> Bool {
@@ -102,10 +106,14 @@ fn Roster.has_passed_on(self, cancellation: LateCancellation) -> Bool {
 
 // Other free places go first. Then those that were given up late do, earliest first.
 pub fn Roster.shrink_to(edit self, capacity: Size) {
+  claim @vacated().size <= max(0, capacity - @places.size)
+  claim if (old self).vacated().size <= capacity - @places.size { self == old self }
   claim if (old self).is_sound() { @is_sound() }
 
   (vacated, free) = (@vacated(), max(0, capacity - @places.size))
   @taken_out.extend(vacated[..max(0, vacated.size - free)])
+  proof taking_out_more(old self, self, vacated[..max(0, vacated.size - free)])
+  proof dropping_the_first(vacated, max(0, vacated.size - free))
 }
 
 // Places that were given up late come back before any new one, the last to be given up first.
@@ -116,6 +124,7 @@ pub fn Roster.grow_by(edit self, added: Size) {
   out = @late.filter(it => not @has_passed_on(it) and @taken_out.has(it.seat)).map(it => it.seat)
   put_back = out[max(0, out.size - added)..]
   @taken_out.retain(seat => not put_back.has(seat))
+  proof no_more_than(Set.of((old @taken_out).filter(seat => not @taken_out.has(seat))), put_back)
 }
 
 // Puts someone at the back of the line. If there's room, `fill` then gives them a place.
@@ -230,7 +239,7 @@ pub fn Roster.vacated_seat_for(self, member: Str, capacity: Size) -> Seat? {
 
   (vacated, free) = (@vacated(), capacity - @places.size)
 
-  // If the class has shrunk so that they don't all fit, the earliest are the ones that have gone.
+  // `shrink_to` has taken out any that don't fit, but the claims here hold for any capacity.
   on_offer = vacated[max(0, vacated.size - free)..]
   if @late.first_where(it => it.member == member) is some(own) and on_offer.has(own.seat) {
     return own.seat
