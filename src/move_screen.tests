@@ -6,13 +6,14 @@ import ./account { joined }
 import ./attendance { Evening, monday }
 import ./classes
 import ./main { play }
-import ./moves { pilates }
+import ./moves { pilates, spin }
 import ./notices { mail_to }
 import ./studio { book, cancel_late, instructor, march, post, revise, seen_by, wait_until, yoga }
 
 with scenarios
 
 const to_pilates = "Move here: Pilates on Thursday, Mar 4 at 6:00 PM"
+const to_spin = "Move here: Spin on Monday, Mar 1 at 6:00 PM"
 
 fn open_choices(member: TestClient, id: Str) -> BrowserTab {
   tab = member.open_tab("/classes/{id}")
@@ -117,8 +118,51 @@ test "a member is warned if the new class's deadline has passed" with test_tabs 
     _ = post(ida, yoga(day: 1, title: "Spin"))
     tab = open_choices(ann, id)
     expect tab.is_visible("Its deadline passed on Mar 1, 6:00 AM")
-    tab.click("Move here: Spin on Monday, Mar 1 at 6:00 PM")
+    tab.click(to_spin)
     expect tab.has_text(css("dialog"), "canceling would be late")
+  })
+}
+
+// The question is either left open across the deadline, or the request is on its way.
+test "if the new class's deadline passes meanwhile, a member is warned before they're moved"
+    with test_tabs {
+  (is_on_its_way, goes_ahead) = (each(false, true), each(false, true))
+  play(() => {
+    Evening { id, ann, cy, .. } = monday()
+    (tonight, since) = (post(instructor("jo"), spin()), checkpoint())
+    wait_until(march(1, 12) - 30s)
+    tab = open_choices(ann, id)
+    tab.click(to_spin)
+    expect not tab.has_text(css("body"), "would be late")
+    wait_until(march(1, 12) + if is_on_its_way { -1s } else { 90s })
+    if is_on_its_way { tab.set_network(:late_request(2s)) }
+    tab.click("Move my place")
+    wait(5s)
+    expect seen_by(ann, id).standing == :booked and seen_by(ann, tonight).standing == :not_listed
+    expect tab.has_text(css("body"), "deadline has just passed")
+    expect tab.has_text(css("body"), "canceling would be late")
+    expect mail_to("cy", since).is_empty()
+
+    tab.click(to_spin)
+    expect tab.has_text(css("dialog"), "canceling would be late")
+    tab.click(if goes_ahead { "Move my place" } else { "Keep my place" })
+    expect (seen_by(ann, tonight).standing is :booked) == goes_ahead
+    expect (seen_by(ann, id).standing is :booked) != goes_ahead
+    expect (seen_by(cy, id).standing is :booked) == goes_ahead
+    expect mail_to("cy", since).size == Int(goes_ahead)
+  })
+}
+
+test "a move that arrives just before the new class's deadline needs no warning" with test_tabs {
+  play(() => {
+    Evening { id, ann, .. } = monday()
+    tonight = post(instructor("jo"), spin())
+    wait_until(march(1, 12) - 30s)
+    tab = open_choices(ann, id)
+    tab.click(to_spin)
+    wait_until(march(1, 12) - 1s)
+    tab.click("Move my place")
+    expect seen_by(ann, tonight).standing == :booked
   })
 }
 

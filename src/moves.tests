@@ -22,6 +22,9 @@ with scenarios
 // It's on Thursday from 18:00 to 19:00, and its deadline is at 06:00 that day.
 pub fn pilates() -> Details { yoga(day: 4, title: "Pilates") }
 
+// It's on Monday from 18:00 to 19:00, and its deadline is at 12:00.
+pub fn spin() -> Details { Details { ..yoga(day: 1, title: "Spin"), notice_hours: 6 } }
+
 fn allowance_of(member: TestClient) -> Allowance { member.send(Server.bookings.my_allowance()) }
 
 // Sends a move that has to be refused, and returns the reason. Nobody may then see any change, or
