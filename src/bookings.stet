@@ -88,7 +88,13 @@ export mutation move_place(
   old_id: Text,
   id: Text,
   seen: Seen<Terms>,
+  knows_deadline_has_passed: Bool = false,
 ) {
+  // Nobody is moved unwarned into a class that they could only cancel late.
+  claim if succeeds and not knows_deadline_has_passed {
+    db.class_at(id) is some(class) and tx.now <= class.details.deadline()
+  }
+
   // They had just the old place, and now they have just the new one.
   claim if succeeds { access.moves_out(old db, db, old_id, tx.user_id, tx.now) }
   claim if succeeds { access.moves_in(old db, db, id, tx.user_id) }

@@ -312,6 +312,12 @@ test "whatever people do, their standings match three simple queues" (
             and Clock.now() < march(2 + there, 18)
             and queues[there].size < 2
             and not queues[there].has(who)
+          if Clock.now() > march(2 + there, 6) {
+            terms = Seen.of(yoga(day: 2 + there).terms())
+            unwarned = Server.bookings.move_place(ids[here], ids[there], terms, false)
+            expect not is_accepted(() => members[who].send(unwarned))
+          }
+
           call = moving(members[who], ids[here], ids[there])
           expect is_accepted(() => members[who].send(call)) == is_allowed
           if is_allowed {

@@ -45,7 +45,8 @@ pub fn booking(member: TestClient, id: Str) -> ExportCall<()> {
 
 // The call that "Move here" makes, from the class `id` as it is now.
 pub fn moving(member: TestClient, old_id: Str, id: Str) -> ExportCall<()> {
-  Server.bookings.move_place(old_id, id, terms_seen_by(member, id))
+  was_warned = seen_by(member, id).phase is :after_deadline
+  Server.bookings.move_place(old_id, id, terms_seen_by(member, id), was_warned)
 }
 
 fn terms_seen_by(member: TestClient, id: Str) -> Seen<Terms> {

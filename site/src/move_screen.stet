@@ -24,7 +24,12 @@ view MoveScreen(id: Text) at "/classes/{id}/move" in Shell {
     skip if running
 
     // allow(unchecked-edit): no refresh changes this copy, and the question showed its terms.
-    await Server.bookings.move_place(id, choice.id, Seen.of(choice.details.terms())) catch refusal {
+    await Server.bookings.move_place(
+      id,
+      choice.id,
+      Seen.of(choice.details.terms()),
+      knows_deadline_has_passed: needs_warning(choice),
+    ) catch refusal {
       @chosen = none
       fail refusal
     }
@@ -68,9 +73,12 @@ view MoveScreen(id: Text) at "/classes/{id}/move" in Shell {
   }
 }
 
+// The server is told whether the question had this warning, in case the deadline passes meanwhile.
+fn needs_warning(choice: Listing) -> Bool { choice.phase is :after_deadline }
+
 fn consequence(current: Listing, choice: Listing) -> Text {
   deadline = when.day_and_time(choice.details.deadline())
-  warning = if choice.phase is :after_deadline {
+  warning = if needs_warning(choice) {
     "That has passed, so you couldn't move again, and canceling would be late. "
   } else {
     ""
