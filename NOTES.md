@@ -22,6 +22,7 @@ Places:
 - Nobody makes a booking that takes them over their limit.
 - A move never leaves a member with both places, or with neither.
 - A move that's refused changes nothing for anyone, and sends no email.
+- Nobody moves into a class whose deadline has passed without having been warned.
 - A confirmed class never has more people present than places. Those present are the people ticked off, plus the walk-ins.
 
 Strikes:
@@ -51,7 +52,7 @@ Booking and canceling:
 Moving to another class:
 - A member who has a place can choose "Move to another class" on that class's page, until its deadline has passed. A place at short notice can be moved until the class starts.
 - They pick from the upcoming classes that have a free place, whoever teaches them, soonest first. Each shows its title, instructor, start and deadline. Those that they teach, have a place in or are waiting for are left out, and if none is left the page says so.
-- They're asked before they move, and warned if the new class's deadline has already passed.
+- They're asked before they move, and warned if the new class's deadline has already passed. If it passes while the question is open or their request is on its way, the move is refused with that warning, and they can choose the class again. A move that arrives at the very moment of the deadline needs no warning, and nor does an ordinary booking.
 - They then have an ordinary booking in the new class, just as if they had booked it. So they can be someone's replacement, and moving into a class that they canceled late is booking it again.
 - The old class drops out of their classes, and gives them no strike. Its place goes to the first person waiting, with the usual email. The member who moved gets no email.
 - They hold as many bookings as before, so someone who is at their limit can move. Someone who is over it can't.

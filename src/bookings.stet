@@ -109,6 +109,14 @@ export mutation move_place(
   if id == old_id { fail calls.invalid("Choose a different class to move to.") }
   access.change_own_booking(edit db, edit tx, old_id, :move_out)
   add_booking(user, edit db, edit tx, id, seen, will_wait: false)
+
+  // This comes last, so that nobody is asked again about a move that would be refused anyway.
+  phase = access.listing(db, user, id, access.stored_class(db, id), tx.now).phase
+  if phase is :after_deadline and not knows_deadline_has_passed {
+    fail calls.invalid(
+      "That class's deadline has just passed, so you still have your old place. If you moved now, you couldn't move again, and canceling would be late."
+    )
+  }
 }
 
 export mutation cancel(edit db: State, edit tx: Tx, id: Text, knows_it_is_late: Bool) {

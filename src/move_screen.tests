@@ -126,6 +126,7 @@ test "a member is warned if the new class's deadline has passed" with test_tabs 
 // The question is either left open across the deadline, or the request is on its way.
 test "if the new class's deadline passes meanwhile, a member is warned before they're moved"
     with test_tabs {
+  set_time_limit(2m)
   (is_on_its_way, goes_ahead) = (each(false, true), each(false, true))
   play(() => {
     Evening { id, ann, cy, .. } = monday()

@@ -228,6 +228,22 @@ test "a move is no way around a late cancellation" {
   })
 }
 
+test "a move past the new class's deadline changes nothing, unless the member was warned" {
+  play(() => {
+    evening = monday()
+    Evening { id, ann, cy, .. } = evening
+    tonight = post(instructor("jo"), spin())
+    unwarned = moving(ann, id, tonight)
+    wait_until(march(1, 12))
+    expect refusal(evening, ann, unwarned).starts_with("That class's deadline has just passed")
+
+    // Ordinary booking needs no warning.
+    cy.send(booking(cy, tonight))
+    ann.send(moving(ann, id, tonight))
+    expect seen_by(ann, tonight).standing == :booked and seen_by(cy, id).standing == :booked
+  })
+}
+
 test "a place at short notice can be moved, and the new one is ordinary" {
   play(() => {
     Evening { id, ida, ann, cy, di, .. } = monday()
