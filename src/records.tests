@@ -1,11 +1,13 @@
 import calls { Edit }
-import test_tabs { css }
-import server/scenarios
+import test_tabs { BrowserTab, css }
+import server/scenarios { wait }
 import ./account { signed_in }
-import ./attendance { Evening, tuesday }
+import ./attendance { Evening, quiet_monday, tuesday }
 import ./bookings
 import ./main { play }
-import ./studio { instructor, march, post, seen_by, take_attendance, wait_until, walk_in, yoga }
+import ./studio {
+  cancel_late, instructor, march, post, seen_by, take_attendance, wait_until, walk_in, yoga,
+}
 import ./walk_ins { di_still_waiting }
 
 with scenarios
@@ -62,6 +64,35 @@ test "two people with the same name are told apart, so that the right one is exc
     Evening { ida, ann, .. } = after_tuesday()
     _ = ann.send(Server.account.rename(Edit.of("ann", each("cy", "Cy "))))
     expect ida.open_tab("/records").texts(css("td small")) == ["cy@example.com", "ann@example.com"]
+  })
+}
+
+// Searches the table, and returns the text of `cell` in each row that's found.
+fn found_by(tab: BrowserTab, search: Str, cell: Literal = "td .name") -> List<Text> {
+  tab.type(css("input[type=search]"), search)
+  wait(1s)
+  tab.texts(css(cell))
+}
+
+test "a strike is found by its reason, and by whether it's excused" with test_tabs {
+  play(() => {
+    Evening { id, ida, bo, .. } = quiet_monday()
+    wait_until(march(2, 12))
+    cancel_late(id, [bo])
+    wait_until(march(2, 19))
+    take_attendance(ida, id, [])
+    tab = ida.open_tab("/records")
+    for search in ["Yoga", "Mar 2", "example.com"] { expect found_by(tab, search) == ["ann", "bo"] }
+    for search in ["No-show", "no-show", "no show", "ann@"] {
+      expect found_by(tab, search) == ["ann"]
+    }
+
+    expect found_by(tab, "Left an empty place") == ["bo"]
+    expect found_by(tab, "Excused").is_empty()
+
+    _ = found_by(tab, "")
+    tab.click("Excuse the strike of ann (ann@example.com) for Yoga")
+    expect found_by(tab, "Excused") == ["ann"]
   })
 }
 
