@@ -103,6 +103,7 @@ Running a class:
 - An instructor can reopen attendance to correct it. The class's strikes are lifted until it's confirmed again.
 - An instructor may excuse a strike from their own class, as for an illness, which never moves it to anyone else.
 - Lists of past classes go back 90 days.
+- The search in Records finds a strike by the name, address, class, date, reason and status that its row shows, in upper or lower case. The one in People also finds those who are "Invited" or "Disabled".
 - Every name on a register, in the search for a walk-in or in Records has its email address with it, in full, even on a phone.
 
 Accounts and mail:

@@ -57,7 +57,7 @@ pub view OutcomeBadge(outcome: Outcome, is_excused: Bool = false) {
   }
 }
 
-table outcome_label(outcome: Outcome) -> Str {
+pub table outcome_label(outcome: Outcome) -> Str {
   :came                   => "Came"
   :no_show                => "No-show"
   :missed_at_short_notice => "Excused: short notice"

@@ -1,5 +1,6 @@
 // The instructors' list of accounts. For anyone else the query is refused.
 import avatar { Avatar }
+import fields
 import icons { Icon }
 import extra/data_table { DataTable, actions_column, column }
 import widgets/dialog
@@ -28,26 +29,38 @@ view PeopleScreen() at "/people" in Shell {
   }
 }
 
+// The search only reads a row's fields, so the words on its badges have to be among them.
+data PersonRow { person: Person, invited: Text?, disabled: Text? }
+
+PersonRow is fields.Fields
+
 view PeopleTable(everyone: List<Person>, is_admin: Bool) {
+  live rows = everyone.map(person => PersonRow {
+    person,
+    invited: if person.is_invited { "Invited" } else { none },
+    disabled: if person.is_disabled { "Disabled" } else { none },
+  })
+
   live columns = [
-    column("name", "Name"),
-    column("email", "Email"),
-    column("role", "Role", filter: true),
+    column("person.name", "Name", also_shows: ["invited", "disabled"]),
+    column("person.email", "Email"),
+    column("person.role", "Role", filter: true),
     actions_column("Changes"),
   ]
-  live table = data_table.table(everyone, person => person.id, @columns, default_sort: "name")
+  live table = data_table.table(@rows, it => it.person.id, @columns, default_sort: "person.name")
 
   <DataTable table={@table} label="Accounts">
-    view cell(person, field) {
+    view cell(row, field) {
+      person = row.person
       match field {
-        "name" => <span class="row">
+        "person.name" => <span class="row">
           <Avatar name={person.name}/>
           {person.name}
-          if person.is_invited { <span class="badge">"Invited"</span> }
-          if person.is_disabled { <span class="badge warning">"Disabled"</span> }
+          if row.invited is some(label) { <span class="badge">{label}</span> }
+          if row.disabled is some(label) { <span class="badge warning">{label}</span> }
         </span>
         "actions" => if person.may_change { <PersonMenu person={person} is_admin={is_admin}/> }
-        else => "{@table.cell_text(person, field)}"
+        else => "{@table.cell_text(row, field)}"
       }
     }
   </DataTable>

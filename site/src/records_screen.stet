@@ -1,10 +1,11 @@
 // The strikes and the turnout of an instructor's past classes.
+import fields
 import locale
 import extra/data_table { DataTable, actions_column, column }
 import widgets/tabs
 import ../../share/policy { history_days }
 import ../../src/records { PastClass, Strike }
-import ./badges { OutcomeBadge }
+import ./badges { OutcomeBadge, outcome_label }
 import ./identity { Identity }
 import ./layout { Shell }
 
@@ -40,28 +41,40 @@ view RecordsScreen(edit show: Part = :strikes) at "/records" in Shell {
   </tabs.Panel>
 }
 
+// The search only reads a row's fields, so the words that its cells show have to be among them.
+data StrikeRow { strike: Strike, reason: Text, status: Text }
+
+StrikeRow is fields.Fields
+
 view StrikeTable(strikes: List<Strike>) {
+  live rows = strikes.map(strike => StrikeRow {
+    strike,
+    reason: outcome_label(strike.outcome),
+    status: status_of(strike),
+  })
+
   live columns = [
-    column("member", "Member", cell_class: "wrap", also_shows: ["email"]),
-    column("title", "Class"),
-    column("starts_at", "Date"),
-    column("outcome", "Reason"),
-    column("counts_until", "Counts until"),
+    column("strike.member", "Member", cell_class: "wrap", also_shows: ["strike.email"]),
+    column("strike.title", "Class"),
+    column("strike.starts_at", "Date"),
+    column("strike.outcome", "Reason", also_shows: ["reason"]),
+    column("strike.counts_until", "Counts until", also_shows: ["status"]),
     actions_column("Excuse", width: 120),
   ]
-  live table = data_table.table(strikes, it => "{it.class_id} {it.member_id}", @columns)
+  live table = data_table.table(@rows, it => "{it.strike.class_id} {it.strike.member_id}", @columns)
 
   <DataTable
     table={@table}
     label="Strikes given"
     empty="Nobody has had a strike from your classes."
   >
-    view cell(strike, field) {
+    view cell(row, field) {
+      strike = row.strike
       match field {
-        "title" => <a href="/classes/{strike.class_id}">{strike.title}</a>
-        "starts_at" => "{locale.moment_date(strike.starts_at)}"
-        "outcome" => <OutcomeBadge outcome={strike.outcome}/>
-        "counts_until" => "{status_of(strike)}"
+        "strike.title" => <a href="/classes/{strike.class_id}">{strike.title}</a>
+        "strike.starts_at" => "{locale.moment_date(strike.starts_at)}"
+        "strike.outcome" => <OutcomeBadge outcome={strike.outcome}/>
+        "strike.counts_until" => "{row.status}"
         "actions" => if strike.outcome.is_strike() { <ExcuseButton strike={strike}/> }
         else => <Identity name={strike.member} email={strike.email}/>
       }
