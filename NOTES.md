@@ -1,8 +1,7 @@
 # Notes
 
 ## Open questions about the spec
-- **Should a place be movable after its deadline?** A move gives no strike, but giving up a place after the deadline is always a late cancellation. Both can't hold, and a free move would let anyone dodge a strike by moving and then canceling in time. So that move is refused, unless the place came at short notice. It could instead be allowed with a warning, and count as a late cancellation.
-- **Should someone who is over their limit be able to move?** A new strike can leave a member holding more than they may. Their move is refused, as any booking of theirs is, or they could keep the extra bookings by moving them on. Someone who is exactly at their limit can move.
+None.
 
 ## Rules that always hold
 Who may see and do what:
@@ -50,7 +49,7 @@ Booking and canceling:
 - An instructor can't book their own class.
 
 Moving to another class:
-- A member who has a place can choose "Move to another class" on that class's page, until its deadline has passed. A place at short notice can be moved until the class starts.
+- A member who has a place can choose "Move to another class" on that class's page, until its deadline has passed. After that it can't be moved, unless it came at short notice, and then it can until the class starts.
 - They pick from the upcoming classes that have a free place, whoever teaches them, soonest first. Each shows its title, instructor, start and deadline. Those that they teach, have a place in or are waiting for are left out, and if none is left the page says so.
 - They're asked before they move, and warned if the new class's deadline has already passed. If it passes while the question is open or their request is on its way, the move is refused with that warning, and they can choose the class again. A move that arrives at the very moment of the deadline needs no warning, and nor does an ordinary booking.
 - They then have an ordinary booking in the new class, just as if they had booked it. So they can be someone's replacement, and moving into a class that they canceled late is booking it again.
@@ -72,7 +71,8 @@ Who answers for a late cancellation:
 - A replacement who doesn't come forgives nobody, so the person who canceled gets a strike, unless a walk-in uses the place. If they know who was waiting, they can work out that the replacement stayed away.
 - There are never more strikes for late cancellations than places that were given up late and went unused, and they fall on those who canceled last.
 - "Earliest first" wins over "only if your place goes unused". If Ann and then Bo cancel late, and only Bo's replacement comes, Ann is forgiven and Bo gets the strike.
-- A place that's canceled late twice is one strike at most. Ann cancels late, Bo gets her place and cancels late too, and Cy takes it and comes. Cy forgives Ann, and the place was used, so Bo gets no strike either. If the class had other places free when Bo and Cy booked, they count as having taken those, so Bo's stays empty and he gets one.
+- A place that's canceled late twice adds one strike at most to the count. Ann cancels late, Bo gets her place and cancels late too, and Cy takes it and comes. Cy forgives Ann, and the place was used, so Bo gets no strike either. If the class had other places free when Bo and Cy booked, they count as having taken those, so Bo's stays empty and he gets one.
+- The strikes fall on those who canceled last even if two of them held the same place, or if one's own place was taken out. Ann cancels late, and Cy gets her place and stays away. Bo then cancels late, and Di gets his and cancels late too. Two places went unused, so Bo and Di each get a strike, and Ann gets none.
 - An empty place that nobody gave up late isn't held against those who canceled late: one that was added, or that of a no-show or a disabled member who replaced nobody.
 - A place that the instructor takes out stays out until they make the class larger again, whatever else comes free. Shrinking takes other free places first, and then those that were given up late, earliest first. Growing puts the latter back first, starting from the last to be given up.
 - If you cancel late and book straight back with nobody waiting, it's as though you had never canceled, for everyone.

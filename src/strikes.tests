@@ -46,6 +46,10 @@ test "a place that's canceled late twice is one strike at most, and none if it's
   expect struck(2, "+ed +ann +bo +cy !ann !bo", came: "cy") == "ed"
 }
 
+test "strikes fall on those who canceled last, even if two of them held the same place" {
+  expect struck(2, "+ann +bo +cy +di !ann !bo !di", came: "") == "bo cy di"
+}
+
 test "one replacement doesn't let off two people while there are empty places" {
   expect struck(9, "+ann !ann +bo !bo +cy", came: "cy") == "bo"
 }
