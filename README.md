@@ -17,14 +17,18 @@ Open http://127.0.0.1:8081, sign in as that admin, and post a class under Teachi
 - There are no limits on accounts or mail. Someone with strikes can join again under another address, and two accounts that pass a place back and forth cause an email each time. Joining by invitation only (share/joining.stet) would curb both.
 - Instructors tell people apart by their email addresses. Those can be in any script, so someone who can get mail at a look-alike address can still resemble another.
 - Someone who gives up a place at short notice and books again counts as a new replacement. So they can forgive a friend who canceled late after they first got the place.
+- Earlier releases didn't record which places were taken out of a class. In a class that one of them saved, a late-canceled place counts as taken out only if it didn't fit in the class at the upgrade. If another place had come free by then, nothing shows that it was taken out, so the class's outcomes are left alone and it can still give a strike. The instructor can excuse that.
+- A name that has a character which reverses text, such as U+202E, can garble "Confirm who came?", so that it seems to give a strike to someone else. The rows of the register are right.
+- A "You have a place" mail that's held up until the class has started still tells its reader to cancel if they can't come, though they no longer can.
 
 ## What's proved, and what's only tested
 **Proved for every mutation** (src/state.stet), and checked on every change too:
 - No change overbooks a class, or leaves someone waiting while a place is free.
-- Every list stays *sound*: nobody is on it twice, no two people have the same place, and its late cancellations are in order. The saved lists are also checked for that when a new release starts.
+- Every list stays *sound*: nobody is on it twice, no two people have the same place, nobody has one that's been taken out, and its late cancellations are in order. The saved lists are also checked for that when a new release starts.
 - New places and late cancellations are recorded in the order that they happen. If you cancel late and get a place again, it dates from when you first had one.
 - Once a class has started, nobody joins or leaves its list. Its details, who has which place, and the order in which people booked and canceled never change.
 - A class's start, length and deadline don't change while anyone is on its list.
+- A place is only taken out of a class as it shrinks. It stays out until the class grows, and no more come back than it grew by.
 - Nobody but you or an admin can take your place away.
 - Only an instructor posts a class. None is ever deleted or changes hands, and one that's called off never changes again.
 - Attendance isn't confirmed before a class ends.
@@ -34,9 +38,10 @@ Open http://127.0.0.1:8081, sign in as that admin, and post a class under Teachi
 - Someone who was ticked off or walked in gets no strike, and a no-show gets one unless their place came at short notice.
 - A place at short notice never gives its holder a strike, whether they miss it or give it up. Their excuse changes nobody else's outcome.
 - Late cancelers are forgiven earliest first, as far as the replacements go. Each needs their own: a walk-in, or someone who got a place after they canceled, and came. A late canceler who walks in forgives nobody, and needs no forgiving.
-- Among the rest, there's one strike for each place that was given up late and went unused, starting from whoever canceled last. Each walk-in uses one such place, while any is left.
-- There are never more of those strikes than empty places in the room. A place that the instructor takes out of the class shouldn't give one, but that isn't proved, and it can if another place then comes free ([REVIEWS.md](REVIEWS.md), bug 1).
-- Nobody gets a strike for canceling if every place that was given up late is used, or if the class was full, counting walk-ins.
+- Among the rest, there's one strike for each place that was given up late, is still in the class and went unused, starting from whoever canceled last. Each walk-in uses one such place, while any is left.
+- There are never more of those strikes than empty places in the room.
+- A place that's been taken out never adds to them, whatever else is free. Shrinking takes out enough late-canceled places for the rest to fit, and none if they all do. Which ones go, and that growing puts them back first, is only tested.
+- Nobody gets a strike for canceling if every place that was given up late is used or taken out, or if the class was full, counting walk-ins.
 - Ticking someone off never gives anyone a strike.
 - Canceling late and booking straight back, with nobody waiting, changes nobody's outcome.
 - Adding a walk-in never gives anyone a strike, and lifts at most one.
@@ -54,12 +59,16 @@ Open http://127.0.0.1:8081, sign in as that admin, and post a class under Teachi
 **Proved about moves,** for lists that are sound and have nobody waiting beside a free place:
 - Someone whose move succeeds had a place in the old class, and wasn't on the new one's list. Afterward they have an ordinary place in the new class, and are neither on the old one's list nor among its late cancellations. No other class changes.
 - A place can only be moved while it could be canceled without that being late.
+- A move into a class whose deadline has passed only succeeds if the request says that the member was warned. That the page says so just when its question had the warning is only tested.
 - That a refused move changes nothing and sends no email isn't proved. A move is one change, which the store undoes if it fails. That's tested for each refusal, and in races and crashes.
 
 **Proved about walk-ins:**
 - A walk-in is refused unless people can be ticked off and there's room. So is the instructor, someone who has a place, or someone who is already a walk-in. Refusing a disabled or invited account is checked on every change.
 - Adding one changes nothing else in the class, and removing them straight afterward leaves it as it was. Removing one after other changes is only tested.
 - Someone who has a place can be ticked off however full the room is.
+
+**Proved about mail:**
+- A try at a mail about a class only counts as done if the relay took it, or it was found not to apply any more. No try gives a mail up. Deciding whether it applies, and the queue's trying again, are only tested.
 
 **Proved about secrecy** (src/privacy.stet and access.stet):
 - What the server sends a member about a class, in a listing or a mail, doesn't tell them who else was ticked off, walked in, was excused or had short notice. Their own outcome can still tell them that a replacement didn't come. That they aren't told who else is on the list, or who canceled late, isn't proved.
@@ -73,13 +82,17 @@ These proofs take the store's word for what it saves and finds, and the server l
 - An admin only takes a place or a waiting spot from someone who is disabled. Nobody else can take your waiting spot.
 - Short notice and late cancellations are recorded by the rules above. A late cancellation stays listed until that member has a place again.
 - Nobody's place is swapped for another, and a late cancellation names the one that was given up.
+- Every place that was given up late either fits in the class or is recorded as taken out.
 - Only its instructor edits a class, ticks people off, records walk-ins or excuses anyone. Ticks and walk-ins only change between the start and the confirmation.
 
 **Only tested:**
 - That the instructor's preview and records show the right outcomes, that the register and the turnout count walk-ins rightly, and that a tick lands on the right person. Generated evenings are played through the server, and compared with a plain model (src/model.tests).
 - That lists of classes, Records and the replies to mutations give no strike away. src/access.tests plays scenes twice, and compares all that classmates, another instructor, an admin and a visitor are sent. The two runs differ in who has a strike, in whether one was excused, in whether someone walked in, or in whether a member's limit is lowered. Nothing compares which mails are sent, or how long a reply takes.
-- That a list which was saved before places were told apart gets no new strike (src/old_roster.stet).
-- That a mail is true when it's sent, even after an outage, and that a disabled member gets one for each booking that they lose. One that's held up until after the start can be wrong (REVIEWS.md, bug 3).
+- That a list which was saved before places were told apart gets no new strike (src/old_roster.stet), and that recording what was taken out of a saved class changes no outcome (src/old_class.stet).
+- That a mail is true when it's sent, even after an outage, and that a disabled member gets one for each booking that they lose. One that's held up until after the start can be wrong, as Limits says.
+- That a mail is sent in the end, whatever the relay answered, and that a refused address holds up nobody else's (test/refused_addresses.mjs). Eight mails are sent at once, so eight addresses that the relay never answers for would delay the rest. Retrying what an earlier release gave up on was only tried by hand.
+- That each person ends up ticked as the instructor last asked, on a slow or lossy connection.
+- That Records and People are searched by what their rows show (src/table_search.tests).
 - That a confirmation is refused if the ticks or the walk-ins have changed since they were shown.
 - That every name on a register, in the search for a walk-in or in Records has its address, which fits on a phone, and that a member is sent no classmate's name or address (src/addresses.tests).
 - That a booking or a move is refused if the class's start, length or deadline has changed since it was shown.
