@@ -108,7 +108,7 @@ Running a class:
 
 Accounts and mail:
 - People get an email when they're given a place from the waiting list, and when their class changes location or is called off. One that's held up says what's true when it's sent, and is dropped if it no longer applies or the class is over.
-- Until then it's tried again, at least every ten minutes, whatever the relay answered. That includes one that an earlier release gave up on in the 30 days before the upgrade. An address that keeps being refused holds up nobody else's mail.
+- Until then it's tried again, at least every ten minutes, whatever the relay answered. That includes one that an earlier release gave up on in the 30 days before the upgrade. An address that keeps being refused holds up nobody else's mail. If the relay reads a mail and never confirms it, that's tried again too, so it may arrive more than once.
 - Disabling an account gives up its upcoming bookings, with no strikes. The member gets one email for each place or waiting spot, which names the class and its time. One that's held up is dropped if they're back on that list, or the class is over or called off. Any other mail that still applies waits until they're enabled.
 - An instructor may withdraw any member's invitation that hasn't been accepted, even one that an admin has disabled, which frees the address.
 - The classes of an instructor who is disabled or demoted stay until an admin calls them off. Nobody can excuse or correct their strikes.

@@ -166,11 +166,14 @@ test "every kind of mail is sent once in the end, whatever the relay does and fo
       wait(1m + 1h * hours)
     }
 
+    // A relay that hangs up has read the mail without confirming it, so the server can't know.
+    expect since.outgoing_calls("MAIL").is_empty() or troubles.any(it => it.0 is :hangs_up)
+    recovery = checkpoint()
     set_peer("smtp", :ok)
-    expect subjects_to("ann", since).sorted()
+    expect subjects_to("ann", recovery).sorted()
       == ["You're off the waiting list: Dance", "You've lost your place: Spin"]
-    expect subjects_to("bo", since).sorted() == ["New location: Dance", "You have a place: Spin"]
-    expect subjects_to("cy", since) == ["Called off: Judo"]
+    expect subjects_to("bo", recovery).sorted() == ["New location: Dance", "You have a place: Spin"]
+    expect subjects_to("cy", recovery) == ["Called off: Judo"]
   })
 }
 
