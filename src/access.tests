@@ -4,8 +4,9 @@ import server/scenarios { TestClient, anonymous, wait }
 import server/two_worlds
 import ../share/details { Details }
 import ./account { joined, signed_in }
-import ./attendance { Evening, Present, tuesday }
+import ./attendance { Present }
 import ./bookings
+import ./evenings { Evening, quiet_monday, tuesday }
 import ./main { play }
 import ./people { invited }
 import ./records
@@ -13,7 +14,6 @@ import ./studio {
   book, booking, cancel_late, instructor, march, moving, post, take_attendance, tick_off,
   wait_until, walk_in, yoga,
 }
-import ./walk_ins { fully_booked }
 
 // This fails if a user can see or change what's another's, or use what's only for instructors. It
 // finds each export by itself.
@@ -163,7 +163,7 @@ test "nobody else can tell that a member's limit has been lowered" with scenario
 test "nobody else can tell whether someone walked in" with scenarios {
   set_time_limit(5m)
   two_worlds.run(play, worlds => {
-    (Evening { id, ida, ann, bo, .. }, (_, ed_id)) = (fully_booked(), invited("ed"))
+    (Evening { id, ida, ann, bo, .. }, (_, ed_id)) = (quiet_monday(), invited("ed"))
     wait_until(march(2, 19))
     tick_off(ida, id, ["bo"])
     outsiders = [ann, bo, instructor("joe"), signed_in("admin"), anonymous()]

@@ -3,7 +3,7 @@ import calls { Edit }
 import test_tabs { BrowserTab, css }
 import server/scenarios
 import ./account { joined }
-import ./attendance { Evening, monday }
+import ./evenings { Evening, monday }
 import ./main { play }
 import ./model { SmallCapacity, Who, names, those_who }
 import ./studio {

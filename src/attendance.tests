@@ -1,6 +1,7 @@
 import server/scenarios { TestClient, kill, start }
 import ./account { joined, signed_in }
 import ./bookings
+import ./evenings { Evening, tuesday }
 import ./main { play }
 import ./model { Model, SmallCapacity, Who, name_at_door, names, signing_up, those_who }
 import ./people { invited }
@@ -13,51 +14,9 @@ import ./classes
 
 with scenarios
 
-pub data Evening {
-  id: Text,
-  ida: TestClient,
-  ann: TestClient,
-  bo: TestClient,
-  cy: TestClient,
-  di: TestClient,
-}
-
-// Ann and Bo have the two places in Ida's class, Cy is waiting, and Di isn't on the list. The class
-// is tomorrow from 18:00 to 19:00, and its deadline is at 06:00.
-pub fn monday() -> Evening {
-  evening = quiet_monday()
-  book(evening.id, [evening.cy])
-  evening
-}
-
-// The same, with nobody waiting.
-pub fn quiet_monday() -> Evening {
-  (ida, ann, bo, cy, di) = (instructor(), joined("ann"), joined("bo"), joined("cy"), joined("di"))
-  id = post(ida, yoga(capacity: 2))
-  book(id, [ann, bo])
-  Evening { id, ida, ann, bo, cy, di }
-}
-
-// Ann, Bo and Cy had the three places in Ida's class. Bo and then Ann canceled late, and Di got a
-// place from the waiting list. It's now 13:00, and the class runs from 18:00 to 19:00.
-pub fn tuesday() -> Evening {
-  (ida, ann, bo, cy, di) = (instructor(), joined("ann"), joined("bo"), joined("cy"), joined("di"))
-  id = post(ida, yoga(capacity: 3))
-  book(id, [ann, bo, cy, di])
-  wait_until(march(2, 12))
-  cancel_late(id, [bo])
-  wait_until(march(2, 13))
-  cancel_late(id, [ann])
-  Evening { id, ida, ann, bo, cy, di }
-}
-
-fn Evening.outcomes(self) -> List<Outcome?> {
-  [@ann, @bo, @cy, @di].map(member => seen_by(member, @id).outcome)
-}
-
-fn Evening.tick_cy(self, teacher: TestClient) {
-  cy_id = @ida.send(Server.attendance.register(@id)).booked[0].id
-  teacher.send(Server.attendance.tick(cy_id, @id, true))
+fn tick_cy(evening: Evening, teacher: TestClient) {
+  cy_id = evening.ida.send(Server.attendance.register(evening.id)).booked[0].id
+  teacher.send(Server.attendance.tick(cy_id, evening.id, true))
 }
 
 test "there are no strikes until attendance is confirmed, and then they last" {
@@ -76,9 +35,9 @@ test "there are no strikes until attendance is confirmed, and then they last" {
 test "ticking waits for the class to start, and confirming waits for it to end" {
   play(() => {
     evening = tuesday()
-    expect evening.tick_cy(evening.ida) fails e and e.message.contains("hasn't started")
+    expect tick_cy(evening, evening.ida) fails e and e.message.contains("hasn't started")
     wait_until(march(2, 18))
-    evening.tick_cy(evening.ida)
+    tick_cy(evening, evening.ida)
     expect take_attendance(evening.ida, evening.id, ["cy"]) fails e
       and e.message.contains("is over")
     expect evening.ida.send(Server.attendance.tick("nobody", evening.id, true)) fails e
@@ -92,7 +51,7 @@ test "a mistake is corrected by reopening, which lifts the strikes meanwhile" {
     Evening { id, ida, cy, .. } = evening
     wait_until(march(2, 19))
     take_attendance(ida, id, ["di"])
-    expect evening.tick_cy(ida) fails e and e.message.contains("already been confirmed")
+    expect tick_cy(evening, ida) fails e and e.message.contains("already been confirmed")
     expect ida.send(Server.classes.call_off(id)) fails e
       and e.message.contains("already been confirmed")
 
@@ -107,7 +66,7 @@ test "attendance isn't confirmed from a screen whose ticks are out of date" {
   play(() => {
     evening = tuesday()
     wait_until(march(2, 19))
-    evening.tick_cy(evening.ida)
+    tick_cy(evening, evening.ida)
     expect evening.ida.send(Server.attendance.confirm(evening.id, Seen.of(Present {}))) fails e
       and e.code == "changed_elsewhere"
     expect evening.outcomes().all(it => it is none)
@@ -135,7 +94,7 @@ test "nobody but its instructor sees a class's list or takes its attendance, eve
     wait_until(march(2, 19))
     for other in [evening.cy, instructor("joe"), signed_in("admin")] {
       expect other.send(Server.attendance.register(id)) fails e and e.kind is :forbidden
-      expect evening.tick_cy(other) fails e and e.kind is :forbidden
+      expect tick_cy(evening, other) fails e and e.kind is :forbidden
       expect other.send(Server.attendance.confirm(id, Seen.of(Present {}))) fails e
         and e.kind is :forbidden
       expect other.send(Server.attendance.reopen(id)) fails e and e.kind is :forbidden

@@ -3,8 +3,8 @@ import test_tabs { BrowserTab, css }
 import server/scenarios { TestClient, becomes_true, checkpoint, wait }
 import ../share/details { Details }
 import ./account { joined }
-import ./attendance { Evening, monday }
 import ./classes
+import ./evenings { Evening, monday }
 import ./main { play }
 import ./moves { pilates, spin }
 import ./notices { mail_to }

@@ -5,9 +5,9 @@ import server/scenarios { TestClient, checkpoint, wait }
 import ../share/details { Details }
 import ./account { joined }
 import ./allowance { Allowance }
-import ./attendance { Evening, monday }
 import ./bookings { is_accepted }
 import ./classes
+import ./evenings { Evening, monday }
 import ./listing { Listing, Standing }
 import ./main { play }
 import ./notices { mail_to }

@@ -3,9 +3,9 @@ import server/scenarios {
 }
 import ../share/details { Details }
 import ./account { joined, signed_in }
-import ./attendance { Evening, monday }
 import ./bookings
 import ./classes
+import ./evenings { Evening, monday }
 import ./listing { Listing }
 import ./main { play }
 import ./studio {

@@ -1,7 +1,8 @@
 import test_tabs { css, open_tab }
 import server/scenarios { TestClient, anonymous, checkpoint }
 import ./account { joined, mailed_code, signed_in }
-import ./attendance { Evening, monday }
+import ./attendance
+import ./evenings { Evening, monday }
 import ./main { play }
 import ./people
 import ./reset

@@ -2,13 +2,12 @@ import calls { Edit }
 import test_tabs { BrowserTab, css }
 import server/scenarios { wait }
 import ./account { signed_in }
-import ./attendance { Evening, quiet_monday, tuesday }
 import ./bookings
+import ./evenings { Evening, di_still_waiting, quiet_monday, tuesday }
 import ./main { play }
 import ./studio {
   cancel_late, instructor, march, post, seen_by, take_attendance, wait_until, walk_in, yoga,
 }
-import ./walk_ins { di_still_waiting }
 
 with scenarios
 

@@ -4,7 +4,8 @@ import test_server { NetworkMode }
 import test_tabs { css }
 import server/scenarios { becomes_true, wait }
 import ./account { joined }
-import ./attendance { Evening, quiet_monday, tuesday }
+import ./attendance
+import ./evenings { Evening, quiet_monday, tuesday }
 import ./main { play }
 import ./model { those_who }
 import ./studio { book, march, tick_off, wait_until }

@@ -4,8 +4,9 @@ import tasks
 import test_tabs { css }
 import server/scenarios { TestClient, checkpoint, kill, start }
 import ./account { joined }
-import ./attendance { Evening, monday }
+import ./attendance
 import ./bookings
+import ./evenings { Evening, monday }
 import ./main { play }
 import ./notices { mail_to }
 import ./people { id_of }

@@ -1,7 +1,7 @@
 // Places that the instructor takes out of a class, and puts back.
 import server/scenarios { kill, start }
-import ./attendance { Evening, monday, quiet_monday }
 import ./bookings
+import ./evenings { Evening, monday, quiet_monday }
 import ./main { play }
 import ./records
 import ./studio {

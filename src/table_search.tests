@@ -3,7 +3,7 @@
 import test_tabs { BrowserTab, css }
 import server/scenarios { wait }
 import ./account { joined, signed_in }
-import ./attendance { Evening, monday }
+import ./evenings { Evening, monday }
 import ./main { play }
 import ./people
 import ./records

@@ -4,10 +4,9 @@ import test_tabs { BrowserTab, css }
 import server/scenarios { becomes_true, wait }
 import ../share/details { Details }
 import ./account { joined }
-import ./attendance { Evening }
+import ./evenings { Evening, both_canceled, di_still_waiting, quiet_monday }
 import ./main { play }
 import ./studio { book, instructor, march, post, seen_by, wait_until, walk_in, yoga }
-import ./walk_ins { both_canceled, di_still_waiting, fully_booked }
 
 with scenarios
 
@@ -68,7 +67,7 @@ test "a late canceler is added from their row, and guests are counted" with test
 test "anyone else is found by part of their name or address, and a refusal says why"
     with test_tabs {
   play(() => {
-    (Evening { id, ida, .. }, ed, _) = (fully_booked(), joined("ed"), joined("fred"))
+    (Evening { id, ida, .. }, ed, _) = (quiet_monday(), joined("ed"), joined("fred"))
     _ = ed.send(Server.account.rename(Edit.of("ed", "Édouard Roy")))
     wait_until(march(2, 18) + 5m)
     tab = ida.open_tab("/classes/{id}")
@@ -95,7 +94,7 @@ test "anyone else is found by part of their name or address, and a refusal says 
 
 test "the register says when too many are present, and holds up the confirmation" with test_tabs {
   play(() => {
-    Evening { id, ida, .. } = fully_booked()
+    Evening { id, ida, .. } = quiet_monday()
     wait_until(march(2, 19))
     walk_in(ida, id, ["di"])
     tab = ida.open_tab("/classes/{id}")

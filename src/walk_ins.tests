@@ -4,9 +4,10 @@ import test_tabs { css }
 import server/scenarios { TestClient, kill, start }
 import ../share/outcome { Outcome }
 import ./account { joined, signed_in }
-import ./attendance { Evening }
+import ./attendance
 import ./bookings
 import ./classes
+import ./evenings { Evening, both_canceled, di_still_waiting, quiet_monday }
 import ./main { play }
 import ./people { id_of }
 import ./studio {
@@ -15,36 +16,6 @@ import ./studio {
 }
 
 with scenarios
-
-// Ann and Bo have the two places in Ida's class, and Cy and Di aren't on the list. The class is
-// tomorrow from 18:00 to 19:00, and its deadline is at 06:00.
-pub fn fully_booked() -> Evening {
-  (ida, ann, bo, cy, di) = (instructor(), joined("ann"), joined("bo"), joined("cy"), joined("di"))
-  id = post(ida, yoga(capacity: 2))
-  book(id, [ann, bo])
-  Evening { id, ida, ann, bo, cy, di }
-}
-
-// Cy and then Di were waiting. Ann canceled late, and Cy got her place. It's now 19:00.
-pub fn di_still_waiting() -> Evening {
-  evening = fully_booked()
-  book(evening.id, [evening.cy, evening.di])
-  wait_until(march(2, 12))
-  cancel_late(evening.id, [evening.ann])
-  wait_until(march(2, 19))
-  evening
-}
-
-// Ann and then Bo canceled late, and nobody booked. It's now 19:00.
-pub fn both_canceled() -> Evening {
-  evening = fully_booked()
-  wait_until(march(2, 12))
-  cancel_late(evening.id, [evening.ann])
-  wait_until(march(2, 13))
-  cancel_late(evening.id, [evening.bo])
-  wait_until(march(2, 19))
-  evening
-}
 
 fn outcomes(id: Str, members: [TestClient]) -> List<Outcome?> {
   members.map(member => seen_by(member, id).outcome)
@@ -125,7 +96,7 @@ test "a late canceler who is added and removed is back in the order of forgivene
 test "a walk-in may use the place of someone who hasn't come, but must leave if they do" {
   does_ann_come = each(false, true)
   play(() => {
-    (Evening { id, ida, ann, .. }, ed) = (fully_booked(), joined("ed"))
+    (Evening { id, ida, ann, .. }, ed) = (quiet_monday(), joined("ed"))
     wait_until(march(2, 18) + 5m)
     tick_off(ida, id, ["bo"])
     walk_in(ida, id, ["ed"])
@@ -144,7 +115,7 @@ test "a walk-in may use the place of someone who hasn't come, but must leave if 
 
 test "walk-ins don't change before the start, after confirming, or in a class that's called off" {
   play(() => {
-    Evening { id, ida, .. } = fully_booked()
+    Evening { id, ida, .. } = quiet_monday()
     (other, cy) = (post(ida, yoga()), named(ida, "cy"))
     wait_until(march(2, 18) - 1m)
     expect walk_in(ida, id, ["di"]) fails e and e.message.contains("hasn't started")
@@ -162,7 +133,7 @@ test "walk-ins don't change before the start, after confirming, or in a class th
 
 test "nobody but its instructor adds or removes a class's walk-ins" {
   play(() => {
-    Evening { id, ida, di, .. } = fully_booked()
+    Evening { id, ida, di, .. } = quiet_monday()
     wait_until(march(2, 18) + 5m)
     walk_in(ida, id, ["guest"])
     adding = Server.attendance.add_walk_in(id, named(ida, "di"))
@@ -176,7 +147,7 @@ test "nobody but its instructor adds or removes a class's walk-ins" {
 
 test "someone who can't be a walk-in is refused, with the reason" {
   play(() => {
-    (Evening { id, ida, .. }, admin) = (fully_booked(), signed_in("admin"))
+    (Evening { id, ida, .. }, admin) = (quiet_monday(), signed_in("admin"))
     admin.send(Server.people.set_disabled(id_of(ida, "cy"), true))
     ida.send(Server.people.invite("flo", "flo@example.com", :member))
     wait_until(march(2, 18) + 5m)
