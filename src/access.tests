@@ -11,8 +11,8 @@ import ./main { play }
 import ./people { invited }
 import ./records
 import ./studio {
-  book, booking, cancel_late, instructor, march, moving, post, take_attendance, tick_off,
-  wait_until, walk_in, yoga,
+  allowance_of, book, booking, cancel_late, instructor, march, moving, post, take_attendance,
+  tick_off, wait_until, walk_in, yoga,
 }
 
 // This fails if a user can see or change what's another's, or use what's only for instructors. It
@@ -147,7 +147,7 @@ test "nobody else can tell that a member's limit has been lowered" with scenario
     cy.send(Server.bookings.leave_waiting_list(later[2]))
 
     // With the strike he's now at his limit, and being refused has to look like never asking.
-    expect cy.send(Server.bookings.my_allowance()).limit == 3 + came.size
+    expect allowance_of(cy).limit == 3 + came.size
     if came.is_empty() {
       expect cy.send(booking(cy, fifth)) fails e and e.message.contains("strike")
     }
@@ -198,7 +198,7 @@ test "walking in works whatever the member's limit, and doesn't give their strik
 
     was_ticked = joe.send(Server.attendance.register(missed[0])).present == 1
     take_attendance(joe, missed[0], [])
-    allowance = ed.send(Server.bookings.my_allowance())
+    allowance = allowance_of(ed)
     expect allowance.held == 1 and allowance.limit == if was_ticked { 2 } else { 1 }
     walk_in(ida, id, ["ed"])
     expect ida.send(Server.attendance.register(id)).walk_ins.size == 1

@@ -6,12 +6,11 @@ import ./bookings
 import ./classes
 import ./main { play }
 import ./studio {
-  book, booking, cancel_late, instructor, march, post, take_attendance, wait_until, yoga,
+  allowance_of, book, booking, cancel_late, instructor, march, post, take_attendance, wait_until,
+  yoga,
 }
 
 with scenarios
-
-fn allowance_of(member: TestClient) -> Allowance { member.send(Server.bookings.my_allowance()) }
 
 test "each strike costs one booking, down to the last" {
   expect [0, 1, 2, 3, 9].map(strikes => booking_limit(strikes)) == [4, 3, 2, 1, 1]

@@ -1,14 +1,13 @@
 import server/scenarios { TestClient, kill, start }
 import ./account { joined, signed_in }
-import ./bookings
 import ./evenings { Evening, tuesday }
 import ./main { play }
 import ./model { Model, SmallCapacity, Who, name_at_door, names, signing_up, those_who }
 import ./people { invited }
 import ./records
 import ./studio {
-  book, cancel_late, change_mind, instructor, march, post, seen_by, take_attendance, wait_until,
-  walk_in, yoga,
+  allowance_of, book, cancel_late, change_mind, instructor, march, post, seen_by, take_attendance,
+  wait_until, walk_in, yoga,
 }
 import ./classes
 
@@ -180,7 +179,7 @@ test "the preview, the records and each member's own screens all agree with the 
     for who, expected in plain.outcomes(came, walk_ins) {
       strike_count = Int(expected is some(:no_show | :left_empty_place))
       expect seen_by(members[who], id).outcome == expected
-      expect members[who].send(Server.bookings.my_allowance()).limit == 4 - strike_count
+      expect allowance_of(members[who]).limit == 4 - strike_count
       own = recorded.filter(it => it.member == names[who])
       expect own.count(it => not it.is_excused) == strike_count
       expect own.count(it => it.is_excused) == Int(expected is some(:missed_at_short_notice))

@@ -4,7 +4,9 @@ import ../share/details { Details }
 import ./account { joined }
 import ./listing { Standing }
 import ./main { play }
-import ./studio { book, booking, cancel_late, instructor, march, post, seen_by, wait_until, yoga }
+import ./studio {
+  book, booking, cancel_late, instructor, is_accepted, march, post, seen_by, wait_until, yoga,
+}
 
 with scenarios
 
@@ -177,14 +179,4 @@ test "whatever people do, their standings match a simple queue" (steps: [(Step, 
       }
     }
   })
-}
-
-// A refusal has to be one that's explained, and not a broken rule or a panic.
-pub fn is_accepted(call: fn() fails calls.CallError) -> Bool {
-  call() catch refusal {
-    expect refusal.kind is :invalid
-    return false
-  }
-
-  true
 }

@@ -15,9 +15,7 @@ pub data Evening {
 }
 
 // Ann's, Bo's, Cy's and Di's, as each of them sees it.
-pub fn Evening.outcomes(self) -> List<Outcome?> {
-  [@ann, @bo, @cy, @di].map(member => seen_by(member, @id).outcome)
-}
+pub fn Evening.outcomes(self) -> List<Outcome?> { studio.outcomes(@id, [@ann, @bo, @cy, @di]) }
 
 // Ann and Bo have the two places, and Cy and Di aren't on the list. It's still Monday.
 pub fn quiet_monday() -> Evening {

@@ -6,9 +6,10 @@ import ./account { joined }
 import ./classes
 import ./evenings { Evening, monday }
 import ./main { play }
-import ./moves { pilates, spin }
-import ./notices { mail_to }
-import ./studio { book, cancel_late, instructor, march, post, revise, seen_by, wait_until, yoga }
+import ./studio {
+  book, cancel_late, instructor, mail_to, march, pilates, post, revise, seen_by, spin, wait_until,
+  yoga,
+}
 
 with scenarios
 
@@ -24,7 +25,7 @@ fn open_choices(member: TestClient, id: Str) -> BrowserTab {
 test "a member moves from their class's page, and lands on the new one" with test_tabs {
   play(() => {
     Evening { id, ann, cy, .. } = monday()
-    thursday = post(instructor("jo"), pilates())
+    thursday = post(instructor("joe"), pilates())
     tab = open_choices(ann, id)
     tab.click(to_pilates)
     expect tab.is_visible(
@@ -48,23 +49,23 @@ test "a member moves from their class's page, and lands on the new one" with tes
 test "the choices are the classes with a free place that they could book, soonest first"
     with test_tabs {
   play(() => {
-    (Evening { id, ida, ann, bo, di, .. }, jo) = (monday(), instructor("jo"))
-    _ = post(jo, pilates())
-    [_, spin, dance, circuits] = ["Stretch", "Spin", "Dance", "Circuits"].map(
+    (Evening { id, ida, ann, bo, di, .. }, joe) = (monday(), instructor("joe"))
+    _ = post(joe, pilates())
+    [_, barre, dance, circuits] = ["Stretch", "Barre", "Dance", "Circuits"].map(
       title => post(ida, yoga(day: 3, title: title))
     ) else never
-    book(spin, [bo, di])
+    book(barre, [bo, di])
     ida.send(Server.classes.call_off(dance))
     book(circuits, [ann])
     tab = open_choices(ann, id)
     expect tab.texts(css(".day h2, .class-card :is(h3, .muted, strong, .line > small)")) == [
       "Wednesday, Mar 3", "6:00 PM", "Stretch", "Main hall · with ida", "Cancel by Mar 3, 6:00 AM",
-      "Thursday, Mar 4", "6:00 PM", "Pilates", "Main hall · with jo", "Cancel by Mar 4, 6:00 AM",
+      "Thursday, Mar 4", "6:00 PM", "Pilates", "Main hall · with joe", "Cancel by Mar 4, 6:00 AM",
     ]
 
-    // Jo isn't offered her own class.
-    book(circuits, [jo])
-    expect open_choices(jo, circuits).texts(css(".class-card h3")) == ["Stretch"]
+    // Joe isn't offered his own class.
+    book(circuits, [joe])
+    expect open_choices(joe, circuits).texts(css(".class-card h3")) == ["Stretch"]
   })
 }
 
@@ -81,7 +82,7 @@ test "if there's no class to move to, the page says so" with test_tabs {
 test "a move is only offered for a place that can be moved" with test_tabs {
   play(() => {
     Evening { id, ida, ann, bo, cy, di } = monday()
-    _ = post(instructor("jo"), pilates())
+    _ = post(instructor("joe"), pilates())
     check_no_move(cy, id, "A spot on a waiting list can't be moved.")
     check_no_move(di, id, "You don't have a place in this class.")
     check_no_move(ida, id, "You don't have a place in this class.")
@@ -115,10 +116,10 @@ fn check_no_move(member: TestClient, id: Str, reason: Str) {
 test "a member is warned if the new class's deadline has passed" with test_tabs {
   play(() => {
     Evening { id, ida, ann, .. } = monday()
-    _ = post(ida, yoga(day: 1, title: "Spin"))
+    _ = post(ida, yoga(day: 1, title: "Barre"))
     tab = open_choices(ann, id)
     expect tab.is_visible("Its deadline passed on Mar 1, 6:00 AM")
-    tab.click(to_spin)
+    tab.click("Move here: Barre on Monday, Mar 1 at 6:00 PM")
     expect tab.has_text(css("dialog"), "canceling would be late")
   })
 }
@@ -130,7 +131,7 @@ test "if the new class's deadline passes meanwhile, a member is warned before th
   (is_on_its_way, goes_ahead) = (each(false, true), each(false, true))
   play(() => {
     Evening { id, ann, cy, .. } = monday()
-    (tonight, since) = (post(instructor("jo"), spin()), checkpoint())
+    (tonight, since) = (post(instructor("joe"), spin()), checkpoint())
     wait_until(march(1, 12) - 30s)
     tab = open_choices(ann, id)
     tab.click(to_spin)
@@ -157,7 +158,7 @@ test "if the new class's deadline passes meanwhile, a member is warned before th
 test "a move that arrives just before the new class's deadline needs no warning" with test_tabs {
   play(() => {
     Evening { id, ann, .. } = monday()
-    tonight = post(instructor("jo"), spin())
+    tonight = post(instructor("joe"), spin())
     wait_until(march(1, 12) - 30s)
     tab = open_choices(ann, id)
     tab.click(to_spin)
@@ -173,8 +174,8 @@ type Upset = later | longer | called_off | filled
 test "if the new class changes while a member is deciding, they're told and keep their place"
     with test_tabs {
   play(() => {
-    (Evening { id, ann, bo, cy, di, .. }, jo) = (monday(), instructor("jo"))
-    (thursday, since) = (post(jo, pilates()), checkpoint())
+    (Evening { id, ann, bo, cy, di, .. }, joe) = (monday(), instructor("joe"))
+    (thursday, since) = (post(joe, pilates()), checkpoint())
     (tab, upset, crosses) = (open_choices(ann, id), each(Upset.all), each(false, true))
     tab.click(to_pilates)
     if crosses {
@@ -184,9 +185,9 @@ test "if the new class changes while a member is deciding, they're told and keep
     }
 
     match upset {
-      :later => revise(jo, thursday, Details { ..pilates(), starts_at: march(4, 19) })
-      :longer => revise(jo, thursday, Details { ..pilates(), minutes: 90 })
-      :called_off => jo.send(Server.classes.call_off(thursday))
+      :later => revise(joe, thursday, Details { ..pilates(), starts_at: march(4, 19) })
+      :longer => revise(joe, thursday, Details { ..pilates(), minutes: 90 })
+      :called_off => joe.send(Server.classes.call_off(thursday))
       :filled => book(thursday, [bo, di])
     }
 

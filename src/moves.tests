@@ -5,27 +5,18 @@ import server/scenarios { TestClient, checkpoint, wait }
 import ../share/details { Details }
 import ./account { joined }
 import ./allowance { Allowance }
-import ./bookings { is_accepted }
+import ./bookings
 import ./classes
 import ./evenings { Evening, monday }
 import ./listing { Listing, Standing }
 import ./main { play }
-import ./notices { mail_to }
 import ./studio {
-  book, booking, cancel_late, change_mind, instructor, march, moving, post, revise, seen_by,
-  take_attendance, wait_until, yoga,
+  allowance_of, book, booking, cancel_late, change_mind, instructor, is_accepted, mail_to, march,
+  moving, pilates, post, revise, seen_by, spin, take_attendance, wait_until, yoga,
 }
 import ./timetable
 
 with scenarios
-
-// It's on Thursday from 18:00 to 19:00, and its deadline is at 06:00 that day.
-pub fn pilates() -> Details { yoga(day: 4, title: "Pilates") }
-
-// It's on Monday from 18:00 to 19:00, and its deadline is at 12:00.
-pub fn spin() -> Details { Details { ..yoga(day: 1, title: "Spin"), notice_hours: 6 } }
-
-fn allowance_of(member: TestClient) -> Allowance { member.send(Server.bookings.my_allowance()) }
 
 // Sends a move that has to be refused, and returns the reason. Nobody may then see any change, or
 // get any mail.
@@ -53,7 +44,7 @@ fn all_seen(evening: Evening) -> List<List<Listing>> {
 test "a move books the new class, and passes the old place on with no strike" {
   play(() => {
     Evening { id, ida, ann, cy, .. } = monday()
-    (thursday, since) = (post(instructor("jo"), pilates()), checkpoint())
+    (thursday, since) = (post(instructor("joe"), pilates()), checkpoint())
     ann.send(moving(ann, id, thursday))
     expect seen_by(ann, thursday).standing == :booked and seen_by(ann, id).standing == :not_listed
     expect allowance_of(ann).held == 1 and seen_by(cy, id).standing == :booked
@@ -73,7 +64,7 @@ test "a move books the new class, and passes the old place on with no strike" {
 test "someone who is at their limit can move" {
   play(() => {
     Evening { id, ida, ann, .. } = monday()
-    thursday = post(instructor("jo"), pilates())
+    thursday = post(instructor("joe"), pilates())
     for day in [8, 9, 10] { book(post(ida, yoga(day: day)), [ann]) }
     expect ann.send(booking(ann, thursday)) fails e and e.message.contains("You can hold 4")
     ann.send(moving(ann, id, thursday))
@@ -104,7 +95,7 @@ test "of two people who move to the last place at once, the other keeps their ol
   play(() => {
     simulate(only: [], () => {
       Evening { id, ann, bo, cy, di, .. } = monday()
-      thursday = post(instructor("jo"), pilates())
+      thursday = post(instructor("joe"), pilates())
       book(thursday, [di])
       (racers, call, since) = ([ann, bo], moving(ann, id, thursday), checkpoint())
       replies = tasks.map_index(2, i => racers[i].post_call(call))
@@ -152,11 +143,11 @@ test "a move is made whole or not at all, even if the server crashes or its disk
 
 test "a move is refused if the new class's start, length or deadline has changed" {
   play(() => {
-    (evening, jo) = (monday(), instructor("jo"))
-    thursday = post(jo, pilates())
+    (evening, joe) = (monday(), instructor("joe"))
+    thursday = post(joe, pilates())
     from_old_screen = moving(evening.ann, evening.id, thursday)
     revise(
-      jo,
+      joe,
       thursday,
       each(
         Details { ..pilates(), starts_at: march(4, 19) },
@@ -170,11 +161,11 @@ test "a move is refused if the new class's start, length or deadline has changed
 
 test "a move is refused, with the reason, if the new class couldn't be booked" {
   play(() => {
-    (evening, jo) = (monday(), instructor("jo"))
+    (evening, joe) = (monday(), instructor("joe"))
     Evening { id, ann, bo, di, .. } = evening
     [off, full, started, booked] =
-      [4, 4, 1, 4].map(day => post(jo, yoga(capacity: 1, day))) else never
-    jo.send(Server.classes.call_off(off))
+      [4, 4, 1, 4].map(day => post(joe, yoga(capacity: 1, day))) else never
+    joe.send(Server.classes.call_off(off))
     book(full, [di, bo])
     book(booked, [ann])
     wait_until(march(1, 18))
@@ -190,8 +181,8 @@ test "a move is refused, with the reason, if the new class couldn't be booked" {
     }
 
     spare = post(evening.ida, pilates())
-    book(spare, [jo])
-    expect refusal(evening, jo, moving(jo, spare, post(jo, pilates())))
+    book(spare, [joe])
+    expect refusal(evening, joe, moving(joe, spare, post(joe, pilates())))
       == "You're teaching this class."
     nowhere = Server.bookings.move_place(id, "nothing", Seen.of(pilates().terms()))
     expect refusal(evening, ann, nowhere) == "There's no such class."
@@ -232,7 +223,7 @@ test "a move past the new class's deadline changes nothing, unless the member wa
   play(() => {
     evening = monday()
     Evening { id, ann, cy, .. } = evening
-    tonight = post(instructor("jo"), spin())
+    tonight = post(instructor("joe"), spin())
     unwarned = moving(ann, id, tonight)
     wait_until(march(1, 12))
     expect refusal(evening, ann, unwarned).starts_with("That class's deadline has just passed")
@@ -247,7 +238,7 @@ test "a move past the new class's deadline changes nothing, unless the member wa
 test "a place at short notice can be moved, and the new one is ordinary" {
   play(() => {
     Evening { id, ida, ann, cy, di, .. } = monday()
-    tonight = post(ida, yoga(title: "Spin"))
+    tonight = post(ida, yoga(title: "Barre"))
     book(id, [di])
     wait_until(march(2, 17))
     cancel_late(id, [ann])
@@ -265,7 +256,7 @@ test "a place at short notice can be moved, and the new one is ordinary" {
 test "someone who moves in after a late cancellation is a replacement" {
   play(() => {
     Evening { id, ida, bo, cy, .. } = monday()
-    thursday = post(instructor("jo"), pilates())
+    thursday = post(instructor("joe"), pilates())
     cy.send(Server.bookings.leave_waiting_list(id))
     book(thursday, [cy])
     wait_until(march(2, 12))

@@ -9,18 +9,11 @@ import ./evenings { Evening, monday }
 import ./listing { Listing }
 import ./main { play }
 import ./studio {
-  book, cancel_late, change_mind, instructor, march, post, revise, seen_by, set_disabled,
-  wait_until, yoga,
+  book, cancel_late, change_mind, instructor, mail_to, march, post, revise, seen_by, set_disabled,
+  subjects_to, wait_until, yoga,
 }
 
 with scenarios
-
-// The first line of each mail that they've been sent.
-pub fn mail_to(name: Str, since: Checkpoint) -> List<Text> {
-  wait(15m)
-  since.outgoing_calls("MAIL {name}@example.com")
-    .map(it => Text(last_as_reply([copy it]).body.lines()[0]))
-}
 
 test "only the person who gets a freed place is told, in the class's time zone" {
   play(() => {
@@ -79,17 +72,12 @@ test "a notice outlasts a mail outage and a restart, but not its class" {
   })
 }
 
-// Ann has the one place in Spin on March 12, and Bo is waiting.
-fn spin() -> (Text, TestClient, TestClient) {
+// Ann has the one place in Barre on March 12, and Bo is waiting.
+fn distant_class() -> (Text, TestClient, TestClient) {
   (ida, ann) = (instructor(), joined("ann"))
-  id = post(ida, yoga(capacity: 1, day: 12, title: "Spin"))
+  id = post(ida, yoga(capacity: 1, day: 12, title: "Barre"))
   book(id, [ann, joined("bo")])
   (id, ida, ann)
-}
-
-fn subjects_to(name: Str, since: Checkpoint) -> List<Text> {
-  wait(15m)
-  since.outgoing_calls("MAIL {name}@example.com").map(it => it.header("subject"))
 }
 
 type Sequel = nothing_else | a_restart | calling_off | the_end
@@ -98,7 +86,7 @@ test "a mail outlasts an outage of over three days, for as long as it applies" {
   set_time_limit(2m)
   sequel = each(Sequel.all)
   play(() => {
-    ((id, ida, ann), since) = (spin(), checkpoint())
+    ((id, ida, ann), since) = (distant_class(), checkpoint())
     set_peer("smtp", :down)
     ann.send(Server.bookings.cancel(id, false))
     wait(1h)
@@ -111,8 +99,8 @@ test "a mail outlasts an outage of over three days, for as long as it applies" {
     wait_until(if sequel is :the_end { march(12, 19) } else { march(4, 12) })
     set_peer("smtp", :ok)
     expect subjects_to("bo", since).join(", ") == match sequel {
-      :nothing_else | :a_restart => "You have a place: Spin"
-      :calling_off => "Called off: Spin"
+      :nothing_else | :a_restart => "You have a place: Barre"
+      :calling_off => "Called off: Barre"
       :the_end => ""
     }
   })
@@ -120,12 +108,12 @@ test "a mail outlasts an outage of over three days, for as long as it applies" {
 
 test "a mail is tried again after the relay says that the mailbox is full" {
   play(() => {
-    ((id, _, ann), since) = (spin(), checkpoint())
+    ((id, _, ann), since) = (distant_class(), checkpoint())
     set_peer("smtp", :status(552))
     ann.send(Server.bookings.cancel(id, false))
     wait(20s)
     set_peer("smtp", :ok)
-    expect subjects_to("bo", since) == ["You have a place: Spin"]
+    expect subjects_to("bo", since) == ["You have a place: Barre"]
   })
 }
 
@@ -139,10 +127,10 @@ test "every kind of mail is sent once in the end, whatever the relay does and fo
   set_time_limit(5m)
   play(() => {
     (ida, ann, bo, cy) = (instructor(), joined("ann"), joined("bo"), joined("cy"))
-    [spin, dance, judo] = ["Spin", "Dance", "Judo"].map(
+    [barre, dance, judo] = ["Barre", "Dance", "Judo"].map(
       title => post(ida, yoga(capacity: 1, day: 31, title: title))
     ) else never
-    book(spin, [ann, bo])
+    book(barre, [ann, bo])
     book(dance, [bo, ann])
     book(judo, [cy])
     since = checkpoint()
@@ -171,8 +159,9 @@ test "every kind of mail is sent once in the end, whatever the relay does and fo
     recovery = checkpoint()
     set_peer("smtp", :ok)
     expect subjects_to("ann", recovery).sorted()
-      == ["You're off the waiting list: Dance", "You've lost your place: Spin"]
-    expect subjects_to("bo", recovery).sorted() == ["New location: Dance", "You have a place: Spin"]
+      == ["You're off the waiting list: Dance", "You've lost your place: Barre"]
+    expect subjects_to("bo", recovery).sorted()
+      == ["New location: Dance", "You have a place: Barre"]
     expect subjects_to("cy", recovery) == ["Called off: Judo"]
   })
 }
@@ -180,7 +169,7 @@ test "every kind of mail is sent once in the end, whatever the relay does and fo
 // He stays on the list of a class that's called off, so no other mail would tell him.
 test "a mail waits while its reader's account is disabled, for as long as it applies" {
   play(() => {
-    ((id, ida, _), since) = (spin(), checkpoint())
+    ((id, ida, _), since) = (distant_class(), checkpoint())
     set_peer("smtp", :down)
     ida.send(Server.classes.call_off(id))
     set_disabled("bo", true)
@@ -188,7 +177,7 @@ test "a mail waits while its reader's account is disabled, for as long as it app
     set_peer("smtp", :ok)
     expect subjects_to("bo", since).is_empty()
     set_disabled("bo", false)
-    expect subjects_to("bo", since) == ["Called off: Spin"]
+    expect subjects_to("bo", since) == ["Called off: Barre"]
   })
 }
 
@@ -212,7 +201,7 @@ test "a member who is disabled gets one mail for each place or waiting spot that
   play(() => {
     Evening { ida, ann, bo, .. } = monday()
     [past, full, off] =
-      [1, 3, 4].map(day => post(ida, yoga(capacity: 1, day, title: "Spin"))) else never
+      [1, 3, 4].map(day => post(ida, yoga(capacity: 1, day, title: "Barre"))) else never
     book(full, [bo, ann])
     for id in [past, off] { book(id, [ann]) }
     ida.send(Server.classes.call_off(off))
@@ -221,7 +210,7 @@ test "a member who is disabled gets one mail for each place or waiting spot that
     for _ in 0..2 { set_disabled("ann", true) }
     expect mail_to("ann", since).sorted() == [
       "You lost your place in Yoga on Tuesday, March 2 at 18:00 UTC, because an admin disabled your account.",
-      "You lost your spot on the waiting list for Spin on Wednesday, March 3 at 18:00 UTC, because an admin disabled your account.",
+      "You lost your spot on the waiting list for Barre on Wednesday, March 3 at 18:00 UTC, because an admin disabled your account.",
     ]
     expect mail_to("cy", since).size == 1 and mail_to("bo", since).is_empty()
   })

@@ -2,11 +2,11 @@ import calls { Edit }
 import test_tabs { BrowserTab, css }
 import server/scenarios { wait }
 import ./account { signed_in }
-import ./bookings
 import ./evenings { Evening, di_still_waiting, quiet_monday, tuesday }
 import ./main { play }
 import ./studio {
-  cancel_late, instructor, march, post, seen_by, take_attendance, wait_until, walk_in, yoga,
+  allowance_of, cancel_late, instructor, march, post, search, seen_by, take_attendance, wait_until,
+  walk_in, yoga,
 }
 
 with scenarios
@@ -29,7 +29,7 @@ test "an instructor sees their strikes and turnout, and excuses a strike" with t
       "cy cy@example.com", "Yoga", "Mar 2, 2027", "No-show", "Apr 1, 2027", "Excuse",
       "ann ann@example.com", "Yoga", "Mar 2, 2027", "Left an empty place", "Excused", "Restore",
     ]
-    expect ann.send(Server.bookings.my_allowance()).limit == 4
+    expect allowance_of(ann).limit == 4
     expect ann.open_tab("/mine").texts(css(".history .badge")) == ["Excused"]
     expect seen_by(bo, id).outcome == :forgiven
 
@@ -41,7 +41,7 @@ test "an instructor sees their strikes and turnout, and excuses a strike" with t
 
     tab.click("Records")
     tab.click("Restore the strike of ann (ann@example.com) for Yoga")
-    expect ann.send(Server.bookings.my_allowance()).limit == 3
+    expect allowance_of(ann).limit == 3
   })
 }
 
@@ -66,12 +66,7 @@ test "two people with the same name are told apart, so that the right one is exc
   })
 }
 
-// Searches the table, and returns the text of `cell` in each row that's found.
-fn found_by(tab: BrowserTab, search: Str, cell: Literal = "td .name") -> List<Text> {
-  tab.type(css("input[type=search]"), search)
-  wait(1s)
-  tab.texts(css(cell))
-}
+fn names_found(tab: BrowserTab, words: Str) -> List<Text> { search(tab, words, "td .name") }
 
 test "a strike is found by its reason, and by whether it's excused" with test_tabs {
   play(() => {
@@ -81,17 +76,20 @@ test "a strike is found by its reason, and by whether it's excused" with test_ta
     wait_until(march(2, 19))
     take_attendance(ida, id, [])
     tab = ida.open_tab("/records")
-    for search in ["Yoga", "Mar 2", "example.com"] { expect found_by(tab, search) == ["ann", "bo"] }
-    for search in ["No-show", "no-show", "no show", "ann@"] {
-      expect found_by(tab, search) == ["ann"]
+    for words in ["Yoga", "Mar 2", "example.com"] {
+      expect names_found(tab, words) == ["ann", "bo"]
     }
 
-    expect found_by(tab, "Left an empty place") == ["bo"]
-    expect found_by(tab, "Excused").is_empty()
+    for words in ["No-show", "no-show", "no show", "ann@"] {
+      expect names_found(tab, words) == ["ann"]
+    }
 
-    _ = found_by(tab, "")
+    expect names_found(tab, "Left an empty place") == ["bo"]
+    expect names_found(tab, "Excused").is_empty()
+
+    _ = names_found(tab, "")
     tab.click("Excuse the strike of ann (ann@example.com) for Yoga")
-    expect found_by(tab, "Excused") == ["ann"]
+    expect names_found(tab, "Excused") == ["ann"]
   })
 }
 

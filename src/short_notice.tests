@@ -8,12 +8,11 @@ import ./attendance
 import ./bookings
 import ./evenings { Evening, monday }
 import ./main { play }
-import ./notices { mail_to }
 import ./people { id_of }
 import ./records
 import ./studio {
-  book, booking, cancel_late, instructor, march, post, revise, seen_by, take_attendance, wait_until,
-  yoga,
+  book, booking, cancel_late, instructor, limits, mail_to, march, post, revise, seen_by,
+  take_attendance, wait_until, yoga,
 }
 
 with scenarios
@@ -24,10 +23,6 @@ fn after_ann_cancels(at: Moment) -> Evening {
   wait_until(at)
   cancel_late(evening.id, [evening.ann])
   evening
-}
-
-fn limits(members: [TestClient]) -> List<Int> {
-  members.map(member => member.send(Server.bookings.my_allowance()).limit)
 }
 
 test "missing a place that came a minute before is excused for good, but it still went unused"

@@ -5,7 +5,8 @@ import ./evenings { Evening, monday, quiet_monday }
 import ./main { play }
 import ./records
 import ./studio {
-  book, cancel_late, march, revise, seen_by, set_disabled, take_attendance, wait_until, yoga,
+  allowance_of, book, cancel_late, march, revise, seen_by, set_disabled, take_attendance,
+  wait_until, yoga,
 }
 
 with scenarios
@@ -34,7 +35,7 @@ test "a place that's taken out stays out when a disabled member's comes free" {
     set_disabled("bo", true)
     expect struck(evening, came: []).is_empty()
     expect seen_by(evening.ann, evening.id).outcome == :left_no_gap
-    expect evening.ann.send(Server.bookings.my_allowance()).limit == 4
+    expect allowance_of(evening.ann).limit == 4
   })
 }
 

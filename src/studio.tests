@@ -1,9 +1,12 @@
-// What the scenes share. A scene starts on Monday, March 1, 2027, just after 09:00 UTC.
+// What people do and see in scenes. A scene starts on Monday, March 1, 2027, just after 09:00 UTC.
 import calls { Edit, ExportCall, Seen }
+import test_tabs { BrowserTab, css }
 import time
-import server/scenarios { TestClient, wait }
+import server/scenarios { Checkpoint, TestClient, last_as_reply, wait }
 import ../share/details { Capacity, Details, Terms, Title }
+import ../share/outcome { Outcome }
 import ./account { signed_in }
+import ./allowance { Allowance }
 import ./attendance { Present }
 import ./bookings
 import ./classes
@@ -12,15 +15,30 @@ import ./people { id_of, invited }
 import ./timetable
 import ./walk_ins { WalkIn }
 
+// ## The time
+
 pub fn march(day: Int, hour: Int) -> Moment {
   (time.Date.of(2027, 3, day) else panic("March has no such day")).start_of_day() + 1h * hour
 }
+
+pub fn wait_until(moment: Moment) { wait(moment - Clock.now()) }
+
+// ## Classes
 
 // By default it's on Tuesday from 18:00 to 19:00, and its deadline is at 06:00 that day.
 pub fn yoga(capacity: Capacity = 2, day: Int = 2, title: Title = "Yoga") -> Details {
   Details { title, location: "Main hall", starts_at: march(day, 18), capacity }
 }
 
+// It's on Thursday from 18:00 to 19:00, and its deadline is at 06:00 that day.
+pub fn pilates() -> Details { yoga(day: 4, title: "Pilates") }
+
+// It's on Monday from 18:00 to 19:00, and its deadline is at 12:00.
+pub fn spin() -> Details { Details { ..yoga(day: 1, title: "Spin"), notice_hours: 6 } }
+
+// ## What people do
+
+// If a scene needs a second instructor, he's Joe.
 pub fn instructor(name: Str = "ida") -> TestClient { invited(name, :instructor).0 }
 
 pub fn post(teacher: TestClient, details: Details) -> Text {
@@ -102,6 +120,43 @@ pub fn named(teacher: TestClient, name: Str) -> WalkIn {
   if name == "guest" { :guest } else { :member(id_of(teacher, name)) }
 }
 
+// ## What they see
+
 pub fn seen_by(member: TestClient, id: Str) -> Listing { member.send(Server.timetable.one(id)) }
 
-pub fn wait_until(moment: Moment) { wait(moment - Clock.now()) }
+pub fn outcomes(id: Str, members: [TestClient]) -> List<Outcome?> {
+  members.map(member => seen_by(member, id).outcome)
+}
+
+pub fn allowance_of(member: TestClient) -> Allowance { member.send(Server.bookings.my_allowance()) }
+
+pub fn limits(members: [TestClient]) -> List<Int> { members.map(it => allowance_of(it).limit) }
+
+// A refusal has to be one that's explained, and not a broken rule or a panic.
+pub fn is_accepted(call: fn() fails calls.CallError) -> Bool {
+  call() catch refusal {
+    expect refusal.kind is :invalid
+    return false
+  }
+
+  true
+}
+
+// The first line of each mail that they've been sent.
+pub fn mail_to(name: Str, since: Checkpoint) -> List<Text> {
+  wait(15m)
+  since.outgoing_calls("MAIL {name}@example.com")
+    .map(it => Text(last_as_reply([copy it]).body.lines()[0]))
+}
+
+pub fn subjects_to(name: Str, since: Checkpoint) -> List<Text> {
+  wait(15m)
+  since.outgoing_calls("MAIL {name}@example.com").map(it => it.header("subject"))
+}
+
+// Searches the table on the screen, and returns the text of whatever then matches `selector`.
+pub fn search(tab: BrowserTab, words: Str, selector: Literal) -> List<Text> {
+  tab.type(css("input[type=search]"), words)
+  wait(1s)
+  tab.texts(css(selector))
+}

@@ -7,14 +7,11 @@ import ./evenings { Evening, monday }
 import ./main { play }
 import ./people
 import ./records
-import ./studio { book, cancel_late, march, post, set_disabled, take_attendance, wait_until, yoga }
+import ./studio {
+  book, cancel_late, march, post, search, set_disabled, take_attendance, wait_until, yoga,
+}
 
 with scenarios
-
-fn search(tab: BrowserTab, words: Str) {
-  tab.type(css("input[type=search]"), words)
-  wait(1s)
-}
 
 // A cell's text has to find just the rows that show each of its words, in either case. The last
 // cell only has a button.
@@ -29,8 +26,7 @@ fn check_search(tab: BrowserTab, row_count: Int, columns: Int) {
       .filter(i => words.all(word => shown[i].contains(word)))
       .map(i => copy rows[i])
     for typed in [copy cell, cell.lower_ascii(), cell.upper_ascii()] {
-      search(tab, typed)
-      expect tab.texts(css("tbody tr")) == expected
+      expect search(tab, typed, "tbody tr") == expected
     }
   }
 }

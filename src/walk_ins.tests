@@ -2,7 +2,6 @@
 import tasks
 import test_tabs { css }
 import server/scenarios { TestClient, kill, start }
-import ../share/outcome { Outcome }
 import ./account { joined, signed_in }
 import ./attendance
 import ./bookings
@@ -11,19 +10,11 @@ import ./evenings { Evening, both_canceled, di_still_waiting, quiet_monday }
 import ./main { play }
 import ./people { id_of }
 import ./studio {
-  book, cancel_late, confirming, instructor, march, named, post, seen_by, take_attendance, tick_off,
-  wait_until, walk_in, yoga,
+  book, cancel_late, confirming, instructor, limits, march, named, outcomes, post, seen_by,
+  take_attendance, tick_off, wait_until, walk_in, yoga,
 }
 
 with scenarios
-
-fn outcomes(id: Str, members: [TestClient]) -> List<Outcome?> {
-  members.map(member => seen_by(member, id).outcome)
-}
-
-fn limits(members: [TestClient]) -> List<Int> {
-  members.map(member => member.send(Server.bookings.my_allowance()).limit)
-}
 
 test "a walk-in from the waiting list forgives a late canceler, until they're removed" {
   play(() => {
