@@ -3,9 +3,9 @@ import calls { Edit }
 import test_tabs { BrowserTab, css }
 import server/scenarios
 import ./account { joined }
+import ./cast { SmallCapacity, Who, names, those_who }
 import ./evenings { Evening, monday }
 import ./main { play }
-import ./model { SmallCapacity, Who, names, those_who }
 import ./studio {
   book, change_mind, instructor, march, post, seen_by, take_attendance, wait_until, walk_in, yoga,
 }

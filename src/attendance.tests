@@ -1,8 +1,9 @@
 import server/scenarios { TestClient, kill, start }
 import ./account { joined, signed_in }
+import ./cast { SmallCapacity, Who, name_at_door, names, those_who }
 import ./evenings { Evening, tuesday }
 import ./main { play }
-import ./model { Model, SmallCapacity, Who, name_at_door, names, signing_up, those_who }
+import ./model { Model, signing_up }
 import ./people { invited }
 import ./records
 import ./studio {

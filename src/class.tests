@@ -1,10 +1,10 @@
 // The exact moments at which things change, which a scene's clock can't land on.
 import ./listing { Listing }
-import ./roster
+import ./stories
 import ./studio { march, yoga }
 
 fn with_ann() -> Class {
-  Class { instructor_id: "ida", details: yoga(), roster: roster.after(2, "+ann") }
+  Class { instructor_id: "ida", details: yoga(), roster: stories.after(2, "+ann") }
 }
 
 test "canceling at the very moment of the deadline is in time" {
@@ -35,7 +35,7 @@ type Freeing = canceling | disabling | growing
 test "exactly two hours is ordinary notice, whatever freed the place and whatever the deadline" {
   (delay, is_short) = each((0ms, false), (1ms, true))
   (now, details) = (march(2, 16) + delay, Details { ..yoga(), notice_hours: each(0, 1, 2, 12) })
-  var class = Class { instructor_id: "ida", details, roster: roster.after(2, "+ann +bo +cy") }
+  var class = Class { instructor_id: "ida", details, roster: stories.after(2, "+ann +bo +cy") }
   promoted = match each(Freeing.all) {
     :canceling => class.cancel("ann", now, knows_it_is_late: true)
     :disabling => class.release("ann", now)

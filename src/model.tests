@@ -1,14 +1,10 @@
 // A plain version of one class, written from NOTES.md. It has no turns and calls none of the real
 // code. It hands each person a mat and keeps a diary, and reads the strikes from those.
 import ../share/outcome { Outcome }
+import ./cast { SmallCapacity, Who, name_at_door, names, those_who }
 import ./class { Class }
 import ./studio { march, yoga }
 import ./walk_ins { WalkIn }
-
-pub const names: List<Text> = ["ann", "bo", "cy", "di", "ed", "flo"]
-
-pub type Who = Int where 0 <= it <= 5
-pub type SmallCapacity = Int where 1 <= it <= 4
 
 // Someone who `changes_mind` joins the list if they aren't on it, and otherwise leaves it.
 pub type Step =
@@ -221,16 +217,9 @@ fn check_against_model(
   expect once_confirmed(class) == model.outcomes(came, admitted)
 }
 
-// None is a guest.
-pub fn name_at_door(who: Who?) -> Text { who.map(it => copy names[it]) else "guest" }
-
 // The first `count` people join the list, and then the deadline passes.
 pub fn signing_up(count: Who) -> List<Step> {
   List.filled_by(count, who => Step.changes_mind(who)) + [Step.deadline_passes]
-}
-
-pub fn those_who(is_chosen: fn(Int) -> Bool) -> List<Text> {
-  [0, 1, 2, 3, 4, 5].filter(is_chosen).map(who => copy names[who])
 }
 
 test "everyone's outcome matches the model's, whatever happens to a class" (

@@ -1,10 +1,11 @@
-import ./roster
+import ./cast { SmallCapacity, Who }
 import ./rules
+import ./stories { Step }
 import ./studio { march, yoga }
 
 // The earlier release changed a class's size, and recorded nothing else about it.
 fn saved(capacity: Size, story: Str, shrunk_to: Size) -> ClassV1 {
-  ClassV1 { instructor_id: "ida", details: yoga(shrunk_to), roster: roster.after(capacity, story) }
+  ClassV1 { instructor_id: "ida", details: yoga(shrunk_to), roster: stories.after(capacity, story) }
 }
 
 test "a place that was taken out before the upgrade stays out, until it's put back" {
@@ -22,18 +23,13 @@ test "a saved class that doesn't show what was taken out keeps its strike" {
   expect class.outcome_for("ann") == :left_empty_place
 }
 
-type Step = joins | cancels_late | leaves
-type Member = Int where 0 <= it <= 5
-type SmallCapacity = Int where 1 <= it <= 4
-
 test "an upgrade loses nothing, changes no outcome, and leaves a class that passes the rules" (
   shrunk_to: SmallCapacity,
-  steps: [(Step, Member); 8],
+  steps: [(Step, Who); 8],
   turnout: [Bool; 4],
 ) {
-  var story = "+0 +1 +2 +3 !0"
-  for (step, member) in steps { story.add(" {["+", "!", "-"][Int(step)]}{member}") }
-  var list = roster.after(4, story)
+  story = stories.continued("+0 +1 +2 +3 !0", steps)
+  var list = stories.after(4, story)
   for i in 0..list.places.size { list.places[i].came = turnout[i] }
   details = yoga(max(shrunk_to, list.places.size))
   (zone, stage) = ("Europe/Paris", Stage.confirmed)

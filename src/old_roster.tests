@@ -1,4 +1,5 @@
-import ./roster
+import ./cast { SmallCapacity, Who }
+import ./stories { Step }
 import ./strikes
 
 fn without_seats(list: Roster) -> RosterV1 {
@@ -23,24 +24,19 @@ test "an old list keeps its strikes, whoever came" {
     (3, "+ann +bo +cy +di !bo !ann"),
     (9, "+ann +bo !ann +cy +di !bo"),
   )
-  var list = roster.after(capacity, story)
+  var list = stories.after(capacity, story)
   for edit place in list.places { place.came = each(false, true) }
   expect strikes.late_outcomes(without_seats(list).with_seats(), capacity)
     == strikes.late_outcomes(list, capacity)
 }
 
-type Step = joins | cancels_late | leaves
-type Member = Int where 0 <= it <= 5
-type SmallCapacity = Int where 1 <= it <= 4
-
 test "an upgrade loses nothing, seats nobody together, and gives no new strike" (
   capacity: SmallCapacity,
-  steps: List<(Step, Member)>,
+  steps: List<(Step, Who)>,
   turnout: [Bool; 4],
 ) {
-  var story = "+0 +1 +2"
-  for (step, member) in steps { story.add(" {["+", "!", "-"][Int(step)]}{member}") }
-  var played = roster.after(capacity, story)
+  story = stories.continued("+0 +1 +2", steps)
+  var played = stories.after(capacity, story)
   for i in 0..played.places.size { played.places[i].came = turnout[i] }
   saved = without_seats(played)
   list = saved.with_seats()

@@ -5,9 +5,9 @@ import test_tabs { css }
 import server/scenarios { becomes_true, wait }
 import ./account { joined }
 import ./attendance
+import ./cast { those_who }
 import ./evenings { Evening, quiet_monday, tuesday }
 import ./main { play }
-import ./model { those_who }
 import ./studio { book, march, tick_off, wait_until }
 
 with scenarios

@@ -1,21 +1,4 @@
-// Plays a story such as "+ann +bo -ann !bo". A + joins the list, a - leaves it in time, and a !
-// cancels late.
-pub fn after(capacity: Size, story: Str) -> Roster {
-  var list = Roster {}
-  for step in story.words() {
-    member = step[1..]
-    match step[0] {
-      '+' => if not list.is_listed(member) { list.join(member) }
-      '-' => list.leave(member)
-      '!' => list.cancel_late(member, Moment.epoch())
-      else => panic("a step starts with +, - or !")
-    }
-
-    _ = list.fill(capacity, at_short_notice: false)
-  }
-
-  list
-}
+import ./stories { after }
 
 fn summary(list: Roster) -> Text {
   (places, late) = (list.places.map(it => it.member), list.late.map(it => it.member))

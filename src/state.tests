@@ -1,7 +1,7 @@
 // These tests break each rule in `State.rules` on purpose. The mutations never do, so nothing else
 // would notice if a rule were weakened or removed.
 import ./class { Stage }
-import ./roster
+import ./stories
 import ./studio { march, yoga }
 
 // Returns the rule that this edit breaks, or "". Ida and Joe are instructors.
@@ -23,7 +23,7 @@ fn broken_by(user_id: Str, now: Moment, saved: Class, make_edit: fn(edit State))
 // It's on March 2 at 18:00, with its deadline at 06:00, and its two places have been through
 // `story`.
 fn idas_class(story: Str = "") -> Class {
-  Class { instructor_id: "ida", details: yoga(), roster: roster.after(2, story) }
+  Class { instructor_id: "ida", details: yoga(), roster: stories.after(2, story) }
 }
 
 fn broken_between(user_id: Str, now: Moment, was: Class, class: Class) -> Text {
@@ -148,7 +148,7 @@ test "everyone keeps a seat of their own, and a late cancellation names it" {
 
 // Ann and Bo canceled late, and Ida then shrank the class from three places to one.
 fn shrunk_class() -> Class {
-  var class = Class { ..idas_class(), roster: roster.after(3, "+ann +bo +cy !ann !bo") }
+  var class = Class { ..idas_class(), roster: stories.after(3, "+ann +bo +cy !ann !bo") }
   class.roster.shrink_to(1)
   class.details.capacity = 1
   class
@@ -170,7 +170,12 @@ test "no more places are put back than a class grows by, and none is taken out u
 }
 
 test "a place that no longer fits is taken out, and nobody is given it" {
-  was = Class { ..idas_class(), details: yoga(3), roster: roster.after(3, "+ann +bo +cy !ann !bo") }
+  was = Class {
+    ..idas_class(),
+    details: yoga(3),
+    roster: stories.after(3, "+ann +bo +cy !ann !bo"),
+  }
+
   var forgetful = shrunk_class(), reused = shrunk_class()
   _ = forgetful.roster.taken_out.pop()
   reused.roster.taken_out.push(reused.roster.places[0].seat)
@@ -365,7 +370,7 @@ test "attendance isn't confirmed before the end" {
 test "nobody books beyond their limit, which a strike lowers" {
   (stage, limit) = each((Stage.scheduled, 4), (Stage.confirmed, 3))
   (missed, count) = (Class { ..idas_class("+joe"), stage }, limit + each(0, 1))
-  booked = Class { instructor_id: "joe", details: yoga(day: 9), roster: roster.after(2, "+joe") }
+  booked = Class { instructor_id: "joe", details: yoga(day: 9), roster: stories.after(2, "+joe") }
   broken = broken_by("joe", march(3, 9), missed, db => {
     for i in 0..count { db.add_class("{i}", booked) }
   })
@@ -378,7 +383,7 @@ test "the rule counts both kinds of strike, until they're excused or 30 days old
   (story, is_excused, age) = (each("+joe", "+joe !joe"), each(false, true), 720h - each(0ms, 1ms))
   var missed = Class { ..idas_class(story), stage: :confirmed }
   if is_excused { missed.excused.push("joe") }
-  var booked = Class { instructor_id: "joe", details: yoga(), roster: roster.after(2, "+joe") }
+  var booked = Class { instructor_id: "joe", details: yoga(), roster: stories.after(2, "+joe") }
   booked.details.starts_at += 1000h
   broken = broken_by("joe", march(2, 18) + age, missed, db => {
     for i in 0..4 { db.add_class("{i}", booked) }

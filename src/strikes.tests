@@ -1,8 +1,8 @@
-import ./roster
+import ./stories { Step }
 
-// Plays a story (see roster.tests) and ticks off those who `came`.
+// Plays a story (see stories.tests) and ticks off those who `came`.
 fn held(capacity: Size, story: Str, came: Str) -> Roster {
-  var list = roster.after(capacity, story)
+  var list = stories.after(capacity, story)
   for edit place in list.places { place.came = came.words().list().has(place.member) }
   list
 }
@@ -115,9 +115,9 @@ test "a walk-in uses a place that was canceled late twice, and forgives only the
   expect with_walk_ins(story, "bo", "") == [:left_no_gap, :came, :left_empty_place, :no_show]
 }
 
-type Step = joins | cancels_late | leaves
+// Pairings need more people and places than cast.tests has.
 type Member = Int where 0 <= it <= 7
-type SmallCapacity = Int where 1 <= it <= 5
+type Places = Int where 1 <= it <= 5
 
 // The first `count` can all be forgiven if each has enough people after them who came, for
 // themselves and the rest of those.
@@ -128,13 +128,12 @@ fn can_forgive(list: Roster, count: Int) -> Bool {
 }
 
 test "as many are forgiven as any pairing could manage" (
-  capacity: SmallCapacity,
+  capacity: Places,
   steps: List<(Step, Member)>,
   absent: List<Member>,
 ) {
-  var story = "+0 +1 +2 +3"
-  for (step, member) in steps { story.add(" {["+", "!", "-"][Int(step)]}{member}") }
-  var list = roster.after(capacity, story)
+  story = stories.continued("+0 +1 +2 +3", steps)
+  var list = stories.after(capacity, story)
   for edit place in list.places {
     place.came = absent.count(it => "{it}" == place.member) % 3 != 1
   }
