@@ -1,8 +1,10 @@
 import test_tabs { css, open_blank_tab }
-import server/scenarios { anonymous }
+import time
+import server/scenarios { anonymous, becomes_true, checkpoint, wait }
 import ./account { joined, sign_in_by_form, signed_in }
+import ./evenings { Evening, monday }
 import ./main { play }
-import ./studio { book, cancel_late, instructor, march, seen_by, wait_until, yoga }
+import ./studio { book, cancel_late, instructor, limits, march, seen_by, wait_until, yoga }
 
 with scenarios
 
@@ -20,6 +22,19 @@ test "a class can't start in the past, or years from now" {
       and e.message == "That time has already passed."
     expect studio.post(ida, Details { ..yoga(), starts_at: march(9, 8) + schedule.a_year }) fails e
       and e.message == "Choose a time within the next year."
+  })
+}
+
+test "if a weekly class's last week is over a year away, none of it is posted" {
+  play(() => {
+    ida = instructor()
+    first = time.parse("2028-02-22T18:00:00Z") else never
+    details = Details { ..yoga(), starts_at: first }
+    expect ida.send(Server.classes.post("UTC", details, 3)) fails e
+      and e.message == "Choose a time within the next year."
+    expect ida.send(Server.classes.mine()).is_empty()
+    _ = ida.send(Server.classes.post("UTC", details, 2))
+    expect ida.send(Server.classes.mine()).map(it => it.details.starts_at) == [first, first + 168h]
   })
 }
 
@@ -130,5 +145,22 @@ test "a class that's called off stays on the timetable, and takes no more change
     expect book(id, [joined("bo")]) fails e and e.message == "This class has been called off."
     expect cancel_late(id, [ann]) fails e and e.message == "This class has been called off."
     expect studio.revise(ida, id, yoga(capacity: 9)) fails e and e.message.contains("called off")
+  })
+}
+
+test "a class that's over can be called off until it's confirmed, with no mail and no strikes"
+    with test_tabs {
+  play(() => {
+    Evening { id, ida, ann, cy, .. } = monday()
+    wait_until(march(2, 19))
+    (tabs, since) = ([ann, cy].map(it => it.open_tab("/classes/{id}")), checkpoint())
+    expect tabs.flat_map(it => it.texts(css(".own-part .badge")))
+      == ["Attendance not in yet", "No place came free"]
+
+    ida.send(Server.classes.call_off(id))
+    notice = "This class has been called off. Nobody gets a strike for it."
+    expect becomes_true(5s, () => tabs.all(it => it.is_visible(notice)))
+    wait(15m)
+    expect since.outgoing_calls("MAIL").is_empty() and limits([ann]) == [4]
   })
 }

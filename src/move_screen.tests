@@ -4,7 +4,7 @@ import server/scenarios { TestClient, becomes_true, checkpoint, wait }
 import ../share/details { Details }
 import ./account { joined }
 import ./classes
-import ./evenings { Evening, monday }
+import ./evenings { Evening, monday, quiet_monday }
 import ./main { play }
 import ./studio {
   book, cancel_late, instructor, mail_to, march, pilates, post, revise, seen_by, spin, wait_until,
@@ -66,6 +66,28 @@ test "the choices are the classes with a free place that they could book, soones
     // Joe isn't offered his own class.
     book(circuits, [joe])
     expect open_choices(joe, circuits).texts(css(".class-card h3")) == ["Stretch"]
+  })
+}
+
+test "a long list of choices is shown 20 at a time, each with only \"Move here\"" with test_tabs {
+  play(() => {
+    Evening { id, ida, ann, .. } = quiet_monday()
+    for day in [3, 4] {
+      _ = ida.send(Server.classes.post("UTC", yoga(day: day, title: "Pilates"), 11))
+    }
+
+    tab = open_choices(ann, id)
+    for count in [20, 22] {
+      if count > 20 { tab.click("Show later classes") }
+      expect tab.count(css(".class-card")) == count
+      expect tab.texts(css(".class-card :is(button, .button)"))
+        == List.filled(count, Text("Move here"))
+    }
+
+    tab.click("Move here: Pilates on Thursday, May 13 at 6:00 PM")
+    tab.click("Move my place")
+    tab.click("My classes")
+    expect tab.texts(css(".day h2, .class-card h3")) == ["Thursday, May 13", "Pilates"]
   })
 }
 

@@ -1,5 +1,6 @@
 import calls { Edit }
 import test_tabs { BrowserTab, css }
+import time
 import server/scenarios { wait }
 import ./account { signed_in }
 import ./evenings { Evening, di_still_waiting, quiet_monday, tuesday }
@@ -98,6 +99,26 @@ test "an old strike is listed as expired" with test_tabs {
     _ = after_tuesday()
     wait_until(march(2, 18) + 720h)
     expect signed_in("ida").open_tab("/records").count(css("td", text: "Expired")) == 2
+  })
+}
+
+test "a class leaves the lists of past classes after 90 days, but its own page keeps the outcome"
+    with test_tabs {
+  play(() => {
+    Evening { id, ida, .. } = quiet_monday()
+    wait_until(march(2, 19))
+    take_attendance(ida, id, ["bo"])
+    may_31 = time.parse("2027-05-31T18:00:00Z") else never
+    for (now, count) in [(may_31 - 1m, 1), (may_31 + 1m, 0)] {
+      wait_until(now)
+      (anns, idas) = (signed_in("ann").open_tab("/mine"), signed_in("ida").open_tab("/records"))
+      expect anns.count(css(".history a", text: "Yoga")) == count
+      expect idas.count(css("td .email", text: "ann@example.com")) == count
+      idas.click("Turnout")
+      expect idas.count(css("td a", text: "Yoga")) == count
+      anns.visit("/classes/{id}")
+      expect anns.texts(css(".own-part .badge")) == ["No-show"]
+    }
   })
 }
 

@@ -8,7 +8,9 @@ import ./attendance
 import ./cast { those_who }
 import ./evenings { Evening, quiet_monday, tuesday }
 import ./main { play }
-import ./studio { book, march, tick_off, wait_until }
+import ./people { id_of }
+import ./records
+import ./studio { book, limits, march, take_attendance, tick_off, wait_until }
 
 with scenarios
 
@@ -54,6 +56,22 @@ test "the instructor sees what the ticks mean before confirming, and members see
     expect tab.is_visible("2 of 2 came. 1 strike: ann (ann@example.com).")
     tab.click("Teaching")
     expect not tab.is_visible("Take attendance for Yoga")
+  })
+}
+
+test "an excuse still stands after attendance is corrected" with test_tabs {
+  play(() => {
+    Evening { id, ida, ann, bo, .. } = quiet_monday()
+    wait_until(march(2, 19))
+    take_attendance(ida, id, [])
+    ida.send(Server.records.excuse(id, id_of(ida, "ann"), true))
+    tab = ida.open_tab("/classes/{id}")
+    tab.click("Correct attendance")
+    tab.click("Confirm attendance")
+    expect tab.has_text(css("dialog"), "0 of 2 came. 1 strike: bo (bo@example.com).")
+    tab.click("Confirm")
+    expect tab.texts(css(".booked :is(.name, .badge)")) == ["ann", "Excused", "bo", "No-show"]
+    expect limits([ann, bo]) == [4, 3]
   })
 }
 

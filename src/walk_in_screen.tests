@@ -4,9 +4,9 @@ import test_tabs { BrowserTab, css }
 import server/scenarios { becomes_true, wait }
 import ../share/details { Details }
 import ./account { joined }
-import ./evenings { Evening, both_canceled, di_still_waiting, quiet_monday }
+import ./evenings { Evening, both_canceled, di_still_waiting, monday, quiet_monday }
 import ./main { play }
-import ./studio { book, instructor, march, post, seen_by, wait_until, walk_in, yoga }
+import ./studio { book, cancel_late, instructor, march, post, seen_by, wait_until, walk_in, yoga }
 
 with scenarios
 
@@ -64,6 +64,26 @@ test "a late canceler is added from their row, and guests are counted" with test
   })
 }
 
+test "a late canceler who waits and then walks in is in all three lists, each with her address"
+    with test_tabs {
+  play(() => {
+    Evening { id, ida, ann, .. } = monday()
+    wait_until(march(2, 12))
+    cancel_late(id, [ann])
+    book(id, [ann])
+    wait_until(march(2, 19))
+    tab = ida.open_tab("/classes/{id}")
+    tab.click("bo (bo@example.com) came")
+    tab.click(css(".waiting button", text: "Add as walk-in"))
+    expect tab.texts(css(".walk-ins .identity")) == ["ann ann@example.com"]
+    expect tab.texts(css(".late :is(.identity, .badge)")) == ["ann ann@example.com", "Came"]
+    expect tab.texts(css(".waiting :is(.identity, .badge)")) == ["ann ann@example.com", "Walked in"]
+    expect tab.count(css("button", text: "Add as walk-in")) == 0
+    tab.click("Confirm attendance")
+    expect tab.is_visible("2 came: 1 of 2 booked, and 1 walk-in. 1 strike: cy (cy@example.com).")
+  })
+}
+
 test "anyone else is found by part of their name or address, and a refusal says why"
     with test_tabs {
   play(() => {
@@ -89,6 +109,24 @@ test "anyone else is found by part of their name or address, and a refusal says 
     tab.press("enter")
     expect tab.count(css("dialog")) == 0
       and tab.texts(css(".walk-ins .email")) == ["ed@example.com"]
+  })
+}
+
+test "the search for a walk-in shows 50 matches, and says when there are more" with test_tabs {
+  set_time_limit(2m)
+  play(() => {
+    Evening { id, ida, .. } = quiet_monday()
+    for i in 1..=51 { _ = joined("pat{i}") }
+    wait_until(march(2, 18))
+    tab = ida.open_tab("/classes/{id}")
+    tab.click("Add walk-in")
+    tab.type("Find a member", "pat")
+    expect tab.texts(css("[role=option] .email"))
+      == List.filled_by(50, i => "pat{i + 1}@example.com")
+    expect tab.is_visible("Type more to see the rest.")
+    tab.type("Find a member", "pat51")
+    expect tab.texts(css("[role=option] .email")) == ["pat51@example.com"]
+    expect not tab.is_visible("Type more to see the rest.")
   })
 }
 
