@@ -4,4 +4,7 @@ pub type Phase = before_deadline | after_deadline | running | ended | confirmed 
 
 pub fn Phase.is_upcoming(self) -> Bool { self is :before_deadline | :after_deadline }
 
+// From the start until attendance is confirmed, the instructor can change ticks and walk-ins.
+pub fn Phase.is_taking_attendance(self) -> Bool { self is :running | :ended }
+
 pub fn Phase.has_begun(self) -> Bool { self is :running | :ended | :confirmed }

@@ -63,16 +63,18 @@ test "nobody else can tell who has a strike: not a classmate, another instructor
     _ = worlds.secretly_either(
       owner: ida,
       outsiders,
-      () => ida.post_call(Server.attendance.tick(booked[0].id, id, true)),
-      () => ida.post_call(Server.attendance.tick(booked[1].id, id, true)),
+      () => ida.post_call(Server.attendance.tick(booked[0].person.value.id, id, true)),
+      () => ida.post_call(Server.attendance.tick(booked[1].person.value.id, id, true)),
     )
 
-    came = ida.send(Server.attendance.register(id)).booked.filter(it => it.came).map(it => it.id)
+    came = ida.send(Server.attendance.register(id)).booked
+      .filter(it => it.came)
+      .map(it => it.person.value.id)
     ida.send(Server.attendance.confirm(id, Seen.of(Present { ticked: came })))
     try_booking(outsiders, next_week, yoga(day: 9))
     for outsider in outsiders {
       _ = outsider.post_call(Server.attendance.confirm(id, Seen.of(Present {
-        ticked: [booked[0].id],
+        ticked: [booked[0].person.value.id],
       })))
     }
   })
@@ -133,7 +135,9 @@ test "nobody else can tell that a member's limit has been lowered" with scenario
       () => ida.post_call(Server.attendance.tick(cy_id, id, true)),
     )
 
-    came = ida.send(Server.attendance.register(id)).booked.filter(it => it.came).map(it => it.id)
+    came = ida.send(Server.attendance.register(id)).booked
+      .filter(it => it.came)
+      .map(it => it.person.value.id)
     ida.send(Server.attendance.confirm(id, Seen.of(Present { ticked: came })))
     ann.send(Server.bookings.cancel(later[0], false))
     studio.revise(joe, later[1], yoga(capacity: 2, day: 9))
@@ -247,7 +251,7 @@ fn use_every_feature(member: TestClient, teacher: TestClient) {
   soon = post(teacher, Details { ..yoga(), starts_at: Clock.now() + 1m, minutes: 5 })
   member.send(booking(member, soon))
   wait(6m)
-  member_id = teacher.send(Server.attendance.register(soon)).booked[0].id
+  member_id = teacher.send(Server.attendance.register(soon)).booked[0].person.value.id
   teacher.send(Server.attendance.tick(member_id, soon, false))
   walk_in(teacher, soon, ["guest", "guest"])
   teacher.send(Server.attendance.remove_walk_in(soon, :guest))

@@ -1,74 +1,68 @@
 // A class's list as its instructor sees it, ticking off who came, and recording walk-ins.
 import calls { Seen }
+import format { Flat }
 import server/backend { Request, Staff, Tx }
 import ../share/outcome { Outcome }
 import ./access
-import ./people
+import ./class { Class }
+import ./people { Contact }
 import ./state { State, database }
 import ./strikes
 import ./walk_ins { WalkIn }
 
-pub data Waiter { key id: Text, name: Text, email: Text = "" }
-pub data WalkInMember { key id: Text, name: Text, email: Text = "" }
-
 // Until attendance is confirmed, `outcome` is what the ticks and walk-ins so far would lead to.
-pub data Attendee { key id: Text, name: Text, email: Text = "", came: Bool, outcome: Outcome }
-pub data LateCanceler { key id: Text, name: Text, email: Text = "", at: Moment, outcome: Outcome }
+// `Flat` sends a person's fields as the row's own, which is how a tab that's already open reads
+// them.
+pub data Attendee { person: Flat<Contact>, came: Bool, outcome: Outcome }
+pub data LateCanceler { person: Flat<Contact>, at: Moment, outcome: Outcome }
 
 pub data Register {
   booked: List<Attendee>,
-  waiting: List<Waiter>,
+  waiting: List<Contact>,
   late: List<LateCanceler>,
   excused: List<Text>,
-  walk_ins: List<WalkInMember>,
+  walk_ins: List<Contact>,
   guests: Size,
   present: Int,
   capacity: Int,
 }
 
 export query register(request: Request, staff: Staff, id: Text) -> Register {
-  var found = database.read(request, db => read_register(staff, db, id))
-  for edit row in found.booked { row.email = people.email_of(row.id) }
-  for edit row in found.waiting { row.email = people.email_of(row.id) }
-  for edit row in found.late { row.email = people.email_of(row.id) }
-  for edit row in found.walk_ins { row.email = people.email_of(row.id) }
-  found
+  (class, late_outcomes) = database.read(request, db => read_register(staff, db, id))
+  list = class.roster
+  Register {
+    booked: list.places.map(it => Attendee {
+      person: Flat(people.contact(it.member)),
+      came: it.came,
+      outcome: strikes.outcome_of(it),
+    }),
+    waiting: list.waiting.map(member => people.contact(member)),
+    late: List.filled_by(list.late.size, i => LateCanceler {
+      person: Flat(people.contact(list.late[i].member)),
+      at: list.late[i].at,
+      outcome: late_outcomes[i],
+    }),
+    excused: class.excused,
+    walk_ins: list.walk_ins.members.map(member => people.contact(member)),
+    guests: list.walk_ins.guests,
+    present: list.present(),
+    capacity: class.details.capacity,
+  }
 }
 
-pub fn read_register(staff: Staff, db: State, id: Text) -> Register {
+// Returns the class, and an outcome for each of its late cancellations.
+pub fn read_register(staff: Staff, db: State, id: Text) -> (Class, List<Outcome>) {
   claim succeeds == (db.classes.row(id)?.owner == staff.id)
 
   class = access.class_to_show(db, staff, id)
   list = class.roster
   (absent, outcomes) = (list.late_and_absent(), strikes.late_outcomes(list, class.details.capacity))
-  late = list.late.map(it => LateCanceler {
-    id: it.member,
-    name: db.name_of(it.member),
-    at: it.at,
-    outcome: match absent.find(it) {
-      some(position) => outcomes[position]
-      none => :came  // They walked in.
-    },
+  late_outcomes = list.late.map(it => match absent.find(it) {
+    some(position) => outcomes[position]
+    none => Outcome.came  // They walked in.
   })
 
-  Register {
-    booked: list.places.map(it => Attendee {
-      id: it.member,
-      name: db.name_of(it.member),
-      came: it.came,
-      outcome: strikes.outcome_of(it),
-    }),
-    waiting: list.waiting.map(member => Waiter { id: member, name: db.name_of(member) }),
-    late,
-    excused: class.excused,
-    walk_ins: list.walk_ins.members.map(member => WalkInMember {
-      id: member,
-      name: db.name_of(member),
-    }),
-    guests: list.walk_ins.guests,
-    present: list.present(),
-    capacity: class.details.capacity,
-  }
+  (class, late_outcomes)
 }
 
 export mutation tick(_: Staff, edit db: State, edit tx: Tx, member: Text, id: Text, came: Bool) {

@@ -1,7 +1,7 @@
 import server/scenarios { TestClient, kill, start }
 import ./account { joined, signed_in }
 import ./cast { SmallCapacity, Who, name_at_door, names, those_who }
-import ./evenings { Evening, tuesday }
+import ./evenings { Evening, di_still_waiting, tuesday }
 import ./main { play }
 import ./model { Model, signing_up }
 import ./people { invited }
@@ -15,7 +15,7 @@ import ./classes
 with scenarios
 
 fn tick_cy(evening: Evening, teacher: TestClient) {
-  cy_id = evening.ida.send(Server.attendance.register(evening.id)).booked[0].id
+  cy_id = evening.ida.send(Server.attendance.register(evening.id)).booked[0].person.value.id
   teacher.send(Server.attendance.tick(cy_id, evening.id, true))
 }
 
@@ -102,6 +102,19 @@ test "nobody but its instructor sees a class's list or takes its attendance, eve
   })
 }
 
+// A tab that was opened before an upgrade goes on reading these.
+test "each row of the register is sent with its person's id, name and address as its own fields" {
+  play(() => {
+    Evening { id, ida, .. } = di_still_waiting()
+    walk_in(ida, id, ["di"])
+    reply = ida.post_call(Server.attendance.register(id))
+    for (rows, name) in [("booked", "bo"), ("waiting", "di"), ("late", "ann"), ("walk_ins", "di")] {
+      expect ["id", "name", "email"].map(field => reply.text_at("{rows}.0.{field}"))
+        == [people.id_of(ida, name), name, "{name}@example.com"]
+    }
+  })
+}
+
 // Ann's place goes to Bo and then to Cy, who uses it. The empty place is another one.
 test "a place that's added, or freed by disabling someone, isn't held against a late canceler" {
   play(() => {
@@ -173,8 +186,8 @@ test "the preview, the records and each member's own screens all agree with the 
     walk_in(ida, id, walk_ins)
     take_attendance(ida, id, came)
     shown = ida.send(Server.attendance.register(id))
-    previews = shown.booked.map(it => (it.name, it.outcome))
-      + shown.late.map(it => (it.name, it.outcome))
+    previews = shown.booked.map(it => (it.person.value.name, it.outcome))
+      + shown.late.map(it => (it.person.value.name, it.outcome))
       + shown.walk_ins.map(it => (it.name, Outcome.came))
     recorded = ida.send(Server.records.recent()).strikes
     for who, expected in plain.outcomes(came, walk_ins) {

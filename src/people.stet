@@ -34,6 +34,15 @@ pub fn email_of(member_id: Str) -> Text {
     else panic("an account that has been used is never removed")
 }
 
+// A member as an instructor sees them. Anyone can take any name, so the address goes with it.
+pub data Contact { key id: Text, name: Text, email: Text }
+
+// Like `email_of`, this is only for what's sent to an instructor.
+pub fn contact(member_id: Str) -> Contact {
+  Contact { id: member_id, name: database.state().name_of(member_id), email: email_of(member_id) }
+}
+
+// An account, as People lists it.
 pub data Person {
   key id: Text,
   name: Text,

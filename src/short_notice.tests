@@ -85,7 +85,7 @@ test "giving it up isn't late, and the earlier cancellation still counts" {
     Evening { id, ida, ann, cy, di, .. } = after_ann_cancels(march(2, 17))
     wait_until(march(2, 17) + 10m)
     cy.send(Server.bookings.cancel(id, knows_it_is_late: each(false, true)))
-    expect ida.send(Server.attendance.register(id)).late.map(it => it.name) == ["ann"]
+    expect ida.send(Server.attendance.register(id)).late.map(it => it.person.value.name) == ["ann"]
     wait_until(march(2, 17) + 20m)
     if does_di_book { di.send(booking(di, id)) }
     wait_until(march(2, 19))

@@ -97,14 +97,15 @@ pub fn take_attendance(teacher: TestClient, id: Str, came: [Text]) {
 
 pub fn tick_off(teacher: TestClient, id: Str, came: [Text]) {
   for attendee in teacher.send(Server.attendance.register(id)).booked {
-    if came.has(attendee.name) { teacher.send(Server.attendance.tick(attendee.id, id, true)) }
+    person = attendee.person.value
+    if came.has(person.name) { teacher.send(Server.attendance.tick(person.id, id, true)) }
   }
 }
 
 // The call that Confirm would make, from the register as it is now.
 pub fn confirming(teacher: TestClient, id: Str) -> ExportCall<()> {
   shown = teacher.send(Server.attendance.register(id))
-  ticked = shown.booked.filter(it => it.came).map(it => it.id)
+  ticked = shown.booked.filter(it => it.came).map(it => it.person.value.id)
   walk_ins = shown.walk_ins.map(it => it.id)
   Server.attendance.confirm(id, Seen.of(Present { ticked, walk_ins, guests: shown.guests }))
 }

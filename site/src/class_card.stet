@@ -79,7 +79,7 @@ view ClassCard(listing: Listing, is_moving: Bool, on.move) {
         >
           "Move here"
         </button>
-      } else if listing.standing is :teaching and listing.phase is :running | :ended {
+      } else if listing.standing is :teaching and listing.phase.is_taking_attendance() {
         <a
           class="button"
           href="/classes/{listing.id}"

@@ -7,7 +7,7 @@ import ./identity
 
 pub view Confirmation(id: Text, register: Register, is_over: Bool) {
   live decision = calls.deciding_on(Present {
-    ticked: register.booked.filter(it => it.came).map(it => it.id),
+    ticked: register.booked.filter(it => it.came).map(it => it.person.value.id),
     walk_ins: register.walk_ins.map(it => it.id),
     guests: register.guests,
   })
@@ -52,13 +52,9 @@ pub view Confirmed(id: Text, register: Register) {
 fn came_count(register: Register) -> Int { register.booked.count(it => it.came) }
 
 fn summary(register: Register) -> Text {
-  at_fault = register.booked
-      .filter(it => it.outcome.is_strike())
-      .map(it => (it.id, it.name, it.email))
-    + register.late.filter(it => it.outcome.is_strike()).map(it => (it.id, it.name, it.email))
-  struck = at_fault
-    .filter(((id, _, _)) => not register.excused.has(id))
-    .map(((_, name, email)) => identity.in_words(name, email))
+  at_fault = register.booked.filter(it => it.outcome.is_strike()).map(it => it.person.value)
+    + register.late.filter(it => it.outcome.is_strike()).map(it => it.person.value)
+  struck = at_fault.filter(it => not register.excused.has(it.id)).map(it => identity.in_words(it))
   strikes = if struck.is_empty() {
     "No strikes"
   } else {

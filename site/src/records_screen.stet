@@ -4,6 +4,7 @@ import locale
 import extra/data_table { DataTable, actions_column, column }
 import widgets/tabs
 import ../../share/policy { history_days }
+import ../../src/people { Contact }
 import ../../src/records { PastClass, Strike }
 import ./badges { OutcomeBadge, outcome_label }
 import ./identity { Identity }
@@ -76,10 +77,14 @@ view StrikeTable(strikes: List<Strike>) {
         "strike.outcome" => <OutcomeBadge outcome={strike.outcome}/>
         "strike.counts_until" => "{row.status}"
         "actions" => if strike.outcome.is_strike() { <ExcuseButton strike={strike}/> }
-        else => <Identity name={strike.member} email={strike.email}/>
+        else => <Identity person={holder(strike)}/>
       }
     }
   </DataTable>
+}
+
+fn holder(strike: Strike) -> Contact {
+  Contact { id: strike.member_id, name: strike.member, email: strike.email }
 }
 
 fn status_of(strike: Strike) -> Text {
@@ -93,7 +98,7 @@ view ExcuseButton(strike: Strike) {
 
   <button
     class="small"
-    aria-label="{@verb} the strike of {identity.in_words(strike.member, strike.email)} for {strike.title}"
+    aria-label="{@verb} the strike of {identity.in_words(holder(strike))} for {strike.title}"
     on.click={await Server.records.excuse(strike.class_id, strike.member_id, not strike.is_excused)}
   >
     {@verb}

@@ -13,7 +13,7 @@ pub view ClassRegister(id: Text, phase: Phase) {
   live loaded = Server.attendance.register(id)
 
   register = @loaded else return
-  can_change = phase is :running | :ended
+  can_change = phase.is_taking_attendance()
 
   if phase.has_begun() {
     <Headcount id={id} register={register} can_change={can_change}/>
@@ -30,7 +30,7 @@ pub view ClassRegister(id: Text, phase: Phase) {
       </div>
       if register.booked.is_empty() { <p class="muted">"Nobody has a place."</p> }
       <ul class="list">
-        for attendee in register.booked {
+        for attendee in register.booked key attendee.person.value.id {
           <AttendeeRow id={id} attendee={attendee} phase={phase} register={register}/>
         }
       </ul>
@@ -50,33 +50,36 @@ pub view ClassRegister(id: Text, phase: Phase) {
 // A tab's changes are saved in order, so these ticks come after any that are still on their way.
 fn tick_everyone(id: Text, register: Register) {
   for attendee in register.booked {
-    is_changing = Server.attendance.tick.pending_for(attendee.id) is not none
-    if is_changing or not attendee.came { Server.attendance.tick(attendee.id, id, true) }
+    member = attendee.person.value.id
+    is_changing = Server.attendance.tick.pending_for(member) is not none
+    if is_changing or not attendee.came { Server.attendance.tick(member, id, true) }
   }
 }
 
 view AttendeeRow(id: Text, attendee: Attendee, phase: Phase, register: Register) {
+  live person = attendee.person.value
+
   // The box shows a tick at once, and goes back if it can't be saved.
-  live came = Server.attendance.tick.pending_for(attendee.id)?.came else attendee.came
+  live came = Server.attendance.tick.pending_for(@person.id)?.came else attendee.came
 
   <li>
-    if phase is :running | :ended {
+    if phase.is_taking_attendance() {
       <label class="tick">
         <input
           type="checkbox"
-          aria-label="{identity.in_words(attendee.name, attendee.email)} came"
+          aria-label="{identity.in_words(@person)} came"
           checked={@came}
-          on.change={Server.attendance.tick(attendee.id, id, checked)}
+          on.change={Server.attendance.tick(@person.id, id, checked)}
         />
-        <Avatar name={attendee.name}/>
-        <Identity name={attendee.name} email={attendee.email}/>
+        <Avatar name={@person.name}/>
+        <Identity person={@person}/>
       </label>
     } else {
-      <Avatar name={attendee.name}/>
+      <Avatar name={@person.name}/>
       <div class="entry">
-        <Identity name={attendee.name} email={attendee.email}/>
+        <Identity person={@person}/>
         if phase is :confirmed {
-          <OutcomeBadge outcome={attendee.outcome} is_excused={register.excused.has(attendee.id)}/>
+          <OutcomeBadge outcome={attendee.outcome} is_excused={register.excused.has(@person.id)}/>
         }
       </div>
     }
@@ -89,29 +92,30 @@ view LateCancelers(id: Text, register: Register, phase: Phase) {
     <p class="muted">
       if register.late.is_empty() {
         "Nobody."
-      } else if phase is :running | :ended {
+      } else if phase.is_taking_attendance() {
         "Earliest first, with what your ticks and walk-ins so far would mean."
       } else {
         "Earliest first, which is the order that they're forgiven in."
       }
     </p>
     <ul class="list">
-      for canceler in register.late {
+      for canceler in register.late key canceler.person.value.id {
+        person = canceler.person.value
         <li>
-          <Avatar name={canceler.name}/>
+          <Avatar name={person.name}/>
           <div class="entry">
             <div>
-              <Identity name={canceler.name} email={canceler.email}/>
+              <Identity person={person}/>
               <small class="when muted">{when.briefly(canceler.at)}</small>
             </div>
             if phase.has_begun() {
               <OutcomeBadge
                 outcome={canceler.outcome}
-                is_excused={register.excused.has(canceler.id)}
+                is_excused={register.excused.has(person.id)}
               />
             }
-            if phase is :running | :ended and canceler.outcome is not :came {
-              <AddFromRow id={id} member={canceler.id} name={canceler.name} email={canceler.email}/>
+            if phase.is_taking_attendance() and canceler.outcome is not :came {
+              <AddFromRow id={id} person={person}/>
             }
           </div>
         </li>
@@ -129,11 +133,11 @@ view WaitingList(id: Text, register: Register, can_change: Bool) {
         <li>
           <span class="position">"{i + 1}"</span>
           <div class="entry">
-            <div><Identity name={waiter.name} email={waiter.email}/></div>
+            <div><Identity person={waiter}/></div>
             if register.walk_ins.any(it => it.id == waiter.id) {
               <span class="badge success">"Walked in"</span>
             } else if can_change {
-              <AddFromRow id={id} member={waiter.id} name={waiter.name} email={waiter.email}/>
+              <AddFromRow id={id} person={waiter}/>
             }
           </div>
         </li>

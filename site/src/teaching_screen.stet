@@ -6,7 +6,7 @@ import ./layout { ForInstructors }
 
 view TeachingScreen() at "/teaching" in ForInstructors {
   live mine = await Server.classes.mine()
-  live unconfirmed = @mine.filter(it => it.phase is :running | :ended)
+  live unconfirmed = @mine.filter(it => it.phase.is_taking_attendance())
   live upcoming = @mine.filter(it => it.phase.is_upcoming())
 
   <title>"Teaching"</title>

@@ -5,7 +5,7 @@ import text_search
 import widgets/combobox
 import widgets/dialog
 import ../../src/attendance { Register }
-import ../../src/people { Person }
+import ../../src/people { Contact, Person }
 import ../../src/walk_ins { WalkIn }
 import ./identity { Identity }
 
@@ -69,7 +69,9 @@ view WalkInDialog(id: Text, on.close) {
         }
         on.pick={await add(:member(value.id))}
       >
-        view row(person) { <Identity name={person.name} email={person.email}/> }
+        view row(it) {
+          <Identity person={Contact { id: it.id, name: it.name, email: it.email }}/>
+        }
       </combobox.Combobox>
       if @found.size > most_shown { <small class="muted">"Type more to see the rest."</small> }
     </div>
@@ -86,11 +88,11 @@ fn matching(everyone: [Person], search: Str) -> List<Person> {
 }
 
 // For the row of someone who was waiting or canceled late.
-pub view AddFromRow(id: Text, member: Text, name: Text, email: Text) {
+pub view AddFromRow(id: Text, person: Contact) {
   <button
     class="small"
-    aria-label="Add {identity.in_words(name, email)} as a walk-in"
-    on.click={await Server.attendance.add_walk_in(id, :member(member))}
+    aria-label="Add {identity.in_words(person)} as a walk-in"
+    on.click={await Server.attendance.add_walk_in(id, :member(person.id))}
   >
     "Add as walk-in"
   </button>
@@ -105,13 +107,9 @@ pub view WalkInList(id: Text, register: Register, can_change: Bool) {
         <li>
           <Avatar name={member.name}/>
           <div class="entry">
-            <div><Identity name={member.name} email={member.email}/></div>
+            <div><Identity person={member}/></div>
             if can_change {
-              <Remove
-                id={id}
-                walk_in={:member(member.id)}
-                who={identity.in_words(member.name, member.email)}
-              />
+              <Remove id={id} walk_in={:member(member.id)} who={identity.in_words(member)}/>
             }
           </div>
         </li>
