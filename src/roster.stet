@@ -1,5 +1,13 @@
 // A class's list: who has a place, who is waiting, who canceled late, and who walked in. It knows
 // nothing of the time or of who is asking, which class.stet and access.stet see to.
+//
+// When a class shrinks, `taken_out` records any late-canceled places that go, and they stay there
+// until it grows. That record alone decides which places are in the class.
+//
+// `vacated_seat_for` and `strikes.unused_places` also trim the vacated places to those that fit.
+// That drops nothing from a saved class, as `rules.has_room_for_vacated_places` claims. It's there
+// because that rule is checked on every change but not proved. With the trimming, no claim has to
+// assume it, such as the one that a full class gives no strike for canceling late.
 part proofs/resizing
 
 import server/store
@@ -95,8 +103,14 @@ pub fn Roster.late_and_absent(self) -> List<LateCancellation> {
 }
 
 // The places that were given up late, are still in the class and that nobody has, earliest first.
-pub fn Roster.vacated(self) -> List<Seat> {
-  @late.filter(it => not @has_passed_on(it) and not @taken_out.has(it.seat)).map(it => it.seat)
+pub fn Roster.vacated(self) -> List<Seat> { @abandoned(is_taken_out: false) }
+
+// The places that were given up late and that nobody has, earliest first: either those that have
+// been taken out, or those that haven't.
+fn Roster.abandoned(self, is_taken_out: Bool) -> List<Seat> {
+  @late
+    .filter(it => not @has_passed_on(it) and @taken_out.has(it.seat) == is_taken_out)
+    .map(it => it.seat)
 }
 
 fn Roster.has_passed_on(self, cancellation: LateCancellation) -> Bool {
@@ -121,7 +135,7 @@ pub fn Roster.grow_by(edit self, added: Size) {
   claim Set.of((old @taken_out).filter(seat => not @taken_out.has(seat))).size <= added
   claim if (old self).is_sound() { @is_sound() }
 
-  out = @late.filter(it => not @has_passed_on(it) and @taken_out.has(it.seat)).map(it => it.seat)
+  out = @abandoned(is_taken_out: true)
   put_back = out[max(0, out.size - added)..]
   @taken_out.retain(seat => not put_back.has(seat))
   proof no_more_than(Set.of((old @taken_out).filter(seat => not @taken_out.has(seat))), put_back)
@@ -239,7 +253,7 @@ pub fn Roster.vacated_seat_for(self, member: Str, capacity: Size) -> Seat? {
 
   (vacated, free) = (@vacated(), capacity - @places.size)
 
-  // `shrink_to` has taken out any that don't fit, but the claims here hold for any capacity.
+  // In a saved class that's all of them. The top of this file says why they're trimmed anyway.
   on_offer = vacated[max(0, vacated.size - free)..]
   if @late.first_where(it => it.member == member) is some(own) and on_offer.has(own.seat) {
     return own.seat

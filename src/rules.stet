@@ -151,8 +151,13 @@ pub fn keeps_places_out(before: Class, after: Class) -> Bool {
 // A place that was given up late and no longer fits has to be recorded as taken out, or it would
 // come back when another is freed.
 pub fn has_room_for_vacated_places(class: Class) -> Bool {
+  claim if result and class.roster.is_sound() {
+    class.roster.vacated().size <= class.details.capacity - class.roster.places.size
+  }
+
   Roster { places, late, taken_out, .. } = class.roster
   seats = places.map(it => it.seat) + late.map(it => it.seat).filter(it => not taken_out.has(it))
+  proof if class.roster.is_sound() { roster.counting_seats(class.roster, Set.of(seats)) }
   Set.of(seats).size <= class.details.capacity
 }
 

@@ -160,6 +160,7 @@ fn forgivers(list: Roster) -> List<Place> {
 fn unused_places(list: Roster, capacity: Size) -> Int {
   claim result == fairness.places_left_empty(list, capacity)
 
+  // In a saved class the vacated places all fit. roster.stet says why they're trimmed anyway.
   free = min(list.vacated().size, capacity - list.places.size)
     + list.places.count(place => not place.came and list.late.any(it => it.seat == place.seat))
   max(0, free - list.walk_ins.count())

@@ -25,3 +25,15 @@ proof fn dropping_the_first(seats: [Seat], count: Int) {
   prove seats == seats[..count] + seats[count..]
   prove seats[..count].count(seat => not seats[..count].has(seat)) == 0
 }
+
+// No seat is both held and vacated, or vacated twice.
+pub proof fn counting_seats(list: Roster, seats: Set<Seat>) {
+  require list.is_sound(), every place in list.places { seats.has(place.seat) }
+  require every it in list.late { list.taken_out.has(it.seat) or seats.has(it.seat) }
+  claim list.places.size + list.vacated().size <= seats.size
+
+  spec counted = list.places.map(it => it.seat) + list.vacated()
+  prove list.vacated().all_distinct(it => it)
+  prove counted.all_distinct(it => it)
+  pigeonhole(counted, seat => seat, seats.into_list())
+}
