@@ -85,7 +85,7 @@ test "a class can't shrink below those booked, and extra places go to those wait
   })
 }
 
-test "a class can only be moved while its list is empty, and only edited until it starts" {
+test "a class can only be rescheduled while its list is empty, and only edited until it starts" {
   play(() => {
     ida = instructor()
     id = studio.post(ida, yoga(day: 3))
@@ -93,8 +93,8 @@ test "a class can only be moved while its list is empty, and only edited until i
       and e.message.contains("already passed")
     studio.revise(ida, id, yoga(day: 2))
     book(id, [joined("ann")])
-    for moved in [yoga(day: 4), Details { ..yoga(), notice_hours: 48 }] {
-      expect studio.revise(ida, id, moved) fails e
+    for rescheduled in [yoga(day: 4), Details { ..yoga(), notice_hours: 48 }] {
+      expect studio.revise(ida, id, rescheduled) fails e
         and e.message.starts_with("People have signed up")
     }
 

@@ -29,7 +29,7 @@ test "only the person who gets a freed place is told, in the class's time zone" 
   })
 }
 
-test "those on the list are told when a class grows, moves or is called off" {
+test "those on the list are told when a class grows, changes location or is called off" {
   play(() => {
     ida = instructor()
     id = post(ida, yoga(capacity: 1))
@@ -253,7 +253,7 @@ test "a notice that an earlier release queued is still understood" {
     == Notice { member: "bo", class_id: "1", news }
 }
 
-type Step = ann_changes_mind | bo_changes_mind | bo_is_disabled | class_moves | hours_pass
+type Step = ann_changes_mind | bo_changes_mind | bo_is_disabled | location_changes | hours_pass
 
 test "after an outage, each mail is true when it's sent, and no news is lost" (
   steps: [Step; 6],
@@ -289,7 +289,7 @@ test "after an outage, each mail is true when it's sent, and no news is lost" (
           if was is :booked { news.push(:lost_place) }
           if was is :waiting(_) { news.push(:lost_waiting_spot) }
         }
-        :class_moves => {
+        :location_changes => {
           revise(ida, id, Details { ..yoga(capacity: 1), location: "Hall {i}" })
           if was is not :not_listed { news.push(:relocated) }
         }

@@ -6,7 +6,7 @@ test "a weekly class keeps its time of day when the clocks change" {
   expect weeks_after(march(2, 23), 2, "America/New_York") == march(16, 22)
 }
 
-test "a time that the clocks skip moves forward" {
+test "a time that the clocks skip is put forward" {
   expect weeks_after(march(7, 7) + 30m, 1, "America/New_York") == march(14, 7) + 30m
 }
 

@@ -195,7 +195,7 @@ test "nobody books or cancels for someone else" {
     .contains("someone else")
 }
 
-test "not even an admin moves someone from a place to the waiting list" {
+test "not even an admin sends someone from a place back to the waiting list" {
   broken = broken_in_class("admin", march(1, 9), class => {
     class.details.capacity = 1
     class.roster.leave("bo")

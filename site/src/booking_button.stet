@@ -5,6 +5,7 @@ import widgets/toasts
 import ../../share/details { Terms }
 import ../../src/bookings
 import ../../src/listing { Listing }
+import ./offers { has_room, is_late_to_cancel }
 
 pub view BookingButton(listing: Listing) {
   live title = listing.details.title
@@ -12,7 +13,7 @@ pub view BookingButton(listing: Listing) {
 
   if not listing.phase.is_upcoming() { return }
   match listing.standing {
-    :not_listed if listing.booked < listing.details.capacity => <button
+    :not_listed if has_room(listing) => <button
       class="primary"
       aria-label="Book {@title}"
       on.click={await book(listing, @decision.seen)}
@@ -69,7 +70,7 @@ fn stop_waiting(listing: Listing) {
 // The server is told which of the two questions they answered, in case the deadline passes
 // meanwhile.
 fn cancel(listing: Listing) {
-  is_late = listing.phase is :after_deadline and not listing.has_short_notice
+  is_late = is_late_to_cancel(listing)
   is_sure = await dialog.confirm(
     "Give up your place in {listing.details.title}?",
     detail: consequence(listing.has_short_notice, is_late, is_anyone_waiting: listing.waiting > 0),

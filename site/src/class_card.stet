@@ -7,8 +7,33 @@ import ./when
 
 const cards_at_a_time = 20
 
-// If the reader `is_moving` their place, each card's button sends `on.move`.
-pub view ClassesByDay(listings: List<Listing>, is_moving: Bool = false, on.move: Listing) {
+// Each card offers what the reader can do next about its class.
+pub view ClassesByDay(listings: List<Listing>) {
+  <CardsByDay listings={listings}>
+    view card(listing) {
+      <ClassCard listing={listing} late_warning="Any cancellation is now late">
+        <NextStep listing={listing}/>
+      </ClassCard>
+    }
+  </CardsByDay>
+}
+
+view NextStep(listing: Listing) {
+  if listing.standing is :teaching and listing.phase.is_taking_attendance() {
+    <a
+      class="button"
+      href="/classes/{listing.id}"
+      aria-label="Take attendance for {listing.details.title}"
+    >
+      "Take attendance"
+    </a>
+  } else {
+    <BookingButton listing={listing}/>
+  }
+}
+
+// For a list whose cards offer something else.
+pub view CardsByDay(listings: List<Listing>, card: view(Listing)) {
   var shown: Size = cards_at_a_time
 
   for date, same_day in by_date(listings[..min(@shown, listings.size)]) key date {
@@ -16,9 +41,7 @@ pub view ClassesByDay(listings: List<Listing>, is_moving: Bool = false, on.move:
     <div class="day">
       <h2>{when.day(first.details.starts_at)}</h2>
       <ul class="cards">
-        for listing in same_day {
-          <ClassCard listing={listing} is_moving={is_moving} on.move={on.move(listing)}/>
-        }
+        for listing in same_day { card(listing) }
       </ul>
     </div>
   }
@@ -36,7 +59,8 @@ fn by_date(listings: [Listing]) -> Map<Text, List<Listing>> {
   days
 }
 
-view ClassCard(listing: Listing, is_moving: Bool, on.move) {
+// `children` is its button, and `late_warning` replaces its deadline once that has passed.
+pub view ClassCard(listing: Listing, late_warning: Str, children: view()) {
   live details = listing.details
 
   <li
@@ -58,38 +82,14 @@ view ClassCard(listing: Listing, is_moving: Bool, on.move) {
           <PlacesMeter listing={listing}/>
           if listing.has_short_notice {
             <small>"Short notice: please cancel if you can't come"</small>
-          } else if listing.phase is :after_deadline and is_moving {
-            <small class="warning">
-              "Its deadline passed on {when.briefly(@details.deadline())}"
-            </small>
           } else if listing.phase is :after_deadline {
-            <small class="warning">"Any cancellation is now late"</small>
+            <small class="warning">{late_warning}</small>
           } else {
             <small>"Cancel by {when.briefly(@details.deadline())}"</small>
           }
         </div>
       }
     </div>
-    <div class="action">
-      if is_moving {
-        <button
-          class="primary"
-          aria-label="Move here: {@details.title} on {when.day_and_time(@details.starts_at)}"
-          on.click={on.move()}
-        >
-          "Move here"
-        </button>
-      } else if listing.standing is :teaching and listing.phase.is_taking_attendance() {
-        <a
-          class="button"
-          href="/classes/{listing.id}"
-          aria-label="Take attendance for {@details.title}"
-        >
-          "Take attendance"
-        </a>
-      } else {
-        <BookingButton listing={listing}/>
-      }
-    </div>
+    <div class="action">children()</div>
   </li>
 }

@@ -11,7 +11,7 @@ import ../../src/timetable
 import ./badges { PlacesMeter, StandingBadge }
 import ./booking_button { BookingButton }
 import ./layout { Shell }
-import ./move_screen { can_move }
+import ./offers { can_move }
 import ./register { ClassRegister }
 import ./when
 

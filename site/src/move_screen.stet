@@ -6,9 +6,9 @@ import widgets/toasts
 import ../../src/bookings
 import ../../src/listing { Listing }
 import ../../src/timetable
-import ./class_card { ClassesByDay }
+import ./class_card { CardsByDay, ClassCard }
 import ./layout { Shell }
-import ./timetable_screen { has_room }
+import ./offers { has_room, obstacle_to_moving }
 import ./when
 
 view MoveScreen(id: Text) at "/classes/{id}/move" in Shell {
@@ -49,13 +49,17 @@ view MoveScreen(id: Text) at "/classes/{id}/move" in Shell {
       </p>
     </hgroup>
   </header>
-  if obstacle(@current) is some(reason) {
+  if obstacle_to_moving(@current) is some(reason) {
     <p class="empty">{reason}</p>
   } else if @choices.is_empty() {
     <p class="empty">"No other class has a free place that you could move to."</p>
   } else {
     <div class="stack">
-      <ClassesByDay listings={@choices} is_moving={true} on.move={@chosen = value}/>
+      <CardsByDay listings={@choices}>
+        view card(listing) {
+          <ChoiceCard listing={listing} on.choose={@chosen = listing}/>
+        }
+      </CardsByDay>
     </div>
   }
   if @chosen is some(choice) {
@@ -73,6 +77,23 @@ view MoveScreen(id: Text) at "/classes/{id}/move" in Shell {
   }
 }
 
+view ChoiceCard(listing: Listing, on.choose) {
+  live details = listing.details
+
+  <ClassCard
+    listing={listing}
+    late_warning="Its deadline passed on {when.briefly(@details.deadline())}"
+  >
+    <button
+      class="primary"
+      aria-label="Move here: {@details.title} on {when.day_and_time(@details.starts_at)}"
+      on.click={on.choose()}
+    >
+      "Move here"
+    </button>
+  </ClassCard>
+}
+
 // The server is told whether the question had this warning, in case the deadline passes meanwhile.
 fn needs_warning(choice: Listing) -> Bool { choice.phase is :after_deadline }
 
@@ -85,18 +106,4 @@ fn consequence(current: Listing, choice: Listing) -> Text {
   }
 
   "It lasts {choice.details.minutes} minutes, and its deadline is {deadline}. {warning}You give up your place in {current.details.title}, with no strike."
-}
-
-pub fn can_move(listing: Listing) -> Bool { obstacle(listing) is none }
-
-fn obstacle(listing: Listing) -> Text? {
-  if listing.phase is :called_off { return "This class has been called off." }
-  if not listing.phase.is_upcoming() { return "This class has already started." }
-  if listing.standing is :waiting(_) { return "A spot on a waiting list can't be moved." }
-  if listing.standing is not :booked { return "You don't have a place in this class." }
-  if listing.phase is :after_deadline and not listing.has_short_notice {
-    return "The deadline has passed, so your place can't be moved. You still have it."
-  }
-
-  none
 }

@@ -6,6 +6,7 @@ import ../../src/timetable
 import ./allowance_card { WithAllowance }
 import ./class_card { ClassesByDay }
 import ./layout { Shell }
+import ./offers { has_room }
 
 view TimetableScreen(edit search: Text = "", edit only_free: Bool = false) at "/" in Shell {
   live upcoming = await Server.timetable.upcoming()
@@ -36,8 +37,4 @@ view TimetableScreen(edit search: Text = "", edit only_free: Bool = false) at "/
 fn mentions(listing: Listing, search: Str) -> Bool {
   text = "{listing.details.title} {listing.details.location} {listing.instructor}"
   search.words().list().all(word => text_search.contains(text, word))
-}
-
-pub fn has_room(listing: Listing) -> Bool {
-  listing.phase.is_upcoming() and listing.booked < listing.details.capacity
 }
