@@ -6,6 +6,7 @@ import server/private_rows { Private }
 import ./class { Class }
 import ./listing { Listing }
 import ./notices { Letter, News, Notice }
+import ./proofs/changes
 import ./roles { Role }
 import ./rules
 import ./state { State }
@@ -43,11 +44,16 @@ pub type BookingChange =
 
 // Every member may change their own booking in any class, without being shown its list.
 pub fn change_own_booking(edit db: State, edit tx: Tx, id: Str, change: BookingChange) {
-  claim if succeeds { changes_only_lists(old db, db, tx.now) }
-  claim if succeeds { keeps_others_places(old db, db, tx.user_id) }
-  claim if succeeds { changes_no_class_but([id], old db, db) }
-  claim if succeeds and change is :move_out { moves_out(old db, db, id, tx.user_id, tx.now) }
-  claim if succeeds and change is :book(false) { moves_in(old db, db, id, tx.user_id) }
+  claim if succeeds { changes.touches_only_lists(old db, db, tx.now) }
+  claim if succeeds { changes.displaces_nobody_but(tx.user_id, old db, db) }
+  claim if succeeds { changes.touches_no_class_but([id], old db, db) }
+  claim if succeeds and change is :move_out {
+    changes.leaves_freely_in(old db, db, id, tx.user_id, tx.now)
+  }
+
+  claim if succeeds and change is :book(false) {
+    changes.takes_free_place_in(old db, db, id, tx.user_id)
+  }
 
   stored = stored_class(db, id)
   var class: Class = stored.read(private_rows.read_as(stored.owner)) else never
@@ -106,7 +112,7 @@ pub fn call_off(edit db: State, edit tx: Tx, id: Str) {
 // Someone who can't sign in can't cancel, so their places would go to waste.
 pub fn release_bookings(edit db: State, edit tx: Tx, disabled_member: Str) {
   for (id, _) in db.classes_after(tx.now) {
-    invariant changes_only_lists(old db, db, tx.now)
+    invariant changes.touches_only_lists(old db, db, tx.now)
 
     // So no class is changed twice.
     invariant every key: Text {
@@ -129,52 +135,4 @@ pub fn release_bookings(edit db: State, edit tx: Tx, disabled_member: Str) {
     notices.tell(edit tx, promoted, :got_place, id)
     db.classes.put(id, Private(stored.owner, class))
   }
-}
-
-// What the proofs of `State.rules` need to know about a booking, a cancellation or a release.
-pub spec fn changes_only_lists(before: State, after: State, now: Moment) -> Bool {
-  every id: Text {
-    identical(after.classes.row(id), before.classes.row(id))
-      or (before.classes.row(id) is some(was)
-        and after.classes.row(id) is some(stored)
-        and stored.owner == was.owner
-        and is_list_change(state.class_in(was), state.class_in(stored), now))
-  }
-}
-
-pub spec fn keeps_others_places(before: State, after: State, user_id: Str) -> Bool {
-  every id: Text {
-    if before.classes.row(id) is some(was) and after.classes.row(id) is some(stored) {
-      rules.keeps_others_places(state.class_in(was), state.class_in(stored), user_id)
-    }
-  }
-}
-
-pub spec fn changes_no_class_but(ids: [Text], before: State, after: State) -> Bool {
-  every id: Text {
-    ids.has(id) or identical(after.classes.row(id), before.classes.row(id))
-  }
-}
-
-pub spec fn moves_out(before: State, after: State, id: Text, member: Str, now: Moment) -> Bool {
-  before.classes.row(id) is some(was)
-    and after.classes.row(id) is some(stored)
-    and rules.leaves_freely(state.class_in(was), state.class_in(stored), member, now)
-}
-
-pub spec fn moves_in(before: State, after: State, id: Text, member: Str) -> Bool {
-  before.classes.row(id) is some(was)
-    and after.classes.row(id) is some(stored)
-    and rules.takes_free_place(state.class_in(was), state.class_in(stored), member)
-}
-
-spec fn is_list_change(was: Class, class: Class, now: Moment) -> Bool {
-  now < was.details.starts_at
-    and was.stage is :scheduled
-    and class.stage == was.stage
-    and class.details == was.details
-    and class.roster.taken_out == was.roster.taken_out
-    and rules.keeps_turns(was.roster, class.roster)
-    and (rules.wastes_no_place(class) or not rules.wastes_no_place(was))
-    and (rules.has_room_for_everyone(class) or not rules.has_room_for_everyone(was))
 }

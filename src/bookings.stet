@@ -6,6 +6,7 @@ import ../share/policy { booking_limit, history_days, strike_days }
 import ./access
 import ./allowance { Allowance }
 import ./listing { Listing, Standing }
+import ./proofs/changes
 import ./state { State }
 
 // `past` has the most recent first.
@@ -65,10 +66,10 @@ fn add_booking(
     db.bookings_held_by(user.id, tx.now) <= max(1, 4 - db.strikes_against(user.id, tx.now))
   }
 
-  claim if succeeds { access.changes_only_lists(old db, db, tx.now) }
-  claim if succeeds { access.keeps_others_places(old db, db, tx.user_id) }
-  claim if succeeds { access.changes_no_class_but([id], old db, db) }
-  claim if succeeds and not will_wait { access.moves_in(old db, db, id, tx.user_id) }
+  claim if succeeds { changes.touches_only_lists(old db, db, tx.now) }
+  claim if succeeds { changes.displaces_nobody_but(tx.user_id, old db, db) }
+  claim if succeeds { changes.touches_no_class_but([id], old db, db) }
+  claim if succeeds and not will_wait { changes.takes_free_place_in(old db, db, id, tx.user_id) }
 
   terms = access.listing(db, user, id, access.stored_class(db, id), tx.now).details.terms()
   seen.check_unchanged(
@@ -96,15 +97,18 @@ export mutation move_place(
   }
 
   // They had just the old place, and now they have just the new one.
-  claim if succeeds { access.moves_out(old db, db, old_id, tx.user_id, tx.now) }
-  claim if succeeds { access.moves_in(old db, db, id, tx.user_id) }
-  claim if succeeds { access.changes_no_class_but([old_id, id], old db, db) }
+  claim if succeeds {
+    changes.leaves_freely_in(old db, db, old_id, tx.user_id, tx.now)
+  }
+
+  claim if succeeds { changes.takes_free_place_in(old db, db, id, tx.user_id) }
+  claim if succeeds { changes.touches_no_class_but([old_id, id], old db, db) }
   claim if succeeds {
     db.bookings_held_by(user.id, tx.now) <= max(1, 4 - db.strikes_against(user.id, tx.now))
   }
 
-  claim if succeeds { access.changes_only_lists(old db, db, tx.now) }
-  claim if succeeds { access.keeps_others_places(old db, db, tx.user_id) }
+  claim if succeeds { changes.touches_only_lists(old db, db, tx.now) }
+  claim if succeeds { changes.displaces_nobody_but(tx.user_id, old db, db) }
 
   if id == old_id { fail calls.invalid("Choose a different class to move to.") }
   access.change_own_booking(edit db, edit tx, old_id, :move_out)

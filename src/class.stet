@@ -6,6 +6,7 @@ import ../share/outcome { Outcome }
 import ../share/policy { short_notice_hours, strike_days }
 import ./fairness
 import ./old_class { ClassV1 }
+import ./proofs/changes
 import ./roster { Roster }
 import ./rules
 import ./strikes
@@ -81,10 +82,10 @@ pub fn Class.book(edit self, member: Str, now: Moment, will_wait: Bool) {
       and member != @instructor_id
       and not (old @roster).is_listed(member)
       and (will_wait or (old @roster).places.size < @details.capacity))
-  claim if succeeds { rules.keeps_turns(old @roster, @roster) }
+  claim if succeeds { changes.keeps_turns(old @roster, @roster) }
   claim if succeeds { rules.keeps_others_places(old self, self, member) }
-  claim if succeeds { rules.gives_true_notice(old self, self, now) }
-  claim if succeeds and not will_wait { rules.takes_free_place(old self, self, member) }
+  claim if succeeds { changes.gives_true_notice(old self, self, now) }
+  claim if succeeds and not will_wait { changes.takes_free_place(old self, self, member) }
 
   @check_is_upcoming(now)
   if member == @instructor_id { fail calls.invalid("You're teaching this class.") }
@@ -110,9 +111,9 @@ pub fn Class.cancel(edit self, member: Str, now: Moment, knows_it_is_late: Bool)
       and @stage is :scheduled
       and (old @roster).has_place(member)
       and (knows_it_is_late or not is_late))
-  claim if succeeds { rules.keeps_turns(old @roster, @roster) }
+  claim if succeeds { changes.keeps_turns(old @roster, @roster) }
   claim if succeeds { rules.keeps_others_places(old self, self, member) }
-  claim if succeeds { rules.gives_true_notice(old self, self, now) }
+  claim if succeeds { changes.gives_true_notice(old self, self, now) }
 
   // It's late just when it's after the deadline, unless the place came at short notice.
   claim if succeeds and (old @roster).is_sound() {
@@ -142,10 +143,10 @@ pub fn Class.move_out(edit self, member: Str, now: Moment) -> List<Text> {
       and @stage is :scheduled
       and (old @roster).has_place(member)
       and (now <= @details.deadline() or (old @roster).has_short_notice(member)))
-  claim if succeeds { rules.keeps_turns(old @roster, @roster) }
+  claim if succeeds { changes.keeps_turns(old @roster, @roster) }
   claim if succeeds { rules.keeps_others_places(old self, self, member) }
-  claim if succeeds { rules.gives_true_notice(old self, self, now) }
-  claim if succeeds { rules.leaves_freely(old self, self, member, now) }
+  claim if succeeds { changes.gives_true_notice(old self, self, now) }
+  claim if succeeds { changes.leaves_freely(old self, self, member, now) }
 
   // The usual refusals say "this class", which could be taken for the other one.
   if @stage is :called_off {
@@ -172,7 +173,7 @@ pub fn Class.move_out(edit self, member: Str, now: Moment) -> List<Text> {
 }
 
 pub fn Class.stop_waiting(edit self, member: Str, now: Moment) {
-  claim if succeeds { rules.keeps_turns(old @roster, @roster) }
+  claim if succeeds { changes.keeps_turns(old @roster, @roster) }
   claim if succeeds { rules.keeps_others_places(old self, self, member) }
 
   @check_is_upcoming(now)
@@ -189,8 +190,8 @@ pub fn Class.stop_waiting(edit self, member: Str, now: Moment) {
 // Returns who got a place because the class has grown.
 pub fn Class.revise(edit self, details: Details, now: Moment) -> List<Text> {
   claim if succeeds { rules.keeps_places_out(old self, self) }
-  claim if succeeds { rules.keeps_turns(old @roster, @roster) }
-  claim if succeeds { rules.gives_true_notice(old self, self, now) }
+  claim if succeeds { changes.keeps_turns(old @roster, @roster) }
+  claim if succeeds { changes.gives_true_notice(old self, self, now) }
 
   @check_is_upcoming(now)
   if details.terms() != @details.terms() and not @roster.is_empty() {
@@ -214,8 +215,8 @@ pub fn Class.revise(edit self, details: Details, now: Moment) -> List<Text> {
 pub fn Class.release(edit self, member: Str, now: Moment) -> List<Text> {
   claim if succeeds { not @roster.is_listed(member) }
   claim every it in @roster.late { (old @roster).late.has(it) }
-  claim if succeeds { rules.keeps_turns(old @roster, @roster) }
-  claim if succeeds { rules.gives_true_notice(old self, self, now) }
+  claim if succeeds { changes.keeps_turns(old @roster, @roster) }
+  claim if succeeds { changes.gives_true_notice(old self, self, now) }
 
   @check_is_upcoming(now)
   @roster.leave(member)
@@ -305,7 +306,7 @@ pub fn Class.reopen(edit self) {
 pub fn Class.excuse(edit self, member: Str, is_excused: Bool) {
   // Letting one person off never moves a strike to another.
   claim every other: Text { @outcome_for(other) == (old self).outcome_for(other) }
-  claim rules.keeps_turns(old @roster, @roster)
+  claim changes.keeps_turns(old @roster, @roster)
 
   @check_is_confirmed()
   if @outcome_for(member)?.is_strike() != true {

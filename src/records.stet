@@ -6,6 +6,7 @@ import ../share/policy { history_days }
 import ./access
 import ./class { Class }
 import ./people
+import ./proofs/changes
 import ./state { State, database }
 
 pub data PastClass {
@@ -99,19 +100,9 @@ export mutation excuse(
   is_excused: Bool,
 ) {
   // This spares the proofs of `State.rules` from working out who has a strike.
-  claim if succeeds { changes_only_excuses(old db, db) }
+  claim if succeeds { changes.touches_only_excuses(old db, db) }
 
   var class = access.class_to_change(db, tx, id)
   class.excuse(member, is_excused)
   access.save_own_class(edit db, tx, id, class)
-}
-
-spec fn changes_only_excuses(before: State, after: State) -> Bool {
-  every id: Text {
-    identical(after.classes.row(id), before.classes.row(id))
-      or (after.classes.row(id)?.owner == before.classes.row(id)?.owner
-        and before.class_at(id) is some(was)
-        and after.class_at(id) is some(class)
-        and identical(class, Class { ..was, excused: class.excused }))
-  }
 }

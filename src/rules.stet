@@ -251,33 +251,3 @@ pub fn is_within_limit(classes: [Class], member: Str, now: Moment) -> Bool {
 
   upcoming.count(it => it.roster.is_listed(member)) <= booking_limit(strikes)
 }
-
-// What each change to a list claims, for the proofs in `rules_for_turns`.
-pub spec fn keeps_turns(before: Roster, after: Roster) -> Bool {
-  if before.is_sound() { after.is_sound() and records_turns(before, after) }
-}
-
-// What each way of getting a place claims.
-pub spec fn gives_true_notice(before: Class, after: Class, now: Moment) -> Bool {
-  if before.roster.is_sound() and wastes_no_place(before) {
-    records_short_notice(before, after, now)
-  }
-}
-
-// What a move claims of the old class. They had a place that they could give up without it being
-// late. Now they aren't on the list, and have no late cancellation to answer for.
-pub spec fn leaves_freely(before: Class, after: Class, member: Str, now: Moment) -> Bool {
-  before.roster.has_place(member)
-    and (now <= before.details.deadline() or before.roster.has_short_notice(member))
-    and if before.roster.is_sound() {
-      not after.roster.is_listed(member) and not after.roster.late.any(it => it.member == member)
-    }
-}
-
-// What it claims of the new one. They weren't on the list, and now they have an ordinary place.
-pub spec fn takes_free_place(before: Class, after: Class, member: Str) -> Bool {
-  not before.roster.is_listed(member)
-    and if wastes_no_place(before) {
-      after.roster.has_place(member) and not after.roster.has_short_notice(member)
-    }
-}
