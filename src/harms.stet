@@ -1,5 +1,6 @@
 // What must never happen to a member, whatever the rules for strikes say. Nothing calls this code.
-part proofs/walk_ins
+// The lemmas that these promises rest on are in the two parts.
+part proofs/late_cancellations, proofs/walk_ins
 
 import ./class { Class }
 import ./fairness
@@ -10,9 +11,63 @@ spec fn is_struck(list: Roster, capacity: Size, member: Str) -> Bool {
   fairness.outcome_due(list, capacity, member) is some(:no_show | :left_empty_place)
 }
 
-pub proof fn a_full_room_gives_no_strikes(list: Roster, member: Str) {
+// The same for a late canceler, by their position in the order of forgiveness.
+spec fn is_struck_at(list: Roster, capacity: Size, position: Int) -> Bool {
+  fairness.late_outcome_due(list, capacity, position) is :left_empty_place
+}
+
+// ## Those who come, and a full class
+
+pub proof fn coming_never_gives_anyone_a_strike(
+  list: Roster,
+  capacity: Size,
+  position: Size,
+  member: Str,
+) {
+  require position < list.places.size
+
+  spec ticked = list.places.with_item_at(position, Place { ..list.places[position], came: true })
+  claim if is_struck(Roster { ..list, places: ticked }, capacity, member) {
+    is_struck(list, capacity, member)
+  }
+}
+
+// If every place is booked and everyone is ticked off, there's no strike of either kind.
+pub proof fn full_attendance_gives_no_strikes(list: Roster, member: Str) {
   require every place in list.places { place.came }
   claim not is_struck(list, list.places.size, member)
+}
+
+// Here walk-ins may be what fills the room, even in the place of someone who stayed away. So unlike
+// the one above, this still allows a strike for a no-show.
+pub proof fn a_full_room_gives_no_strike_for_canceling_late(
+  list: Roster,
+  capacity: Size,
+  member: Str,
+) {
+  require list.places.count(it => it.came) + list.walk_ins.members.size + list.walk_ins.guests
+    == capacity
+  claim fairness.outcome_due(list, capacity, member) != :left_empty_place
+}
+
+// ## Canceling late
+
+// The first person waiting gets the very place that was given up, so it isn't left counting as
+// empty.
+pub fn a_place_is_handed_on(edit list: Roster, member: Str, at: Moment, at_short_notice: Bool) {
+  proved require list.is_sound() and list.has_place(member) and not list.waiting.is_empty()
+  claim list.places.last() is some(place)
+    and place.member == (old list).waiting[0]
+    and (old list).places.first_where(it => it.member == member)?.seat == place.seat
+
+  capacity = list.places.size
+  list.cancel_late(member, at)
+  spec position = (old list).places.find_where(it => it.member == member) else 0
+  proof moving_to_the_end((old list).places, position)
+  prove list.waiting == (old list).waiting
+  proof the_last_given_up_is_vacated(list)
+  promoted = list.fill(capacity, at_short_notice)
+  prove promoted.size == 1
 }
 
 // That holds however large the class has grown, and whoever else has left it or stayed away.
@@ -48,24 +103,6 @@ pub proof fn a_place_that_is_taken_out_gives_no_strike(
     <= list.places.count(place => list.late.any(it => it.seat == place.seat))
 }
 
-// The first person waiting gets the very place that was given up, so it isn't left counting as
-// empty.
-pub fn a_place_is_handed_on(edit list: Roster, member: Str, at: Moment, at_short_notice: Bool) {
-  proved require list.is_sound() and list.has_place(member) and not list.waiting.is_empty()
-  claim list.places.last() is some(place)
-    and place.member == (old list).waiting[0]
-    and (old list).places.first_where(it => it.member == member)?.seat == place.seat
-
-  capacity = list.places.size
-  list.cancel_late(member, at)
-  spec position = (old list).places.find_where(it => it.member == member) else 0
-  proof moving_to_the_end((old list).places, position)
-  prove list.waiting == (old list).waiting
-  proof the_last_given_up_is_vacated(list)
-  promoted = list.fill(capacity, at_short_notice)
-  prove promoted.size == 1
-}
-
 // If no replacement came and nobody walked in, and each of them left a place of their own that's
 // still in the class, nobody who canceled late gets away with it.
 pub proof fn replacements_who_stay_away_help_nobody(list: Roster, capacity: Size) {
@@ -83,20 +120,6 @@ pub proof fn replacements_who_stay_away_help_nobody(list: Roster, capacity: Size
   prove list.late.count(it => fairness.stands_empty(list, it))
     == list.late.size - list.late.count(it => list.places.any(place => place.seat == it.seat))
   prove fairness.places_left_empty(list, capacity) >= list.late.size
-}
-
-pub proof fn coming_never_gives_anyone_a_strike(
-  list: Roster,
-  capacity: Size,
-  position: Size,
-  member: Str,
-) {
-  require position < list.places.size
-
-  spec ticked = list.places.with_item_at(position, Place { ..list.places[position], came: true })
-  claim if is_struck(Roster { ..list, places: ticked }, capacity, member) {
-    is_struck(list, capacity, member)
-  }
 }
 
 // Someone who cancels late and books again can't pass for a friend's replacement, and is no worse
@@ -142,6 +165,18 @@ pub fn taking_a_place_back_changes_no_outcome(
   }
 }
 
+spec fn attended_by(list: Roster, came: [Text]) -> Roster {
+  Roster { ..list, places: list.places.map(it => Place { ..it, came: came.has(it.member) }) }
+}
+
+spec fn have_same_outcomes(one: Roster, other: Roster, capacity: Size) -> Bool {
+  every member: Text {
+    fairness.outcome_due(one, capacity, member) == fairness.outcome_due(other, capacity, member)
+  }
+}
+
+// ## Short notice
+
 // That holds whether or not they come, and whatever the instructor does.
 pub proof fn short_notice_never_lowers_a_limit(class: Class, member: Str, now: Moment) {
   require class.roster.is_sound(), class.roster.has_short_notice(member)
@@ -172,16 +207,11 @@ pub proof fn short_notice_changes_no_other_outcome(
     == fairness.outcome_due(list, capacity, other)
 }
 
+// ## Walk-ins
+
 pub proof fn a_walk_in_never_gets_a_strike(class: Class, member: Str, now: Moment) {
   require class.roster.walk_ins.members.has(member)
   claim not class.counts_against(member, now)
-}
-
-// That holds however many of those in it are walk-ins, and whose places they use.
-pub proof fn a_full_class_excuses_every_late_canceler(list: Roster, capacity: Size, member: Str) {
-  require list.places.count(it => it.came) + list.walk_ins.members.size + list.walk_ins.guests
-    == capacity
-  claim fairness.outcome_due(list, capacity, member) != :left_empty_place
 }
 
 pub fn removing_a_walk_in_undoes_it(edit class: Class, walk_in: WalkIn, now: Moment) {
@@ -222,57 +252,4 @@ spec fn lifts_at_most_one(before: Roster, after: Roster, capacity: Size) -> Bool
 
 spec fn is_lifted(before: Roster, after: Roster, capacity: Size, member: Str) -> Bool {
   is_struck(before, capacity, member) and not is_struck(after, capacity, member)
-}
-
-spec fn attended_by(list: Roster, came: [Text]) -> Roster {
-  Roster { ..list, places: list.places.map(it => Place { ..it, came: came.has(it.member) }) }
-}
-
-spec fn have_same_outcomes(one: Roster, other: Roster, capacity: Size) -> Bool {
-  every member: Text {
-    fairness.outcome_due(one, capacity, member) == fairness.outcome_due(other, capacity, member)
-  }
-}
-
-proof fn moving_to_the_end(places: [Place], position: Int) {
-  require places.all_distinct(it => it.member), 0 <= position < places.size
-  claim is_permutation(
-    places.filter(it => it.member != places[position].member) + [places[position]],
-    places,
-  )
-}
-
-proof fn order_of_places_is_ignored(one: Roster, other: Roster, capacity: Size) {
-  require one.late == other.late,
-    one.walk_ins == other.walk_ins,
-    one.taken_out == other.taken_out,
-    is_permutation(one.places, other.places)
-  claim have_same_outcomes(one, other, capacity)
-
-  prove one.late.count(it => fairness.stands_empty(one, it))
-    == other.late.count(it => fairness.stands_empty(other, it))
-}
-
-proof fn the_last_given_up_is_vacated(list: Roster) {
-  require list.has_turns_in_order()
-  require list.late.last() is some(last)
-    and not list.places.any(it => it.seat == last.seat)
-    and not list.taken_out.has(last.seat)
-  claim list.vacated().last() == list.late.last()?.seat
-}
-
-proof fn each_place_retakes_one(late: [LateCancellation], places: [Place]) {
-  require late.all_distinct(it => it.seat)
-  claim late.count(it => places.any(place => place.seat == it.seat))
-    <= places.count(place => late.any(it => it.seat == place.seat))
-
-  if late.size > 0 { each_place_retakes_one(late[1..], places) }
-}
-
-proof fn each_retaken_place_was_given_up(late: [LateCancellation], places: [Place]) {
-  require places.all_distinct(it => it.seat)
-  claim places.count(place => late.any(it => it.seat == place.seat))
-    <= late.count(it => places.any(place => place.seat == it.seat))
-
-  if places.size > 0 { each_retaken_place_was_given_up(late, places[1..]) }
 }

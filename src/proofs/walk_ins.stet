@@ -2,10 +2,6 @@
 // the order of forgiveness, and only the first of them, or the walk-in, can lose it.
 part of harms
 
-spec fn is_struck_at(list: Roster, capacity: Size, position: Int) -> Bool {
-  fairness.late_outcome_due(list, capacity, position) is :left_empty_place
-}
-
 proof fn one_more_walk_in(before: Roster, after: Roster, capacity: Size, walk_in: WalkIn) {
   require before.is_sound(), after == Roster { ..before, walk_ins: after.walk_ins }
   require match walk_in {
