@@ -13,13 +13,28 @@ It's written in Stet, and needs Node 22.15 or later to develop and test.
 Open http://127.0.0.1:8081, sign in as that admin, and post a class under Teaching. Set your name under Your account, and make others instructors under People. Anyone can join as a member, with a mailed code that `stet run` prints, unless share/joining.stet says otherwise. Admins can demote or disable each other.
 
 ## Limits
+Strikes:
 - Only the instructor who posted a class can excuse or correct its strikes. While they're demoted or disabled nobody can, not even an admin, and the strikes count until they expire.
-- There are no limits on accounts or mail. Someone with strikes can join again under another address, and two accounts that pass a place back and forth cause an email each time. Joining by invitation only (share/joining.stet) would curb both.
+- Someone who is given an ordinary place from the waiting list gets a strike for missing it, even if the email that tells them never came in time.
+- Someone who gives up a place at short notice and books again, or moves out and back, counts as a new replacement. So they can forgive a friend who canceled late after they first got the place.
+- Earlier releases didn't record which places were taken out of a class. In a class that one of them saved, a late-canceled place counts as taken out only if it didn't fit at the upgrade. If another place had come free by then, it can still give a strike, which the instructor can excuse.
+
+Booking and moving:
+- A class whose instructor has been disabled or demoted can still be booked or moved to, with no warning, until an admin calls it off.
+- A booking or a move goes through even if the class's title or location has changed since the member saw it.
+- Someone whom a strike has left over their limit is still offered a move, and is only refused at the last press.
+- The question before a late cancellation may say that someone is waiting, and it isn't asked again if they leave the list while it's open.
+- A "You have a place" email that's held up until the class has started still tells its reader to cancel if they can't come, though they no longer can.
+
+Taking attendance:
+- "Tick everyone" shows its ticks at once but saves them one at a time, which can take a minute for 200 people on a slow connection, and reloading the page meanwhile loses the rest.
 - Instructors tell people apart by their email addresses. Those can be in any script, so someone who can get mail at a look-alike address can still resemble another.
-- Someone who gives up a place at short notice and books again counts as a new replacement. So they can forgive a friend who canceled late after they first got the place.
-- Earlier releases didn't record which places were taken out of a class. In a class that one of them saved, a late-canceled place counts as taken out only if it didn't fit in the class at the upgrade. If another place had come free by then, nothing shows that it was taken out, so the class's outcomes are left alone and it can still give a strike. The instructor can excuse that.
 - A name that has a character which reverses text, such as U+202E, can garble "Confirm who came?", so that it seems to give a strike to someone else. The rows of the register are right.
-- A "You have a place" mail that's held up until the class has started still tells its reader to cancel if they can't come, though they no longer can.
+
+Accounts:
+- An invitation expires after a week, and its owner then can't join or reset a password until an instructor or an admin invites them again or withdraws it, though the page doesn't say whom to ask.
+- The question before disabling someone gives only their name, which two members may share, and the places that they lose can't be given back.
+- There are no limits on accounts or mail. Someone with strikes can join again under another address, and two accounts that pass a place back and forth cause an email each time. Joining by invitation only (share/joining.stet) would curb both.
 
 ## What's proved, and what's only tested
 **Proved for every mutation** (src/state.stet), and checked on every change too:
