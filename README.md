@@ -1,16 +1,28 @@
 # Class Places
 
-A list for free exercise classes, where a late cancellation counts against you only if your place goes unused. Instructors post classes, tick off who came and record walk-ins. Members book or wait their turn, and get an email when a place comes free. Until the deadline, they can move their place to another class in one step. A no-show is a strike, and so is a late cancellation that left an empty place. A place from the waiting list that comes less than two hours before the class is at short notice, and never counts against you. Recent strikes lower how many bookings you may hold.
+Class Places is a web app for free exercise classes, where a late cancellation counts against you only if your place goes unused.
 
-[NOTES.md](NOTES.md) has the rules, and the choices that were made where the spec is silent.
+An instructor posts a class with a size limit and a deadline for canceling. Members book a place or join the waiting list, and a freed place goes to the first person waiting. Afterward the instructor ticks off who came. A no-show is a *strike*, and so is a late cancellation that left an empty place. Each recent strike lowers the number of bookings that a member may hold, and only they and the class's instructor can see it.
 
-## Starting it
-It's written in Stet, and needs Node 22.15 or later to develop and test.
+[SPEC.md](SPEC.md) is the owner's brief, and [NOTES.md](NOTES.md) has the rules in full.
 
-    ADMIN_EMAIL=you@example.com ADMIN_PASSWORD=a-long-password stet run --watch
-    stet prove --thorough && stet test --thorough --scripts
+## Trying it
+This takes about ten minutes, most of which is waiting for a class to end. You need Stet, and Node 22.15 or later. Start the app from the top of the checkout:
 
-Open http://127.0.0.1:8081, sign in as that admin, and post a class under Teaching. Set your name under Your account, and make others instructors under People. Anyone can join as a member, with a mailed code that `stet run` prints, unless share/joining.stet says otherwise. Admins can demote or disable each other.
+    ADMIN_EMAIL=admin@example.com ADMIN_PASSWORD=a-long-password stet run --watch
+
+When it prints "Open http://127.0.0.1:8081", open that address in an ordinary browser window and in a private one, so that you can be two people.
+
+1. **Join as a member.** In the private window, press "Create an account". Enter ann@example.com, the name Ann and the password a-long-password, and press "Join". No email is really sent, so copy the code from the terminal, and press "Join" again.
+2. **Post a class.** In the other window, sign in as admin@example.com with a-long-password. An admin is an instructor too, so open "Teaching" and press "Post a class". Name it Yoga, give Main hall as its location, have it start three minutes from now, and make its length 5 minutes. Leave the deadline at 12 hours before, which has already passed, and press "Post".
+3. **Book it, and cancel late.** Yoga appears on Ann's timetable. Before it starts, press "Book", then "Cancel", and then "Cancel late". Nobody takes her place.
+4. **Confirm who came.** Wait until the class has ended. Under "Teaching", press "Take attendance", then "Confirm attendance", and then "Confirm".
+5. **See who has a strike.** "Records" lists Ann, with the reason "Left an empty place". Ann sees the strike under "My classes", which now says "You hold 0 of 3 bookings" where she could hold 4.
+6. **See her forgiven.** In "Records", follow the link to Yoga. Press "Correct attendance", "Add walk-in" and "Add a guest", and confirm again. The guest used her place, so the strike is gone.
+
+Press Ctrl-C to stop the app. It keeps its data in data/, so delete that folder to start afresh.
+
+For real use, set your name under "Your account", and make others instructors under "People". Anyone can join as a member, unless share/joining.stet says otherwise. Admins can demote or disable each other.
 
 ## Limits
 Strikes:
