@@ -53,13 +53,15 @@ This runs every proof and test, in about five minutes:
 
     stet prove --thorough && stet test --thorough --scripts
 
-**These are proved,** taking the store's word for what it saves, and the server library's for who is calling:
+The proofs take the store's word for what it saves, and the server library's for who is calling. They also rely on each saved list being consistent, which every change is proved to keep, and which is checked when a new release starts.
+
+**These are proved:**
 - A confirmed class gives each member just the outcome that the rules say, as src/fairness.stet writes them a second time. No other class gives a strike.
 - Someone who came, or who holds a place at short notice, never gets a strike. Any other no-show does.
 - Late cancelers are forgiven earliest first, each by a replacement of their own who came.
 - There are never more strikes for canceling late than empty places in the room. There are none if every place that was given up late was used, or taken out of the class.
 - Ticking someone off or adding a walk-in never gives anyone a strike, and excusing one never moves it to someone else.
-- A class's listing and its emails tell a member nothing about anyone else's attendance or excuse, beyond what their own outcome shows. Reading its register is refused to all but its instructor.
+- A class's listing and its emails tell a member nothing about anyone else's attendance or excuse, beyond what their own outcome shows. The function that reads a register refuses everyone but the class's instructor.
 - No change overbooks a class, puts someone on its list twice, or leaves someone waiting while a place is free. Nobody but you or an admin can take your place away.
 - Giving up an ordinary place is late just when it's after the deadline, and it's then refused unless you've said that you know.
 - No booking or move takes a member over their limit, and a move that succeeds leaves them with the new place and not the old.
