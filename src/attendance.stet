@@ -11,8 +11,7 @@ import ./strikes
 import ./walk_ins { WalkIn }
 
 // Until attendance is confirmed, `outcome` is what the ticks and walk-ins so far would lead to.
-// `Flat` sends a person's fields as the row's own, which is how a tab that's already open reads
-// them.
+// `Flat` sends a person's fields as the row's own, so all four lists name people alike in JSON.
 pub data Attendee { person: Flat<Contact>, came: Bool, outcome: Outcome }
 pub data LateCanceler { person: Flat<Contact>, at: Moment, outcome: Outcome }
 

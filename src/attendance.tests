@@ -102,7 +102,6 @@ test "nobody but its instructor sees a class's list or takes its attendance, eve
   })
 }
 
-// A tab that was opened before an upgrade goes on reading these.
 test "each row of the register is sent with its person's id, name and address as its own fields" {
   play(() => {
     Evening { id, ida, .. } = di_still_waiting()
